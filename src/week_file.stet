@@ -1,0 +1,185 @@
+// Reads the file in which a family describes its week. README.md gives the format.
+import ./clock { Span, week_minutes, whole_week }
+import ./file_line { Line, Mistake, lines_of }
+import ./travel { TravelTable, TravelTime, TripMinutes, Visit }
+import ./week { Adult, Child, Meeting, Role, Session, Week }
+
+pub const example: Str = embed "../example.week"
+
+pub fn parse(text: Str) -> Week {
+  lines = lines_of(text)
+  var week = Week { travel: read_travel(lines.filter(line => line.keyword == "travel")) }
+  var unread = lines.filter(line => line.keyword != "travel")
+  while not unread.is_empty() {
+    var heading = unread.remove(0)
+    match heading.keyword {
+      "parent" => week.adults.push(read_parent(week, edit heading, edit unread))
+      "helper" => week.adults.push(read_helper(week, edit heading, edit unread))
+      "child" => week.children.push(read_child(week, edit heading, edit unread))
+      else => fail heading.mistake("`{heading.keyword}` {misplaced_reason(heading.keyword)}")
+    }
+  }
+
+  parents = week.adults.count(adult => adult.role == Role.parent)
+  if parents != 2 {
+    fail Mistake { line: none, message: "expected two parents, but found {parents}" }
+  }
+
+  if week.children.is_empty() {
+    fail Mistake { line: none, message: "expected at least one child" }
+  }
+
+  week
+}
+
+table misplaced_reason(keyword: Str) -> Str {
+  "work" or "meeting" => "belongs under a parent"
+  "moves"             => "belongs just after a meeting"
+  "offers"            => "belongs under a helper"
+  "attends"           => "belongs under a child"
+  "extends"           => "belongs just after an `attends` line"
+  else                => "isn't a word that a line can start with"
+}
+
+fn next_if(edit unread: List<Line>, keywords: [Str]) -> Line? {
+  if keywords.has((try unread.first()).keyword) { unread.remove(0) } else { none }
+}
+
+fn read_travel(take lines: List<Line>) -> TravelTable {
+  var times = List<TravelTime>()
+  for edit line in lines {
+    (from, to) = (line.word("two places"), line.word("two places"))
+    minutes = parse_minutes(line.rest())
+      else fail line.mistake("a trip takes from 1 to {week_minutes} minutes")
+    if from == to { fail line.mistake("a trip needs two different places") }
+    if times.any(time => time.from == from and time.to == to) {
+      fail line.mistake("the trip from {from} to {to} is already listed")
+    }
+
+    times.push(TravelTime { from, to, minutes })
+  }
+
+  TravelTable.new(times) catch e {
+    fail Mistake { line: none, message: "there's no travel time between Home and {e.place}" }
+  }
+}
+
+fn parse_minutes(word: Text?) -> TripMinutes? { TripMinutes.of(try (try word).to_int()) }
+
+// The plan tells people apart only by their names.
+fn new_name(week: Week, edit heading: Line) -> Text {
+  name = heading.word("a name")
+  if week.adults.any(adult => adult.name == name)
+      or week.children.any(child => child.name == name) {
+    fail heading.mistake("there's already someone called {name}")
+  }
+
+  name
+}
+
+fn finish(edit line: Line) {
+  if line.rest() is some(extra) { fail line.mistake("didn't expect `{extra}` at the end") }
+}
+
+fn read_visits(week: Week, edit line: Line) -> List<Visit> {
+  spans = line.spans()
+  place = line.place(week.travel)
+  spans.map(span => Visit { place, span })
+}
+
+fn clash(week: Week, line: Line, name: Str, visit: Visit, other: Visit) -> Mistake {
+  (here, there) = (week.travel.names[visit.place], week.travel.names[other.place])
+  line.mistake("{name} has no time for both {here}, {visit.span}, and {there}, {other.span}")
+}
+
+fn read_parent(week: Week, edit heading: Line, edit unread: List<Line>) -> Adult {
+  var parent = Adult { name: new_name(week, edit heading), role: :parent }
+  finish(edit heading)
+  loop {
+    var line = next_if(edit unread, ["work", "meeting"]) else return parent
+    visits = read_visits(week, edit line)
+
+    // A meeting takes the place of work, so each can only clash with its own kind.
+    is_work = line.keyword == "work"
+    booked = if is_work { parent.routine } else { parent.meetings.map(meeting => meeting.visit) }
+    for visit in visits {
+      if booked.first_where(each => not week.can_book_both(visit, each)) is some(other) {
+        fail clash(week, line, parent.name, visit, other)
+      }
+    }
+
+    if is_work {
+      finish(edit line)
+      parent.routine += visits
+      parent.offers += visits.map(visit => visit.span)
+    } else {
+      title = line.rest() else fail line.mistake("`meeting` needs a title")
+      parent.meetings += read_meetings(title, visits, edit unread)
+    }
+  }
+}
+
+fn read_meetings(title: Str, visits: [Visit], edit unread: List<Line>) -> List<Meeting> {
+  var meetings = visits.map(visit => Meeting { title, visit })
+  loop {
+    var line = next_if(edit unread, ["moves"]) else return meetings
+    windows = line.spans()
+    finish(edit line)
+    for edit meeting in meetings {
+      booked = meeting.visit.span
+      if windows.all(window => window.length() < booked.length()) {
+        fail line.mistake("{title} doesn't fit in these hours")
+      }
+
+      // A meeting that repeats stays on its own day.
+      meeting.windows += windows.filter(window => visits.size == 1 or window.day() == booked.day())
+    }
+  }
+}
+
+fn read_helper(week: Week, edit heading: Line, edit unread: List<Line>) -> Adult {
+  var helper = Adult { name: new_name(week, edit heading), role: :helper }
+  helper.routine = [Visit { place: heading.place(week.travel), span: whole_week }]
+  finish(edit heading)
+  loop {
+    var line = next_if(edit unread, ["offers"]) else return helper
+    helper.offers += line.spans()
+    finish(edit line)
+  }
+}
+
+fn read_child(week: Week, edit heading: Line, edit unread: List<Line>) -> Child {
+  var child = Child { name: new_name(week, edit heading) }
+  finish(edit heading)
+  loop {
+    var line = next_if(edit unread, ["attends"]) else return child
+    visits = read_visits(week, edit line)
+    caregiver = line.rest() else week.travel.names[visits[0].place]
+    for session in read_sessions(caregiver, visits, edit unread) {
+      for other in child.sessions {
+        if not week.travel.allows_both(session.visit, other.visit) {
+          fail clash(week, line, child.name, session.visit, other.visit)
+        }
+      }
+
+      child.sessions.push(session)
+    }
+  }
+}
+
+fn read_sessions(caregiver: Str, visits: [Visit], edit unread: List<Line>) -> List<Session> {
+  var sessions = visits.map(visit => Session { caregiver, visit, limit: visit.span })
+  loop {
+    var line = next_if(edit unread, ["extends"]) else return sessions
+    limits = line.spans()
+    finish(edit line)
+    for limit in limits {
+      edit session = sessions.first_where(each => limit.contains(each.visit.span))
+        else fail line.mistake("{limit} doesn't include that day's usual hours")
+      session.limit = Span {
+        start: min(limit.start, session.limit.start),
+        end: max(limit.end, session.limit.end),
+      }
+    }
+  }
+}

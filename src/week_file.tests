@@ -1,0 +1,79 @@
+const family = "travel Home School 10\ntravel Home Office 30\nchild Mia\nparent Ana\nparent Ben\n"
+
+// The first extra line is line 6.
+fn mistake_in(extra: Str) -> Text {
+  _ = parse(family + extra) catch e { return "{e.line else 0}: {e.message}" }
+  "none"
+}
+
+test "the example is read in full" {
+  week = parse(example)
+  [ana, ben, gran] = week.adults else panic("there are three adults")
+  [mia, leo] = week.children else panic("there are two children")
+  expect ana.routine.size == 5 and ana.meetings.map(meeting => meeting.windows.size) == [0, 2, 0]
+  expect ben.meetings[2].title == "Ward round" and "{ben.meetings[2].visit.span}" == "Fri 7:30–9:00"
+  expect gran.offers.size == 3 and week.travel.names[gran.routine[0].place] == "Cottage"
+  expect mia.sessions[0].caregiver == "School" and mia.sessions[5].caregiver == "Swimming class"
+  expect "{mia.sessions[4].limit}" == "Fri 8:45–15:15"
+    and "{leo.sessions[4].limit}" == "Fri 7:30–18:00"
+}
+
+test "a parent is free outside work and meetings, and a helper isn't until asked" {
+  week =
+    parse(family + "work Mon 9:00-10:00 Home\nmeeting Mon 11:00-12:00 Home Call\nhelper Gran Home")
+  expect [539, 540, 599, 600, 660, 720].map(minute => week.adults[1].is_free_at(minute))
+    == [true, false, false, true, false, true]
+  expect not week.adults[2].is_free_at(0)
+}
+
+test "a meeting that repeats moves only within its own day" {
+  week = parse(family + "meeting Mon,Tue 9:00-10:00 Home Call\nmoves Mon-Fri 9:00-12:00")
+  expect week.adults[1].meetings[1].windows.map(window => "{window}") == ["Tue 9:00–12:00"]
+}
+
+test "a calendar that already needs impossible travel is refused" {
+  expect mistake_in("meeting Mon 9:00-10:00 Home A\nmeeting Mon 10:29-11:00 Office B")
+    == "7: Ben has no time for both Office, Mon 10:29–11:00, and Home, Mon 9:00–10:00"
+  expect mistake_in("meeting Mon 9:00-10:00 Home A\nmeeting Mon 10:30-11:00 Office B") == "none"
+  expect mistake_in("meeting Mon 9:00-10:00 Home A\nmeeting Mon 9:30-11:00 Home B") == "none"
+  expect mistake_in("work Mon 9:00-12:00 Home\nwork Mon 12:00-17:00 Office")
+    .starts_with("7: Ben has no")
+  expect mistake_in("child Leo\nattends Mon 9:00-12:00 School\nattends Mon 11:00-13:00 School")
+    .starts_with("8: Leo has no")
+}
+
+test "each mistake is explained" {
+  for (extra, expected) in [
+    ("wrok Mon", "6: `wrok` isn't a word that a line can start with"),
+    ("offers Mon 9:00-10:00", "6: `offers` belongs under a helper"),
+    ("work Mon 9:00-10:00 Ofice", "6: Ofice isn't in the travel table"),
+    ("work Mon 9:00-10:00 Home maybe", "6: didn't expect `maybe` at the end"),
+    ("meeting Mon 9:00-10:00 Home", "6: `meeting` needs a title"),
+    ("meeting Mon 9:00-10:00 Home A\nmoves Tue 9:00-9:30", "7: A doesn't fit in these hours"),
+    ("child Ana", "6: there's already someone called Ana"),
+    ("helper Gran", "6: `helper` needs a place"),
+    ("travel Home Pool 0", "6: a trip takes from 1 to 10080 minutes"),
+    ("travel Home Home 5", "6: a trip needs two different places"),
+    ("travel Home School 5", "6: the trip from Home to School is already listed"),
+    ("travel School Pool 5", "0: there's no travel time between Home and Pool"),
+    ("parent Cy", "0: expected two parents, but found 3"),
+    (
+      "child Leo\nattends Mon 9:00-15:00 School\nextends Mon 15:00-18:00",
+      "8: Mon 15:00–18:00 doesn't include that day's usual hours",
+    ),
+  ] {
+    expect mistake_in(extra) == expected
+  }
+
+  expect parse("parent Ana\nparent Ben") fails Mistake {
+    message: "expected at least one child",
+    ..,
+  }
+}
+
+test "a damaged file is read or refused, and never crashes" (at: u16, cut: u8, inserted: Text) {
+  start = Int(at) % example.size
+  _ = parse(example[..start] + inserted + example[min(start + cut, example.size)..]) catch _ {
+    return
+  }
+}
