@@ -101,7 +101,12 @@ fn read_parent(week: Week, edit heading: Line, edit unread: List<Line>) -> Adult
 
     // A meeting takes the place of work, so each can only clash with its own kind.
     is_work = line.keyword == "work"
-    booked = if is_work { parent.routine } else { parent.meetings.map(meeting => meeting.visit) }
+    booked = if is_work {
+      copy parent.routine
+    } else {
+      parent.meetings.map(meeting => meeting.visit)
+    }
+
     for visit in visits {
       if booked.first_where(each => not week.can_book_both(visit, each)) is some(other) {
         fail clash(week, line, parent.name, visit, other)
