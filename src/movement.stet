@@ -47,10 +47,12 @@ pub fn drop_offs_and_pickups(roster: Roster) -> List<Stop> {
 
 // Cuts the roster's span at each moment when somebody might have something to decide.
 pub fn slices(roster: Roster, table: TravelTable) -> List<Span> {
-  var times: List<Minute> = [roster.span.start, roster.span.end]
+  var times: List<Int> = [roster.span.start, roster.span.end]
   for visit in roster.visits() {
-    away = visit.span.widened(table.minutes(home, visit.place), table.minutes(visit.place, home))
-    times.extend([away.start, visit.span.start, visit.span.end, away.end])
+    (there, back) = (table.minutes(home, visit.place), table.minutes(visit.place, home))
+    for edge in [visit.span.start, visit.span.end] {
+      times.extend([edge - there, edge, edge + back])
+    }
   }
 
   for adult in roster.adults {

@@ -36,8 +36,8 @@ pub fn rosters(week: Week) -> List<Roster> {
 // If no visit needs travel at some moment, everyone is either on a visit or can be at home then, so
 // no choice before that moment affects one after it.
 fn may_need_travel_at(minute: Int, visit: Visit, table: TravelTable) -> Bool {
-  0 <= visit.span.start - minute <= table.minutes(home, visit.place)
-    or 0 <= minute - visit.span.end <= table.minutes(visit.place, home)
+  (there, back) = (table.minutes(home, visit.place), table.minutes(visit.place, home))
+  [visit.span.start, visit.span.end].any(edge => edge - there <= minute <= edge + back)
 }
 
 pub fn Roster.visits(self) -> List<Visit> {

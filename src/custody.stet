@@ -1,0 +1,110 @@
+// What can happen to one child in one slice of time, once the adults have chosen their moves.
+import ./clock { Span }
+import ./travel { Place, TravelTable, Visit, home }
+
+pub type Custody =
+  // With whichever adult is there, if there is one.
+  | at_home
+  | attending(Place)
+  | out_with(adult: Size)
+  // On a trip that the child needs and that no adult makes. The search carries on as though
+  // somebody had, so that one problem doesn't hide the next.
+  | stranded(to: Place, arrival: Int)
+
+// What the search keeps as small as it can, most important first.
+pub data Cost is Ordered {
+  missed_trips: Int = 0,
+  uncovered_minutes: Int = 0,
+  // Time on the road or waiting about. It only decides between plans that cover equally well.
+  minutes_out: Int = 0,
+}
+
+pub fn Cost.plus(self, other: Cost) -> Cost {
+  Cost {
+    missed_trips: @missed_trips + other.missed_trips,
+    uncovered_minutes: @uncovered_minutes + other.uncovered_minutes,
+    minutes_out: @minutes_out + other.minutes_out,
+  }
+}
+
+pub fn Cost.minus(self, other: Cost) -> Cost {
+  Cost {
+    missed_trips: @missed_trips - other.missed_trips,
+    uncovered_minutes: @uncovered_minutes - other.uncovered_minutes,
+    minutes_out: @minutes_out - other.minutes_out,
+  }
+}
+
+// One adult's part in a slice. `from` is none if they were already on the road when it began.
+pub data Move { from: Place?, to: Place, is_free: Bool }
+
+pub fn Move.can_mind_at_home(self) -> Bool { @is_free and @from == some(home) and @to == home }
+
+fn Custody.place_at(self, now: Int, moves: [Move]) -> Place? {
+  match self {
+    :at_home => home
+    :attending(place) => place
+    :out_with(adult) => moves[adult].from
+    :stranded(to, arrival) => if arrival <= now { to } else { none }
+  }
+}
+
+pub fn first_custody(sessions: [Visit], now: Int, table: TravelTable) -> Custody {
+  first = sessions.first() else return :at_home
+  if first.span.start == now { return :attending(first.place) }
+  is_late = now + table.minutes(home, first.place) > first.span.start
+  if is_late { :stranded(to: first.place, arrival: first.span.start) } else { :at_home }
+}
+
+// Lists each custody that could follow this one for the slice, with what it would cost. There are
+// none if the adults' moves have led this one to a dead end.
+pub fn Custody.sequels(
+  self,
+  slice: Span,
+  moves: [Move],
+  sessions: [Visit],
+  table: TravelTable,
+) -> List<(Custody, Cost)> {
+  (now, minutes) = (slice.start, slice.length())
+  place = @place_at(now, moves)
+  next = sessions.first_where(session => session.span.end > now)
+  if next is some(session) and session.span.start <= now {
+    return if place == some(session.place) { [(:attending(session.place), Cost {})] } else { [] }
+  }
+
+  if self is :out_with(adult) and place != some(home) {
+    return if moves[adult].is_free { [(self, Cost { minutes_out: minutes })] } else { [] }
+  }
+
+  here = place else return [(self, Cost { uncovered_minutes: minutes })]
+
+  // The child is at home, or has just come out of a session, so they can change hands.
+  var sequels = List<(Custody, Cost)>()
+  if here == home {
+    is_minded = moves.any(move => move.can_mind_at_home())
+    sequels.push((:at_home, Cost { uncovered_minutes: if is_minded { 0 } else { minutes } }))
+  }
+
+  for adult, move in moves {
+    if move.is_free and move.from == place and not move.can_mind_at_home() {
+      sequels.push((:out_with(adult), Cost { minutes_out: minutes }))
+    }
+  }
+
+  if needed_trip(here, now, next, table) is some(trip) {
+    sequels.push((trip, Cost { missed_trips: 1, uncovered_minutes: minutes }))
+  }
+
+  sequels
+}
+
+// The trip that the child has to begin now, if there is one.
+fn needed_trip(here: Place, now: Int, next: Visit?, table: TravelTable) -> Custody? {
+  back_home = now + table.minutes(here, home)
+  if next is some(session)
+      and back_home + table.minutes(home, session.place) >= session.span.start {
+    return :stranded(to: session.place, arrival: session.span.start)
+  }
+
+  if here == home { none } else { :stranded(to: home, arrival: back_home) }
+}

@@ -1,0 +1,25 @@
+// Families for other modules' tests.
+import ./week { Week }
+import ./week_file
+
+pub const town = """
+  travel Home School 10
+  travel Home Nursery 15
+  travel Home Office 30
+  travel Home Cottage 20
+  travel School Nursery 10
+  travel School Office 25
+  travel Nursery Office 20
+  """
+
+pub const mia = "child Mia\nattends Mon 8:00-15:00 School"
+pub const office_day = "work Mon 9:00-17:00 Office"
+pub const fixed_day = "meeting Mon 9:00-17:00 Office Conference"
+
+pub fn family_text(ana: Str, ben: Str, others: Str = mia) -> Text {
+  "{town}\nparent Ana\n{ana}\nparent Ben\n{ben}\n{others}\n"
+}
+
+pub fn family(ana: Str, ben: Str, others: Str = mia) -> Week {
+  week_file.parse(family_text(ana, ben, others))
+}
