@@ -1,5 +1,5 @@
 // What can happen to one child in one slice of time, once the adults have chosen their moves.
-import ./clock { Span }
+import ./clock { Span, week_minutes }
 import ./travel { Place, TravelTable, Visit, home }
 
 pub type Custody =
@@ -98,13 +98,16 @@ pub fn Custody.sequels(
   sequels
 }
 
-// The trip that the child has to begin now, if there is one.
+// The trip that the child has to begin now, if there is one. Even with no adult it takes its full
+// time, so that a gap is never shown as shorter than it is.
 fn needed_trip(here: Place, now: Int, next: Visit?, table: TravelTable) -> Custody? {
   back_home = now + table.minutes(here, home)
   if next is some(session)
       and back_home + table.minutes(home, session.place) >= session.span.start {
+    if now + table.minutes(here, session.place) > session.span.start { return none }
     return :stranded(to: session.place, arrival: session.span.start)
   }
 
+  if back_home > week_minutes { return :stranded(to: here, arrival: week_minutes) }
   if here == home { none } else { :stranded(to: home, arrival: back_home) }
 }

@@ -1,0 +1,98 @@
+// Turns the search's steps into each adult's route and each child's care.
+import ./clock { span_in_week }
+import ./plan { Care, Caregiver }
+import ./route { Leg }
+import ./search { Step }
+import ./travel { Place, home }
+import ./week { Child }
+
+// The legs of someone who is on the road until `arrival`, and then stays for the rest of the step.
+fn legs_in(step: Step, from: Place, to: Place, arrival: Int) -> List<Leg> {
+  (start, end) = (step.slice.start, step.slice.end)
+  var legs = List<Leg>()
+  if span_in_week(start, min(arrival, end)) is some(span) { legs.push(Leg { from, to, span }) }
+  if span_in_week(max(arrival, start), end) is some(span) { legs.push(Leg { from: to, to, span }) }
+  legs
+}
+
+// Lists the adult's legs in each step.
+fn legs_by_step(steps: [Step], adult: Size) -> List<List<Leg>> {
+  var legs = List<List<Leg>>(), from = home
+  for step in steps {
+    from = step.moves[adult].from else from
+    legs.push(legs_in(step, from, step.positions[adult].place, step.positions[adult].arrival))
+  }
+
+  legs
+}
+
+fn continues(last: Leg, next: Leg) -> Bool { last.from == next.from and last.to == next.to }
+
+pub fn route_of(steps: [Step], adult: Size) -> List<Leg> {
+  var legs = List<Leg>()
+  for leg in legs_by_step(steps, adult).flat_map(each => each) {
+    if legs.last() is some(last) and continues(last, leg) {
+      legs[legs.size - 1].span.end = leg.span.end
+    } else {
+      legs.push(leg)
+    }
+  }
+
+  legs
+}
+
+pub fn care_of(steps: [Step], index: Size, child: Child) -> List<Care> {
+  adults = List.filled_by(steps[0].moves.size, adult => legs_by_step(steps, adult))
+  var care = List<Care>()
+  for at, step in steps {
+    now = step.slice.start
+    match step.children[index] {
+      :at_home => {
+        caregiver = minder(steps[at..], care.last()?.caregiver)
+        add(edit care, legs_in(step, home, home, now), caregiver)
+      }
+      :attending(place) => {
+        session = child.sessions.find_where(each => each.visit.span.has(now))
+          else panic("a child attends only during a session")
+        add(edit care, legs_in(step, place, place, now), :session(session))
+      }
+      :out_with(adult) => add(edit care, adults[adult][at], :adult(adult))
+      :stranded(to, arrival) => {
+        is_under_way = at > 0 and steps[at - 1].children[index] == step.children[index]
+
+        // A child who couldn't come from home in time was there when the week began.
+        from =
+          care.last().map(last => if is_under_way { last.leg.from } else { last.leg.to }) else to
+        add(edit care, legs_in(step, from, to, arrival), :nobody)
+      }
+    }
+  }
+
+  care
+}
+
+fn add(edit care: List<Care>, legs: [Leg], caregiver: Caregiver) {
+  for leg in legs {
+    if care.last() is some(last) and last.caregiver == caregiver and continues(last.leg, leg) {
+      care[care.size - 1].leg.span.end = leg.span.end
+    } else {
+      care.push(Care { leg, caregiver })
+    }
+  }
+}
+
+// Names who has a child at home in the first of these steps. To keep handoffs few, that's whoever
+// has them already, or else the adult who can stay the longest.
+fn minder(steps: [Step], current: Caregiver?) -> Caregiver {
+  if current is some(:adult(adult)) and steps[0].moves[adult].can_mind_at_home() {
+    return :adult(adult)
+  }
+
+  var best = Caregiver.nobody, longest = 0
+  for adult in 0..steps[0].moves.size {
+    stay = steps.find_where(step => not step.moves[adult].can_mind_at_home()) else steps.size
+    if stay > longest { (best, longest) = (:adult(adult), stay) }
+  }
+
+  best
+}

@@ -1,0 +1,42 @@
+// Plans a whole week.
+import ./legs
+import ./plan { Care, Plan }
+import ./roster { Roster }
+import ./search { Step }
+import ./travel { TravelTable }
+import ./week { Week }
+
+// Weighing a fix means planning many weeks that differ by a day or two, so a planner remembers the
+// rosters that it has searched.
+pub type Planner { table: TravelTable, searched: Map<Roster, List<Step>> }
+
+pub fn Planner.new(table: TravelTable) -> Planner { Planner { table, searched: Map() } }
+
+fn Planner.steps(edit self, week: Week) -> List<Step> {
+  require week.travel == @table
+
+  var steps = List<Step>()
+  for part in roster.rosters(week) {
+    steps.extend(@searched.get_or_insert_by(part, () => search.best_steps(part, week.travel)))
+  }
+
+  steps
+}
+
+fn care_in(steps: [Step], week: Week) -> List<List<Care>> {
+  List.filled_by(week.children.size, child => legs.care_of(steps, child, week.children[child]))
+}
+
+// Each child's care in the plan that `plan_for` would make, without the time that an audit takes.
+pub fn Planner.preview(edit self, week: Week) -> List<List<Care>> { care_in(@steps(week), week) }
+
+pub fn plan_for(week: Week) -> Plan {
+  claim result.week == week
+
+  var planner = Planner.new(week.travel)
+  steps = planner.steps(week)
+  routes = List.filled_by(week.adults.size, adult => legs.route_of(steps, adult))
+  Plan.audit(week, routes, care_in(steps, week)) catch flaw {
+    panic("the search made a bad plan: {flaw}")
+  }
+}

@@ -1,0 +1,60 @@
+import ./clock
+import ./families { family, fixed_day, mia }
+import ./small_world { awkward_week }
+
+fn monday_care(week: Week) -> List<Text> {
+  plan_for(week).care[0].map(care => "{clock.time_text(care.leg.span.start)} {care.caregiver}")
+}
+
+test "a child is handed from parent to school to parent" {
+  week = family("meeting Mon 6:00-14:00 Office Early", "meeting Mon 10:00-20:00 Office Late")
+  expect monday_care(week)
+    == ["0:00 adult(1)", "7:50 adult(1)", "8:00 session(0)", "15:00 adult(0)", "15:10 adult(0)"]
+}
+
+test "a gap lasts until a parent can be home" {
+  expect monday_care(family(fixed_day, fixed_day)).last_items(3)
+    == ["15:00 nobody", "15:10 nobody", "17:30 adult(0)"]
+}
+
+test "one minute decides whether a pickup can be made" {
+  end = each("14:35", "14:36")
+  week = family("meeting Mon 9:00-{end} Office Review", fixed_day)
+  expect plan_for(week).is_covered() == (end == "14:35")
+}
+
+test "a parent who works from home isn't looking after anyone" {
+  expect not plan_for(family("work Mon 9:00-17:00 Home", fixed_day, "child Leo")).is_covered()
+}
+
+test "a club straight after school needs no adult" {
+  week = family(fixed_day, fixed_day, "{mia}\nattends Mon 15:00-17:25 School Chess club")
+  expect plan_for(week).is_covered()
+}
+
+test "every week gets a plan, in which nobody leaves work but for a meeting" (seed: u64) {
+  made = plan_for(awkward_week(seed))
+  for index, adult in made.week.adults {
+    longest = made.week.travel.longest_trip()
+    away = adult.meetings.map(meeting => meeting.visit.span.widened(longest, longest))
+    for usual in adult.routine {
+      for span in usual.span.without(away) {
+        expect made.routes[index].any(leg => leg.includes(travel.Visit {
+          place: usual.place,
+          span,
+        }))
+      }
+    }
+  }
+}
+
+test "a session too near either end of the week to travel is a gap" {
+  hours = each("Mon 0:05-1:00", "Sun 22:00-23:55")
+  busy = "work Mon-Sun 0:00-24:00 Office"
+  expect not plan_for(family(busy, busy, "child Mia\nattends {hours} School")).is_covered()
+}
+
+test "a missed drop-off starts when the child would have to leave home" {
+  week = family("work Mon 7:00-7:55 Home", "work Mon 6:00-9:00 Office")
+  expect monday_care(week)[1..4] == ["7:00 nobody", "7:50 nobody", "8:00 session(0)"]
+}
