@@ -1,0 +1,116 @@
+// An exhaustive model of whether a week can be covered. It steps an hour at a time, and lets every
+// adult stay or set out for anywhere at every step, so it shares none of the search's shortcuts.
+import ./planner { plan_for }
+import ./small_world { generated_week, hours }
+import ./travel { Visit, home }
+import ./week { Adult, Week }
+
+// Someone who is `hours_left` from a place. A child also has an escort, when away from home.
+data Spot { place: Size, hours_left: Int = 0, escort: Int? = none }
+
+fn is_on(visit: Visit, hour: Int) -> Bool { visit.span.start <= hour * 60 < visit.span.end }
+
+fn is_busy(adult: Adult, hour: Int) -> Bool {
+  adult.meetings.any(meeting => is_on(meeting.visit, hour)) or workplace(adult, hour) is not none
+}
+
+fn workplace(adult: Adult, hour: Int) -> Size? {
+  if adult.released.any(span => span.start <= hour * 60 < span.end) { return none }
+  adult.routine.first_where(visit => is_on(visit, hour))?.place
+}
+
+fn required_place(week: Week, adult: Adult, hour: Int) -> Size? {
+  meetings = adult.meetings.map(meeting => meeting.visit)
+  if meetings.first_where(each => is_on(each, hour)) is some(current) { return current.place }
+  desk = try workplace(adult, hour)
+  rows = week.travel.rows
+  is_on_the_way = meetings.any(each => {
+    each.span.start - rows[desk][each.place] <= hour * 60 < each.span.end + rows[each.place][desk]
+  })
+
+  if is_on_the_way { none } else { desk }
+}
+
+fn adult_choices(week: Week, adult: Adult, spot: Spot, hour: Int) -> List<Spot> {
+  if required_place(week, adult, hour) is some(place) {
+    return if spot == Spot { place } { [spot] } else { [] }
+  }
+
+  if spot.hours_left > 0 { return [spot] }
+  List.filled_by(3, to => Spot { place: to, hours_left: week.travel.rows[spot.place][to] / 60 })
+}
+
+// `before` and `during` begin with the adults' spots, before and after they chose for this hour.
+fn child_choices(
+  week: Week,
+  person: Size,
+  before: [Spot],
+  during: [Spot],
+  hour: Int,
+) -> List<Spot> {
+  spot = before[person]
+  sessions = week.children[person - week.adults.size].sessions
+  if sessions.first_where(each => is_on(each.visit, hour)) is some(session) {
+    is_there = spot.hours_left == 0 and spot.place == session.visit.place
+    return if is_there { [Spot { place: spot.place }] } else { [] }
+  }
+
+  var choices = List<Spot>()
+  can_change_hands = spot.hours_left == 0 and (spot.place == home or spot.escort is none)
+  for index, adult in week.adults {
+    can_take = can_change_hands and before[index] == Spot { place: spot.place }
+    if not is_busy(adult, hour) and (can_take or spot.escort == some(index)) {
+      choices.push(Spot { ..during[index], escort: index })
+    }
+  }
+
+  choices
+}
+
+fn can_be_covered(week: Week) -> Bool {
+  people = week.adults.size + week.children.size
+  var states = Set<List<Spot>>()
+  states.add(List.filled(people, Spot { place: home }))
+  for hour in 0..hours {
+    var next = Set<List<Spot>>()
+    for before in states {
+      var partial: List<List<Spot>> = [[]]
+      for person in 0..people {
+        partial = partial.flat_map(during => {
+          choices = if person >= week.adults.size {
+            child_choices(week, person, before, during, hour)
+          } else if hour == 0 and workplace(week.adults[person], 0) is some(place) {
+            List.filled(1, Spot { place })  // A helper wakes up at their own place.
+          } else {
+            adult_choices(week, week.adults[person], before[person], hour)
+          }
+
+          choices.map(choice => during + [choice])
+        })
+      }
+
+      for during in partial {
+        next.add(during.map(spot => Spot { ..spot, hours_left: max(spot.hours_left - 1, 0) }))
+      }
+    }
+
+    states = next
+  }
+
+  not states.is_empty()
+}
+
+test "a week is called covered exactly when the model can cover it" {
+  set_time_limit(120s)
+  var covered = 0
+  for seed in 0..600 {
+    var week = generated_week(u64(seed), 0, [60, 120])
+    if seed % 2 == 0 { week.adults[2].released = week.adults[2].offers }
+    is_possible = can_be_covered(week)
+    expect (seed, plan_for(week).is_covered()) == (seed, is_possible)
+    if is_possible { covered += 1 }
+  }
+
+  // Both answers have to be common, or this shows little.
+  expect 100 < covered < 500
+}
