@@ -1,4 +1,5 @@
 // Families for other modules' tests.
+import ./clock { Span }
 import ./week { Week }
 import ./week_file
 
@@ -23,3 +24,6 @@ pub fn family_text(ana: Str, ben: Str, others: Str = mia) -> Text {
 pub fn family(ana: Str, ben: Str, others: Str = mia) -> Week {
   week_file.parse(family_text(ana, ben, others))
 }
+
+// Whole hours on Monday.
+pub fn hours(start: Int, end: Int) -> Span { Span { start: start * 60, end: end * 60 } }

@@ -1,0 +1,145 @@
+// The changes that a fix is made of, and the limits on them.
+import ./clock { Span }
+import ./travel { TravelTable, Visit }
+import ./week { Adult, Child, Meeting, Session, Week }
+
+pub type Change =
+  // A parent gives up some work, or a helper is asked.
+  | release(adult: Size, span: Span)
+  | move(adult: Size, meeting: Size, span: Span)
+  | extend(child: Size, session: Size, span: Span)
+
+// The tally: how much work a parent has given up, or how long a helper has been asked for.
+pub fn minutes_given(adult: Adult) -> Int { adult.released.sum(span => span.end - span.start) }
+
+// Returns none if the change isn't allowed.
+pub fn applied(take week: Week, change: Change) -> Week? {
+  claim if result is some(after) { is_within_limits(old week, after) }
+
+  // A tally grows by just the time that's released, and only for that adult.
+  claim if result is some(after) {
+    every index, adult in (old week).adults {
+      minutes_given(after.adults[index]) == minutes_given(adult) + released_by(change, index)
+    }
+  }
+
+  match change {
+    :release(adult, span) => week.adults[adult] = try released(week.adults[adult], span)
+    :move(adult, meeting, span) =>
+      week.adults[adult] = try moved(week.adults[adult], meeting, span, week.travel)
+    :extend(child, session, span) =>
+      week.children[child] = try extended(week.children[child], session, span, week.travel)
+  }
+
+  week
+}
+
+pub fn all_applied(week: Week, changes: [Change]) -> Week? {
+  var result = copy week
+  for change in changes { result = try applied(result, change) }
+  result
+}
+
+fn released(adult: Adult, span: Span) -> Adult? {
+  claim if result is some(after) { is_fair_to(adult, after) }
+
+  // Each minute that joins the tally was a working minute, and wasn't in it already.
+  claim if result is not none {
+    every minute in span.start..span.end {
+      (any visit in adult.routine { visit.span.start <= minute < visit.span.end })
+        and not includes(adult.released, minute)
+    }
+  }
+
+  is_offered = every minute in span.start..span.end {
+    adult.offers.any(offer => offer.has(minute))
+      and adult.routine.any(visit => visit.span.has(minute))
+  }
+
+  if not is_offered or adult.released.any(earlier => earlier.overlaps(span)) { return none }
+  if adult.meetings.any(meeting => meeting.visit.span.overlaps(span)) { return none }
+  Adult { ..adult, released: adult.released + [span] }
+}
+
+fn moved(adult: Adult, index: Size, span: Span, table: TravelTable) -> Adult? {
+  claim if result is some(after) {
+    is_fair_to(adult, after) and after.released == adult.released
+  }
+
+  meeting = adult.meetings[index]
+  visit = Visit { ..meeting.visit, span }
+  is_allowed = meeting.windows.any(window => window.contains(span))
+    and span.length() == meeting.visit.span.length()
+    and not adult.released.any(time_off => time_off.overlaps(span))
+    and every at, other in adult.meetings { at == index or table.allows_both(visit, other.visit) }
+  if not is_allowed { return none }
+
+  var after = adult
+  after.meetings[index].visit = visit
+  after
+}
+
+fn extended(child: Child, index: Size, span: Span, table: TravelTable) -> Child? {
+  claim if result is some(after) { keeps_sessions(child, after) }
+
+  session = child.sessions[index]
+  visit = Visit { ..session.visit, span }
+  is_allowed = session.limit.contains(span)
+    and span.contains(session.visit.span)
+    and every at, other in child.sessions { at == index or table.allows_both(visit, other.visit) }
+  if not is_allowed { return none }
+
+  var after = child
+  after.sessions[index].visit = visit
+  after
+}
+
+spec fn released_by(change: Change, index: Int) -> Int {
+  if change is :release(adult, span) and adult == index { span.end - span.start } else { 0 }
+}
+
+spec fn includes(spans: [Span], minute: Int) -> Bool {
+  any span in spans { span.start <= minute < span.end }
+}
+
+spec fn is_within_limits(before: Week, after: Week) -> Bool {
+  after.travel == before.travel
+    and after.adults.size == before.adults.size
+    and after.children.size == before.children.size
+    and (every index, adult in before.adults { is_fair_to(adult, after.adults[index]) })
+    and (every index, child in before.children { keeps_sessions(child, after.children[index]) })
+}
+
+// No meeting is lost, and nobody is asked for a minute that they didn't offer.
+spec fn is_fair_to(before: Adult, after: Adult) -> Bool {
+  after == Adult { ..before, released: after.released, meetings: after.meetings }
+    and after.meetings.size == before.meetings.size
+    and (every index, meeting in before.meetings { is_kept(meeting, after.meetings[index]) })
+    and every minute: Int {
+      if includes(after.released, minute) {
+        includes(before.released, minute) or includes(before.offers, minute)
+      }
+    }
+}
+
+// A meeting stays as it was, or moves whole into one of its windows. A fixed meeting has none.
+spec fn is_kept(before: Meeting, after: Meeting) -> Bool {
+  (was, now) = (before.visit.span, after.visit.span)
+  after.windows == before.windows
+    and after.visit.place == before.visit.place
+    and now.end - now.start == was.end - was.start
+    and (now == was
+      or any window in before.windows { window.start <= now.start and now.end <= window.end })
+}
+
+spec fn keeps_sessions(before: Child, after: Child) -> Bool {
+  after.sessions.size == before.sessions.size
+    and every index, session in before.sessions { only_grows(session, after.sessions[index]) }
+}
+
+spec fn only_grows(before: Session, after: Session) -> Bool {
+  (was, now, limit) = (before.visit.span, after.visit.span, before.limit)
+  after.limit == limit
+    and after.visit.place == before.visit.place
+    and (now == was or (limit.start <= now.start <= was.start and was.end <= now.end <= limit.end))
+}
