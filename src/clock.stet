@@ -66,12 +66,19 @@ pub fn Span.without(self, holes: [Span]) -> List<Span> {
   pieces
 }
 
+// The time at which it ends, with the day if that would be in doubt.
+pub fn Span.end_text(self) -> Text {
+  if @length() < day_minutes { return time_text(@end) }
+  if @end == week_minutes {
+    "Sun 24:00"
+  } else {
+    "{Day.all[@end / day_minutes].short} {time_text(@end)}"
+  }
+}
+
 // As in "Tue 15:15–17:30".
 pub Span is Shown {
-  fn text(self) -> Text {
-    end_day = if @length() >= day_minutes { "{Day.all[@end / day_minutes % 7].short} " } else { "" }
-    "{@day().short} {time_text(@start)}–{end_day}{time_text(@end)}"
-  }
+  fn text(self) -> Text { "{@day().short} {time_text(@start)}–{@end_text()}" }
 }
 
 // The time of day, as in "8:05".
