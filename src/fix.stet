@@ -5,13 +5,13 @@ import ./week { Week }
 // What a fix leaves undone and what it costs, most important first. Less is better.
 pub data Merit is Ordered {
   // Minutes of the problem that remain, plus any that the fix uncovers.
-  unsolved_minutes: Int,
-  work_minutes: Int,
+  unsolved_minutes: Int = 0,
+  work_minutes: Int = 0,
   // In the whole week, once the fix is made.
-  uncovered_minutes: Int,
-  helper_minutes: Int,
-  extra_care_minutes: Int,
-  moved_meetings: Int,
+  uncovered_minutes: Int = 0,
+  helper_minutes: Int = 0,
+  extra_care_minutes: Int = 0,
+  moved_meetings: Int = 0,
 }
 
 pub data Fix {
@@ -23,6 +23,8 @@ pub data Fix {
   opened_minutes: Int = 0,
   other_problems_solved: Int = 0,
 }
+
+pub fn Fix.minutes_left(self) -> Int { @merit.unsolved_minutes - @opened_minutes }
 
 fn given_up_so_far(fix: Fix, week: Week) -> Int {
   if fix.parent is some(parent) { change.minutes_given(week.adults[parent]) } else { 0 }

@@ -1,16 +1,7 @@
 import ./families { family, hours, office_day }
 
 fn time_off(parent: Size, work_minutes: Int, unsolved_minutes: Int = 0) -> Fix {
-  merit = Merit {
-    unsolved_minutes,
-    work_minutes,
-    uncovered_minutes: 0,
-    helper_minutes: 0,
-    extra_care_minutes: 0,
-    moved_meetings: 0,
-  }
-
-  Fix { changes: [], merit, parent }
+  Fix { changes: [], merit: Merit { unsolved_minutes, work_minutes }, parent }
 }
 
 test "the tally breaks a tie, and nothing else" {

@@ -1,5 +1,7 @@
 // Puts problems and fixes into words.
-import ./clock { time_text }
+import ./change { Change }
+import ./clock { length_text, time_text }
+import ./fix { Fix }
 import ./problem { Problem }
 import ./route { Leg }
 import ./travel { home }
@@ -45,5 +47,54 @@ fn need(week: Week, leg: Leg, names: Str, is_first: Bool) -> Text {
     "be with {names} at {to} from {start} until {end}"
   } else {
     "be at {to} until {end}"
+  }
+}
+
+// `week` is as it was before the fix.
+pub fn fix_sentence(week: Week, fix: Fix) -> Text {
+  fix.changes.map(change => change_sentence(week, change)).join(" ")
+}
+
+fn change_sentence(week: Week, change: Change) -> Text {
+  match change {
+    :release(adult, span) => match week.adults[adult].role {
+      :parent => "{week.adults[adult].name} takes {span} off work."
+      :helper => "Ask {week.adults[adult].name} for {span}, travel included."
+    }
+    :move(adult, index, span) => {
+      meeting = week.adults[adult].meetings[index]
+      was = "{meeting.visit.span.day().short} {time_text(meeting.visit.span.start)}"
+      "{week.adults[adult].name} moves {meeting.title} from {was} to {span}."
+    }
+    :extend(child, index, span) => {
+      session = week.children[child].sessions[index]
+      hours = if span.start < session.visit.span.start {
+        "start at {time_text(span.start)}"
+      } else {
+        "end at {span.end_text()}"
+      }
+
+      "Extend {week.children[child].name}'s {span.day().title} at {session.caregiver} to {hours}."
+    }
+  }
+}
+
+pub fn fix_effects(week: Week, problem: Problem, fix: Fix) -> Text {
+  between_them = if problem.children.size > 1 { " between them" } else { "" }
+  var effects = if fix.minutes_left() == 0 {
+    "Solves this"
+  } else {
+    "Leaves {length_text(fix.minutes_left())} uncovered{between_them}"
+  }
+
+  if fix.other_problems_solved > 0 { effects.add(" · solves {fix.other_problems_solved} more") }
+  if fix.opened_minutes > 0 {
+    effects.add(" · uncovers another {length_text(fix.opened_minutes)}")
+  }
+
+  if fix.parent is some(parent) and fix.merit.work_minutes > 0 {
+    effects + " · {week.adults[parent].name} gives up {length_text(fix.merit.work_minutes)}"
+  } else {
+    effects + " · no work given up"
   }
 }

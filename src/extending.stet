@@ -1,0 +1,43 @@
+// Fixes that start a session earlier, or end it later.
+import ./change { Change }
+import ./clock { Span }
+import ./fix { Fix }
+import ./trial { Trial }
+
+// Extensions are booked in steps of this many minutes, or right up to the limit.
+const step = 5
+
+// Every child's sessions are tried, since moving one pickup may free an adult for another.
+pub fn fixes(edit trial: Trial, near: Span) -> List<Fix> {
+  var found = List<Fix>()
+  for child, each in copy trial.week.children {
+    for index, session in each.sessions {
+      (booked, limit) = (session.visit.span, session.limit)
+      earlier = amounts(booked.start - limit.start).map(extra => booked.widened(extra, 0))
+      later = amounts(limit.end - booked.end).map(extra => booked.widened(0, extra))
+      for (edge, spans) in [(booked.start, earlier), (booked.end, later)] {
+        if not near.start <= edge <= near.end { continue }
+        changes = spans.map(span => Change.extend(child, index, span))
+        if first_best(edit trial, changes) is some(fix) { found.push(fix) }
+      }
+    }
+  }
+
+  found
+}
+
+fn amounts(most: Size) -> List<Size> {
+  List.filled_by(most.ceil_div(step), index => min((index + 1) * step, most))
+}
+
+// A longer extension isn't always better, as it moves the pickup, so each is tried in turn.
+fn first_best(edit trial: Trial, changes: [Change]) -> Fix? {
+  var tried = List<Fix>()
+  for each in changes {
+    outcome = trial.outcome([each]) else continue
+    if outcome.fix.merit.unsolved_minutes == 0 { return outcome.fix }
+    tried.push(outcome.fix)
+  }
+
+  tried.min_by(fix => fix.merit)
+}

@@ -1,0 +1,24 @@
+// Gathers the fixes for one problem.
+import ./extending
+import ./fix { Fix, is_fair_order, ranked }
+import ./problem { Problem }
+import ./trial { Trial, uncovered_minutes }
+import ./week { Week }
+
+// Returns the best first.
+pub fn fixes_for(week: Week, problem: Problem) -> List<Fix> {
+  claim is_fair_order(result, week)
+
+  // An adult may need two trips on each side: one for another child, and one to or from work.
+  margin = 2 * week.travel.longest_trip()
+  near = problem.span().widened(margin, margin)
+
+  var trial = Trial.new(week, problem)
+  var found = extending.fixes(edit trial, near)
+  found.retain(fix => trial.is_progress(fix))
+
+  // When two children need the same adult, the plan may send a freed one to the other child. Such a
+  // fix is still a step forward, so it's offered if there's nothing better.
+  direct = found.filter(fix => fix.minutes_left() < uncovered_minutes([problem]))
+  ranked(if direct.is_empty() { found } else { direct }, week)
+}

@@ -1,0 +1,82 @@
+// Judges changes by making them to a copy of the week, and planning that.
+import ./change { Change }
+import ./fix { Fix, Merit }
+import ./planner { Planner }
+import ./problem { Problem, problems_in }
+import ./week { Week }
+
+// Tries changes against one problem. `before` is all of the week's problems, as it stands.
+pub type Trial {
+  pub readonly week: Week,
+  pub readonly problem: Problem,
+  before: List<Problem>,
+  planner: Planner,
+}
+
+pub data Outcome {
+  fix: Fix,
+  // Like the fix's unsolved minutes, but counting every child during the problem. An adult who is
+  // freed for one pickup can often make a brother's or a sister's too.
+  unsolved_for_all: Int,
+}
+
+pub fn Outcome.shortfall(self) -> (Int, Int) { (@fix.merit.unsolved_minutes, @unsolved_for_all) }
+
+pub fn Trial.new(week: Week, problem: Problem) -> Trial {
+  var planner = Planner.new(week.travel)
+  before = problems_in(planner.preview(week))
+  Trial { week, problem, before, planner }
+}
+
+// Returns none if the changes aren't allowed.
+pub fn Trial.outcome(edit self, changes: [Change]) -> Outcome? {
+  after = problems_in(@planner.preview(try change.all_applied(@week, changes)))
+  opened_minutes = after.sum(new => uncovered_minutes([new]) - minutes_also_in(@before, new))
+  merit = Merit {
+    unsolved_minutes: minutes_also_in(after, @problem) + opened_minutes,
+    uncovered_minutes: uncovered_minutes(after),
+  }
+
+  solved = @before.count(other => other != @problem and minutes_also_in(after, other) == 0)
+  var fix = Fix { changes, merit, opened_minutes, other_problems_solved: solved }
+  for each in changes { add_cost(edit fix, each, @week) }
+
+  during = after.sum(each => each.children.size * each.span().shared_minutes(@problem.span()))
+  Outcome { fix, unsolved_for_all: during + opened_minutes }
+}
+
+// Only fixes that leave less of the week uncovered are offered, so choosing can't go round in
+// circles.
+pub fn Trial.is_progress(self, fix: Fix) -> Bool {
+  fix.merit.uncovered_minutes < uncovered_minutes(@before)
+}
+
+// Each child's minutes count separately.
+pub fn uncovered_minutes(problems: [Problem]) -> Int {
+  problems.sum(each => each.children.size * each.span().length())
+}
+
+fn minutes_also_in(problems: [Problem], one: Problem) -> Int {
+  problems.sum(other => {
+    other.children.count(child => one.children.has(child)) * other.span().shared_minutes(one.span())
+  })
+}
+
+fn add_cost(edit fix: Fix, made: Change, week: Week) {
+  match made {
+    :release(adult, span) if week.adults[adult].role is :helper =>
+      fix.merit.helper_minutes += span.length()
+    :release(adult, span) => {
+      fix.parent = adult
+      fix.merit.work_minutes += span.length()
+    }
+    :move(adult, _, _) => {
+      fix.parent = adult
+      fix.merit.moved_meetings += 1
+    }
+    :extend(child, session, span) => {
+      booked = week.children[child].sessions[session].visit.span
+      fix.merit.extra_care_minutes += span.length() - booked.length()
+    }
+  }
+}
