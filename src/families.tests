@@ -25,5 +25,5 @@ pub fn family(ana: Str, ben: Str, others: Str = mia) -> Week {
   week_file.parse(family_text(ana, ben, others))
 }
 
-// Whole hours on Monday.
+// Whole hours since the week began.
 pub fn hours(start: Int, end: Int) -> Span { Span { start: start * 60, end: end * 60 } }

@@ -1,6 +1,7 @@
 // Gathers the fixes for one problem.
 import ./extending
 import ./fix { Fix, is_fair_order, ranked }
+import ./freeing
 import ./problem { Problem }
 import ./trial { Trial, uncovered_minutes }
 import ./week { Week }
@@ -16,6 +17,9 @@ pub fn fixes_for(week: Week, problem: Problem) -> List<Fix> {
   var trial = Trial.new(week, problem)
   var found = extending.fixes(edit trial, near)
   found.retain(fix => trial.is_progress(fix))
+  for adult in 0..week.adults.size {
+    if freeing.best_fix(edit trial, adult, near) is some(fix) { found.push(fix) }
+  }
 
   // When two children need the same adult, the plan may send a freed one to the other child. Such a
   // fix is still a step forward, so it's offered if there's nothing better.

@@ -1,5 +1,5 @@
 import ./change
-import ./families { family, fixed_day, mia }
+import ./families { family, fixed_day, hours, mia, office_day }
 import ./planner { plan_for }
 import ./small_world { awkward_week }
 import ./wording
@@ -28,6 +28,50 @@ test "a fix that only helps says what it leaves" {
   expect offered(family(fixed_day, fixed_day, "{mia}\nextends Mon 8:00-16:02")) == [
     "Extend Mia's Monday at School to end at 16:02. Leaves 1 h 28 min uncovered · no work given up",
   ]
+}
+
+test "a parent gives up only the work that the pickup needs, with the trip" {
+  expect offered(family(office_day, fixed_day))
+    == ["Ana takes Mon 14:35–17:00 off work. Solves this · Ana gives up 2 h 25 min"]
+}
+
+test "a parent goes back to work once the other is home" {
+  expect offered(family("work Mon 9:00-18:00 Home", "meeting Mon 9:00-15:30 Office Board"))
+    == ["Ana takes Mon 14:50–16:00 off work. Solves this · Ana gives up 1 h 10 min"]
+}
+
+test "a helper is asked from door to door" {
+  expect offered(family(fixed_day, fixed_day, "{mia}\nhelper Gran Cottage\noffers Mon 12:00-20:00"))
+    == ["Ask Gran for Mon 14:30–17:50, travel included. Solves this · no work given up"]
+}
+
+test "a helper who can't leave in time isn't offered for the pickup" {
+  expect offered(family(fixed_day, fixed_day, "{mia}\nhelper Gran Cottage\noffers Mon 14:31-20:00"))
+    == ["Ask Gran for Mon 14:50–17:50, travel included. Leaves 10 min uncovered · no work given up"]
+}
+
+test "a flexible meeting moves to a slot that uncovers nobody" {
+  call = "meeting Mon 15:00-16:00 Home Call\nmoves Tue 9:00-12:00"
+  expect offered(family(call, "{fixed_day}\nmeeting Tue 8:00-10:00 Office Early"))
+    == ["Ana moves Call from Mon 15:00 to Tue 10:30–11:30. Solves this · no work given up"]
+}
+
+test "every meeting that's in the way moves, and no other" {
+  calls = ["14:00-14:30 Home A", "14:30-15:00 Home B", "15:00-16:00 Home C"].map(
+    call => "meeting Mon {call}\nmoves Mon 9:00-12:00"
+  )
+  expect offered(family(calls.join("\n"), fixed_day)) == [
+    "Ana moves B from Mon 14:30 to Mon 11:00–11:30. Ana moves C from Mon 15:00 to Mon 10:00–11:00. "
+      + "Solves this · no work given up",
+  ]
+}
+
+test "of two equal fixes, the parent who has given up less comes first" {
+  both_days = "work Mon-Tue 9:00-17:00 Office"
+  (generous, other) = each((0, "Ben"), (1, "Ana"))
+  var week = family(both_days, both_days)
+  week.adults[generous].released.push(hours(33, 34))
+  expect offered(week).size == 2 and offered(week)[0].starts_with(other)
 }
 
 test "nothing is offered when nothing can give" {
@@ -69,5 +113,5 @@ test "every fix does what it says, to the minute" {
     }
   }
 
-  expect tried > 20
+  expect tried > 200
 }

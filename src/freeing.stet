@@ -1,0 +1,114 @@
+// Fixes that free one adult: a helper is asked, or a parent moves meetings and takes time off.
+//
+// It frees all that it can around the problem, and then gives back whatever the plan turns out not
+// to need. So travel is allowed for by the planner, and isn't worked out a second time here.
+import ./change { Change }
+import ./clock { Span, span_in_week }
+import ./fix { Fix }
+import ./trial { Outcome, Trial }
+import ./week { Meeting }
+
+// A meeting moves to the start of one of its windows, or a multiple of this many minutes later.
+const slot_step = 15
+
+pub fn best_fix(edit trial: Trial, adult: Size, near: Span) -> Fix? {
+  // Moving a meeting can do more harm elsewhere than it does good here, so try without as well.
+  var ways: List<List<Change>> = [[]], found = List<Fix>()
+  ways.push_unique(moves_clearing(edit trial, adult, near))
+  for moves in ways {
+    generous =
+      with_release(edit trial, adult, near, moves) else panic("these moves were allowed before")
+    fix = pared_down(edit trial, generous).fix
+    if trial.is_progress(fix) { found.push(fix) }
+  }
+
+  found.min_by(fix => fix.merit)
+}
+
+// Makes the moves, and then releases all of `near` that's on offer and has no meeting.
+fn with_release(edit trial: Trial, adult: Size, near: Span, moves: [Change]) -> Outcome? {
+  person = (try change.all_applied(trial.week, moves)).adults[adult]
+  meetings = person.meetings.map(meeting => meeting.visit.span)
+  spans = near.without(near.without(person.offers) + person.released + meetings)
+  trial.outcome(moves + spans.map(span => Change.release(adult, span)))
+}
+
+// Moves each flexible meeting that's near the problem to the slot where it does the least harm.
+fn moves_clearing(edit trial: Trial, adult: Size, near: Span) -> List<Change> {
+  var moves = List<Change>()
+  for index, meeting in copy trial.week.adults[adult].meetings {
+    if not meeting.visit.span.overlaps(near) { continue }
+
+    var tried = List<(Change, (Int, Int))>()
+    for slot in slots(meeting, near) {
+      move = Change.move(adult, index, slot)
+      outcome = with_release(edit trial, adult, near, moves + [move]) else continue
+      tried.push((move, outcome.shortfall()))
+      if outcome.unsolved_for_all == 0 { break }
+    }
+
+    if tried.min_by(((_, shortfall)) => shortfall) is some((move, _)) { moves.push(move) }
+  }
+
+  moves
+}
+
+// Slots that are clear of the problem come first, and then those closest to the meeting's own time.
+fn slots(meeting: Meeting, near: Span) -> List<Span> {
+  booked = meeting.visit.span
+  var found = List<Span>()
+  for window in meeting.windows {
+    for start in window.start..=window.end - booked.length() by slot_step {
+      if start != booked.start { found.push(Span { start, end: start + booked.length() }) }
+    }
+  }
+
+  found.sorted_by(slot => (slot.overlaps(near), (slot.start - booked.start).abs()))
+}
+
+// The releases come last, so going backwards shortens them before it asks which moves are needed.
+fn pared_down(edit trial: Trial, take generous: Outcome) -> Outcome {
+  var best = generous
+  for index in reverse 0..best.fix.changes.size {
+    var others = copy best.fix.changes
+    left_out = others.remove(index)
+    if adopt(edit trial, edit best, others) { continue }
+
+    :release(adult, span) = left_out else continue
+    start = span.start + longest_cut(edit trial, edit best, index, span.length(), cut => {
+      :release(adult, Span { start: span.start + cut, end: span.end })
+    })
+
+    _ = longest_cut(edit trial, edit best, index, span.end - start, cut => {
+      :release(adult, Span { start, end: span.end - cut })
+    })
+  }
+
+  best
+}
+
+// Shortens the release at `index` as far as it can, by bisection, and returns by how many minutes.
+fn longest_cut(
+  edit trial: Trial,
+  edit best: Outcome,
+  index: Size,
+  length: Int,
+  shortened: fn(Int) -> Change,
+) -> Int {
+  var changes = copy best.fix.changes, enough = 0, too_much = length
+  while too_much - enough > 1 {
+    cut = (enough + too_much) / 2
+    changes[index] = shortened(cut)
+    if adopt(edit trial, edit best, changes) { enough = cut } else { too_much = cut }
+  }
+
+  enough
+}
+
+// Replaces `best` if these smaller changes do as well.
+fn adopt(edit trial: Trial, edit best: Outcome, changes: [Change]) -> Bool {
+  outcome = trial.outcome(changes) else return false
+  if outcome.shortfall() > best.shortfall() { return false }
+  best = outcome
+  true
+}
