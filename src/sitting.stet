@@ -1,0 +1,60 @@
+// The Sunday sitting: the queue of problems, the fixes for the selected one, and the choices so
+// far. It knows nothing about the screen.
+import ./change
+import ./fix { Fix, is_fair_order }
+import ./plan { Plan }
+import ./planner { plan_for }
+import ./problem { Problem, problems_in }
+import ./suggest { fixes_for }
+import ./week { Week }
+
+pub data Choice { problem: Problem, fix: Fix, week_before: Frozen<Week> }
+
+pub type Sitting {
+  pub readonly plan: Plan,
+  pub readonly problems: List<Problem>,
+  pub readonly selected: Size,
+  pub readonly fixes: List<Fix>,
+  pub readonly choices: List<Choice>,
+}
+  // The fixes on offer are ranked by the tally as it is now.
+  claim is_fair_order(@fixes, @plan.week)
+  claim @selected < @problems.size or (@problems.is_empty() and @fixes.is_empty())
+
+pub fn Sitting.new(week: Week) -> Sitting { recalculated(week, [], 0) }
+
+// Selects the first problem that isn't over by `minute`, so that one that was skipped stays skipped
+// until the end of the queue.
+fn recalculated(week: Week, take choices: List<Choice>, minute: Int) -> Sitting {
+  plan = plan_for(week)
+  problems = problems_in(plan.care)
+  selected = problems.find_where(each => each.span().end > minute) else 0
+  fixes = if problems.get(selected) is some(one) { fixes_for(week, one) } else { [] }
+  Sitting { plan, problems, selected, fixes, choices }
+}
+
+pub fn Sitting.select(edit self, index: Size) {
+  if index == @selected or index >= @problems.size { return }
+  @fixes = fixes_for(@plan.week, @problems[index])
+  @selected = index
+}
+
+pub fn Sitting.choose(edit self, index: Size) {
+  require index < @fixes.size
+
+  choice = Choice {
+    problem: @problems[@selected],
+    fix: @fixes[index],
+    week_before: Frozen.of(@plan.week),
+  }
+
+  week = change.all_applied(@plan.week, choice.fix.changes) else panic("an offered fix is allowed")
+  self = recalculated(week, @choices + [choice], choice.problem.span().start)
+}
+
+// Takes back the latest choice, if there is one, and returns to its problem.
+pub fn Sitting.undo(edit self) {
+  choice = @choices.pop() else return
+  self = recalculated(choice.week_before, @choices, choice.problem.span().start)
+  @select(@problems.find(choice.problem) else panic("the same week has the same problems"))
+}

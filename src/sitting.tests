@@ -1,0 +1,45 @@
+import ./small_world { awkward_week }
+import ./week_file
+
+fn example() -> Sitting { Sitting.new(week_file.parse(week_file.example)) }
+
+test "taking each first suggestion covers the example" {
+  var sitting = example()
+  while not sitting.fixes.is_empty() { sitting.choose(0) }
+  expect sitting.plan.is_covered() and sitting.problems.is_empty()
+}
+
+test "one choice can clear two problems" {
+  var sitting = example()
+  sitting.choose(
+    sitting.fixes.find_where(fix => fix.merit.helper_minutes > 0) else panic("Gran can")
+  )
+  expect sitting.problems == example().problems[2..]
+}
+
+test "after a choice the queue moves on, and comes back to what was skipped" {
+  var sitting = example()
+  sitting.select(3)
+  sitting.choose(0)
+  expect sitting.problems[sitting.selected].span().day() == :friday
+  while sitting.selected > 0 { sitting.choose(0) }
+  expect sitting.problems == example().problems[..3]
+}
+
+test "undoing every choice retraces the sitting exactly" (seed: u64, keys: [(u8, u8); 3]) {
+  var sitting = Sitting.new(awkward_week(seed)), earlier = List<Sitting>()
+  for (row, number) in keys {
+    sitting.select(Size(row % 3))
+    if sitting.fixes.is_empty() { continue }
+    earlier.push(sitting)
+    sitting.choose(number % sitting.fixes.size)
+  }
+
+  for before in reverse earlier {
+    sitting.undo()
+    expect sitting == before
+  }
+
+  sitting.undo()
+  expect sitting.plan.week == awkward_week(seed)
+}
