@@ -1,0 +1,65 @@
+// What the parents take away: the verdict, the tally, what to arrange and each day's handoffs.
+import ./change { minutes_given }
+import ./clock { Day, length_text, time_text }
+import ./handoffs { Entry }
+import ./sitting { Sitting }
+import ./wording
+
+pub const covered = "The week is covered"
+
+pub fn verdict(sitting: Sitting) -> Text {
+  claim (result == covered) == sitting.plan.is_covered()
+
+  if sitting.plan.is_covered() { return covered }
+  "NOT covered: {sitting.problems.size.with_noun("problem", "problems")} left"
+}
+
+// A line for each parent, and for each helper who was asked.
+pub fn tally(sitting: Sitting) -> List<Text> {
+  var lines = List<Text>()
+  for index, adult in sitting.plan.week.adults {
+    given = length_text(minutes_given(adult))
+    match adult.role {
+      :parent => {
+        moved = moved_meetings(sitting, index).with_noun("meeting", "meetings")
+        lines.push("{adult.name} gave up {given} of work, and moved {moved}")
+      }
+      :helper => if not adult.released.is_empty() {
+        lines.push("{adult.name} is asked for {given}")
+      }
+    }
+  }
+
+  lines
+}
+
+fn moved_meetings(sitting: Sitting, parent: Size) -> Int {
+  var moved = Set<Size>()
+  for made in sitting.choices.flat_map(choice => choice.fix.changes) {
+    if made is :move(adult, meeting, _) and adult == parent { moved.add(meeting) }
+  }
+
+  moved.size
+}
+
+pub fn arrangements(sitting: Sitting) -> List<Text> {
+  sitting.choices.map(choice => wording.fix_sentence(choice.week_before, choice.fix))
+}
+
+pub fn entry_line(entry: Entry) -> Text {
+  "{time_text(entry.minute).pad_start(5)}  {entry.sentence}"
+}
+
+pub fn text(sitting: Sitting) -> Text {
+  var report = "{verdict(sitting)}.\n" + section("Tally", tally(sitting))
+  if not sitting.choices.is_empty() { report += section("To arrange", arrangements(sitting)) }
+  for day in Day.all {
+    report += section(day.title, handoffs.entries_for(sitting.plan, day).map(entry_line))
+  }
+
+  report
+}
+
+fn section(title: Str, lines: [Text]) -> Text {
+  "\n{title}\n" + lines.map(line => "  {line}\n").join("")
+}

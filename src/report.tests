@@ -1,0 +1,59 @@
+import ./families { family, fixed_day, mia, office_day }
+import ./small_world { awkward_week }
+
+fn monday(sitting: Sitting) -> List<Text> {
+  handoffs.entries_for(sitting.plan, :monday).map(entry_line)
+}
+
+test "the plan lists each handoff and trip, and when to leave" {
+  week = family(
+    "work Mon 6:00-14:35 Office\nmeeting Mon 19:00-20:00 Home Call",
+    "work Mon 9:00-18:30 Office",
+    "{mia}\nchild Leo\nattends Mon 8:10-15:10 Nursery",
+  )
+  expect monday(Sitting.new(week)) == [
+    " 0:00  Ben has Mia and Leo at Home",
+    " 7:50  Ben takes Mia and Leo from Home to School, arriving 8:00",
+    " 8:00  Ben hands Mia to School",
+    " 8:00  Ben takes Leo from School to Nursery, arriving 8:10",
+    " 8:10  Ben hands Leo to Nursery",
+    "15:00  Ana collects Mia from School (leave Office at 14:35)",
+    "15:00  Ana takes Mia from School to Nursery, arriving 15:10",
+    "15:10  Ana collects Leo from Nursery",
+    "15:10  Ana takes Mia and Leo from Nursery to Home, arriving 15:25",
+    "19:00  Ana hands Mia and Leo to Ben at Home (leave Office at 18:30)",
+  ]
+}
+
+test "an unfinished plan says so, and shows its gaps" {
+  sitting = Sitting.new(family(office_day, fixed_day))
+  expect text(sitting).starts_with("NOT covered: 1 problem left.\n")
+  expect monday(sitting).last_items(3) == [
+    "15:00  NOBODY takes Mia from School to Home",
+    "15:10  NOBODY has Mia at Home until 17:30",
+    "17:30  Ana has Mia at Home",
+  ]
+}
+
+test "a finished plan has the tally and what to arrange" {
+  call = "meeting Mon 16:00-17:00 Office Call\nmoves Mon 9:00-12:00"
+  var sitting = Sitting.new(family("{office_day}\n{call}", fixed_day))
+  sitting.choose(0)
+  expect text(sitting).lines().first_items(10) == [
+    "The week is covered.",
+    "",
+    "Tally",
+    "  Ana gave up 2 h 25 min of work, and moved 1 meeting",
+    "  Ben gave up 0 min of work, and moved 0 meetings",
+    "",
+    "To arrange",
+    "  Ana moves Call from Mon 16:00 to Mon 11:00–12:00. Ana takes Mon 14:35–17:00 off work.",
+    "",
+    "Monday",
+  ]
+}
+
+test "the plan says NOBODY exactly when it isn't covered" (seed: u64) {
+  sitting = Sitting.new(awkward_week(seed))
+  expect text(sitting).contains("NOBODY") != text(sitting).starts_with(covered)
+}
