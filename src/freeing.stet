@@ -42,7 +42,7 @@ fn moves_clearing(edit trial: Trial, adult: Size, near: Span) -> List<Change> {
     var tried = List<(Change, (Int, Int))>()
     for slot in slots(meeting, near) {
       move = Change.move(adult, index, slot)
-      outcome = with_release(edit trial, adult, near, moves + [move]) else continue
+      outcome = with_release(edit trial, adult, near, (copy moves) + [move]) else continue
       tried.push((move, outcome.shortfall()))
       if outcome.unsolved_for_all == 0 { break }
     }

@@ -23,6 +23,7 @@ pub fn fixes_for(week: Week, problem: Problem) -> List<Fix> {
 
   // When two children need the same adult, the plan may send a freed one to the other child. Such a
   // fix is still a step forward, so it's offered if there's nothing better.
-  direct = found.filter(fix => fix.minutes_left() < uncovered_minutes([problem]))
+  minutes = uncovered_minutes([problem])
+  direct = found.filter(fix => fix.minutes_left() < minutes)
   ranked(if direct.is_empty() { found } else { direct }, week)
 }
