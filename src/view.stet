@@ -6,11 +6,17 @@ import ./clock { length_text }
 import ./problem { Problem }
 import ./report
 import ./sitting { Sitting }
+import ./timeline
 import ./wording
 
 pub data App { sitting: Sitting }
 
 const fix_keys = "123456789"
+const queue_columns = 33
+const min_queue_rows = 6
+
+// How much of the day the picture shows on each side of a problem.
+const context_minutes = 75
 
 pub fn show(edit app: App) {
   header(app.sitting)
@@ -34,14 +40,22 @@ fn header(sitting: Sitting) {
 }
 
 fn queue_page(edit sitting: Sitting) {
+  problem = sitting.problems[sitting.selected]
+  labels = sitting.problems.map(each => wording.problem_label(sitting.plan.week, each))
   var selected = sitting.selected
-  ui.panel("Problems", height: :fixed(8), () => {
-    selected = ui.list("problems", sitting.problems.size, sitting.selected, index => {
-      ui.label(wording.problem_label(sitting.plan.week, sitting.problems[index]))
+  ui.row(height: :fixed(max(timeline.rows_needed(sitting.plan), min_queue_rows) + 2), () => {
+    ui.panel("Problems", width: :fixed(queue_columns), () => {
+      selected =
+        ui.list("problems", labels.size, sitting.selected, index => ui.label(labels[index]))
+    })
+
+    ui.panel(problem.span().day().title, width: :fill, () => {
+      window = problem.span().widened(context_minutes, context_minutes)
+      ui.canvas((edit frame) => timeline.draw(edit frame, sitting.plan, window))
     })
   })
 
-  fix_list(sitting, sitting.problems[sitting.selected])
+  fix_list(sitting, problem)
   sitting.select(selected)
   for index, key in fix_keys.char_list() {
     if index < sitting.fixes.size and ui.is_pressed(:char(key)) { sitting.choose(index) }
