@@ -12,28 +12,33 @@ fn adult_style(adult: Size) -> Style {
   Style { color: adult_colors[adult % adult_colors.size], reverse: true }
 }
 
-pub fn rows_needed(plan: Plan) -> Size { 1 + plan.week.children.size + plan.week.adults.size }
+// A helper gets a bar only once they've been asked, which leaves room for the fixes.
+fn shown_adults(plan: Plan) -> List<Size> {
+  var shown = List<Size>()
+  for index, adult in plan.week.adults {
+    if adult.role is :parent or not adult.released.is_empty() { shown.push(index) }
+  }
+
+  shown
+}
+
+pub fn rows_needed(plan: Plan) -> Size { 1 + plan.week.children.size + shown_adults(plan).size }
 
 pub fn draw(edit frame: Frame, plan: Plan, window: Span) {
-  names = plan.week.children.map(child => child.name) + plan.week.adults.map(adult => adult.name)
+  (children, adults) = (plan.week.children, shown_adults(plan))
+  names = children.map(child => child.name) + adults.map(adult => plan.week.adults[adult].name)
   left = 1 + (names.map(name => tui.display_width(name)).max() else panic("a week has people"))
+  for row, name in names {
+    frame.put(0, 1 + row, name, Style { bold: row < children.size })
+  }
+
   if frame.columns <= left { return }
 
   columns = column_spans(window, frame.columns - left)
   draw_hours(edit frame, left, columns)
-  for row, name in names {
-    adult = Size.of(row - plan.week.children.size)
-    blocks = columns.map(span => {
-      if adult is some(index) {
-        adult_block(plan, index, span)
-      } else {
-        child_block(plan, row, span)
-      }
-    })
-
-    frame.put(0, row + 1, name, Style { bold: adult is none })
-    draw_bar(edit frame, left, row + 1, blocks)
-  }
+  bars = List.filled_by(children.size, child => columns.map(span => child_block(plan, child, span)))
+    + adults.map(adult => columns.map(span => adult_block(plan, adult, span)))
+  for row, blocks in bars { draw_bar(edit frame, left, 1 + row, blocks) }
 }
 
 // On a screen with more columns than minutes, neighbors show the same minute.

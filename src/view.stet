@@ -1,32 +1,48 @@
-// What the screen shows, and what each key does.
+// The frame around both pages, and the keys that work on either.
 import extra/term_ui as ui
 import extra/tui { Style }
 import ./change { minutes_given }
 import ./clock { length_text }
-import ./problem { Problem }
+import ./plan_page
+import ./queue_page
 import ./report
 import ./sitting { Sitting }
-import ./timeline
-import ./wording
 
-pub data App { sitting: Sitting }
-
-const fix_keys = "123456789"
-const queue_columns = 33
-const min_queue_rows = 6
-
-// How much of the day the picture shows on each side of a problem.
-const context_minutes = 75
+pub data App { sitting: Sitting, is_reading_plan: Bool = false, plan_tab: Size = 0 }
 
 pub fn show(edit app: App) {
+  has_problems = not app.sitting.problems.is_empty()
+  shows_queue = has_problems and not app.is_reading_plan
   header(app.sitting)
-  if not app.sitting.problems.is_empty() { queue_page(edit app.sitting) }
+  if shows_queue {
+    queue_page.show(edit app.sitting)
+  } else {
+    plan_page.show(app.sitting, edit app.plan_tab)
+  }
+
+  if has_problems
+      and ui.is_pressed(:char('p'), help: if shows_queue { "plan" } else { "problems" }) {
+    app.is_reading_plan = shows_queue
+  }
+
   if not app.sitting.choices.is_empty() and ui.is_pressed(:char('u'), help: "undo") {
     app.sitting.undo()
   }
 
   if ui.is_pressed(:char('q'), help: "finish") { ui.quit() }
-  ui.key_help()
+  ui.row(gap: 2, () => {
+    key_hint(if shows_queue { "↑↓" } else { "←→" }, if shows_queue { "problem" } else { "day" })
+    key_hint("PgUp/PgDn", "scroll")
+    ui.key_help()
+  })
+}
+
+// For the keys that `ui.key_help` doesn't list.
+fn key_hint(keys: Str, help: Str) {
+  ui.styled_text([
+    tui.Run { text: keys, style: Style { bold: true } },
+    tui.Run { text: " {help}", style: Style { dim: true } },
+  ])
 }
 
 fn header(sitting: Sitting) {
@@ -36,57 +52,5 @@ fn header(sitting: Sitting) {
   ui.row(gap: 1, () => {
     ui.label(" {report.verdict(sitting)} ", style: Style { color, bold: true, reverse: true })
     ui.label("Work given up: {tally}", align: :right, width: :fill)
-  })
-}
-
-fn queue_page(edit sitting: Sitting) {
-  problem = sitting.problems[sitting.selected]
-  labels = sitting.problems.map(each => wording.problem_label(sitting.plan.week, each))
-  var selected = sitting.selected
-  ui.row(height: :fixed(max(timeline.rows_needed(sitting.plan), min_queue_rows) + 2), () => {
-    ui.panel("Problems", width: :fixed(queue_columns), () => {
-      selected =
-        ui.list("problems", labels.size, sitting.selected, index => ui.label(labels[index]))
-    })
-
-    ui.panel(problem.span().day().title, width: :fill, () => {
-      window = problem.span().widened(context_minutes, context_minutes)
-      ui.canvas((edit frame) => timeline.draw(edit frame, sitting.plan, window))
-    })
-  })
-
-  fix_list(sitting, problem)
-  sitting.select(selected)
-  for index, key in fix_keys.char_list() {
-    if index < sitting.fixes.size and ui.is_pressed(:char(key)) { sitting.choose(index) }
-  }
-}
-
-fn fix_list(sitting: Sitting, problem: Problem) {
-  week = sitting.plan.week
-  title = if sitting.fixes.is_empty() { "No fix found" } else { "Press a number to choose a fix" }
-
-  // Each problem's list has its own name, so that it starts at the top.
-  name = "fixes {sitting.choices.size} {sitting.selected}"
-  ui.panel(title, height: :fill, padding: (1, 0), () => {
-    ui.text(wording.problem_sentence(week, problem), style: Style { bold: true })
-    ui.scroll(name, takes_focus: false, () => {
-      if sitting.fixes.is_empty() {
-        ui.text(
-          "Try another problem first, or add a helper or a flexible meeting to your week's file."
-        )
-      }
-
-      for index, fix in sitting.fixes.first_items(fix_keys.size) {
-        color: tui.Color = if fix.merit.unsolved_minutes == 0 { :green } else { :yellow }
-        ui.row(gap: 1, () => {
-          ui.label("[{index + 1}]", style: Style { color: :cyan, bold: true })
-          ui.column(width: :fill, () => {
-            ui.text(wording.fix_sentence(week, fix))
-            ui.text(wording.fix_effects(week, problem, fix), style: Style { color })
-          })
-        })
-      }
-    })
   })
 }
