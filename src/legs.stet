@@ -4,7 +4,7 @@ import ./plan { Care, Caregiver }
 import ./route { Leg }
 import ./search { Step }
 import ./travel { Place, home }
-import ./week { Child }
+import ./week { Child, Week }
 
 // The legs of someone who is on the road until `arrival`, and then stays for the rest of the step.
 fn legs_in(step: Step, from: Place, to: Place, arrival: Int) -> List<Leg> {
@@ -41,16 +41,27 @@ pub fn route_of(steps: [Step], adult: Size) -> List<Leg> {
   legs
 }
 
-pub fn care_of(steps: [Step], index: Size, child: Child) -> List<Care> {
-  adults = List.filled_by(steps[0].moves.size, adult => legs_by_step(steps, adult))
+pub fn care_in(steps: [Step], week: Week) -> List<List<Care>> {
+  adults = List.filled_by(week.adults.size, adult => legs_by_step(steps, adult))
+  minders = minders_in(steps)
+  List.filled_by(
+    week.children.size,
+    index => care_of(steps, index, week.children[index], adults, minders),
+  )
+}
+
+fn care_of(
+  steps: [Step],
+  index: Size,
+  child: Child,
+  adults: [List<List<Leg>>],
+  minders: [Caregiver],
+) -> List<Care> {
   var care = List<Care>()
   for at, step in steps {
     now = step.slice.start
     match step.children[index] {
-      :at_home => {
-        caregiver = minder(steps[at..], care.last()?.caregiver)
-        add(edit care, legs_in(step, home, home, now), caregiver)
-      }
+      :at_home => add(edit care, legs_in(step, home, home, now), minders[at])
       :attending(place) => {
         session = child.sessions.find_where(each => each.visit.span.has(now))
           else panic("a child attends only during a session")
@@ -81,17 +92,30 @@ fn add(edit care: List<Care>, legs: [Leg], caregiver: Caregiver) {
   }
 }
 
-// Names who has a child at home in the first of these steps. To keep handoffs few, that's whoever
-// has them already, or else the adult who can stay the longest.
-fn minder(steps: [Step], current: Caregiver?) -> Caregiver {
-  if current is some(:adult(adult)) and steps[0].moves[adult].can_mind_at_home() {
-    return :adult(adult)
+// Names the adult who has the children who are at home, in each step. To keep handoffs few, that's
+// whoever has some of them already, or else the adult who can stay the longest.
+fn minders_in(steps: [Step]) -> List<Caregiver> {
+  var minders = List<Caregiver>(), with_children = List<Size>()
+  for at, step in steps {
+    minder = with_children.first_where(adult => step.moves[adult].can_mind_at_home())
+      else longest_at_home(steps[at..])
+    minders.push(if minder is some(adult) { :adult(adult) } else { :nobody })
+
+    with_children.clear()
+    if minder is some(adult) and step.children.has(:at_home) { with_children.push(adult) }
+    for custody in step.children {
+      if custody is :out_with(escort) { with_children.push(escort) }
+    }
   }
 
-  var best = Caregiver.nobody, longest = 0
+  minders
+}
+
+fn longest_at_home(steps: [Step]) -> Size? {
+  var best: Size? = none, longest = 0
   for adult in 0..steps[0].moves.size {
     stay = steps.find_where(step => not step.moves[adult].can_mind_at_home()) else steps.size
-    if stay > longest { (best, longest) = (:adult(adult), stay) }
+    if stay > longest { (best, longest) = (adult, stay) }
   }
 
   best

@@ -23,12 +23,10 @@ fn Planner.steps(edit self, week: Week) -> List<Step> {
   steps
 }
 
-fn care_in(steps: [Step], week: Week) -> List<List<Care>> {
-  List.filled_by(week.children.size, child => legs.care_of(steps, child, week.children[child]))
-}
-
 // Each child's care in the plan that `plan_for` would make, without the time that an audit takes.
-pub fn Planner.preview(edit self, week: Week) -> List<List<Care>> { care_in(@steps(week), week) }
+pub fn Planner.preview(edit self, week: Week) -> List<List<Care>> {
+  legs.care_in(@steps(week), week)
+}
 
 pub fn plan_for(week: Week) -> Plan {
   claim result.week == week
@@ -36,7 +34,7 @@ pub fn plan_for(week: Week) -> Plan {
   var planner = Planner.new(week.travel)
   steps = planner.steps(week)
   routes = List.filled_by(week.adults.size, adult => legs.route_of(steps, adult))
-  Plan.audit(week, routes, care_in(steps, week)) catch flaw {
+  Plan.audit(week, routes, legs.care_in(steps, week)) catch flaw {
     panic("the search made a bad plan: {flaw}")
   }
 }

@@ -58,3 +58,8 @@ test "a missed drop-off starts when the child would have to leave home" {
   week = family("work Mon 7:00-7:55 Home", "work Mon 6:00-9:00 Office")
   expect monday_care(week)[1..4] == ["7:00 nobody", "7:50 nobody", "8:00 session(0)"]
 }
+
+test "children who are at home together have the same adult" {
+  made = plan_for(family("", "", "{mia}\nchild Leo"))
+  expect made.care[0].last()?.caregiver == made.care[1].last()?.caregiver
+}
