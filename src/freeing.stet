@@ -3,7 +3,7 @@
 // It frees all that it can around the problem, and then gives back whatever the plan turns out not
 // to need. So travel is allowed for by the planner, and isn't worked out a second time here.
 import ./change { Change }
-import ./clock { Span, span_in_week }
+import ./clock { Span, day_minutes }
 import ./fix { Fix }
 import ./trial { Outcome, Trial }
 import ./week { Meeting }
@@ -53,7 +53,7 @@ fn moves_clearing(edit trial: Trial, adult: Size, near: Span) -> List<Change> {
   moves
 }
 
-// Slots that are clear of the problem come first, and then those closest to the meeting's own time.
+// Slots that are clear of the problem come first, and then the closest day and time of day.
 fn slots(meeting: Meeting, near: Span) -> List<Span> {
   booked = meeting.visit.span
   var found = List<Span>()
@@ -63,7 +63,11 @@ fn slots(meeting: Meeting, near: Span) -> List<Span> {
     }
   }
 
-  found.sorted_by(slot => (slot.overlaps(near), (slot.start - booked.start).abs()))
+  found.sorted_by(slot => {
+    days_away = Int(slot.day()) - Int(booked.day())
+    minutes_away = slot.start - booked.start - days_away * day_minutes
+    (slot.overlaps(near), days_away.abs(), minutes_away.abs())
+  })
 }
 
 // The releases come last, so going backwards shortens them before it asks which moves are needed.

@@ -52,8 +52,13 @@ test "a helper who can't leave in time isn't offered for the pickup" {
 
 test "a flexible meeting moves to a slot that uncovers nobody" {
   call = "meeting Mon 15:00-16:00 Home Call\nmoves Tue 9:00-12:00"
-  expect offered(family(call, "{fixed_day}\nmeeting Tue 8:00-10:00 Office Early"))
-    == ["Ana moves Call from Mon 15:00 to Tue 10:30–11:30. Solves this · no work given up"]
+  expect offered(family(call, "{fixed_day}\nmeeting Tue 11:00-12:00 Office Review"))
+    == ["Ana moves Call from Mon 15:00 to Tue 9:30–10:30. Solves this · no work given up"]
+}
+
+test "a meeting that changes day keeps its time if it can" {
+  call = "meeting Mon 15:00-16:00 Home Call\nmoves Tue-Fri 9:00-17:00"
+  expect offered(family(call, fixed_day))[0].contains("to Tue 15:00–16:00")
 }
 
 test "every meeting that's in the way moves, and no other" {
