@@ -99,5 +99,6 @@ fn departure(plan: Plan, adult: Size, minute: Int) -> Text {
   is_only_waiting = trip.to != home
     and every each in trip.span.end..minute { plan.week.adults[adult].is_free_at(each) }
   if trip.span.end < minute and not is_only_waiting { return "" }
-  " (leave {plan.week.travel.names[trip.from]} at {time_text(trip.span.start)})"
+  (name, place) = (plan.week.adults[adult].name, plan.week.travel.names[trip.from])
+  " ({name} leaves {place} at {time_text(trip.span.start)})"
 }

@@ -17,11 +17,11 @@ test "the plan lists each handoff and trip, and when to leave" {
     " 8:00  Ben hands Mia to School",
     " 8:00  Ben takes Leo from School to Nursery, arriving 8:10",
     " 8:10  Ben hands Leo to Nursery",
-    "15:00  Ana collects Mia from School (leave Office at 14:35)",
+    "15:00  Ana collects Mia from School (Ana leaves Office at 14:35)",
     "15:00  Ana takes Mia from School to Nursery, arriving 15:10",
     "15:10  Ana collects Leo from Nursery",
     "15:10  Ana takes Mia and Leo from Nursery to Home, arriving 15:25",
-    "19:00  Ana hands Mia and Leo to Ben at Home (leave Office at 18:30)",
+    "19:00  Ana hands Mia and Leo to Ben at Home (Ben leaves Office at 18:30)",
   ]
 }
 

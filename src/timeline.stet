@@ -6,6 +6,9 @@ import ./plan { Plan }
 // What one column of a bar shows. A run of equal columns carries the label once.
 data Block { label: Text, filler: Text, style: Style }
 
+// A label that would be cut to fewer columns than this is left out.
+const min_cut_label = 6
+
 const adult_colors: [tui.Color; 4] = [:cyan, :magenta, :yellow, :green]
 
 fn adult_style(adult: Size) -> Style {
@@ -66,8 +69,11 @@ fn draw_bar(edit frame: Frame, left: Int, row: Int, blocks: [Block]) {
   var column = left
   for run in blocks.chunks_by(block => block) {
     frame.put(column, row, run[0].filler.repeat(run.size), run[0].style)
-    if run.size >= 3 {
-      frame.put(column, row, tui.truncate(run[0].label, run.size), run[0].style)
+
+    // The last column keeps its filler, so that two labels don't run together.
+    label = tui.truncate(run[0].label, run.size - 1)
+    if label == run[0].label or run.size > min_cut_label {
+      frame.put(column, row, label, run[0].style)
     }
 
     column += run.size
