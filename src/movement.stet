@@ -37,6 +37,8 @@ pub fn drop_offs_and_pickups(roster: Roster) -> List<Stop> {
   for sessions in roster.children {
     for session in sessions {
       for time in [session.span.start, session.span.end] {
+        // A session that runs past midnight is cut there, but nobody collects the child then.
+        if time == roster.span.end { continue }
         stops.push_unique(Stop { place: session.place, start: time, end: time })
       }
     }

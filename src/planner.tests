@@ -63,3 +63,8 @@ test "children who are at home together have the same adult" {
   made = plan_for(family("", "", "{mia}\nchild Leo"))
   expect made.care[0].last()?.caregiver == made.care[1].last()?.caregiver
 }
+
+test "an adult goes home after a drop-off just before midnight" {
+  week = family("", "", "child Mia\nattends Mon 23:30-9:00+1 Cottage Sleepover")
+  expect plan_for(week).is_covered()
+}
