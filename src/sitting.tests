@@ -1,4 +1,5 @@
 import ./small_world { awkward_week }
+import ./trial
 import ./week_file
 
 fn example() -> Sitting { Sitting.new(week_file.parse(week_file.example)) }
@@ -42,4 +43,19 @@ test "undoing every choice retraces the sitting exactly" (seed: u64, keys: [(u8,
 
   sitting.undo()
   expect sitting.plan.week == awkward_week(seed)
+}
+
+test "any run of choices comes to an end, with a plan that passes the audit" (seed: u64, key: u8) {
+  var sitting = Sitting.new(awkward_week(seed))
+  while not sitting.fixes.is_empty() {
+    before = trial.uncovered_minutes(sitting.problems)
+    sitting.choose(key % sitting.fixes.size)
+    expect trial.uncovered_minutes(sitting.problems) < before
+  }
+
+  for parent in 0..2 {
+    chosen = sitting.choices.filter(choice => choice.fix.parent == some(parent))
+    expect change.minutes_given(sitting.plan.week.adults[parent])
+      == chosen.sum(choice => choice.fix.merit.work_minutes)
+  }
 }

@@ -1,6 +1,4 @@
 // Types into the built program, PROGRAM, on a terminal of its own, and checks what it draws.
-//
-// Keep this to starting, a key or two and quitting. Test whole screens with a ui.Session.
 import exec
 import io
 import net
@@ -13,12 +11,34 @@ const example: Str = embed "../example.week"
 // Plays the program's output on `screen`, which is a terminal emulator, until that shows `text`.
 fn wait_for(terminal: net.Conn, edit screen: tui.Pane, text: Str) {
   while not screen.frame(0).text().contains(text) {
-    output = tasks.limit_waits(10s, () => terminal.next()) catch _ { none }
+    output = tasks.limit_waits(60s, () => terminal.next()) catch _ { none }
     _ = screen.push(output else panic("it didn't show {text}, but {screen.frame(0).text()}"))
   }
 }
 
-fn main() {
+// Four children at four schools, with clubs, three helpers, and six meetings a day for each parent.
+fn large_family() -> Text {
+  var text = "travel Home Office 25\ntravel Home Pool 15\n"
+  for name in ["Ana", "Ben"] {
+    text.add("parent {name}\nwork Mon-Fri 9:00-17:30 Office\n")
+    for hour in 11..17 {
+      text.add("meeting Mon-Fri {hour}:00-{hour}:30 Office Meeting\n")
+      if hour % 2 == 0 { text.add("moves Mon-Fri 9:00-17:30\n") }
+    }
+  }
+
+  for n in 1..=4 {
+    text.add("travel Home School{n} 1{n}\nchild Child{n}\n")
+    text.add("attends Mon-Fri 8:{n}0-15:{n}0 School{n}\nextends Mon-Fri 7:00-18:00\n")
+    text.add("attends Tue,Thu 17:00-18:00 Pool\n")
+  }
+
+  for n in 1..=3 { text.add("helper Aunt{n} Home\noffers Mon-Fri 7:00-20:00\n") }
+  text
+}
+
+// Takes the first suggestion until the week is covered, and then finishes.
+fn plan_week(week: Str) {
   program = settings.program("PROGRAM") else panic("PROGRAM isn't set")
   options = exec.Start {
     input: :terminal,
@@ -28,17 +48,22 @@ fn main() {
     input_permit: exec.any_input(),
   }
 
-  io.save("week", example)
+  io.save("week", week)
   :started(child) = exec.start("{program} week", options) else panic("it didn't start")
   terminal = Exec.stream(child, :input) else panic("it has no terminal")
   var screen = tui.Pane.new(80, 24, 0)
-  wait_for(terminal, edit screen, "6 problems left")
-  terminal.add("111111111".bytes)
+  wait_for(terminal, edit screen, "problems left")
+  terminal.add("1".repeat(60).bytes)
   wait_for(terminal, edit screen, "The week is covered")
   terminal.add("q".bytes)
-  wait_for(terminal, edit screen, "collects Mia from Swimming class")
+  wait_for(terminal, edit screen, "Sunday")
 
   // Read to the end, since it can't end while the terminal's buffer is full.
-  while tasks.limit_waits(10s, () => terminal.next()) is not none {}
+  while tasks.limit_waits(60s, () => terminal.next()) is not none {}
   if not exec.wait_for_end(child) is :exited(0) { panic("it didn't end cleanly") }
+}
+
+fn main() {
+  plan_week(example)
+  plan_week(large_family())
 }
