@@ -16,3 +16,16 @@ SPEC.md is silent on these. Each has the answer that the program gives today.
 5. No fix moves a fixed meeting, keeps a nursery open past its limit, or asks a helper for hours that they didn't offer.
 6. We aren't shown a problem in a week that we could cover as it stands, and a fix does what it said it would.
 7. The tally is the working time that each of us has given up, with no minute counted twice.
+
+## Other rules
+- The week runs from Monday 0:00 to Sunday 24:00, nights and weekend included. Hours past its end are cut off, and someone who couldn't get from Home to their first commitment in time starts the week there.
+- A parent who is working can't have a child, even at Home or on the way to a meeting in working hours.
+- An adult can have any number of children, and may bring them all on a trip. A handoff takes no time.
+- A listed travel time is used as it stands. The search doesn't look for quicker detours.
+- A file is refused if a parent's meetings, a parent's working hours or a child's sessions already need impossible travel. A parent's entries at the same place may overlap.
+- If something has to be left uncovered, the plan misses as few trips as it can, and then as few minutes. Each child's minutes count separately.
+- Fixes are ranked by the minutes that they leave unsolved, then work given up, the week's uncovered minutes, a helper's time, extra school or nursery time, meetings moved, and last the tally. The best nine are shown.
+- A fix is offered only if it leaves less of the week uncovered. One that solves only part of a problem, or uncovers another time, says so.
+- A meeting moves in steps of 15 minutes from the start of its `moves` hours, never onto another meeting or time off. One that's listed for several days stays on its own day.
+- A session is extended in steps of 5 minutes, or to its limit.
+- The exit code is 0 after q, even with problems left, 1 for a file or a terminal that can't be used, 2 for a wrong command line and 130 after Ctrl-C.
