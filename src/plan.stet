@@ -175,6 +175,7 @@ pub proof fn no_adult_is_split(
   prove every i in 0..legs.size {
     every j in i + 1..legs.size { legs[i].span.end <= legs[j].span.start }
   } by {
+    // Both children are beside a leg of this adult's, and no two of those overlap.
     route.one_leg_at_a_time(legs, plan.week.travel, i, j)
   }
 }
