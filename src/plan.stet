@@ -1,6 +1,7 @@
 // A plan for the week, and the rules that every plan obeys. The search only proposes a plan. It
 // can't be shown or called covered unless it passes the audit here, since nothing else makes a
 // Plan.
+import ./attendance { keeps_calendar }
 import ./clock { Span, week_minutes }
 import ./route { Leg, can_be_followed, is_possible }
 import ./week { Adult, Child, Week }
@@ -31,6 +32,9 @@ pub type Plan {
     }
   }
 
+  // Nobody skips a meeting, a session, or work that they haven't given up.
+  claim are_appointments_kept(@week, @routes, @care)
+
 spec fn is_busy(adult: Adult, minute: Int) -> Bool {
   (any meeting in adult.meetings { meeting.visit.span.start <= minute < meeting.visit.span.end })
     or ((any visit in adult.routine { visit.span.start <= minute < visit.span.end })
@@ -60,6 +64,21 @@ spec fn is_beside(adult: Leg, child: Leg) -> Bool {
     and adult.span.start <= child.span.start
     and child.span.end <= adult.span.end
     and (adult.from == adult.to or adult.span == child.span)
+}
+
+spec fn are_appointments_kept(week: Week, routes: [List<Leg>], care: [List<Care>]) -> Bool {
+  (every index, adult in week.adults {
+    index < routes.size and keeps_calendar(adult, routes[index], week.travel)
+  })
+    and every index, child in week.children {
+      index < care.size and attends_every_session(child, care[index])
+    }
+}
+
+spec fn attends_every_session(child: Child, list: [Care]) -> Bool {
+  every session in 0..child.sessions.size {
+    any care in list { care.caregiver == :session(session) }
+  }
 }
 
 pub type Flaw = someone_missing | impossible_travel | absent_caregiver | missed_appointment
@@ -120,21 +139,18 @@ fn is_free_throughout(adult: Adult, span: Span) -> Bool {
   every minute in span.start..span.end { adult.is_free_at(minute) }
 }
 
-// Without this, a plan could cover a child by keeping them home from school.
+// Without this, a plan could cover a child by keeping them home from school, or a parent from work.
 fn keeps_appointments(week: Week, routes: [List<Leg>], care: [List<Care>]) -> Bool {
-  for index, adult in week.adults {
-    for meeting in adult.meetings {
-      if not routes[index].any(leg => leg.includes(meeting.visit)) { return false }
-    }
-  }
+  claim result == are_appointments_kept(week, routes, care)
 
-  for index, child in week.children {
-    for session in 0..child.sessions.size {
-      if not care[index].any(each => each.caregiver == :session(session)) { return false }
-    }
-  }
+  (every index, adult in week.adults { attendance.is_kept(adult, routes[index], week.travel) })
+    and every index, child in week.children { is_always_sent(child, care[index]) }
+}
 
-  true
+fn is_always_sent(child: Child, list: [Care]) -> Bool {
+  claim result == attends_every_session(child, list)
+
+  every session in 0..child.sessions.size { list.any(care => care.caregiver == :session(session)) }
 }
 
 spec fn has_caregiver(plan: Plan, child: Int, minute: Int) -> Bool {

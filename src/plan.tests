@@ -1,3 +1,4 @@
+import ./clock
 import ./travel { Place, home }
 import ./week_file
 
@@ -69,6 +70,43 @@ test "nobody skips school or a meeting" {
     with_ana(school_run(50)),
     "meeting Mon 1:20-1:30 Home Call",
   ) fails :missed_appointment
+}
+
+// Ana waits at School from 1:00 to 2:00, and is on the road for ten minutes on each side.
+test "nobody skips work that they haven't given up" {
+  work = "work Mon {each("1:00-2:00", "1:00-1:01", "1:59-2:00")} Home"
+  expect audit(school_run(50), with_ana(school_run(50)), work) fails :missed_appointment
+  expect audit(school_run(50), with_ana(school_run(50)), "work Mon 1:00-2:00 School").is_covered()
+}
+
+test "a parent or a helper is away only for the minutes that are in the tally" {
+  index = each(0, 2)
+  (start, end) = each((50, 130), (51, 130), (50, 129))
+  var week = family("helper Gran Home")
+  week.adults[index].routine = [travel.Visit { place: home, span: clock.whole_week }]
+  week.adults[index].released = [Span { start, end }]
+
+  // The trip is for nothing, as Ana takes Mia.
+  var routes: List<List<Leg>> = [at_home(), school_run(50), at_home()]
+  routes[index] = school_run(50)
+  if (start, end) == (50, 130) {
+    expect Plan.audit(week, routes, [with_ana(school_run(50))]).is_covered()
+  } else {
+    expect Plan.audit(week, routes, [with_ana(school_run(50))]) fails :missed_appointment
+  }
+}
+
+test "a meeting takes a parent from work for its hours and its trips, and no longer" {
+  week = family("work Mon 0:00-9:00 Home\nmeeting Mon 1:00-2:00 School Review")
+  (leaves, returns) = each((50, 130), (49, 130), (50, 131))
+  ana = legs_through([
+    (home, leaves),
+    (school, 60),
+    (school, 120),
+    (home, returns),
+    (home, week_minutes),
+  ])
+  expect attendance.is_kept(week.adults[1], ana, week.travel) == ((leaves, returns) == (50, 130))
 }
 
 test "a child can't be left out" {

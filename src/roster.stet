@@ -66,12 +66,7 @@ fn duties(adult: Adult, table: TravelTable) -> Duties {
   var visits = copy meetings, busy = meetings.map(meeting => meeting.span)
   for usual in adult.routine {
     // The way to a meeting somewhere else, and back, is part of the working day.
-    away = meetings.map(
-      meeting => meeting.span.widened(
-        table.minutes(usual.place, meeting.place),
-        table.minutes(meeting.place, usual.place),
-      )
-    )
+    away = meetings.map(meeting => table.time_away(usual.place, meeting))
     for kept in usual.span.without(adult.released) {
       busy.push(kept)
       visits += kept.without(away).map(span => Visit { place: usual.place, span })

@@ -48,6 +48,12 @@ pub fn TravelTable.new(times: [TravelTime]) -> TravelTable {
 
 pub fn TravelTable.minutes(self, from: Place, to: Place) -> Size { @rows[from][to] }
 
+// The same, for claims, which need a value for any two numbers.
+pub spec fn TravelTable.trip(self, from: Int, to: Int) -> Int {
+  row = @rows.get(from) else return 0
+  row.get(to) else 0
+}
+
 pub fn TravelTable.longest_trip(self) -> Size {
   @rows.flat_map(row => row).max() else panic("Home is always in the table")
 }
@@ -59,4 +65,9 @@ pub data Visit { place: Place, span: Span }
 pub fn TravelTable.allows_both(self, one: Visit, other: Visit) -> Bool {
   one.span.end + @minutes(one.place, other.place) <= other.span.start
     or other.span.end + @minutes(other.place, one.place) <= one.span.start
+}
+
+// The visit's hours, with the trips there from `base` and back again.
+pub fn TravelTable.time_away(self, base: Place, visit: Visit) -> Span {
+  visit.span.widened(@minutes(base, visit.place), @minutes(visit.place, base))
 }
