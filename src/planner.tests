@@ -1,6 +1,7 @@
 import ./clock
 import ./families { family, fixed_day, mia }
 import ./small_world { awkward_week }
+import ./untidy_world { any_sitting }
 
 fn monday_care(week: Week) -> List<Text> {
   plan_for(week).care[0].map(care => "{clock.time_text(care.leg.span.start)} {care.caregiver}")
@@ -32,20 +33,33 @@ test "a club straight after school needs no adult" {
   expect plan_for(week).is_covered()
 }
 
-test "every week gets a plan, in which nobody leaves work but for a meeting" (seed: u64) {
-  made = plan_for(awkward_week(seed))
+fn expect_work_is_kept(made: Plan) {
   for index, adult in made.week.adults {
     longest = made.week.travel.longest_trip()
     away = adult.meetings.map(meeting => meeting.visit.span.widened(longest, longest))
     for usual in adult.routine {
-      for span in usual.span.without(away) {
-        expect made.routes[index].any(leg => leg.includes(travel.Visit {
-          place: usual.place,
-          span,
-        }))
+      for span in usual.span.without(away + adult.released) {
+        visit = travel.Visit { place: usual.place, span }
+        expect made.routes[index].any(leg => leg.includes(visit))
       }
     }
   }
+}
+
+test "every week gets a plan, in which nobody leaves work but for a meeting" (seed: u64) {
+  expect_work_is_kept(plan_for(awkward_week(seed)))
+}
+
+test "after some fixes, nobody leaves work but for a meeting or the time that they gave up" {
+  set_time_limit(120s)
+  var with_time_off = 0
+  for seed in 0..150 {
+    made = any_sitting(u64(seed)).plan
+    expect_work_is_kept(made)
+    if made.week.adults.any(adult => not adult.released.is_empty()) { with_time_off += 1 }
+  }
+
+  expect with_time_off > 50
 }
 
 test "a session too near either end of the week to travel is a gap" {
