@@ -4,7 +4,7 @@ import ./travel { Place, TravelTable }
 
 pub data Mistake { line: Int?, message: Text }
 
-pub type Line { number: Int, pub readonly keyword: Text, unread: List<Text> }
+pub type Line { number: Int, pub readonly keyword: Text, pub readonly unread: List<Text> }
 
 // Splits a file into lines, leaving out comments and lines with nothing on them.
 pub fn lines_of(text: Str) -> List<Line> {
@@ -43,6 +43,10 @@ pub fn Line.rest(edit self) -> Text? {
 }
 
 pub fn Line.place(edit self, table: TravelTable) -> Place {
+  claim if succeeds {
+    result < table.names.size and table.names[result] == (old @unread)[0]
+  }
+
   name = @word("a place")
   table.names.find(name) else fail @mistake("{name} isn't in the travel table")
 }

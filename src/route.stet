@@ -1,6 +1,6 @@
 // Where one person is, all week.
 import ./clock { Span, week_minutes }
-import ./travel { Place, TravelTable, Visit }
+import ./travel { Place, TravelTable, TravelTime, Visit }
 
 // A trip, or a stay if `from` and `to` are the same place.
 pub data Leg { from: Place, to: Place, span: Span }
@@ -62,4 +62,18 @@ pub proof fn some_leg_has(legs: [Leg], table: TravelTable, minute: Int, last: Si
   claim any leg in legs { leg.span.start <= minute < leg.span.end }
 
   if minute < legs[last].span.start { some_leg_has(legs, table, minute, last - 1) }
+}
+
+// No trip is quicker than a line that the family wrote for it. A line holds for the way back too,
+// unless that has its own.
+pub proof fn no_trip_beats_its_line(legs: [Leg], table: TravelTable, leg: Leg, line: TravelTime) {
+  require can_be_followed(legs, table), legs.has(leg), table.times.has(line)
+
+  spec (from, to) = (table.names[leg.from], table.names[leg.to])
+  claim if line.from == from and line.to == to { leg.span.end - leg.span.start >= line.minutes }
+  claim if line.from == to
+      and line.to == from
+      and not table.times.any(other => other.from == from and other.to == to) {
+    leg.span.end - leg.span.start >= line.minutes
+  }
 }

@@ -7,6 +7,10 @@ import ./week { Adult, Child, Meeting, Role, Session, Week }
 pub const example: Str = embed "../example.week"
 
 pub fn parse(text: Str) -> Week {
+  claim if succeeds and lines_of(text) returns all {
+    are_times_on(all.filter(line => line.keyword == "travel"), result.travel.times)
+  }
+
   lines = lines_of(text)
   var week = Week { travel: read_travel(lines.filter(line => line.keyword == "travel")) }
   var unread = lines.filter(line => line.keyword != "travel")
@@ -45,11 +49,26 @@ fn next_if(edit unread: List<Line>, keywords: [Str]) -> Line? {
   if keywords.has((try unread.first()).keyword) { unread.remove(0) } else { none }
 }
 
-fn read_travel(take lines: List<Line>) -> TravelTable {
+// There's a time for each line, with that line's two places and its minutes.
+spec fn are_times_on(lines: [Line], times: [TravelTime]) -> Bool {
+  times.size == lines.size and every index, line in lines {
+    line.unread.size == 3
+      and line.unread[0] == times[index].from
+      and line.unread[1] == times[index].to
+      and parsed_int(line.unread[2]) == some(times[index].minutes)
+  }
+}
+
+fn read_travel(lines: [Line]) -> TravelTable {
+  claim if succeeds { are_times_on(lines, result.times) }
+
   var times = List<TravelTime>()
-  for edit line in lines {
+  for index, whole in lines {
+    invariant are_times_on(lines[..index], times) and travel.has_no_repeats(times)
+
+    var line = copy whole
     (from, to) = (line.word("two places"), line.word("two places"))
-    minutes = parse_minutes(line.rest())
+    minutes = parse_minutes(line.unread)
       else fail line.mistake("a trip takes from 1 to {week_minutes} minutes")
     if from == to { fail line.mistake("a trip needs two different places") }
     if times.any(time => time.from == from and time.to == to) {
@@ -64,7 +83,10 @@ fn read_travel(take lines: List<Line>) -> TravelTable {
   }
 }
 
-fn parse_minutes(word: Text?) -> TripMinutes? { TripMinutes.of(try (try word).to_int()) }
+fn parse_minutes(words: [Text]) -> TripMinutes? {
+  [word] = words else return none
+  TripMinutes.of(try word.to_int())
+}
 
 // The plan tells people apart only by their names.
 fn new_name(week: Week, edit heading: Line) -> Text {

@@ -53,6 +53,8 @@ test "each mistake is explained" {
     ("child Ana", "6: there's already someone called Ana"),
     ("helper Gran", "6: `helper` needs a place"),
     ("travel Home Pool 0", "6: a trip takes from 1 to 10080 minutes"),
+    ("travel Home Pool", "6: a trip takes from 1 to 10080 minutes"),
+    ("travel Home Pool 1 30", "6: a trip takes from 1 to 10080 minutes"),
     ("travel Home Home 5", "6: a trip needs two different places"),
     ("travel Home School 5", "6: the trip from Home to School is already listed"),
     ("travel School Pool 5", "0: there's no travel time between Home and Pool"),
