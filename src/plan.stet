@@ -153,7 +153,7 @@ fn is_always_sent(child: Child, list: [Care]) -> Bool {
   every session in 0..child.sessions.size { list.any(care => care.caregiver == :session(session)) }
 }
 
-spec fn has_caregiver(plan: Plan, child: Int, minute: Int) -> Bool {
+pub spec fn has_caregiver(plan: Plan, child: Int, minute: Int) -> Bool {
   0 <= child < plan.care.size and any care in plan.care[child] {
     care.leg.span.start <= minute < care.leg.span.end
       and is_looked_after(plan.week, plan.routes, plan.week.children[child], care)

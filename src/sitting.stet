@@ -1,10 +1,12 @@
 // The Sunday sitting: the queue of problems, the fixes for the selected one, and the choices so
 // far. It knows nothing about the screen.
 import ./change
+import ./clock { week_minutes }
 import ./fix { Fix, is_fair_order }
-import ./plan { Plan }
+import ./plan { Plan, has_caregiver }
 import ./planner { plan_for }
-import ./problem { Problem, problems_in }
+import ./problem { Problem, is_queue_for, is_queued, problems_in }
+import ./route
 import ./suggest { fixes_for }
 import ./week { Week }
 
@@ -17,6 +19,10 @@ pub type Sitting {
   pub readonly fixes: List<Fix>,
   pub readonly choices: List<Choice>,
 }
+  // The queue holds just the uncovered minutes, and is empty only when the week is covered.
+  claim is_queue_for(@problems, @plan.care)
+  claim @problems.is_empty() == @plan.is_covered()
+
   // The fixes on offer are ranked by the tally as it is now.
   claim is_fair_order(@fixes, @plan.week)
   claim @selected < @problems.size or (@problems.is_empty() and @fixes.is_empty())
@@ -57,4 +63,20 @@ pub fn Sitting.undo(edit self) {
   choice = @choices.pop() else return
   self = recalculated(choice.week_before, @choices, choice.problem.span().start)
   @select(@problems.find(choice.problem) else panic("the same week has the same problems"))
+}
+
+// No child is without a caregiver unless the queue says so, and the queue raises no false alarm.
+pub proof fn queued_means_no_caregiver(sitting: Sitting, child: Size, minute: Int) {
+  require child < sitting.plan.week.children.size, 0 <= minute < week_minutes
+  claim is_queued(sitting.problems, child, minute) != has_caregiver(sitting.plan, child, minute)
+
+  // The child is on exactly one leg in that minute.
+  (list, table) = (sitting.plan.care[child], sitting.plan.week.travel)
+  legs = list.map(care => care.leg)
+  route.some_leg_has(legs, table, minute, legs.size - 1)
+  prove every i in 0..list.size {
+    every j in i + 1..list.size { list[i].leg.span.end <= list[j].leg.span.start }
+  } by {
+    route.one_leg_at_a_time(legs, table, i, j)
+  }
 }
