@@ -9,6 +9,18 @@ pub type Change =
   | move(adult: Size, meeting: Size, span: Span)
   | extend(child: Size, session: Size, span: Span)
 
+// The adult whose calendar it changes, if any.
+pub spec fn Change.adult(self) -> Size? {
+  match self {
+    :release(adult, _) | :move(adult, _, _) => adult
+    :extend(_, _, _) => none
+  }
+}
+
+pub spec fn are_all_for(changes: [Change], adult: Size?) -> Bool {
+  every made in changes { made.adult() == adult }
+}
+
 // The tally: how much work a parent has given up, or how long a helper has been asked for.
 pub fn minutes_given(adult: Adult) -> Int { adult.released.sum(span => span.end - span.start) }
 

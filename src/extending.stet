@@ -9,6 +9,8 @@ const step = 5
 
 // Every child's sessions are tried, since moving one pickup may free an adult for another.
 pub fn fixes(edit trial: Trial, near: Span) -> List<Fix> {
+  claim trial.week == old trial.week and every fix in result { fix.is_priced(trial.week) }
+
   var found = List<Fix>()
   for child, each in copy trial.week.children {
     for index, session in each.sessions {
@@ -32,8 +34,12 @@ fn amounts(most: Size) -> List<Size> {
 
 // A longer extension isn't always better, as it moves the pickup, so each is tried in turn.
 fn first_best(edit trial: Trial, changes: [Change]) -> Fix? {
+  claim trial.week == old trial.week and if result is some(fix) { fix.is_priced(trial.week) }
+
   var tried = List<Fix>()
   for each in changes {
+    invariant trial.week == old trial.week and every fix in tried { fix.is_priced(trial.week) }
+
     outcome = trial.outcome([each]) else continue
     if outcome.fix.merit.unsolved_minutes == 0 { return outcome.fix }
     tried.push(outcome.fix)

@@ -1,6 +1,6 @@
 // A way to deal with a problem, and the order in which fixes are suggested.
-import ./change { Change }
-import ./week { Week }
+import ./change { Change, are_all_for }
+import ./week { Role, Week }
 
 // What a fix leaves undone and what it costs, most important first. Less is better.
 pub data Merit is Ordered {
@@ -25,6 +25,73 @@ pub data Fix {
 }
 
 pub fn Fix.minutes_left(self) -> Int { @merit.unsolved_minutes - @opened_minutes }
+
+// The fix's parent and its costs are those of its changes, which are all for one adult or for none.
+pub spec fn Fix.is_priced(self, week: Week) -> Bool {
+  opaque
+  adult = adult_in(@changes)
+  are_all_for(@changes, adult)
+    and @parent == (if has_role(week, adult, :parent) { adult } else { none })
+    and @merit.work_minutes == @changes.sum(made => released_in(made, week, :parent))
+    and @merit.helper_minutes == @changes.sum(made => released_in(made, week, :helper))
+    and @merit.extra_care_minutes == @changes.sum(made => extra_care_in(made, week))
+    and @merit.moved_meetings == @changes.count(made => made is :move(_, _, _))
+}
+
+pub spec fn adult_in(changes: [Change]) -> Size? {
+  if changes.size > 0 { changes[0].adult() } else { none }
+}
+
+spec fn has_role(week: Week, adult: Size?, role: Role) -> Bool {
+  adult is some(index) and index < week.adults.size and week.adults[index].role == role
+}
+
+spec fn released_in(made: Change, week: Week, role: Role) -> Int {
+  :release(adult, span) = made else return 0
+  if has_role(week, adult, role) { span.end - span.start } else { 0 }
+}
+
+spec fn extra_care_in(made: Change, week: Week) -> Int {
+  :extend(child, index, span) = made else return 0
+  pupil = week.children.get(child) else return 0
+  session = pupil.sessions.get(index) else return 0
+  booked = session.visit.span
+  (booked.start - span.start) + (span.end - booked.end)
+}
+
+// Works out whose fix this is and what it costs. What it achieves is left for a trial to fill in.
+pub fn priced(changes: [Change], week: Week) -> Fix {
+  proved require are_all_for(changes, adult_in(changes))
+  claim result.changes == changes and result.is_priced(week)
+
+  var fix = Fix { changes: [], merit: Merit {} }
+  for at, made in changes {
+    invariant fix.changes == changes[..at] and fix.is_priced(week)
+
+    fix.changes.push(made)
+    if made is :release(adult, _) | :move(adult, _, _) and week.adults[adult].role is :parent {
+      fix.parent = adult
+    }
+
+    add_cost(edit fix.merit, made, week)
+  }
+
+  fix
+}
+
+fn add_cost(edit merit: Merit, made: Change, week: Week) {
+  match made {
+    :release(adult, span) => match week.adults[adult].role {
+      :parent => merit.work_minutes += span.length()
+      :helper => merit.helper_minutes += span.length()
+    }
+    :move(_, _, _) => merit.moved_meetings += 1
+    :extend(child, session, span) => {
+      booked = week.children[child].sessions[session].visit.span
+      merit.extra_care_minutes += span.length() - booked.length()
+    }
+  }
+}
 
 fn given_up_so_far(fix: Fix, week: Week) -> Int {
   if fix.parent is some(parent) { change.minutes_given(week.adults[parent]) } else { 0 }

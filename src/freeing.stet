@@ -2,9 +2,9 @@
 //
 // It frees all that it can around the problem, and then gives back whatever the plan turns out not
 // to need. So travel is allowed for by the planner, and isn't worked out a second time here.
-import ./change { Change }
+import ./change { Change, are_all_for }
 import ./clock { Span, day_minutes }
-import ./fix { Fix }
+import ./fix { Fix, adult_in }
 import ./trial { Outcome, Trial }
 import ./week { Meeting }
 
@@ -12,21 +12,30 @@ import ./week { Meeting }
 const slot_step = 15
 
 pub fn best_fix(edit trial: Trial, adult: Size, near: Span) -> Fix? {
+  claim trial.week == old trial.week and if result is some(fix) { fix.is_priced(trial.week) }
+
   // Moving a meeting can do more harm elsewhere than it does good here, so try without as well.
   var ways: List<List<Change>> = [[]], found = List<Fix>()
   ways.push_unique(moves_clearing(edit trial, adult, near))
   for moves in ways {
     generous =
       with_release(edit trial, adult, near, moves) else panic("these moves were allowed before")
-    fix = pared_down(edit trial, generous).fix
+    fix = pared_down(edit trial, adult, generous).fix
     if trial.is_progress(fix) { found.push(fix) }
   }
 
   found.min_by(fix => fix.merit)
 }
 
+spec fn frees(outcome: Outcome, adult: Size, trial: Trial) -> Bool {
+  are_all_for(outcome.fix.changes, adult) and outcome.fix.is_priced(trial.week)
+}
+
 // Makes the moves, and then releases all of `near` that's on offer and has no meeting.
 fn with_release(edit trial: Trial, adult: Size, near: Span, moves: [Change]) -> Outcome? {
+  proved require are_all_for(moves, adult)
+  claim trial.week == old trial.week and if result is some(outcome) { frees(outcome, adult, trial) }
+
   person = (try change.all_applied(trial.week, moves)).adults[adult]
   meetings = person.meetings.map(meeting => meeting.visit.span)
   spans = near.without(near.without(person.offers) + person.released + meetings)
@@ -35,12 +44,18 @@ fn with_release(edit trial: Trial, adult: Size, near: Span, moves: [Change]) -> 
 
 // Moves each flexible meeting that's near the problem to the slot where it does the least harm.
 fn moves_clearing(edit trial: Trial, adult: Size, near: Span) -> List<Change> {
+  claim trial.week == old trial.week and are_all_for(result, adult)
+
   var moves = List<Change>()
   for index, meeting in copy trial.week.adults[adult].meetings {
+    invariant trial.week == old trial.week and are_all_for(moves, adult)
+
     if not meeting.visit.span.overlaps(near) { continue }
 
     var tried = List<(Change, (Int, Int))>()
     for slot in slots(meeting, near) {
+      invariant every each in tried { each.0.adult() == some(adult) }
+
       move = Change.move(adult, index, slot)
       outcome = with_release(edit trial, adult, near, (copy moves) + [move]) else continue
       tried.push((move, outcome.shortfall()))
@@ -71,20 +86,23 @@ fn slots(meeting: Meeting, near: Span) -> List<Span> {
 }
 
 // The releases come last, so going backwards shortens them before it asks which moves are needed.
-fn pared_down(edit trial: Trial, take generous: Outcome) -> Outcome {
+fn pared_down(edit trial: Trial, adult: Size, take generous: Outcome) -> Outcome {
+  proved require frees(generous, adult, trial)
+  claim trial.week == old trial.week and frees(result, adult, trial)
+
   var best = generous
   for index in reverse 0..best.fix.changes.size {
     var others = copy best.fix.changes
     left_out = others.remove(index)
     if adopt(edit trial, edit best, others) { continue }
 
-    :release(adult, span) = left_out else continue
-    start = span.start + longest_cut(edit trial, edit best, index, span.length(), cut => {
-      :release(adult, Span { start: span.start + cut, end: span.end })
+    :release(_, span) = left_out else continue
+    start = span.start + longest_cut(edit trial, edit best, adult, index, span.length(), cut => {
+      Span { start: span.start + cut, end: span.end }
     })
 
-    _ = longest_cut(edit trial, edit best, index, span.end - start, cut => {
-      :release(adult, Span { start, end: span.end - cut })
+    _ = longest_cut(edit trial, edit best, adult, index, span.end - start, cut => {
+      Span { start, end: span.end - cut }
     })
   }
 
@@ -95,14 +113,22 @@ fn pared_down(edit trial: Trial, take generous: Outcome) -> Outcome {
 fn longest_cut(
   edit trial: Trial,
   edit best: Outcome,
+  adult: Size,
   index: Size,
   length: Int,
-  shortened: fn(Int) -> Change,
+  shortened: fn(Int) -> Span,
 ) -> Int {
+  proved require frees(best, adult, trial)
+  claim trial.week == old trial.week and frees(best, adult, trial)
+
   var changes = copy best.fix.changes, enough = 0, too_much = length
   while too_much - enough > 1 {
+    invariant trial.week == old trial.week
+      and frees(best, adult, trial)
+      and are_all_for(changes, adult)
+
     cut = (enough + too_much) / 2
-    changes[index] = shortened(cut)
+    changes[index] = :release(adult, shortened(cut))
     if adopt(edit trial, edit best, changes) { enough = cut } else { too_much = cut }
   }
 
@@ -111,6 +137,10 @@ fn longest_cut(
 
 // Replaces `best` if these smaller changes do as well.
 fn adopt(edit trial: Trial, edit best: Outcome, changes: [Change]) -> Bool {
+  proved require are_all_for(changes, adult_in(changes))
+  claim trial.week == old trial.week
+  claim best == old best or (best.fix.changes == changes and best.fix.is_priced(trial.week))
+
   outcome = trial.outcome(changes) else return false
   if outcome.shortfall() > best.shortfall() { return false }
   best = outcome

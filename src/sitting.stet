@@ -25,6 +25,7 @@ pub type Sitting {
 
   // The fixes on offer are ranked by the tally as it is now.
   claim is_fair_order(@fixes, @plan.week)
+  claim every fix in @fixes { fix.is_priced(@plan.week) }
   claim @selected < @problems.size or (@problems.is_empty() and @fixes.is_empty())
 
 pub fn Sitting.new(week: Week) -> Sitting { recalculated(week, [], 0) }

@@ -9,6 +9,7 @@ import ./week { Week }
 // Returns the best first.
 pub fn fixes_for(week: Week, problem: Problem) -> List<Fix> {
   claim is_fair_order(result, week)
+  claim every fix in result { fix.is_priced(week) }
 
   // An adult may need two trips on each side: one for another child, and one to or from work.
   margin = 2 * week.travel.longest_trip()

@@ -79,6 +79,14 @@ test "of two equal fixes, the parent who has given up less comes first" {
   expect offered(week).size == 2 and offered(week)[0].starts_with(other)
 }
 
+test "of two equal moves of a meeting, the parent who has given up less comes first" {
+  calendar = "work Tue 9:00-10:00 Home\nmeeting Mon 19:00-20:00 Home Call\nmoves Mon 20:00-21:00"
+  (generous, other) = each((0, "Ben"), (1, "Ana"))
+  var week = family(calendar, calendar)
+  week.adults[generous].released.push(hours(33, 34))
+  expect offered(week).size == 2 and offered(week)[0].starts_with("{other} moves Call")
+}
+
 test "nothing is offered when nothing can give" {
   expect offered(family(fixed_day, fixed_day)).is_empty()
 }

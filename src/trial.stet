@@ -1,6 +1,6 @@
 // Judges changes by making them to a copy of the week, and planning that.
-import ./change { Change }
-import ./fix { Fix, Merit }
+import ./change { Change, are_all_for }
+import ./fix { Fix, adult_in, priced }
 import ./planner { Planner }
 import ./problem { Problem, problems_in }
 import ./week { Week }
@@ -30,16 +30,20 @@ pub fn Trial.new(week: Week, problem: Problem) -> Trial {
 
 // Returns none if the changes aren't allowed.
 pub fn Trial.outcome(edit self, changes: [Change]) -> Outcome? {
-  after = problems_in(@planner.preview(try change.all_applied(@week, changes)))
-  opened_minutes = after.sum(new => uncovered_minutes([new]) - minutes_also_in(@before, new))
-  merit = Merit {
-    unsolved_minutes: minutes_also_in(after, @problem) + opened_minutes,
-    uncovered_minutes: uncovered_minutes(after),
+  proved require are_all_for(changes, adult_in(changes))
+  claim @week == old @week
+  claim if result is some(outcome) {
+    outcome.fix.changes == changes and outcome.fix.is_priced(@week)
   }
 
-  solved = @before.count(other => other != @problem and minutes_also_in(after, other) == 0)
-  var fix = Fix { changes, merit, opened_minutes, other_problems_solved: solved }
-  for each in changes { add_cost(edit fix, each, @week) }
+  after = problems_in(@planner.preview(try change.all_applied(@week, changes)))
+  opened_minutes = after.sum(new => uncovered_minutes([new]) - minutes_also_in(@before, new))
+  var fix = priced(changes, @week)
+  fix.merit.unsolved_minutes = minutes_also_in(after, @problem) + opened_minutes
+  fix.merit.uncovered_minutes = uncovered_minutes(after)
+  fix.opened_minutes = opened_minutes
+  fix.other_problems_solved =
+    @before.count(other => other != @problem and minutes_also_in(after, other) == 0)
 
   during = after.sum(each => each.children.size * each.span().shared_minutes(@problem.span()))
   Outcome { fix, unsolved_for_all: during + opened_minutes }
@@ -60,23 +64,4 @@ fn minutes_also_in(problems: [Problem], one: Problem) -> Int {
   problems.sum(other => {
     other.children.count(child => one.children.has(child)) * other.span().shared_minutes(one.span())
   })
-}
-
-fn add_cost(edit fix: Fix, made: Change, week: Week) {
-  match made {
-    :release(adult, span) if week.adults[adult].role is :helper =>
-      fix.merit.helper_minutes += span.length()
-    :release(adult, span) => {
-      fix.parent = adult
-      fix.merit.work_minutes += span.length()
-    }
-    :move(adult, _, _) => {
-      fix.parent = adult
-      fix.merit.moved_meetings += 1
-    }
-    :extend(child, session, span) => {
-      booked = week.children[child].sessions[session].visit.span
-      fix.merit.extra_care_minutes += span.length() - booked.length()
-    }
-  }
 }
