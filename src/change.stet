@@ -22,7 +22,28 @@ pub spec fn are_all_for(changes: [Change], adult: Size?) -> Bool {
 }
 
 // The tally: how much work a parent has given up, or how long a helper has been asked for.
-pub fn minutes_given(adult: Adult) -> Int { adult.released.sum(span => span.end - span.start) }
+pub fn minutes_given(adult: Adult) -> Int {
+  claim result == given_by(adult)
+
+  adult.released.sum(span => span.end - span.start)
+}
+
+pub spec fn given_by(adult: Adult) -> Int { adult.released.sum(span => span.end - span.start) }
+
+// Each minute in the tally is in the adult's usual hours and in no meeting, and is there only once.
+pub spec fn has_honest_tally(adult: Adult) -> Bool {
+  every index, span in adult.released {
+    (every minute in span.start..span.end {
+      any visit in adult.routine { visit.span.start <= minute < visit.span.end }
+    })
+      and (every meeting in adult.meetings { are_apart(span, meeting.visit.span) })
+      and every earlier in 0..index { are_apart(span, adult.released[earlier]) }
+  }
+}
+
+spec fn are_apart(one: Span, other: Span) -> Bool {
+  one.end <= other.start or other.end <= one.start
+}
 
 // Returns none if the change isn't allowed.
 pub fn applied(take week: Week, change: Change) -> Week? {
@@ -32,6 +53,13 @@ pub fn applied(take week: Week, change: Change) -> Week? {
   claim if result is some(after) {
     every index, adult in (old week).adults {
       minutes_given(after.adults[index]) == minutes_given(adult) + released_by(change, index)
+    }
+  }
+
+  // Nobody else's calendar changes.
+  claim if result is some(after) {
+    every index, adult in (old week).adults {
+      change.adult() == some(index) or after.adults[index] == adult
     }
   }
 
@@ -47,9 +75,31 @@ pub fn applied(take week: Week, change: Change) -> Week? {
 }
 
 pub fn all_applied(week: Week, changes: [Change]) -> Week? {
-  var result = copy week
-  for change in changes { result = try applied(result, change) }
-  result
+  claim if result is some(after) { is_made_by(week, changes, after) }
+
+  var changed = copy week
+  for at, change in changes {
+    invariant is_made_by(week, changes[..at], changed)
+
+    spec before = changed
+    changed = try applied(changed, change)
+    proof limits_carry_over(week, before, changed)
+  }
+
+  changed
+}
+
+spec fn is_made_by(before: Week, changes: [Change], after: Week) -> Bool {
+  is_within_limits(before, after) and every index, adult in before.adults {
+    given_by(after.adults[index]) == given_by(adult) + changes.sum(made => released_by(made, index))
+      and (after.adults[index] == adult or any made in changes { made.adult() == some(index) })
+  }
+}
+
+// However many fixes are chosen, the limits are still those of the week that the family wrote.
+pub proof fn limits_carry_over(first: Week, second: Week, third: Week) {
+  require is_within_limits(first, second), is_within_limits(second, third)
+  claim is_within_limits(first, third)
 }
 
 fn released(adult: Adult, span: Span) -> Adult? {
@@ -106,7 +156,7 @@ fn extended(child: Child, index: Size, span: Span, table: TravelTable) -> Child?
   after
 }
 
-spec fn released_by(change: Change, index: Int) -> Int {
+pub spec fn released_by(change: Change, index: Int) -> Int {
   if change is :release(adult, span) and adult == index { span.end - span.start } else { 0 }
 }
 
@@ -114,7 +164,7 @@ spec fn includes(spans: [Span], minute: Int) -> Bool {
   any span in spans { span.start <= minute < span.end }
 }
 
-spec fn is_within_limits(before: Week, after: Week) -> Bool {
+pub spec fn is_within_limits(before: Week, after: Week) -> Bool {
   after.travel == before.travel
     and after.adults.size == before.adults.size
     and after.children.size == before.children.size
@@ -122,9 +172,11 @@ spec fn is_within_limits(before: Week, after: Week) -> Bool {
     and (every index, child in before.children { keeps_sessions(child, after.children[index]) })
 }
 
-// No meeting is lost, and nobody is asked for a minute that they didn't offer.
+// No meeting is lost, nobody is asked for a minute that they didn't offer, and the tally stays
+// honest.
 spec fn is_fair_to(before: Adult, after: Adult) -> Bool {
   after == Adult { ..before, released: after.released, meetings: after.meetings }
+    and (has_honest_tally(after) or not has_honest_tally(before))
     and after.meetings.size == before.meetings.size
     and (every index, meeting in before.meetings { is_kept(meeting, after.meetings[index]) })
     and every minute: Int {
@@ -152,6 +204,7 @@ spec fn keeps_sessions(before: Child, after: Child) -> Bool {
 spec fn only_grows(before: Session, after: Session) -> Bool {
   (was, now, limit) = (before.visit.span, after.visit.span, before.limit)
   after.limit == limit
+    and after.caregiver == before.caregiver
     and after.visit.place == before.visit.place
     and (now == was or (limit.start <= now.start <= was.start and was.end <= now.end <= limit.end))
 }

@@ -59,6 +59,20 @@ spec fn extra_care_in(made: Change, week: Week) -> Int {
   (booked.start - span.start) + (span.end - booked.end)
 }
 
+// The work that a fix says it costs is what its changes add to its parent's tally.
+pub proof fn work_is_the_parents(fix: Fix, week: Week) {
+  require fix.is_priced(week)
+  claim if fix.parent is some(parent) {
+    fix.merit.work_minutes == fix.changes.sum(made => change.released_by(made, parent))
+  }
+
+  prove if fix.parent is some(parent) {
+    every made in fix.changes {
+      released_in(made, week, :parent) == change.released_by(made, parent)
+    }
+  }
+}
+
 // Works out whose fix this is and what it costs. What it achieves is left for a trial to fill in.
 pub fn priced(changes: [Change], week: Week) -> Fix {
   proved require are_all_for(changes, adult_in(changes))

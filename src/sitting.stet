@@ -1,8 +1,8 @@
 // The Sunday sitting: the queue of problems, the fixes for the selected one, and the choices so
 // far. It knows nothing about the screen.
-import ./change
+import ./change { given_by, is_within_limits }
 import ./clock { week_minutes }
-import ./fix { Fix, is_fair_order }
+import ./fix { Fix, is_fair_order, work_is_the_parents }
 import ./plan { Plan, has_caregiver }
 import ./planner { plan_for }
 import ./problem { Problem, is_queue_for, is_queued, problems_in }
@@ -13,12 +13,18 @@ import ./week { Week }
 pub data Choice { problem: Problem, fix: Fix, week_before: Frozen<Week> }
 
 pub type Sitting {
+  // The week as the family wrote it.
+  pub readonly original: Frozen<Week>,
   pub readonly plan: Plan,
   pub readonly problems: List<Problem>,
   pub readonly selected: Size,
   pub readonly fixes: List<Fix>,
   pub readonly choices: List<Choice>,
 }
+  // Whatever is chosen or undone, the week stays within the limits that the family wrote.
+  claim is_within_limits(@original, @plan.week)
+  claim every choice in @choices { is_within_limits(@original, choice.week_before) }
+
   // The queue holds just the uncovered minutes, and is empty only when the week is covered.
   claim is_queue_for(@problems, @plan.care)
   claim @problems.is_empty() == @plan.is_covered()
@@ -28,16 +34,29 @@ pub type Sitting {
   claim every fix in @fixes { fix.is_priced(@plan.week) }
   claim @selected < @problems.size or (@problems.is_empty() and @fixes.is_empty())
 
-pub fn Sitting.new(week: Week) -> Sitting { recalculated(week, [], 0) }
+pub fn Sitting.new(week: Week) -> Sitting {
+  claim result.original == week and result.plan.week == week
+
+  recalculated(Frozen.of(week), week, [], 0)
+}
 
 // Selects the first problem that isn't over by `minute`, so that one that was skipped stays skipped
 // until the end of the queue.
-fn recalculated(week: Week, take choices: List<Choice>, minute: Int) -> Sitting {
+fn recalculated(
+  take original: Frozen<Week>,
+  week: Week,
+  take choices: List<Choice>,
+  minute: Int,
+) -> Sitting {
+  proved require is_within_limits(original, week)
+  proved require every choice in choices { is_within_limits(original, choice.week_before) }
+  claim result.original == original and result.plan.week == week and result.choices == choices
+
   plan = plan_for(week)
   problems = problems_in(plan.care)
   selected = problems.find_where(each => each.span().end > minute) else 0
   fixes = if problems.get(selected) is some(one) { fixes_for(week, one) } else { [] }
-  Sitting { plan, problems, selected, fixes, choices }
+  Sitting { original, plan, problems, selected, fixes, choices }
 }
 
 pub fn Sitting.select(edit self, index: Size) {
@@ -48,6 +67,17 @@ pub fn Sitting.select(edit self, index: Size) {
 
 pub fn Sitting.choose(edit self, index: Size) {
   require index < @fixes.size
+  spec before = (old @plan).week
+  spec chosen = (old @fixes)[index]
+
+  // The parent whom the fix names gives up the work that it said. The other's week is untouched.
+  claim every at, adult in before.adults {
+    if chosen.parent == some(at) {
+      given_by(@plan.week.adults[at]) == given_by(adult) + chosen.merit.work_minutes
+    } else {
+      adult.role is :helper or @plan.week.adults[at] == adult
+    }
+  }
 
   choice = Choice {
     problem: @problems[@selected],
@@ -56,13 +86,17 @@ pub fn Sitting.choose(edit self, index: Size) {
   }
 
   week = change.all_applied(@plan.week, choice.fix.changes) else panic("an offered fix is allowed")
-  self = recalculated(week, @choices + [choice], choice.problem.span().start)
+  proof change.limits_carry_over(@original, before, week)
+  proof work_is_the_parents(chosen, before)
+  self = recalculated(@original, week, @choices + [choice], choice.problem.span().start)
 }
 
 // Takes back the latest choice, if there is one, and returns to its problem.
 pub fn Sitting.undo(edit self) {
+  claim if (old @choices).last() is some(last) { @plan.week == last.week_before }
+
   choice = @choices.pop() else return
-  self = recalculated(choice.week_before, @choices, choice.problem.span().start)
+  self = recalculated(@original, choice.week_before, @choices, choice.problem.span().start)
   @select(@problems.find(choice.problem) else panic("the same week has the same problems"))
 }
 
@@ -80,4 +114,10 @@ pub proof fn queued_means_no_caregiver(sitting: Sitting, child: Size, minute: In
   } by {
     route.one_leg_at_a_time(legs, table, i, j)
   }
+}
+
+// In a week that began with nothing given up, as one from a file does, the tally is always honest.
+pub proof fn no_minute_is_counted_twice(sitting: Sitting) {
+  require every adult in sitting.original.adults { adult.released.is_empty() }
+  claim every adult in sitting.plan.week.adults { change.has_honest_tally(adult) }
 }

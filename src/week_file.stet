@@ -11,6 +11,11 @@ pub fn parse(text: Str) -> Week {
     are_times_on(all.filter(line => line.keyword == "travel"), result.travel.times)
   }
 
+  // Every tally starts at nothing.
+  claim if succeeds {
+    every adult in result.adults { adult.released.is_empty() }
+  }
+
   lines = lines_of(text)
   var week = Week { travel: read_travel(lines.filter(line => line.keyword == "travel")) }
   var unread = lines.filter(line => line.keyword != "travel")
