@@ -14,7 +14,7 @@ type Event =
   | hands_over(from: Text, adult: Size)
   | drops_off(from: Text, session: Text)
   | collects(adult: Size, session: Text)
-  | takes(adult: Text, from: Place, to: Place, arrival: Int)
+  | takes(adult: Text, leg: Leg)
   | is_uncovered(leg: Leg)
 
 pub fn entries_for(plan: Plan, day: Day) -> List<Entry> {
@@ -37,7 +37,7 @@ pub fn entries_for(plan: Plan, day: Day) -> List<Entry> {
 
   // Within a minute, children change hands before they set out.
   in_order =
-    children_by_event.keys().sorted_by(((minute, event)) => (minute, event is :takes(_, _, _, _)))
+    children_by_event.keys().sorted_by(((minute, event)) => (minute, event is :takes(_, _)))
   in_order.map(((minute, event)) => {
     names = children_names(plan.week, children_by_event[(minute, event)])
     Entry {
@@ -67,7 +67,7 @@ fn events(week: Week, child: Child, previous: Caregiver, care: Care) -> List<Eve
     (:session(_), :adult(adult)) => found.push(:collects(adult, from))
   }
 
-  if leg.is_trip() { found.push(:takes(to, leg.from, leg.to, leg.span.end)) }
+  if leg.is_trip() { found.push(:takes(to, leg)) }
   found
 }
 
@@ -81,11 +81,20 @@ fn sentence(plan: Plan, minute: Int, event: Event, children: Str) -> Text {
     :drops_off(from, session) => "{from} hands {children} to {session}"
     :collects(adult, session) =>
       "{adults[adult].name} collects {children} from {session}{departure(plan, adult, minute)}"
-    :takes(adult, from, to, arrival) =>
-      "{adult} takes {children} from {places[from]} to {places[to]}, arriving {time_text(arrival)}"
-    :is_uncovered(leg) if leg.is_trip() =>
-      "NOBODY takes {children} from {places[leg.from]} to {places[leg.to]}"
+    :takes(adult, leg) =>
+      "{adult} {trip_words(places, leg, minute, children)}, arriving {leg.span.end_text()}"
+    :is_uncovered(leg) if leg.is_trip() => "NOBODY {trip_words(places, leg, minute, children)}"
     :is_uncovered(leg) => "NOBODY has {children} at {places[leg.to]} until {leg.span.end_text()}"
+  }
+}
+
+// A trip that began the day before mustn't read as though it could begin at midnight.
+fn trip_words(places: [Text], leg: Leg, minute: Int, children: Str) -> Text {
+  way = "from {places[leg.from]} to {places[leg.to]}"
+  if minute == leg.span.start {
+    "takes {children} {way}"
+  } else {
+    "is on the way {way} with {children}"
   }
 }
 

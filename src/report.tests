@@ -35,6 +35,14 @@ test "an unfinished plan says so, and shows its gaps" {
   ]
 }
 
+test "a trip across midnight doesn't set out a second time" {
+  night_shift = "meeting Mon 18:00-6:00+1 Office Shift"
+  sitting = Sitting.new(family("", night_shift, "child Mia\nattends Mon 20:00-23:45 Cottage"))
+  expect monday(sitting).last()?.ends_with("takes Mia from Cottage to Home, arriving 0:05") == true
+  expect handoffs.entries_for(sitting.plan, :tuesday).map(entry_line)
+    == [" 0:00  Ana is on the way from Cottage to Home with Mia, arriving 0:05"]
+}
+
 test "a finished plan has the tally and what to arrange" {
   call = "meeting Mon 16:00-17:00 Office Call\nmoves Mon 9:00-12:00"
   var sitting = Sitting.new(family("{office_day}\n{call}", fixed_day))
