@@ -3,9 +3,9 @@
 // It frees all that it can around the problem, and then gives back whatever the plan turns out not
 // to need. So travel is allowed for by the planner, and isn't worked out a second time here.
 import ./change { Change, are_all_for }
-import ./clock { Span, day_minutes }
+import ./clock { Span, day_minutes, span_in_week }
 import ./fix { Fix, adult_in }
-import ./trial { Outcome, Trial }
+import ./trial { Outcome, Trial, uncovered_minutes }
 import ./week { Meeting }
 
 // A meeting moves to the start of one of its windows, or a multiple of this many minutes later.
@@ -22,6 +22,28 @@ pub fn best_fix(edit trial: Trial, adult: Size, near: Span) -> Fix? {
       with_release(edit trial, adult, near, moves) else panic("these moves were allowed before")
     fix = pared_down(edit trial, adult, generous).fix
     if trial.is_progress(fix) { found.push(fix) }
+  }
+
+  found.min_by(fix => fix.merit)
+}
+
+// The cause of a problem can be hours away, as when one parent's late shift leaves the other with
+// an errand. So this releases each stretch that's on offer in those days, one at a time.
+pub fn distant_fix(edit trial: Trial, adult: Size, days: Span) -> Fix? {
+  claim trial.week == old trial.week and if result is some(fix) { fix.is_priced(trial.week) }
+
+  person = copy trial.week.adults[adult]
+  taken = person.released + person.meetings.map(meeting => meeting.visit.span)
+  minutes = uncovered_minutes([trial.problem])
+  var found = List<Fix>()
+  for span in person.offers.flat_map(offer => offer.without(taken)) {
+    invariant trial.week == old trial.week and every fix in found { fix.is_priced(trial.week) }
+
+    if not span.overlaps(days) { continue }
+    generous = trial.outcome([:release(adult, span)]) else panic("this time is on offer")
+    if generous.fix.merit.unsolved_minutes < minutes {
+      found.push(pared_down(edit trial, adult, generous).fix)
+    }
   }
 
   found.min_by(fix => fix.merit)
@@ -85,12 +107,47 @@ fn slots(meeting: Meeting, near: Span) -> List<Span> {
   })
 }
 
-// The releases come last, so going backwards shortens them before it asks which moves are needed.
+// Giving back one thing can leave another with no purpose, so it goes on until nothing can go.
 fn pared_down(edit trial: Trial, adult: Size, take generous: Outcome) -> Outcome {
   proved require frees(generous, adult, trial)
   claim trial.week == old trial.week and frees(result, adult, trial)
 
   var best = generous
+  loop {
+    invariant trial.week == old trial.week and frees(best, adult, trial)
+
+    give_back(edit trial, edit best, adult)
+    if not adopt_next_smaller(edit trial, edit best, adult) { return best }
+  }
+}
+
+// Looks for a change that can be left out, or a release that can lose its first or last minute.
+fn adopt_next_smaller(edit trial: Trial, edit best: Outcome, adult: Size) -> Bool {
+  proved require frees(best, adult, trial)
+  claim trial.week == old trial.week and frees(best, adult, trial)
+
+  changes = copy best.fix.changes
+  for index, made in changes {
+    var others = copy changes
+    _ = others.remove(index)
+    if adopt(edit trial, edit best, others) { return true }
+
+    :release(_, span) = made else continue
+    for (start, end) in [(span.start + 1, span.end), (span.start, span.end - 1)] {
+      var shorter = copy changes
+      shorter[index] = :release(adult, span_in_week(start, end) else continue)
+      if adopt(edit trial, edit best, shorter) { return true }
+    }
+  }
+
+  false
+}
+
+// The releases come last, so going backwards shortens them before it asks which moves are needed.
+fn give_back(edit trial: Trial, edit best: Outcome, adult: Size) {
+  proved require frees(best, adult, trial)
+  claim trial.week == old trial.week and frees(best, adult, trial)
+
   for index in reverse 0..best.fix.changes.size {
     var others = copy best.fix.changes
     left_out = others.remove(index)
@@ -105,8 +162,6 @@ fn pared_down(edit trial: Trial, adult: Size, take generous: Outcome) -> Outcome
       Span { start, end: span.end - cut }
     })
   }
-
-  best
 }
 
 // Shortens the release at `index` as far as it can, by bisection, and returns by how many minutes.

@@ -1,8 +1,10 @@
 // Gathers the fixes for one problem.
+import ./clock { Span }
 import ./extending
 import ./fix { Fix, is_fair_order, ranked }
 import ./freeing
 import ./problem { Problem }
+import ./roster
 import ./trial { Trial, uncovered_minutes }
 import ./week { Week }
 
@@ -22,9 +24,24 @@ pub fn fixes_for(week: Week, problem: Problem) -> List<Fix> {
     if freeing.best_fix(edit trial, adult, near) is some(fix) { found.push(fix) }
   }
 
+  if found.is_empty() {
+    days = days_around(problem.span(), week)
+    for adult in 0..week.adults.size {
+      invariant trial.week == week and every fix in found { fix.is_priced(week) }
+
+      if freeing.distant_fix(edit trial, adult, days) is some(fix) { found.push(fix) }
+    }
+  }
+
   // When two children need the same adult, the plan may send a freed one to the other child. Such a
   // fix is still a step forward, so it's offered if there's nothing better.
   minutes = uncovered_minutes([problem])
   direct = found.filter(fix => fix.minutes_left() < minutes)
   ranked(if direct.is_empty() { found } else { direct }, week)
+}
+
+// All the time that's planned together with some of this span.
+fn days_around(span: Span, week: Week) -> Span {
+  parts = roster.rosters(week).filter(part => part.span.overlaps(span))
+  Span { start: parts[0].span.start, end: parts[parts.size - 1].span.end }
 }

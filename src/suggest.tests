@@ -2,6 +2,7 @@ import ./change
 import ./families { family, fixed_day, hours, mia, office_day }
 import ./planner { plan_for }
 import ./small_world { awkward_week }
+import ./week_file
 import ./wording
 
 fn problems_of(week: Week) -> List<Problem> { problem.problems_in(plan_for(week).care) }
@@ -85,6 +86,53 @@ test "of two equal moves of a meeting, the parent who has given up less comes fi
   var week = family(calendar, calendar)
   week.adults[generous].released.push(hours(33, 34))
   expect offered(week).size == 2 and offered(week)[0].starts_with("{other} moves Call")
+}
+
+test "a release is shortened again once another cut has left part of it idle" {
+  week = week_file.parse("""
+    travel Home School 33
+    travel Home Nursery 26
+    travel Nursery Home 24
+    travel Home Office 33
+    travel Office Home 21
+    travel School Nursery 13
+    travel School Office 26
+    parent Ana
+    work Sun 18:58-22:04 School
+    work Sun 23:29-24:00 Office
+    meeting Sun 15:54-16:47 Home Call
+    meeting Sun 23:55-24:00 Nursery Review
+    parent Ben
+    work Sun 16:57-21:16 Home
+    meeting Sun 20:21-21:11 School Call
+    moves Sun 20:21-24:00
+    meeting Sun 17:00-18:19 School Visit
+    moves Sun 15:15-18:33
+    child Mia
+    """)
+  expect wording.fix_sentence(week, fixes_for(week, problems_of(week)[1])[1])
+    .ends_with("Ben takes Sun 18:52–21:16 off work.")
+}
+
+test "time off is offered even if it's far from the problem that it solves" {
+  week = week_file.parse("""
+    travel Home School 23
+    travel Home Nursery 8
+    travel Home Office 27
+    travel School Nursery 7
+    travel School Office 2
+    parent Ana
+    meeting Tue 13:09-14:53 School Review
+    parent Ben
+    work Tue 15:40-21:54 Office
+    child Leo
+    child Sam
+    attends Tue 15:18-15:59 School
+    """)
+
+  // Ben can't bring Leo on Sam's drop-off, as he has to go straight on to work.
+  expect offered(week)
+    == ["Ben takes Tue 15:40–16:49 off work. Solves this · Ben gives up 1 h 9 min"]
 }
 
 test "nothing is offered when nothing can give" {

@@ -1,0 +1,169 @@
+// Sets the suggestions against other changes that could have been made, on generated weeks. It
+// scores each by the plan's own gaps, and shares no code with the trials that chose them.
+import ./change { Change }
+import ./clock { Span }
+import ./planner { Planner }
+import ./problem { Problem }
+import ./suggest { fixes_for }
+import ./untidy_world { any_sitting }
+import ./week { Week }
+
+// `before` is each child's gaps in the week as it stands.
+data Judge { week: Week, problem: Problem, planner: Planner, before: List<List<Span>> }
+
+// Uncovered minutes: those of the problem, those that are new, and all of the week's.
+data Score { left: Int = 0, opened: Int = 0, total: Int = 0 }
+
+fn Score.unsolved(self) -> Int { @left + @opened }
+
+fn gaps(edit planner: Planner, week: Week) -> List<List<Span>> {
+  planner.preview(week).map(list => {
+    list.filter(care => care.caregiver is :nobody).map(care => care.leg.span)
+  })
+}
+
+fn Judge.new(week: Week, problem: Problem) -> Judge {
+  var planner = Planner.new(week.travel)
+  before = gaps(edit planner, week)
+  Judge { week, problem, planner, before }
+}
+
+// Returns none if the changes aren't allowed.
+fn Judge.score(edit self, changes: [Change]) -> Score? {
+  var score = Score {}
+  for child, spans in gaps(edit @planner, try change.all_applied(@week, changes)) {
+    for span in spans {
+      score.total += span.length()
+      score.opened += span.without(@before[child]).sum(piece => piece.length())
+      if @problem.children.has(child) { score.left += span.shared_minutes(@problem.span()) }
+    }
+  }
+
+  score
+}
+
+// Each multiple of `step` that's under `most`, and then `most` itself.
+fn steps_to(most: Int, step: Int) -> List<Int> {
+  List.filled_by(most.ceil_div(step), index => min((index + 1) * step, most))
+}
+
+// The same change, asking for less.
+fn smaller(week: Week, made: Change) -> List<Change> {
+  match made {
+    :release(adult, span) => {
+      cuts = ([1, 2] + steps_to(span.length(), 15)).filter(cut => cut < span.length())
+      cuts.flat_map(cut => [
+        Change.release(adult, Span { start: span.start + cut, end: span.end }),
+        Change.release(adult, Span { start: span.start, end: span.end - cut }),
+      ])
+    }
+    :extend(child, session, span) => extensions(week, child, session).filter(other => {
+      other is :extend(_, _, less) and span.contains(less) and less != span
+    })
+    :move(_, _, _) => []
+  }
+}
+
+fn extensions(week: Week, child: Size, index: Size) -> List<Change> {
+  session = week.children[child].sessions[index]
+  booked = session.visit.span
+  earlier = steps_to(booked.start - session.limit.start, 5).map(extra => booked.widened(extra, 0))
+  later = steps_to(session.limit.end - booked.end, 5).map(extra => booked.widened(0, extra))
+  (earlier + later).map(span => Change.extend(child, index, span))
+}
+
+// Every extension and every move, and every release that's a whole stretch or half hours of one.
+fn single_changes(week: Week) -> List<Change> {
+  var changes = List<Change>()
+  for index, adult in week.adults {
+    taken = adult.released + adult.meetings.map(meeting => meeting.visit.span)
+    for stretch in adult.offers.flat_map(offer => offer.without(taken)) {
+      for start in stretch.start..stretch.end by 30 {
+        for length in steps_to(stretch.end - start, 30) {
+          changes.push(:release(index, Span { start, end: start + length }))
+        }
+      }
+    }
+
+    for at, meeting in adult.meetings {
+      length = meeting.visit.span.length()
+      for window in meeting.windows {
+        for start in window.start..=window.end - length by 15 {
+          changes.push(:move(index, at, Span { start, end: start + length }))
+        }
+      }
+    }
+  }
+
+  for index, child in week.children {
+    for session in 0..child.sessions.size { changes += extensions(week, index, session) }
+  }
+
+  changes
+}
+
+fn Judge.is_wasteful(edit self, changes: [Change]) -> Bool {
+  score = @score(changes) else panic("an offered fix is allowed")
+  for index, made in changes {
+    var others = copy changes
+    _ = others.remove(index)
+    rivals = smaller(@week, made).map(less => changes[..index] + [less] + changes[index + 1..])
+    for rival in rivals + [others] {
+      other = @score(rival) else continue
+      if other.unsolved() <= score.unsolved() and other.total <= score.total { return true }
+    }
+  }
+
+  false
+}
+
+fn Judge.can_one_change_help(edit self) -> Bool {
+  before = @score([]) else panic("no change is always allowed")
+  for made in single_changes(@week) {
+    if @score([made]) is some(score) and score.unsolved() < before.left { return true }
+  }
+
+  false
+}
+
+test "part way through a sitting, each fix does what it says and asks for no more than it needs" {
+  set_time_limit(120s)
+  var tried = 0
+  for seed in 0..150 {
+    sitting = any_sitting(u64(seed))
+    for one in sitting.problems {
+      var judge = Judge.new(sitting.plan.week, one)
+      for fix in fixes_for(sitting.plan.week, one) {
+        said = Score {
+          left: fix.minutes_left(),
+          opened: fix.opened_minutes,
+          total: fix.merit.uncovered_minutes,
+        }
+
+        expect (seed, judge.score(fix.changes)) == (seed, some(said))
+        expect (seed, judge.is_wasteful(fix.changes)) == (seed, false)
+        tried += 1
+      }
+    }
+  }
+
+  expect tried > 200
+}
+
+test "a problem has no fix only if no single change would help it, but for the known misses" {
+  set_time_limit(120s)
+  var without_fix = 0, missed = List<Int>()
+  for seed in 0..600 {
+    sitting = any_sitting(u64(seed))
+    for one in sitting.problems {
+      if not fixes_for(sitting.plan.week, one).is_empty() { continue }
+      var judge = Judge.new(sitting.plan.week, one)
+      if judge.can_one_change_help() { missed.push(seed) }
+      without_fix += 1
+    }
+  }
+
+  // In each, part of the helper's offer helps and all of it doesn't. In the first she'd be sent to
+  // fetch the other child, and in the second she'd start the week at Home, too far from the pickup.
+  expect missed == [133, 540] and without_fix > 25
+}
