@@ -1,8 +1,11 @@
 // An exhaustive model of whether a week can be covered. It steps an hour at a time, and lets every
 // adult stay or set out for anywhere at every step, so it shares none of the search's shortcuts.
+import random
+import ./change
+import ./clock { Span }
 import ./planner { plan_for }
 import ./small_world { generated_week, hours }
-import ./travel { Visit, home }
+import ./travel { TravelTable, TravelTime, Visit, home }
 import ./week { Adult, Week }
 
 // Someone who is `hours_left` from a place. A child also has an escort, when away from home.
@@ -113,4 +116,60 @@ test "a week is called covered exactly when the model can cover it" {
 
   // Both answers have to be common, or this shows little.
   expect 100 < covered < 500
+}
+
+// Releases a few whole hours, as fixes might. Those that aren't on offer are left out.
+fn with_time_given(take week: Week, edit rng: random.Rng) -> Week {
+  for _ in 0..6 {
+    start = rng.between(1, hours - 4)
+    span = Span { start: start * 60, end: (start + rng.between(1, 3)) * 60 }
+    if change.applied(week, :release(rng.below(3), span)) is some(after) { week = after }
+  }
+
+  week
+}
+
+// The same week, starting at `origin`, with each hour lasting `unit` minutes. It's just as easy to
+// cover, but the search meets midnight, and waits that are shorter than a call at home.
+fn replayed(take week: Week, origin: Int, unit: Int) -> Week {
+  week.travel = TravelTable.new(week.travel.times.map(time => TravelTime {
+    ..time,
+    minutes: time.minutes / 60 * unit,
+  }))
+
+  for edit adult in week.adults {
+    for edit span in adult.released { shift(edit span, origin, unit) }
+    for edit meeting in adult.meetings { shift(edit meeting.visit.span, origin, unit) }
+    if adult.role is :helper { continue }
+    for edit visit in adult.routine { shift(edit visit.span, origin, unit) }
+  }
+
+  for edit child in week.children {
+    for edit session in child.sessions { shift(edit session.visit.span, origin, unit) }
+  }
+
+  week
+}
+
+fn shift(edit span: Span, origin: Int, unit: Int) {
+  span = Span { start: origin + span.start / 60 * unit, end: origin + span.end / 60 * unit }
+}
+
+test "the model agrees after time is given, across midnight and with short trips" {
+  set_time_limit(120s)
+  var covered = 0
+  for seed in 600..1000 {
+    var rng = random.new(u64(seed))
+    week = with_time_given(generated_week(u64(seed), 0, [60, 120]), edit rng)
+    is_possible = can_be_covered(week)
+    for unit in [1, 7, 19, 60] {
+      origin = clock.day_minutes - rng.below(hours) * unit - rng.below(2)
+      is_covered = plan_for(replayed(week, origin, unit)).is_covered()
+      expect (seed, unit, is_covered) == (seed, unit, is_possible)
+    }
+
+    if is_possible { covered += 1 }
+  }
+
+  expect 60 < covered < 340
 }
