@@ -21,14 +21,14 @@ fn add_stretch(edit stretches: List<Stretch>, new: Stretch) {
   stretches.push(new)
 }
 
-fn between(text: Str, before: Str, after: Str) -> Text {
+pub fn between(text: Str, before: Str, after: Str) -> Text {
   rest = text.cut_text(before).1 else panic("`{text}` has no `{before}`")
   rest.cut_text(after).0
 }
 
 // The minute of the week that a time means: on its own day if it has one, or else the first from
 // `earliest` on.
-fn minute_of(text: Str, earliest: Int) -> Int {
+pub fn minute_of(text: Str, earliest: Int) -> Int {
   if text.cut(' ') is (day, some(time)) {
     index = day_titles.find_where(title => title.starts_with(day)) else panic("{day} isn't a day")
     return index * day_length + minute_of(time, 0) + if time == "24:00" { day_length } else { 0 }

@@ -1,0 +1,115 @@
+// Makes the printed arrangements, as a parent would, and compares the result with the planned week
+// and the printed tally. It shares no code with the printing, or with making a change.
+import ./clock { Span, day_minutes, week_minutes }
+import ./reading { between, minute_of }
+import ./report
+import ./sitting { Sitting }
+import ./untidy_world { any_sitting }
+import ./week { Week }
+
+fn section(printed: Str, title: Str) -> List<Text> {
+  body = printed.cut_text("\n{title}\n").1 else return []
+  body.cut_text("\n\n").0.lines().map(line => "{line.trim()}")
+}
+
+// As in "Tue 15:15–17:30".
+fn span_of(text: Str) -> Span {
+  start = minute_of(text.cut_text("–").0, 0)
+  Span { start, end: minute_of(between(text, "–", "\n"), start + 1) }
+}
+
+fn adult_named(week: Week, name: Str) -> Size {
+  week.adults.find_where(adult => adult.name == name) else panic("who is {name}?")
+}
+
+// As in "Extend Mia's Monday at School to end at 17:25", which means the nearest such session.
+fn extend(edit week: Week, sentence: Str) {
+  edit child = week.children.first_where(each => each.name == between(sentence, "Extend ", "'s"))
+    else panic("`{sentence}` has no child")
+  midnight = minute_of("{between(sentence, "'s ", " ")} 0:00", 0)
+  caregiver = between(sentence, " at ", " to ")
+  var options = List<(Int, Size, Span)>()
+  for index, session in child.sessions {
+    was = session.visit.span
+    if session.caregiver != caregiver { continue }
+    if sentence.cut_text(" to start at ").1 is some(time) {
+      start = minute_of(time, midnight)
+      if start < was.start {
+        options.push((was.start - start, index, Span { ..was, start }))
+      }
+    } else if midnight <= was.start < midnight + day_minutes {
+      end = minute_of(between(sentence, " to end at ", "\n"), was.end + 1)
+      if end <= week_minutes { options.push((end - was.end, index, Span { ..was, end })) }
+    }
+  }
+
+  (_, index, span) = options.min_by(option => option.0) else panic("`{sentence}` has no session")
+  child.sessions[index].visit.span = span
+}
+
+// Returns the name of whoever moved a meeting and its title, if that's what the sentence says.
+fn arrange(edit week: Week, sentence: Str) -> (Text, Text)? {
+  subject = sentence.cut(' ').0
+  if subject == "Extend" {
+    extend(edit week, sentence)
+  } else if subject == "Ask" {
+    helper = adult_named(week, between(sentence, "Ask ", " "))
+    week.adults[helper].released.push(span_of(between(sentence, " for ", ", travel included")))
+  } else if sentence.ends_with(" off work") {
+    parent = adult_named(week, subject)
+    week.adults[parent].released.push(span_of(between(sentence, " takes ", " off work")))
+  } else {
+    (parent, title) = (adult_named(week, subject), between(sentence, " moves ", " from "))
+    was = minute_of(between(sentence, " from ", " to "), 0)
+    edit meeting = week.adults[parent].meetings.first_where(
+      each => each.title == title and each.visit.span.start == was
+    ) else panic("`{sentence}` has no meeting")
+    meeting.visit.span = span_of(between(sentence, " to ", "\n"))
+    return (subject, title)
+  }
+
+  none
+}
+
+// As in "2 h 25 min".
+fn minutes_in(text: Str) -> Int {
+  text.words().list().chunks(2).list().sum(pair => {
+    (pair[0].to_int() else panic("{text} isn't a length")) * if pair[1] == "h" { 60 } else { 1 }
+  })
+}
+
+fn expect_arrangements_match(sitting: Sitting) {
+  printed = report.text(sitting)
+  var week: Week = copy sitting.original, moved = List<(Text, Text)>()
+  for line in section(printed, "To arrange") {
+    for sentence in line.trim_suffix(".").split_text(". ") {
+      if arrange(edit week, sentence) is some(meeting) { moved.push_unique(meeting) }
+    }
+  }
+
+  expect week == sitting.plan.week
+  tally = section(printed, "Tally")
+  for adult in week.adults {
+    given = adult.released.sum(span => span.end - span.start)
+    line = tally.first_where(each => each.starts_with("{adult.name} "))
+    if adult.role is :helper {
+      expect (line.map(each => minutes_in(between(each, " asked for ", "\n"))) else 0) == given
+    } else {
+      text = line else panic("{adult.name} isn't in the tally")
+      expect minutes_in(between(text, " gave up ", " of work")) == given
+      expect between(text, " moved ", " ").to_int() == moved.count(each => each.0 == adult.name)
+    }
+  }
+}
+
+test "making the printed arrangements gives the planned week, and the printed tally" {
+  set_time_limit(120s)
+  var choices = 0
+  for seed in 0..200 {
+    sitting = any_sitting(u64(seed))
+    expect_arrangements_match(sitting)
+    choices += sitting.choices.size
+  }
+
+  expect choices > 100
+}
