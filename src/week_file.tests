@@ -79,3 +79,76 @@ test "a damaged file is read or refused, and never crashes" (at: u16, cut: u8, i
     return
   }
 }
+
+// Days and hours for one line. They end before the same time the next day.
+data Hours { days: [Bool; 7], start: Start, length: Length } where days.has(true)
+type Start = Int where 0 <= it < 1440
+type Length = Int where 1 <= it < 1440
+
+fn Hours.words(self) -> Text {
+  names = ["Mon", "Tue", "Wed", "Thu", "Fri", "Sat", "Sun"]
+  listed = List.filled_by(7, day => day).filter(day => @days[day]).map(day => names[day])
+  end = @start + @length
+  "{listed.join(",")} {@start / 60}:{(@start % 60).zero_pad(2)}-"
+    + "{end % 1440 / 60}:{(end % 60).zero_pad(2)}{if end >= 1440 { "+1" } else { "" }}"
+}
+
+fn Hours.spans(self) -> List<Span> {
+  List.filled_by(7, day => day).filter(day => @days[day]).map(day => Span {
+    start: day * 1440 + @start,
+    end: min(day * 1440 + @start + @length, 7 * 1440),
+  })
+}
+
+fn Hours.visits(self, place: Size) -> List<Visit> { @spans().map(span => Visit { place, span }) }
+
+// The audit and the limits are only as good as the week that they're given.
+test "every hour that's written is read, and no other" (
+  work: [Hours; 2],
+  meeting: Hours,
+  offers: [Hours; 2],
+  school: Hours,
+) {
+  week = parse("""
+    travel Home School 10
+    travel Home Office 30
+    parent Ana
+    work {work[0].words()} Office
+    meeting {meeting.words()} Home Weekly call
+    work {work[1].words()} Office
+    helper Gran Office
+    offers {offers[0].words()}
+    offers {offers[1].words()}
+    child Mia
+    attends {school.words()} School
+    parent Ben
+    """)
+
+  expect week.adults == [
+    Adult {
+      name: "Ana",
+      role: :parent,
+      routine: work[0].visits(2) + work[1].visits(2),
+      offers: work[0].spans() + work[1].spans(),
+      meetings: meeting.visits(0).map(visit => Meeting { title: "Weekly call", visit }),
+    },
+    Adult {
+      name: "Gran",
+      role: :helper,
+      routine: [Visit { place: 2, span: whole_week }],
+      offers: offers[0].spans() + offers[1].spans(),
+    },
+    Adult { name: "Ben", role: :parent },
+  ]
+
+  sessions =
+    school.visits(1).map(visit => Session { caregiver: "School", visit, limit: visit.span })
+  expect week.children == [Child { name: "Mia", sessions }]
+}
+
+test "two `extends` lines add up, in either order" {
+  (first, second) = each(("7:00-15:00", "9:00-18:00"), ("9:00-18:00", "7:00-15:00"))
+  leo = "child Leo\nattends Mon,Tue 9:00-15:00 School\nextends Mon {first}\nextends Mon {second}"
+  expect parse(family + leo).children[1].sessions.map(session => "{session.limit}")
+    == ["Mon 7:00–18:00", "Tue 9:00–15:00"]
+}
