@@ -29,6 +29,11 @@ test "q prints the plan and saves it, and the week's file is untouched" with sce
     process = after_typing("week --out plan", "111111111q")
     expect process.wait_for_exit(5s) == 0 and process.terminal_output().contains("Wednesday")
     expect read_file("plan") is some(plan) and plan.starts_with("The week is covered.\n")
+
+    var sitting = Sitting.new(week_file.parse(week_file.example))
+    while not sitting.fixes.is_empty() { sitting.choose(0) }
+    expect read_file("plan") == report.text(sitting)
+    expect process.terminal_output().replace("\r\n", "\n").contains(report.text(sitting))
     expect read_file("week") == week_file.example
   })
 }

@@ -21,3 +21,7 @@ test "a gap of one minute shows in a picture of the whole day" {
   call = "meeting Mon 20:07-20:08 Home Call"
   expect picture(family(call, call), hours(0, 24))[1].contains("!")
 }
+
+test "a child's bar names the adult who has them" {
+  expect picture(family(fixed_day, ""), hours(16, 17))[1] == "Mia Ben"
+}

@@ -1,5 +1,9 @@
 // A Session runs the view with no terminal.
 import ./families { family, fixed_day, mia, office_day }
+import ./clock { Day, time_text }
+import ./handoffs
+import ./untidy_world { any_sitting }
+import ./wording
 import ./week { Week }
 import ./week_file
 
@@ -74,5 +78,50 @@ test "any keys, on a screen of any size, leave the verdict true" (
     session.send_event(events[choice % events.size])
     screen = render(edit session, edit app)
     expect app.sitting.problems.is_empty() or not screen.contains("is covered")
+  }
+}
+
+// The screen is large enough that nothing wraps or scrolls.
+fn wide_screen_after(keys: Str, edit app: App) -> Text {
+  var session = ui.Session.new((250, 70))
+  session.send_keys(keys)
+  render(edit session, edit app)
+}
+
+test "each number makes the fix that's shown beside it, in the order of the ranking" {
+  set_time_limit(120s)
+  var most = 0
+  for seed in 0..40 {
+    before = any_sitting(u64(seed))
+    var shown = App { sitting: before }
+    screen = wide_screen_after("", edit shown)
+    for index, fix in before.fixes.first_items(9) {
+      expect screen.contains("[{index + 1}] {wording.fix_sentence(before.plan.week, fix)}")
+      var app = App { sitting: before }
+      after = wide_screen_after("{index + 1}", edit app)
+      expect app.sitting.choices.last()?.fix == fix
+      for parent in app.sitting.plan.week.adults.first_items(2) {
+        expect after.lines()[0].contains("{parent.name} {length_text(minutes_given(parent))}")
+      }
+
+      most = max(most, index + 1)
+    }
+  }
+
+  expect most > 3
+}
+
+test "the screen's plan has every line of the printed one" {
+  var sitting = Sitting.new(example())
+  while not sitting.fixes.is_empty() { sitting.choose(0) }
+  var app = App { sitting }
+  summary = wide_screen_after("", edit app)
+  for line in report.tally(sitting) + report.arrangements(sitting) { expect summary.contains(line) }
+  for day in Day.all {
+    screen = wide_screen_after(right, edit app)
+    expect screen.count(day.title) == 1
+    for entry in handoffs.entries_for(sitting.plan, day) {
+      expect screen.contains("{time_text(entry.minute)} {entry.sentence}")
+    }
   }
 }
