@@ -129,6 +129,17 @@ spec fn work_given_up(week: Week, parent: Int) -> Int {
   adult.released.sum(span => span.end - span.start)
 }
 
+spec fn rank(merit: Merit) -> (Int, Int, Int, Int, Int, Int) {
+  (
+    merit.unsolved_minutes,
+    merit.work_minutes,
+    merit.uncovered_minutes,
+    merit.helper_minutes,
+    merit.extra_care_minutes,
+    merit.moved_meetings,
+  )
+}
+
 pub fn ranked(fixes: [Fix], week: Week) -> List<Fix> {
   claim is_permutation(result, fixes)
   claim is_fair_order(result, week)
@@ -137,6 +148,9 @@ pub fn ranked(fixes: [Fix], week: Week) -> List<Fix> {
   claim every i in 1..result.size {
     result[i - 1].merit.unsolved_minutes <= result[i].merit.unsolved_minutes
   }
+
+  // The order doesn't depend on how Merit's fields happen to be listed.
+  claim every i in 1..result.size { rank(result[i - 1].merit) <= rank(result[i].merit) }
 
   fixes.sorted_by(fix => (fix.merit, given_up_so_far(fix, week)))
 }

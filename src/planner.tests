@@ -82,3 +82,25 @@ test "an adult goes home after a drop-off just before midnight" {
   week = family("", "", "child Mia\nattends Mon 23:30-9:00+1 Cottage Sleepover")
   expect plan_for(week).is_covered()
 }
+
+test "a trip is made even if that leaves more minutes uncovered" {
+  // Leo's club ends at Home just after Ana has to leave for Mia, so she can't take him along.
+  leo = "child Leo\nattends Mon 14:00-14:51 Home Tutor"
+  made = plan_for(family("", fixed_day, "{mia}\n{leo}"))
+  expect made.care[0].all(care => care.caregiver is not :nobody)
+  expect made.care[1].filter(care => care.caregiver is :nobody).map(care => "{care.leg.span}")
+    == ["Mon 14:51–15:10"]
+}
+
+test "everyone starts the week at Home, unless they couldn't get from there in time" {
+  start = each("0:09", "0:10")
+  made = plan_for(
+    family(
+      "meeting Mon {start}-1:00 School Visit",
+      "",
+      "child Mia\nattends Mon {start}-1:00 School",
+    )
+  )
+  expect (made.routes[0][0].from == travel.home) == (start == "0:10")
+  expect (made.care[0][0].leg.from == travel.home) == (start == "0:10")
+}

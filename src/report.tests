@@ -65,3 +65,8 @@ test "the plan says NOBODY exactly when it isn't covered" (seed: u64) {
   sitting = Sitting.new(awkward_week(seed))
   expect text(sitting).contains("NOBODY") != text(sitting).starts_with(covered)
 }
+
+test "a parent who will have a short wait at the door is told when to leave" {
+  sitting = Sitting.new(family("work Mon 9:00-14:30 Office", fixed_day))
+  expect monday(sitting).has("15:00  Ana collects Mia from School (Ana leaves Office at 14:30)")
+}

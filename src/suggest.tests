@@ -135,6 +135,31 @@ test "time off is offered even if it's far from the problem that it solves" {
     == ["Ben takes Tue 15:40–16:49 off work. Solves this · Ben gives up 1 h 9 min"]
 }
 
+test "a fix says what else it solves, and what it uncovers" {
+  two_calls = "meeting Mon 19:00-20:00 Home Call\nmeeting Mon 21:00-21:10 Home Call"
+  ana = "meeting Mon 19:00-20:00 Home Call\nmoves Mon 21:00-22:00"
+  expect offered(family(ana, two_calls)) == [
+    "Ana moves Call from Mon 19:00 to Mon 21:00–22:00. "
+      + "Solves this · uncovers another 10 min · no work given up",
+  ]
+
+  leo = "child Leo\nattends Mon 8:10-15:10 Nursery"
+  expect offered(family(office_day, fixed_day, "{mia}\n{leo}"))[0].contains("· solves 1 more ·")
+}
+
+test "if a freed parent would go to the other child, that's still offered" {
+  leo = "child Leo\nattends Mon 8:10-15:05 Nursery"
+  week = family(office_day, "meeting Mon 9:00-15:10 Home Call", "{mia}\n{leo}")
+  expect offered(week).size == 1
+  expect offered(week)[0].contains("Leaves 10 min uncovered · solves 1 more")
+}
+
+test "a helper who is asked from the week's first minute is taken to be there already" {
+  shift = "meeting Mon 0:00-6:00 Office Shift"
+  expect offered(family(shift, shift, "child Leo\nhelper Gran Cottage\noffers Mon 0:00-8:00"))
+    == ["Ask Gran for Mon 0:00–6:50, travel included. Solves this · no work given up"]
+}
+
 test "nothing is offered when nothing can give" {
   expect offered(family(fixed_day, fixed_day)).is_empty()
 }

@@ -125,3 +125,11 @@ test "the screen's plan has every line of the printed one" {
     }
   }
 }
+
+test "with the same calendars, the parents take turns at key 1" {
+  four_days = "work Mon-Thu 9:00-17:00 Office"
+  week = family(four_days, four_days, "child Mia\nattends Mon-Thu 8:00-15:00 School")
+  expect screen_after("1", week).contains("[1] Ben takes Tue")
+  expect screen_after("11", week).contains("[1] Ana takes Wed")
+  expect screen_after("1111", week).contains("Ana 4 h 50 min · Ben 4 h 50 min")
+}
