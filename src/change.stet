@@ -83,6 +83,8 @@ pub fn all_applied(week: Week, changes: [Change]) -> Week? {
 
     spec before = changed
     changed = try applied(changed, change)
+
+    // `applied` only compares the week with the one just before it.
     proof limits_carry_over(week, before, changed)
   }
 

@@ -65,12 +65,6 @@ pub proof fn work_is_the_parents(fix: Fix, week: Week) {
   claim if fix.parent is some(parent) {
     fix.merit.work_minutes == fix.changes.sum(made => change.released_by(made, parent))
   }
-
-  prove if fix.parent is some(parent) {
-    every made in fix.changes {
-      released_in(made, week, :parent) == change.released_by(made, parent)
-    }
-  }
 }
 
 // Works out whose fix this is and what it costs. What it achieves is left for a trial to fill in.
@@ -79,9 +73,7 @@ pub fn priced(changes: [Change], week: Week) -> Fix {
   claim result.changes == changes and result.is_priced(week)
 
   var fix = Fix { changes: [], merit: Merit {} }
-  for at, made in changes {
-    invariant fix.changes == changes[..at] and fix.is_priced(week)
-
+  for made in changes {
     fix.changes.push(made)
     if made is :release(adult, _) | :move(adult, _, _) and week.adults[adult].role is :parent {
       fix.parent = adult

@@ -114,8 +114,6 @@ fn pared_down(edit trial: Trial, adult: Size, take generous: Outcome) -> Outcome
 
   var best = generous
   loop {
-    invariant trial.week == old trial.week and frees(best, adult, trial)
-
     give_back(edit trial, edit best, adult)
     if not adopt_next_smaller(edit trial, edit best, adult) { return best }
   }

@@ -53,8 +53,6 @@ pub fn problems_in(care: [List<Care>]) -> List<Problem> {
   for child, list in care {
     invariant if every each in care { is_unbroken(each) } { is_queue_for(problems, care[..child]) }
 
-    invariant problems.is_empty() == care[..child].all(done => is_gapless(done))
-
     add_child(edit problems, child, gaps_in(list))
   }
 
@@ -71,15 +69,7 @@ fn add_child(edit problems: List<Problem>, child: Size, gaps: [List<Leg>]) {
     }
   }
 
-  for at, legs in gaps {
-    invariant every other: Size {
-      every minute: Int {
-        is_queued(problems, other, minute)
-          == (is_queued(old problems, other, minute)
-            or (other == child and any done in gaps[..at] { is_in_stretch(done, minute) }))
-      }
-    }
-
+  for legs in gaps {
     if edit problems.first_where(each => each.legs == legs) is some(same) {
       same.children.push(child)
     } else {

@@ -68,9 +68,7 @@ fn read_travel(lines: [Line]) -> TravelTable {
   claim if succeeds { are_times_on(lines, result.times) }
 
   var times = List<TravelTime>()
-  for index, whole in lines {
-    invariant are_times_on(lines[..index], times) and travel.has_no_repeats(times)
-
+  for whole in lines {
     var line = copy whole
     (from, to) = (line.word("two places"), line.word("two places"))
     minutes = parse_minutes(line.unread)
