@@ -6,6 +6,7 @@ SPEC.md is silent on these. Each has the answer that the program gives today.
 - **When are two fixes "otherwise equal"?** When they leave as many minutes uncovered and cost exactly as much. So a parent who would lose 30 minutes comes before one who would lose 35, whatever the tally says.
 - **May a child arrive late, or be collected early?** No. School and nursery hours are exact, and a fix can only lengthen them.
 - **Where may one adult hand a child to another?** Only at Home, which is also where a helper looks after them.
+- **Where is someone who is free at the very start or end of the week?** Wherever they're needed at the end, and at Home at the start, as if the night carried on from last week. So a helper who is asked from Monday 0:00, or until Sunday 24:00, isn't asked for the trip that falls outside the week.
 - **Should choices outlast the sitting?** They don't. The finished plan lists them, and the week's file is never changed.
 
 ## Rules that must always hold
@@ -16,16 +17,21 @@ SPEC.md is silent on these. Each has the answer that the program gives today.
 5. No fix moves a fixed meeting, keeps a nursery open past its limit, or asks a helper for hours that they didn't offer.
 6. We aren't shown a problem in a week that we could cover as it stands, and a fix does what it said it would.
 7. The tally is the working time that each of us has given up, with no minute counted twice.
+8. No plan takes a parent from work that they haven't given up, or a helper from home outside the hours asked for. Nobody skips a meeting, and no child skips a session.
+9. The queue shows every uncovered minute and no other, and the printed plan is the one that was checked.
 
 ## Other rules
 - The week runs from Monday 0:00 to Sunday 24:00, nights and weekend included. Hours past its end are cut off, and someone who couldn't get from Home to their first commitment in time starts the week there.
 - A parent who is working can't have a child, even at Home or on the way to a meeting in working hours.
+- The trips to and from a meeting aren't work given up, even if a fix moved the meeting, or the parent goes on to a pickup and not back to work.
 - An adult can have any number of children, and may bring them all on a trip. A handoff takes no time.
 - A listed travel time is used as it stands. The search doesn't look for quicker detours.
 - A file is refused if a parent's meetings, a parent's working hours or a child's sessions already need impossible travel. A parent's entries at the same place may overlap.
 - If something has to be left uncovered, the plan misses as few trips as it can, and then as few minutes. Each child's minutes count separately.
 - Fixes are ranked by the minutes that they leave unsolved, then work given up, the week's uncovered minutes, a helper's time, extra school or nursery time, meetings moved, and last the tally. The best nine are shown.
 - A fix is offered only if it leaves less of the week uncovered. One that solves only part of a problem, or uncovers another time, says so.
+- Fixes are looked for within twice the longest trip of a problem. If there are none, each stretch of work or of a helper's offer on that day is tried too.
+- A trip across midnight is listed when it sets out, and as "on the way" at the top of the next day.
 - A meeting moves in steps of 15 minutes from the start of its `moves` hours, never onto another meeting or time off. One that's listed for several days stays on its own day.
 - A session is extended in steps of 5 minutes, or to its limit.
 - The exit code is 0 after q, even with problems left, 1 for a file or a terminal that can't be used, 2 for a wrong command line and 130 after Ctrl-C.
