@@ -201,3 +201,9 @@ test "every fix does what it says, to the minute" {
 
   expect tried > 200
 }
+
+test "a helper who has one child for the day isn't sent to fetch another" {
+  leo = "child Leo\nattends Mon 7:30-18:00 Cottage Gran"
+  gran = "helper Gran Cottage\noffers Mon 12:00-20:00"
+  expect offered(family(fixed_day, fixed_day, "{mia}\n{leo}\n{gran}")) == []
+}

@@ -152,3 +152,19 @@ test "two `extends` lines add up, in either order" {
   expect parse(family + leo).children[1].sessions.map(session => "{session.limit}")
     == ["Mon 7:00–18:00", "Tue 9:00–15:00"]
 }
+
+test "a session is refused if the person whom it names can't have the child" {
+  (extra, expected) = each(
+    (
+      "meeting Mon 9:00-17:00 Office Board\nchild Leo\nattends Mon 8:00-18:00 Home Ben",
+      "0: Ben has no time for both Leo at Home, Mon 8:00–18:00, and Office, Mon 9:00–17:00",
+    ),
+    (
+      "helper Gran Home\nchild Leo\nattends Mon 9:00-12:00 Home Gran\n"
+        + "child Sam\nattends Mon 12:09-13:00 School Gran",
+      "0: Gran has no time for both Sam at School, Mon 12:09–13:00, and Home, Mon 9:00–12:00",
+    ),
+    ("child Leo\nattends Mon 8:00-18:00 Home Mia", "0: Mia is a child, and can't look after Leo"),
+  )
+  expect mistake_in(extra) == expected
+}
