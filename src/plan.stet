@@ -49,12 +49,21 @@ spec fn is_looked_after(week: Week, routes: [List<Leg>], child: Child, care: Car
       and care.leg.from == child.sessions[index].visit.place
       and care.leg.to == care.leg.from
       and care.leg.span == child.sessions[index].visit.span
+      and is_named_adult_beside(week, routes, child.sessions[index].caregiver, care.leg)
     :adult(index) => index < week.adults.size
       and index < routes.size
       and (every minute in care.leg.span.start..care.leg.span.end {
         not is_busy(week.adults[index], minute)
       })
       and (any leg in routes[index] { is_beside(leg, care.leg) })
+  }
+}
+
+// A session's caregiver may be one of the family's own adults, who then has to be there.
+spec fn is_named_adult_beside(week: Week, routes: [List<Leg>], name: Str, child: Leg) -> Bool {
+  every index, adult in week.adults {
+    adult.name != name
+      or (index < routes.size and any leg in routes[index] { is_beside(leg, child) })
   }
 }
 

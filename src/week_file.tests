@@ -168,3 +168,17 @@ test "a session is refused if the person whom it names can't have the child" {
   )
   expect mistake_in(extra) == expected
 }
+
+test "a parent can be named for a session just when their calendar leaves time for it" (
+  busy: Hours,
+  session: Hours,
+) {
+  (place, trip) = each(("Home", 0), ("Office", 30))
+  entry = each("work {busy.words()} {place}", "meeting {busy.words()} {place} Call")
+  has_time = busy.spans().all(one => {
+    session.spans().all(other => one.end + trip <= other.start or other.end + trip <= one.start)
+  })
+
+  expect (mistake_in("{entry}\nchild Leo\nattends {session.words()} Home Ben") == "none")
+    == has_time
+}
