@@ -39,7 +39,7 @@ A Sunday planning queue for two working parents. It finds each pickup, drop-off 
     helper Gran Cottage                             # where she sets out from
       offers  Tue,Thu 13:00-21:00                   # travel included
 
-Names of people and places are single words. Write anything that can't be given up, such as a shift or the dentist, as a `meeting`.
+Names of people and places are single words. Write anything that can't be given up, such as a shift or the dentist, as a `meeting`. If an `attends` line names a parent or a helper as its caregiver, they're kept there, and aren't given another child meanwhile.
 
 ## How far to trust it
 
@@ -55,7 +55,7 @@ The proofs and the audit take the calendars as they were read from the file, and
 
 **Checked on every plan,** by an audit that's proved to enforce these. The program would sooner fail than show a plan that breaks one.
 - No adult or child makes a trip faster than the table allows, or is in two places at once.
-- Whoever is named is there and free, and no adult has two children who are in different places.
+- Whoever is named is there and free, and no adult has two children who are in different places. For a parent or helper who is named on an `attends` line, the audit checks that they're there, and that they're free is only tested. Any other name on such a line is taken on trust.
 - Nobody misses a meeting or a session. A parent is at work for every working minute that isn't in the tally, except for meetings and the time that the trips to and from them take. A helper is at their own place except for the hours asked for.
 
 The audit doesn't look before Monday 0:00 or after Sunday 24:00, so it doesn't check where people start or finish the week.

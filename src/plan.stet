@@ -134,8 +134,11 @@ fn is_caregiver_present(week: Week, routes: [List<Leg>], child: Child, care: Car
   match care.caregiver {
     :nobody => false
     :session(index) => {
-      visit = child.sessions[index].visit
+      (name, visit) = (child.sessions[index].caregiver[..], child.sessions[index].visit)
       care.leg == Leg { from: visit.place, to: visit.place, span: visit.span }
+        and every at, adult in week.adults {
+          adult.name != name or routes[at].any(leg => leg.accompanies(care.leg))
+        }
     }
     :adult(index) => is_free_throughout(week.adults[index], care.leg.span)
       and routes[index].any(leg => leg.accompanies(care.leg))

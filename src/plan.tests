@@ -63,6 +63,16 @@ test "a caregiver has to be there, and free" {
   expect audit(school_run(50), mia, "meeting Tue 9:00-9:01 Home Call") fails :absent_caregiver
 }
 
+test "an adult whom a session names has to be at it" {
+  var week = family("")
+  week.children[0].sessions[0].caregiver = "Ben"
+  (routes, care) = ([at_home(), school_run(50)], [with_ana(school_run(50))])
+  expect Plan.audit(week, routes, care) fails :absent_caregiver
+
+  week.children[0].sessions[0].caregiver = "Ana"
+  expect Plan.audit(week, routes, care).is_covered()
+}
+
 test "nobody skips school or a meeting" {
   expect audit(at_home(), with_ana(at_home())) fails :missed_appointment
   expect audit(

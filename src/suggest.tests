@@ -207,3 +207,10 @@ test "a helper who has one child for the day isn't sent to fetch another" {
   gran = "helper Gran Cottage\noffers Mon 12:00-20:00"
   expect offered(family(fixed_day, fixed_day, "{mia}\n{leo}\n{gran}")) == []
 }
+
+test "a helper can be asked to stay on after a session of her own" {
+  others =
+    "child Leo\nattends Mon 8:00-16:00 Home Gran\nhelper Gran Cottage\noffers Mon 12:00-20:00"
+  expect offered(family(fixed_day, fixed_day, others))
+    == ["Ask Gran for Mon 16:00–17:50, travel included. Solves this · no work given up"]
+}

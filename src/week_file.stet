@@ -38,7 +38,43 @@ pub fn parse(text: Str) -> Week {
     fail Mistake { line: none, message: "expected at least one child" }
   }
 
+  for child in week.children {
+    for session in child.sessions {
+      if week.children.any(other => other.name == session.caregiver) {
+        message = "{session.caregiver} is a child, and can't look after {child.name}"
+        fail Mistake { line: none, message }
+      }
+    }
+  }
+
+  for edit adult in week.adults {
+    adult.meetings += sessions_led_by(adult, week.children, week.travel)
+  }
+
   week
+}
+
+// A session that names an adult is a fixed meeting of theirs, for as long as it could be extended.
+fn sessions_led_by(adult: Adult, children: [Child], table: TravelTable) -> List<Meeting> {
+  var own = adult.meetings.map(meeting => meeting.visit), led = List<Meeting>()
+  if adult.role is :parent { own += adult.routine }
+  for child in children {
+    for session in child.sessions.filter(each => each.caregiver == adult.name) {
+      visit = Visit { place: session.visit.place, span: session.limit }
+
+      // Children at one place can share the adult.
+      var booked = led.map(meeting => meeting.visit).filter(each => each.place != visit.place)
+      booked.extend(own)
+      if booked.first_where(each => not table.allows_both(visit, each)) is some(other) {
+        both = "{child.name} at {described(visit, table)}, and {described(other, table)}"
+        fail Mistake { line: none, message: "{adult.name} has no time for both {both}" }
+      }
+
+      led.push(Meeting { title: "Has {child.name}", visit })
+    }
+  }
+
+  led
 }
 
 table misplaced_reason(keyword: Str) -> Str {
@@ -113,8 +149,12 @@ fn read_visits(week: Week, edit line: Line) -> List<Visit> {
 }
 
 fn clash(week: Week, line: Line, name: Str, visit: Visit, other: Visit) -> Mistake {
-  (here, there) = (week.travel.names[visit.place], week.travel.names[other.place])
-  line.mistake("{name} has no time for both {here}, {visit.span}, and {there}, {other.span}")
+  (here, there) = (described(visit, week.travel), described(other, week.travel))
+  line.mistake("{name} has no time for both {here}, and {there}")
+}
+
+fn described(visit: Visit, table: TravelTable) -> Text {
+  "{table.names[visit.place]}, {visit.span}"
 }
 
 fn read_parent(week: Week, edit heading: Line, edit unread: List<Line>) -> Adult {
