@@ -214,3 +214,9 @@ test "a helper can be asked to stay on after a session of her own" {
   expect offered(family(fixed_day, fixed_day, others))
     == ["Ask Gran for Mon 16:00–17:50, travel included. Solves this · no work given up"]
 }
+
+test "a meeting that runs past the end of the week moves whole" {
+  shift = "meeting Sun 22:00-6:00+1 Office Shift\nmoves Fri 22:00-6:00+1"
+  expect offered(family(shift, "meeting Sun 20:00-23:00 Office Dinner", "child Leo"))
+    == ["Ana moves Shift from Sun 22:00 to Fri 22:00–6:00. Solves this · no work given up"]
+}
