@@ -193,9 +193,10 @@ spec fn is_kept(before: Meeting, after: Meeting) -> Bool {
   (was, now) = (before.visit.span, after.visit.span)
   after.windows == before.windows
     and after.visit.place == before.visit.place
-    and now.end - now.start == was.end - was.start
+    and after.minutes == before.minutes
     and (now == was
-      or any window in before.windows { window.start <= now.start and now.end <= window.end })
+      or (now.end - now.start == before.minutes
+        and any window in before.windows { window.start <= now.start and now.end <= window.end }))
 }
 
 spec fn keeps_sessions(before: Child, after: Child) -> Bool {

@@ -51,8 +51,11 @@ pub fn Line.place(edit self, table: TravelTable) -> Place {
   table.names.find(name) else fail @mistake("{name} isn't in the travel table")
 }
 
-// Reads days and hours, such as "Mon-Wed,Fri 9:00-17:30", and returns a span for each day.
-pub fn Line.spans(edit self) -> List<Span> {
+// A span for each day. Each is `minutes` long, unless the end of the week cuts it off.
+pub data Times { spans: List<Span>, minutes: Size }
+
+// Reads days and hours, such as "Mon-Wed,Fri 9:00-17:30".
+pub fn Line.times(edit self) -> Times {
   days_word = @word("days, such as Mon-Fri")
   days = parse_days(days_word)
     else fail @mistake("expected days, such as Mon-Fri or Tue,Thu, but found {days_word}")
@@ -60,10 +63,12 @@ pub fn Line.spans(edit self) -> List<Span> {
   (start, end) = parse_hours(hours_word)
     else fail @mistake("expected hours, such as 9:00-17:30 or 22:00-6:00+1, but found {hours_word}")
 
-  days.map(day => {
+  spans = days.map(day => {
     midnight = day.span().start
     span_in_week(midnight + start, midnight + end) else panic("hours start within their day")
   })
+
+  Times { spans, minutes: end - start }
 }
 
 fn parse_day(word: Str) -> Size? {

@@ -1,6 +1,6 @@
 fn spans_in(words: Str) -> List<Text> {
   var line = copy lines_of("work {words}")[0]
-  line.spans().map(span => "{span}")
+  line.times().spans.map(span => "{span}")
 }
 
 test "days can be listed, or given as ranges" {

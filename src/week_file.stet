@@ -70,7 +70,7 @@ fn sessions_led_by(adult: Adult, children: [Child], table: TravelTable) -> List<
         fail Mistake { line: none, message: "{adult.name} has no time for both {both}" }
       }
 
-      led.push(Meeting { title: "Has {child.name}", visit })
+      led.push(Meeting { title: "Has {child.name}", visit, minutes: visit.span.length() })
     }
   }
 
@@ -142,10 +142,11 @@ fn finish(edit line: Line) {
   if line.rest() is some(extra) { fail line.mistake("didn't expect `{extra}` at the end") }
 }
 
-fn read_visits(week: Week, edit line: Line) -> List<Visit> {
-  spans = line.spans()
+// Returns a visit for each day, and how many minutes the line gives it.
+fn read_visits(week: Week, edit line: Line) -> (List<Visit>, Size) {
+  times = line.times()
   place = line.place(week.travel)
-  spans.map(span => Visit { place, span })
+  (times.spans.map(span => Visit { place, span }), times.minutes)
 }
 
 fn clash(week: Week, line: Line, name: Str, visit: Visit, other: Visit) -> Mistake {
@@ -162,7 +163,7 @@ fn read_parent(week: Week, edit heading: Line, edit unread: List<Line>) -> Adult
   finish(edit heading)
   loop {
     var line = next_if(edit unread, ["work", "meeting"]) else return parent
-    visits = read_visits(week, edit line)
+    (visits, minutes) = read_visits(week, edit line)
 
     // A meeting takes the place of work, so each can only clash with its own kind.
     is_work = line.keyword == "work"
@@ -184,16 +185,21 @@ fn read_parent(week: Week, edit heading: Line, edit unread: List<Line>) -> Adult
       parent.offers += visits.map(visit => visit.span)
     } else {
       title = line.rest() else fail line.mistake("`meeting` needs a title")
-      parent.meetings += read_meetings(title, visits, edit unread)
+      parent.meetings += read_meetings(title, visits, minutes, edit unread)
     }
   }
 }
 
-fn read_meetings(title: Str, visits: [Visit], edit unread: List<Line>) -> List<Meeting> {
-  var meetings = visits.map(visit => Meeting { title, visit })
+fn read_meetings(
+  title: Str,
+  visits: [Visit],
+  minutes: Size,
+  edit unread: List<Line>,
+) -> List<Meeting> {
+  var meetings = visits.map(visit => Meeting { title, visit, minutes })
   loop {
     var line = next_if(edit unread, ["moves"]) else return meetings
-    windows = line.spans()
+    windows = line.times().spans
     finish(edit line)
     for edit meeting in meetings {
       booked = meeting.visit.span
@@ -213,7 +219,7 @@ fn read_helper(week: Week, edit heading: Line, edit unread: List<Line>) -> Adult
   finish(edit heading)
   loop {
     var line = next_if(edit unread, ["offers"]) else return helper
-    helper.offers += line.spans()
+    helper.offers += line.times().spans
     finish(edit line)
   }
 }
@@ -223,7 +229,7 @@ fn read_child(week: Week, edit heading: Line, edit unread: List<Line>) -> Child 
   finish(edit heading)
   loop {
     var line = next_if(edit unread, ["attends"]) else return child
-    visits = read_visits(week, edit line)
+    (visits, _) = read_visits(week, edit line)
     caregiver = line.rest() else week.travel.names[visits[0].place]
     for session in read_sessions(caregiver, visits, edit unread) {
       for other in child.sessions {
@@ -241,7 +247,7 @@ fn read_sessions(caregiver: Str, visits: [Visit], edit unread: List<Line>) -> Li
   var sessions = visits.map(visit => Session { caregiver, visit, limit: visit.span })
   loop {
     var line = next_if(edit unread, ["extends"]) else return sessions
-    limits = line.spans()
+    limits = line.times().spans
     finish(edit line)
     for limit in limits {
       edit session = sessions.first_where(each => limit.contains(each.visit.span))
