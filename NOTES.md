@@ -33,6 +33,6 @@ SPEC.md is silent on these. Each has the answer that the program gives today.
 - A fix is offered only if it leaves less of the week uncovered. One that solves only part of a problem, or uncovers another time, says so.
 - Fixes are looked for within twice the longest trip of a problem. If there are none, each stretch of work or of a helper's offer on that day is tried too.
 - A trip across midnight is listed when it sets out, and as "on the way" at the top of the next day.
-- A meeting moves in steps of 15 minutes from the start of its `moves` hours, never onto another meeting or time off. One that's listed for several days stays on its own day.
+- A meeting moves in steps of 15 minutes from the start of its `moves` hours, never onto another meeting or time off, and only to where all of it is inside the week. One that's listed for several days stays on its own day.
 - A session is extended in steps of 5 minutes, or to its limit.
 - The exit code is 0 after q, even with problems left, 1 for a file or a terminal that can't be used, 2 for a wrong command line and 130 after Ctrl-C.

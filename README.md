@@ -50,7 +50,7 @@ The proofs and the audit take the calendars as they were read from the file, and
 - The queue holds exactly the minutes in which the plan gives a child no caregiver, and it's empty just when the week is called covered.
 - Each time in the travel table is the one on the `travel` line for that trip, or else for the way back, or else the sum of the way through Home. Splitting the file into words is only tested.
 - Between otherwise equal fixes, the parent who has given up less comes first. Each fix belongs to the parent whose calendar it changes, and its work, helper's time, extra care and moved meetings are those of its changes. The minutes that it would leave uncovered also decide what's equal, and counting those is only tested.
-- No run of choices and undos can move a fixed meeting, move a flexible one outside its hours, extend a session past its limit, or ask a helper for time that they didn't offer.
+- No run of choices and undos can move a fixed meeting, shorten a flexible one or move it outside its hours, extend a session past its limit, or ask a helper for time that they didn't offer.
 - A choice adds just the work that it said to its parent's tally, and leaves the other parent's calendar alone. Every minute in a parent's tally is a working minute outside their meetings, and is counted once.
 
 **Checked on every plan,** by an audit that's proved to enforce these. The program would sooner fail than show a plan that breaks one.

@@ -133,7 +133,7 @@ fn moved(adult: Adult, index: Size, span: Span, table: TravelTable) -> Adult? {
   meeting = adult.meetings[index]
   visit = Visit { ..meeting.visit, span }
   is_allowed = meeting.windows.any(window => window.contains(span))
-    and span.length() == meeting.visit.span.length()
+    and span.length() == meeting.minutes
     and not adult.released.any(time_off => time_off.overlaps(span))
     and every at, other in adult.meetings { at == index or table.allows_both(visit, other.visit) }
   if not is_allowed { return none }

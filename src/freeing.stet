@@ -95,8 +95,8 @@ fn slots(meeting: Meeting, near: Span) -> List<Span> {
   booked = meeting.visit.span
   var found = List<Span>()
   for window in meeting.windows {
-    for start in window.start..=window.end - booked.length() by slot_step {
-      if start != booked.start { found.push(Span { start, end: start + booked.length() }) }
+    for start in window.start..=window.end - meeting.minutes by slot_step {
+      if start != booked.start { found.push(Span { start, end: start + meeting.minutes }) }
     }
   }
 

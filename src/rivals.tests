@@ -86,7 +86,7 @@ fn single_changes(week: Week) -> List<Change> {
     }
 
     for at, meeting in adult.meetings {
-      length = meeting.visit.span.length()
+      length = meeting.minutes
       for window in meeting.windows {
         for start in window.start..=window.end - length by 15 {
           changes.push(:move(index, at, Span { start, end: start + length }))

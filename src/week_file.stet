@@ -199,16 +199,14 @@ fn read_meetings(
   var meetings = visits.map(visit => Meeting { title, visit, minutes })
   loop {
     var line = next_if(edit unread, ["moves"]) else return meetings
-    windows = line.times().spans
+    windows = line.times()
     finish(edit line)
-    for edit meeting in meetings {
-      booked = meeting.visit.span
-      if windows.all(window => window.length() < booked.length()) {
-        fail line.mistake("{title} doesn't fit in these hours")
-      }
+    if windows.minutes < minutes { fail line.mistake("{title} doesn't fit in these hours") }
 
+    for edit meeting in meetings {
       // A meeting that repeats stays on its own day.
-      meeting.windows += windows.filter(window => visits.size == 1 or window.day() == booked.day())
+      day = meeting.visit.span.day()
+      meeting.windows += windows.spans.filter(window => visits.size == 1 or window.day() == day)
     }
   }
 }

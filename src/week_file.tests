@@ -31,6 +31,12 @@ test "a meeting that repeats moves only within its own day" {
   expect week.adults[1].meetings[1].windows.map(window => "{window}") == ["Tue 9:00–12:00"]
 }
 
+test "whether a meeting fits its hours doesn't depend on where the week ends" {
+  shift = "meeting {each("Sat", "Sun")} 22:00-6:00+1 Office Shift\nmoves {each("Fri", "Sun")}"
+  expect mistake_in("{shift} 21:00-5:00+1") == "none"
+  expect mistake_in("{shift} 21:00-4:59+1") == "7: Shift doesn't fit in these hours"
+}
+
 test "a calendar that already needs impossible travel is refused" {
   expect mistake_in("meeting Mon 9:00-10:00 Home A\nmeeting Mon 10:29-11:00 Office B")
     == "7: Ben has no time for both Office, Mon 10:29–11:00, and Home, Mon 9:00–10:00"
