@@ -220,3 +220,9 @@ test "a meeting that runs past the end of the week moves whole" {
   expect offered(family(shift, "meeting Sun 20:00-23:00 Office Dinner", "child Leo"))
     == ["Ana moves Shift from Sun 22:00 to Fri 22:00–6:00. Solves this · no work given up"]
 }
+
+test "a morning session is extended to cover a gap in the afternoon" {
+  leo = "child Leo\nattends Mon 8:00-12:00 Nursery\nextends Mon 8:00-18:00"
+  expect offered(family("meeting Mon 16:00-17:00 Home Call", fixed_day, leo))
+    == ["Extend Leo's Monday at Nursery to end at 17:15. Solves this · no work given up"]
+}
