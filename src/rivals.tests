@@ -4,6 +4,7 @@ import ./change { Change }
 import ./clock { Span }
 import ./planner { Planner }
 import ./problem { Problem }
+import ./sitting { Sitting }
 import ./suggest { fixes_for }
 import ./untidy_world { any_sitting }
 import ./week { Week }
@@ -166,4 +167,45 @@ test "a problem has no fix only if no single change would help it, but for the k
   // In each, part of the helper's offer helps and all of it doesn't. In the first she'd be sent to
   // fetch the other child, and in the second she'd start the week at Home, too far from the pickup.
   expect missed == [133, 540] and without_fix > 25
+}
+
+// Half days that could be whole ones. An adult who leads a session is held only to its old limit.
+fn with_long_limits(take week: Week) -> Week {
+  for edit child in week.children {
+    for edit session in child.sessions {
+      if week.adults.any(adult => adult.name == session.caregiver) { continue }
+      session.limit = session.limit.widened(5 * 60, 5 * 60)
+    }
+  }
+
+  week
+}
+
+test "if extending a session would help a problem, an extension of it that's as good is offered" {
+  set_time_limit(120s)
+  var helpful = 0
+  for seed in 0..60 {
+    sitting = Sitting.new(with_long_limits(any_sitting(u64(seed)).plan.week))
+    week = sitting.plan.week
+    for one in sitting.problems {
+      var judge = Judge.new(week, one)
+      fixes = fixes_for(week, one)
+      for rival in single_changes(week) {
+        :extend(child, session, _) = rival else continue
+        score = judge.score([rival]) else continue
+        if score.unsolved() >= one.children.size * one.span().length() { continue }
+
+        is_matched = fixes.any(fix => {
+          fix.changes is [:extend(whose, which, _)]
+            and (whose, which) == (child, session)
+            and fix.merit.unsolved_minutes <= score.unsolved()
+        })
+
+        expect (seed, rival, is_matched) == (seed, rival, true)
+        helpful += 1
+      }
+    }
+  }
+
+  expect helpful > 1000
 }
