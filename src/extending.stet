@@ -7,18 +7,20 @@ import ./trial { Trial }
 // Extensions are booked in steps of this many minutes, or right up to the limit.
 const step = 5
 
-// Every child's sessions are tried, since moving one pickup may free an adult for another.
-pub fn fixes(edit trial: Trial, near: Span) -> List<Fix> {
+// Every session in those days is tried, since a morning's may stretch over a gap in the afternoon,
+// and moving one child's pickup may free an adult for another's.
+pub fn fixes(edit trial: Trial, days: Span) -> List<Fix> {
   claim trial.week == old trial.week and every fix in result { fix.is_priced(trial.week) }
 
   var found = List<Fix>()
   for child, each in copy trial.week.children {
     for index, session in each.sessions {
       (booked, limit) = (session.visit.span, session.limit)
+      if not limit.overlaps(days) { continue }
+
       earlier = amounts(booked.start - limit.start).map(extra => booked.widened(extra, 0))
       later = amounts(limit.end - booked.end).map(extra => booked.widened(0, extra))
-      for (edge, spans) in [(booked.start, earlier), (booked.end, later)] {
-        if not near.start <= edge <= near.end { continue }
+      for spans in [earlier, later] {
         changes = spans.map(span => Change.extend(child, index, span))
         if first_best(edit trial, changes) is some(fix) { found.push(fix) }
       }

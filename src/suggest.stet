@@ -16,16 +16,17 @@ pub fn fixes_for(week: Week, problem: Problem) -> List<Fix> {
   // An adult may need two trips on each side: one for another child, and one to or from work.
   margin = 2 * week.travel.longest_trip()
   near = problem.span().widened(margin, margin)
+  days = days_around(problem.span(), week)
+  minutes = uncovered_minutes([problem])
 
   var trial = Trial.new(week, problem)
-  var found = extending.fixes(edit trial, near)
-  found.retain(fix => trial.is_progress(fix))
+  var found = extending.fixes(edit trial, days)
+  found.retain(fix => trial.is_progress(fix) and fix.minutes_left() < minutes)
   for adult in 0..week.adults.size {
     if freeing.best_fix(edit trial, adult, near) is some(fix) { found.push(fix) }
   }
 
   if found.is_empty() {
-    days = days_around(problem.span(), week)
     for adult in 0..week.adults.size {
       invariant trial.week == week and every fix in found { fix.is_priced(week) }
 
@@ -35,7 +36,6 @@ pub fn fixes_for(week: Week, problem: Problem) -> List<Fix> {
 
   // When two children need the same adult, the plan may send a freed one to the other child. Such a
   // fix is still a step forward, so it's offered if there's nothing better.
-  minutes = uncovered_minutes([problem])
   direct = found.filter(fix => fix.minutes_left() < minutes)
   ranked(if direct.is_empty() { found } else { direct }, week)
 }
