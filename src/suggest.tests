@@ -157,7 +157,13 @@ test "if a freed parent would go to the other child, that's still offered" {
 test "a helper who is asked from the week's first minute is taken to be there already" {
   shift = "meeting Mon 0:00-6:00 Office Shift"
   expect offered(family(shift, shift, "child Leo\nhelper Gran Cottage\noffers Mon 0:00-8:00"))
-    == ["Ask Gran for Mon 0:00–6:50, travel included. Solves this · no work given up"]
+    == ["Ask Gran for Mon 0:00–6:50, plus any travel before that. Solves this · no work given up"]
+}
+
+test "a helper who stays to the week's last minute is told that the trip back comes after it" {
+  late = "meeting Sun 20:00-23:25 Office Dinner"
+  expect offered(family(late, late, "child Leo\nhelper Gran Cottage\noffers Sun 18:00-24:00"))
+    == ["Ask Gran for Sun 19:10–0:00, plus any travel after that. Solves this · no work given up"]
 }
 
 test "nothing is offered when nothing can give" {
