@@ -113,3 +113,27 @@ test "making the printed arrangements gives the planned week, and the printed ta
 
   expect choices > 100
 }
+
+test "a helper is away only for the printed hours, and any travel that's printed with them" {
+  set_time_limit(120s)
+  var outside_week = 0
+  for seed in 0..400 {
+    sitting = any_sitting(u64(seed))
+    sentences =
+      section(report.text(sitting), "To arrange").join(" ").split('.').map(each => "{each}")
+    for index, helper in sitting.plan.week.adults {
+      if helper.role is :parent { continue }
+
+      // The audit answers for every minute in between.
+      route = sitting.plan.routes[index]
+      for (place, word) in [(route[0].from, "before"), (route[route.size - 1].to, "after")] {
+        if place == helper.routine[0].place { continue }
+        is_said = sentences.any(each => each.contains("Ask {helper.name} ") and each.contains(word))
+        expect (seed, is_said) == (seed, true)
+        outside_week += 1
+      }
+    }
+  }
+
+  expect outside_week > 10
+}
