@@ -6,7 +6,7 @@ SPEC.md is silent on these. Each has the answer that the program gives today.
 - **When are two fixes "otherwise equal"?** When they leave as many minutes uncovered and cost exactly as much. So a parent who would lose 30 minutes comes before one who would lose 35, whatever the tally says.
 - **May a child arrive late, or be collected early?** No. School and nursery hours are exact, and a fix can only lengthen them.
 - **Where may one adult hand a child to another?** Only at Home, which is also where a helper looks after them.
-- **Where is someone who is free at the very start or end of the week?** Wherever they're needed at the end, and at Home at the start, as if the night carried on from last week. So a helper who is asked from Monday 0:00, or until Sunday 24:00, isn't asked for the trip that falls outside the week.
+- **Where is someone who is free at the very start or end of the week?** Wherever they're needed at the end, and at Home at the start, as if the night carried on from last week. So a helper who is asked from Monday 0:00, or until Sunday 24:00, is asked for those hours "plus any travel" beyond them. That trip isn't counted, or checked against their offer. The alternative is to keep it inside the week, and then no helper could cover a Sunday night.
 - **Should choices outlast the sitting?** They don't. The finished plan lists them, and the week's file is never changed.
 
 ## Rules that must always hold

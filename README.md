@@ -58,7 +58,7 @@ The proofs and the audit take the calendars as they were read from the file, and
 - Whoever is named is there and free, and no adult has two children who are in different places. For a parent or helper who is named on an `attends` line, the audit checks that they're there, and that they're free is only tested. Any other name on such a line is taken on trust.
 - Nobody misses a meeting or a session. A parent is at work for every working minute that isn't in the tally, except for meetings and the time that the trips to and from them take. A helper is at their own place except for the hours asked for.
 
-The audit doesn't look before Monday 0:00 or after Sunday 24:00, so it doesn't check where people start or finish the week.
+The audit doesn't look before Monday 0:00 or after Sunday 24:00, so it doesn't check where people start or finish the week. A helper who is asked right up to either end may have a trip beyond it that they didn't offer, and the fix then says "plus any travel".
 
 **Only tested**
 - That the search covers any week that can be covered. It's compared with an exhaustive model on 1,000 small families, some with time off, across midnight or with short trips. In those, no detour is quicker than the direct way, as the search doesn't look for one.

@@ -54,7 +54,7 @@ fn arrange(edit week: Week, sentence: Str) -> (Text, Text)? {
     extend(edit week, sentence)
   } else if subject == "Ask" {
     helper = adult_named(week, between(sentence, "Ask ", " "))
-    week.adults[helper].released.push(span_of(between(sentence, " for ", ", travel included")))
+    week.adults[helper].released.push(span_of(between(sentence, " for ", ",")))
   } else if sentence.ends_with(" off work") {
     parent = adult_named(week, subject)
     week.adults[parent].released.push(span_of(between(sentence, " takes ", " off work")))
@@ -117,7 +117,7 @@ test "making the printed arrangements gives the planned week, and the printed ta
 test "a helper is away only for the printed hours, and any travel that's printed with them" {
   set_time_limit(120s)
   var outside_week = 0
-  for seed in 0..400 {
+  for seed in 0..700 {
     sitting = any_sitting(u64(seed))
     sentences =
       section(report.text(sitting), "To arrange").join(" ").split('.').map(each => "{each}")
@@ -125,9 +125,13 @@ test "a helper is away only for the printed hours, and any travel that's printed
       if helper.role is :parent { continue }
 
       // The audit answers for every minute in between.
-      route = sitting.plan.routes[index]
-      for (place, word) in [(route[0].from, "before"), (route[route.size - 1].to, "after")] {
-        if place == helper.routine[0].place { continue }
+      (route, base) = (sitting.plan.routes[index][..], helper.routine[0].place)
+      ends = [(0, route[0].from, "before"), (week_minutes - 1, route[route.size - 1].to, "after")]
+
+      // A session that the family wrote for the helper isn't something to arrange.
+      sessions = helper.meetings.map(led => sitting.plan.week.travel.time_away(base, led.visit))
+      for (minute, place, word) in ends {
+        if place == base or sessions.any(away => away.has(minute)) { continue }
         is_said = sentences.any(each => each.contains("Ask {helper.name} ") and each.contains(word))
         expect (seed, is_said) == (seed, true)
         outside_week += 1

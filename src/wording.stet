@@ -1,6 +1,6 @@
 // Puts problems and fixes into words.
 import ./change { Change }
-import ./clock { length_text, time_text }
+import ./clock { length_text, time_text, week_minutes }
 import ./fix { Fix }
 import ./problem { Problem }
 import ./route { Leg }
@@ -59,7 +59,7 @@ fn change_sentence(week: Week, change: Change) -> Text {
   match change {
     :release(adult, span) => match week.adults[adult].role {
       :parent => "{week.adults[adult].name} takes {span} off work."
-      :helper => "Ask {week.adults[adult].name} for {span}, travel included."
+      :helper => "Ask {week.adults[adult].name} for {span}, {travel_words(span.start == 0, span.end == week_minutes)}."
     }
     :move(adult, index, span) => {
       meeting = week.adults[adult].meetings[index]
@@ -77,6 +77,14 @@ fn change_sentence(week: Week, change: Change) -> Text {
       "Extend {week.children[child].name}'s {span.day().title} at {session.caregiver} to {hours}."
     }
   }
+}
+
+// The plan stops at the ends of the week, so it doesn't allow for a helper's trip beyond either.
+table travel_words(starts_the_week: Bool, ends_the_week: Bool) -> Str {
+  false | false => "travel included"
+  true  | false => "plus any travel before that"
+  false | true  => "plus any travel after that"
+  true  | true  => "plus any travel before or after that"
 }
 
 pub fn fix_effects(week: Week, problem: Problem, fix: Fix) -> Text {
