@@ -133,3 +133,9 @@ test "with the same calendars, the parents take turns at key 1" {
   expect screen_after("11", week).contains("[1] Ana takes Wed")
   expect screen_after("1111", week).contains("Ana 4 h 50 min · Ben 4 h 50 min")
 }
+
+test "long names don't cut the tally short" {
+  week =
+    week_file.parse(week_file.example.replace("Ana", "Alexandra").replace("Ben", "Christopher"))
+  expect screen_after("3", week).contains("Alexandra 0 min · Christopher 1 h 30 min")
+}
