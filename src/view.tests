@@ -139,3 +139,26 @@ test "long names don't cut the tally short" {
     week_file.parse(week_file.example.replace("Ana", "Alexandra").replace("Ben", "Christopher"))
   expect screen_after("3", week).contains("Alexandra 0 min · Christopher 1 h 30 min")
 }
+
+type Letters = Int where 1 <= it <= 15
+type Hours = Int where 1 <= it < 168
+type Minutes = Int where 1 <= it < 60
+type Columns = Int where 80 <= it <= 120
+
+test "the header has the verdict and both tallies in full" (
+  parents: [(Letters, Hours, Minutes); 2],
+  columns: Columns,
+) {
+  always_at_work = "work Mon-Sun 0:00-24:00 Office"
+  var week = family(always_at_work, always_at_work), tallies = List<Text>()
+  for index, (letters, hours, minutes) in parents {
+    edit parent = week.adults[index]
+    parent.name = ["A", "B"][index].repeat(letters)
+    parent.released = [clock.Span { start: 0, end: hours * 60 + minutes }]
+    tallies.push("{parent.name} {hours} h {minutes} min")
+  }
+
+  var app = App { sitting: Sitting.new(week) }, session = ui.Session.new((columns, 24))
+  screen = render(edit session, edit app)
+  expect screen.contains(report.verdict(app.sitting)) and screen.contains(tallies.join(" · "))
+}
