@@ -47,10 +47,16 @@ fn key_hint(keys: Str, help: Str) {
 
 fn header(sitting: Sitting) {
   parents = sitting.plan.week.adults.filter(adult => adult.role is :parent)
-  tally = parents.map(parent => "{parent.name} {length_text(minutes_given(parent))}").join(" · ")
+  given = parents.map(parent => "{parent.name} {length_text(minutes_given(parent))}")
+  (verdict, tally) = (" {report.verdict(sitting)} ", "Work given up: {given.join(" · ")}")
   color: tui.Color = if sitting.plan.is_covered() { :green } else { :red }
-  ui.row(gap: 1, () => {
-    ui.label(" {report.verdict(sitting)} ", style: Style { color, bold: true, reverse: true })
-    ui.label("Work given up: {tally}", align: :right, width: :fill)
+  ui.with_size(height: :fit, (columns, _) => {
+    fits_one_row = tui.display_width("{verdict} {tally}") <= columns
+    ui.row(gap: 1, () => {
+      ui.label(verdict, style: Style { color, bold: true, reverse: true })
+      if fits_one_row { ui.label(tally, align: :right, width: :fill) }
+    })
+
+    if not fits_one_row { ui.text(tally) }
   })
 }
