@@ -70,3 +70,21 @@ test "a parent who will have a short wait at the door is told when to leave" {
   sitting = Sitting.new(family("work Mon 9:00-14:30 Office", fixed_day))
   expect monday(sitting).has("15:00  Ana collects Mia from School (Ana leaves Office at 14:30)")
 }
+
+test "a meeting that's moved back to where it was isn't counted as moved" {
+  others = """
+    child Mia
+    child Leo
+    attends Mon 12:40-13:00 Home Tutor
+    child Sam
+    attends Mon 12:40-14:20 Home Tutor
+    """
+  ben = "work Mon 13:40-16:20 Home\nmeeting Mon 12:40-13:00 Home Call\nmoves Mon 11:40-14:00"
+  var sitting = Sitting.new(family("meeting Mon 11:00-13:40 Cottage Visit", ben, others))
+  sitting.choose(0)
+  expect tally(sitting)[1].ends_with("moved 1 meeting")
+
+  sitting.choose(0)
+  expect arrangements(sitting)[1].starts_with("Ben moves Call from Mon 13:40 to Mon 12:40–13:00.")
+  expect tally(sitting)[1].ends_with("moved 0 meetings")
+}
