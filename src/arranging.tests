@@ -47,8 +47,7 @@ fn extend(edit week: Week, sentence: Str) {
   child.sessions[index].visit.span = span
 }
 
-// Returns the name of whoever moved a meeting and its title, if that's what the sentence says.
-fn arrange(edit week: Week, sentence: Str) -> (Text, Text)? {
+fn arrange(edit week: Week, sentence: Str) {
   subject = sentence.cut(' ').0
   if subject == "Extend" {
     extend(edit week, sentence)
@@ -65,10 +64,7 @@ fn arrange(edit week: Week, sentence: Str) -> (Text, Text)? {
       each => each.title == title and each.visit.span.start == was
     ) else panic("`{sentence}` has no meeting")
     meeting.visit.span = span_of(between(sentence, " to ", "\n"))
-    return (subject, title)
   }
-
-  none
 }
 
 // As in "2 h 25 min".
@@ -80,16 +76,14 @@ fn minutes_in(text: Str) -> Int {
 
 fn expect_arrangements_match(sitting: Sitting) {
   printed = report.text(sitting)
-  var week: Week = copy sitting.original, moved = List<(Text, Text)>()
+  var week: Week = copy sitting.original
   for line in section(printed, "To arrange") {
-    for sentence in line.trim_suffix(".").split_text(". ") {
-      if arrange(edit week, sentence) is some(meeting) { moved.push_unique(meeting) }
-    }
+    for sentence in line.trim_suffix(".").split_text(". ") { arrange(edit week, sentence) }
   }
 
   expect week == sitting.plan.week
   tally = section(printed, "Tally")
-  for adult in week.adults {
+  for index, adult in week.adults {
     given = adult.released.sum(span => span.end - span.start)
     line = tally.first_where(each => each.starts_with("{adult.name} "))
     if adult.role is :helper {
@@ -97,7 +91,8 @@ fn expect_arrangements_match(sitting: Sitting) {
     } else {
       text = line else panic("{adult.name} isn't in the tally")
       expect minutes_in(between(text, " gave up ", " of work")) == given
-      expect between(text, " moved ", " ").to_int() == moved.count(each => each.0 == adult.name)
+      moved = adult.meetings.count(each => not sitting.original.adults[index].meetings.has(each))
+      expect between(text, " moved ", " ").to_int() == moved
     }
   }
 }

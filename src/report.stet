@@ -34,6 +34,12 @@ pub fn tally(sitting: Sitting) -> List<Text> {
 }
 
 fn moved_meetings(sitting: Sitting, parent: Size) -> Int {
+  require parent < sitting.plan.week.adults.size
+
+  // Only a parent whose meetings have changed is said to have moved any.
+  claim (result == 0)
+    == (sitting.plan.week.adults[parent].meetings == sitting.original.adults[parent].meetings)
+
   var moved = Set<Size>()
   for made in sitting.choices.flat_map(choice => choice.fix.changes) {
     if made is :move(adult, meeting, _) and adult == parent { moved.add(meeting) }
