@@ -40,12 +40,16 @@ fn moved_meetings(sitting: Sitting, parent: Size) -> Int {
   claim (result == 0)
     == (sitting.plan.week.adults[parent].meetings == sitting.original.adults[parent].meetings)
 
-  var moved = Set<Size>()
-  for made in sitting.choices.flat_map(choice => choice.fix.changes) {
-    if made is :move(adult, meeting, _) and adult == parent { moved.add(meeting) }
+  written = sitting.original.adults[parent].meetings
+  planned = sitting.plan.week.adults[parent].meetings
+  var moved = 0
+  for index, meeting in planned {
+    invariant moved >= 0 and (moved == 0) == every at in 0..index { planned[at] == written[at] }
+
+    if meeting != written[index] { moved += 1 }
   }
 
-  moved.size
+  moved
 }
 
 pub fn arrangements(sitting: Sitting) -> List<Text> {
