@@ -2,11 +2,13 @@
 
 ## Open questions
 SPEC.md is silent on these. Each has the answer that the program gives today.
-- **Does moving a meeting count as work given up?** No. The tally counts working hours taken off, and lists moved meetings beside them.
+- **Does moving a meeting count as work given up?** No. The tally counts working hours taken off, and lists moved meetings beside them. So moving the dentist from an evening into working hours says "no work given up". The alternative is to count the working time that a move displaces, with its trips.
 - **When are two fixes "otherwise equal"?** When they leave as many minutes uncovered and cost exactly as much. So a parent who would lose 30 minutes comes before one who would lose 35, whatever the tally says.
 - **May a child arrive late, or be collected early?** No. School and nursery hours are exact, and a fix can only lengthen them.
 - **Where may one adult hand a child to another?** Only at Home, which is also where a helper looks after them.
 - **Where is someone who is free at the very start or end of the week?** Wherever they're needed at the end, and at Home at the start, as if the night carried on from last week. So a helper who is asked from Monday 0:00, or until Sunday 24:00, is asked for those hours "plus any travel" beyond them. That trip isn't counted, or checked against their offer. The alternative is to keep it inside the week, and then no helper could cover a Sunday night.
+- **Should a fix cost more work so as to help another child too?** It does, if their gaps overlap. The cheaper fix for the selected problem alone isn't listed, though it could be.
+- **Should a choice be dropped once a later one makes it needless?** It stays, in the arrangements and the tally, until it's undone.
 - **Should choices outlast the sitting?** They don't. The finished plan lists them, and the week's file is never changed.
 
 ## Rules that must always hold
@@ -35,4 +37,5 @@ SPEC.md is silent on these. Each has the answer that the program gives today.
 - A trip across midnight is listed when it sets out, and as "on the way" at the top of the next day.
 - A meeting moves in steps of 15 minutes from the start of its `moves` hours, never onto another meeting or time off, and only to where all of it is inside the week. One that's listed for several days stays on its own day.
 - A session is extended in steps of 5 minutes, or to its limit.
+- A comment is a line that starts with #, or the rest of a line from a # with a space on each side. So "Sprint #4" is a title, and "#term" after a session's place is a caregiver's name.
 - The exit code is 0 after q, even with problems left, 1 for a file or a terminal that can't be used, 2 for a wrong command line and 130 after Ctrl-C.

@@ -46,17 +46,17 @@ Names of people and places are single words. Write anything that can't be given 
 The proofs and the audit take the calendars as they were read from the file, and stop before anything is put into words.
 
 **Proved**
-- The week is called covered only if every child has a named caregiver for every minute: a school or club during its hours, or an adult who is with the child and isn't at work or in a meeting.
+- The week is called covered only if every child has a named caregiver for every minute: the one on an `attends` line during its hours, or an adult who is with the child and isn't at work or in a meeting.
 - The queue holds exactly the minutes in which the plan gives a child no caregiver, and it's empty just when the week is called covered.
 - Each time in the travel table is the one on the `travel` line for that trip, or else for the way back, or else the sum of the way through Home. Splitting the file into words is only tested.
 - Between otherwise equal fixes, the parent who has given up less comes first. Each fix belongs to the parent whose calendar it changes, and its work, helper's time, extra care and moved meetings are those of its changes. The minutes that it would leave uncovered also decide what's equal, and counting those is only tested.
-- No run of choices and undos can move a fixed meeting, shorten a flexible one or move it outside its hours, extend a session past its limit, or ask a helper for time that they didn't offer.
+- No run of choices and undos can move a fixed meeting, shorten a flexible one or move it outside its hours, extend a session past its limit, or ask a helper for a minute of the week that they didn't offer.
 - A choice adds just the work that it said to its parent's tally, and leaves the other parent's calendar alone. Every minute in a parent's tally is a working minute outside their meetings, and is counted once.
 
 **Checked on every plan,** by an audit that's proved to enforce these. The program would sooner fail than show a plan that breaks one.
 - No adult or child makes a trip faster than the table allows, or is in two places at once.
 - Whoever is named is there and free, and no adult has two children who are in different places. For a parent or helper who is named on an `attends` line, the audit checks that they're there, and that they're free is only tested. Any other name on such a line is taken on trust.
-- Nobody misses a meeting or a session. A parent is at work for every working minute that isn't in the tally, except for meetings and the time that the trips to and from them take. A helper is at their own place except for the hours asked for.
+- Nobody misses a meeting or a session. A parent is at work for every working minute that isn't in the tally, except for meetings and the time that the trips to and from them take. A helper is at their own place except for the hours asked for, and any session that names them, with its trips.
 
 The audit doesn't look before Monday 0:00 or after Sunday 24:00, so it doesn't check where people start or finish the week. A helper who is asked right up to either end may have a trip beyond it that they didn't offer, and the fix then says "plus any travel".
 
@@ -64,8 +64,9 @@ The audit doesn't look before Monday 0:00 or after Sunday 24:00, so it doesn't c
 - That the search covers any week that can be covered. It's compared with an exhaustive model on 1,000 small families, some with time off, across midnight or with short trips. In those, no detour is quicker than the direct way, as the search doesn't look for one.
 - That the printed plan is the audited one. On 200 generated sittings, the days are read back to the same caregiver and place for every minute, and the arrangements to the same week and tally.
 - That a fix does what it says, and that it would do less if a change were left out or shortened at either end. Time off is an unbroken stretch, which may have idle minutes in the middle.
+- That fixes are offered at all, and that every session whose extension would help a problem is among them.
 - Reading the calendars, undo, the screen and the keys.
 
-**Suggestions aren't exhaustive.** Each involves one adult or one session, so a problem that needs two of those at once shows no fix. Now and then a single change is missed too, because freeing an adult for longer can help less, or because only a meeting's odd slot would help. In one run of 25,000 deliberately awkward weeks, 1,555 problems showed no fix, and a single change would have helped in 31 of the weeks. One of that run's 44,003 fixes could have been shorter.
+**Suggestions aren't exhaustive.** Each involves one adult or one session, so a problem that needs two of those at once shows no fix. Now and then a single change is missed too, because freeing an adult for longer can help less, or because only a meeting's odd slot would help. That leaves a problem with no fix in 2 of the tests' 600 deliberately awkward sittings. More rarely still, a fix could have been shorter.
 
-A key usually takes a few hundredths of a second. With six children at six schools and four helpers, it takes up to a second.
+A key usually takes a few hundredths of a second. With six children at six schools and four helpers, it often takes a second, and can take twenty or more.
