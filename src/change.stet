@@ -79,6 +79,7 @@ pub fn all_applied(week: Week, changes: [Change]) -> Week? {
 
   var changed = copy week
   for at, change in changes {
+    // The claim already holds for the changes that have been made so far.
     invariant is_made_by(week, changes[..at], changed)
 
     spec before = changed

@@ -59,7 +59,10 @@ fn change_sentence(week: Week, change: Change) -> Text {
   match change {
     :release(adult, span) => match week.adults[adult].role {
       :parent => "{week.adults[adult].name} takes {span} off work."
-      :helper => "Ask {week.adults[adult].name} for {span}, {travel_words(span.start == 0, span.end == week_minutes)}."
+      :helper => {
+        trips = travel_words(span.start == 0, span.end == week_minutes)
+        "Ask {week.adults[adult].name} for {span}, {trips}."
+      }
     }
     :move(adult, index, span) => {
       meeting = week.adults[adult].meetings[index]
