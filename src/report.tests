@@ -88,3 +88,25 @@ test "a meeting that's moved back to where it was isn't counted as moved" {
   expect arrangements(sitting)[1].starts_with("Ben moves Call from Mon 13:40 to Mon 12:40–13:00.")
   expect tally(sitting)[1].ends_with("moved 0 meetings")
 }
+
+test "a helper who brings a child to her own session doesn't hand him to herself" {
+  shift = "meeting Mon 7:00-16:00 Home Shift"
+  others =
+    "child Leo\nattends Mon 9:00-17:00 Cottage Gran\nhelper Gran Cottage\noffers Mon 6:00-9:00"
+  var sitting = Sitting.new(family(shift, shift, others))
+  sitting.choose(0)
+  expect arrangements(sitting) == ["Ask Gran for Mon 6:40–9:00, travel included."]
+  expect monday(sitting)[2..4] == [
+    " 8:40  Gran takes Leo from Home to Cottage, arriving 9:00",
+    " 9:00  Gran has Leo at Cottage",
+  ]
+}
+
+test "a school doesn't hand a child to itself between two sessions" {
+  twice = "child Mia\nattends Mon 9:00-12:00 School\nattends Mon 12:00-15:00 School"
+  expect monday(Sitting.new(family("", "", twice)))[3..6] == [
+    " 9:00  Ben hands Mia to School",
+    "12:00  School has Mia",
+    "15:00  Ben collects Mia from School (Ben leaves Home at 14:50)",
+  ]
+}
