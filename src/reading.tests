@@ -1,5 +1,6 @@
 // Reads the printed days as a parent would, knowing only the children's names, and compares them
 // with the audited plan. It shares no code with the printing.
+import ./families { family }
 import ./plan { Plan }
 import ./report
 import ./sitting { Sitting }
@@ -80,16 +81,17 @@ fn read_trip(now: Int, sentence: Str, last: Stretch?) -> Stretch {
   trip
 }
 
-// A child is handed over where they are, by whoever has them.
+// A child is handed over where they are, by whoever has them, to somebody else.
 fn read_handoff(now: Int, sentence: Str, last: Stretch) -> Stretch {
   expect last.from == last.to and (last.to == "Home" or not sentence.contains(" at Home"))
   if sentence.cut_text(" collects KID") is (taker, some(_)) {
-    expect last.caregiver == between(sentence, "KID from ", " ;")
+    expect last.caregiver == between(sentence, "KID from ", " ;") and taker != last.caregiver
     return Stretch { ..last, start: now, caregiver: taker }
   }
 
   expect last.caregiver == sentence.cut_text(" hands KID").0
   taker = between(sentence.replace(" at Home", ""), "KID to ", " ;")
+  expect taker != last.caregiver
   Stretch { ..last, start: now, caregiver: taker }
 }
 
@@ -208,4 +210,12 @@ test "the example reads back after each choice" {
 test "a trip of more than a day reads back" {
   text = "travel Home Camp 1500\nparent Ana\nparent Ben\nchild Mia\nattends Wed 9:00-17:00 Camp"
   _ = expect_print_matches(Sitting.new(week_file.parse(text)))
+}
+
+test "two sessions in a row read back, whoever leads them and wherever they are" {
+  (first, second) = (each("", "Club", "Ana", "Gran"), each("", "Club", "Ana", "Gran"))
+  place = each("Home", "School", "Cottage")
+  (early, late) = each(("Mon 9:00-12:00", "Mon 12:00-15:00"), ("Mon 20:00-24:00", "Tue 0:00-8:00"))
+  child = "child Mia\nattends {early} {place} {first}\nattends {late} {place} {second}"
+  _ = expect_print_matches(Sitting.new(family("", "", "{child}\nhelper Gran Cottage")))
 }
