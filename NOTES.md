@@ -34,6 +34,7 @@ SPEC.md is silent on these. Each has the answer that the program gives today.
 - Fixes are ranked by the minutes that they leave unsolved, then work given up, the week's uncovered minutes, a helper's time, extra school or nursery time, meetings moved, and last the tally. The best nine are shown.
 - A fix is offered only if it leaves less of the week uncovered. One that solves only part of a problem, or uncovers another time, says so.
 - Every extension on a problem's day is tried. Moves, time off and helpers are looked for within twice the longest trip of it. If there's no fix, each stretch of work or of a helper's offer on that day is tried too.
+- Nobody hands a child to themselves, or collects one from themselves. If the caregiver stays the same as a session starts or ends, the plan says who has the child, or takes them on.
 - A trip across midnight is listed when it sets out, and as "on the way" at the top of the next day.
 - A meeting moves in steps of 15 minutes from the start of its `moves` hours, never onto another meeting or time off, and only to where all of it is inside the week. One that's listed for several days stays on its own day.
 - A session is extended in steps of 5 minutes, or to its limit.

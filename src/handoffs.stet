@@ -61,10 +61,14 @@ fn events(week: Week, child: Child, previous: Caregiver, care: Care) -> List<Eve
   var found = List<Event>()
   match (previous, care.caregiver) {
     (_, :nobody) => return [:is_uncovered(leg)]
-    (:nobody, _) => if not leg.is_trip() { found.push(:has(to, leg.from)) }
-    (_, :session(_)) => found.push(:drops_off(from, to))
     (:adult(_), :adult(adult)) => if from != to { found.push(:hands_over(from, adult)) }
-    (:session(_), :adult(adult)) => found.push(:collects(adult, from))
+
+    // A session's caregiver may also have the child just before it or just after it.
+    (_, _) if previous is :nobody or from == to => if not leg.is_trip() {
+      found.push(:has(to, leg.from))
+    }
+    (_, :session(_)) => found.push(:drops_off(from, to))
+    (_, :adult(adult)) => found.push(:collects(adult, from))
   }
 
   if leg.is_trip() { found.push(:takes(to, leg)) }
