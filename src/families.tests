@@ -27,3 +27,21 @@ pub fn family(ana: Str, ben: Str, others: Str = mia) -> Week {
 
 // Whole hours since the week began.
 pub fn hours(start: Int, end: Int) -> Span { Span { start: start * 60, end: end * 60 } }
+
+// Ana's check-up and Ben's shift leave Mia alone, unless the check-up moves.
+pub fn dentist_week(check_up: Str, shift: Str, moves: Str = "13:00-14:00") -> Week {
+  week_file.parse("""
+    travel Home Office 30
+    travel Home Dentist 20
+    travel Office Dentist 15
+    travel Home School 10
+    parent Ana
+    work Mon 9:00-17:00 Office
+    meeting Mon {check_up} Dentist Check-up
+    moves Mon {moves}
+    parent Ben
+    meeting Mon {shift} Office Shift
+    child Mia
+    attends Mon 9:00-15:00 School
+    """)
+}

@@ -1,4 +1,4 @@
-import ./families { family, fixed_day, mia, office_day }
+import ./families { dentist_week, family, fixed_day, mia, office_day }
 import ./small_world { awkward_week }
 
 fn monday(sitting: Sitting) -> List<Text> {
@@ -109,4 +109,11 @@ test "a school doesn't hand a child to itself between two sessions" {
     "12:00  School has Mia",
     "15:00  Ben collects Mia from School (Ben leaves Home at 14:50)",
   ]
+}
+
+test "the tally has the work that a moved meeting takes" {
+  var sitting = Sitting.new(dentist_week("19:00-20:00", "18:30-21:00"))
+  sitting.choose(0)
+  expect verdict(sitting) == covered
+  expect tally(sitting)[0] == "Ana gave up 1 h 30 min of work, and moved 1 meeting"
 }

@@ -1,5 +1,5 @@
 import ./change
-import ./families { family, fixed_day, hours, mia, office_day }
+import ./families { dentist_week, family, fixed_day, hours, mia, office_day }
 import ./planner { plan_for }
 import ./small_world { awkward_week }
 import ./week_file
@@ -231,4 +231,15 @@ test "a morning session is extended to cover a gap in the afternoon" {
   leo = "child Leo\nattends Mon 8:00-12:00 Nursery\nextends Mon 8:00-18:00"
   expect offered(family("meeting Mon 16:00-17:00 Home Call", fixed_day, leo))
     == ["Extend Leo's Monday at Nursery to end at 17:15. Solves this · no work given up"]
+}
+
+test "moving a meeting into working hours costs that work, with the trips" {
+  expect offered(dentist_week("19:00-20:00", "18:30-21:00")) == [
+    "Ana moves Check-up from Mon 19:00 to Mon 13:00–14:00. Solves this · Ana gives up 1 h 30 min",
+  ]
+}
+
+test "moving a meeting that's partly in working hours is free" {
+  expect offered(dentist_week("16:30-17:30", "18:00-21:00"))
+    == ["Ana moves Check-up from Mon 16:30 to Mon 13:00–14:00. Solves this · no work given up"]
 }
