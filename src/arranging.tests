@@ -1,11 +1,13 @@
 // Makes the printed arrangements, as a parent would, and compares the result with the planned week
 // and the printed tally. It shares no code with the printing, or with making a change.
 import ./clock { Span, day_minutes, week_minutes }
+import ./ordinary_world { mixed_choices, ordinary_week }
 import ./reading { between, minute_of }
 import ./report
 import ./sitting { Sitting }
 import ./untidy_world { any_sitting }
 import ./week { Week }
+import ./wording
 
 fn section(printed: Str, title: Str) -> List<Text> {
   body = printed.cut_text("\n{title}\n").1 else return []
@@ -74,6 +76,27 @@ fn minutes_in(text: Str) -> Int {
   })
 }
 
+// The minutes of their usual hours that an adult loses, if the week that was written becomes this.
+pub fn minutes_lost(written: Week, week: Week, index: Size) -> Set<Int> {
+  (adult, trips) = (week.adults[index], week.travel.rows)
+  var lost = Set<Int>()
+  for span in adult.released {
+    for minute in span.start..span.end { lost.add(minute) }
+  }
+
+  for at, meeting in written.adults[index].meetings {
+    (was, now) = (meeting.visit, adult.meetings[at].visit)
+    if now == was or adult.routine.any(work => work.span.overlaps(was.span)) { continue }
+    for work in adult.routine {
+      leaves = now.span.start - trips[work.place][now.place]
+      is_back = now.span.end + trips[now.place][work.place]
+      for minute in max(leaves, work.span.start)..min(is_back, work.span.end) { lost.add(minute) }
+    }
+  }
+
+  lost
+}
+
 fn expect_arrangements_match(sitting: Sitting) {
   printed = report.text(sitting)
   var week: Week = copy sitting.original
@@ -84,7 +107,7 @@ fn expect_arrangements_match(sitting: Sitting) {
   expect week == sitting.plan.week
   tally = section(printed, "Tally")
   for index, adult in week.adults {
-    given = adult.released.sum(span => span.end - span.start)
+    given = minutes_lost(sitting.original, week, index).size
     line = tally.first_where(each => each.starts_with("{adult.name} "))
     if adult.role is :helper {
       expect (line.map(each => minutes_in(between(each, " asked for ", "\n"))) else 0) == given
@@ -107,6 +130,33 @@ test "making the printed arrangements gives the planned week, and the printed ta
   }
 
   expect choices > 100
+}
+
+test "a fix says what work it adds, and the tally has the work that's lost, each minute once" {
+  set_time_limit(120s)
+  var costly_moves = 0
+  for seed in 0..80 {
+    for (before, after) in mixed_choices(ordinary_week(u64(seed)), u64(seed)) {
+      expect_arrangements_match(after)
+
+      choice = after.choices[before.choices.size]
+      var week = copy before.plan.week
+      for sentence in wording.fix_sentence(week, choice.fix).trim_suffix(".").split_text(". ") {
+        arrange(edit week, sentence)
+      }
+
+      effects = wording.fix_effects(before.plan.week, choice.problem, choice.fix)
+      for index, parent in before.plan.week.adults.first_items(2) {
+        so_far = minutes_lost(before.original, before.plan.week, index)
+        added = minutes_lost(before.original, week, index).difference(so_far).size
+        said = effects.cut_text("{parent.name} gives up ").1 else "0 min"
+        expect (seed, minutes_in(said.cut_text(" · ").0)) == (seed, added)
+        if added > 0 and week.adults[index].released == parent.released { costly_moves += 1 }
+      }
+    }
+  }
+
+  expect costly_moves > 10
 }
 
 test "a helper is away only for the printed hours, and any travel that's printed with them" {

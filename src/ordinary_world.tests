@@ -1,0 +1,70 @@
+// Generated families with everyday hours: two jobs, up to three children and perhaps a helper.
+import random
+import ./clock { time_text }
+import ./sitting { Sitting }
+import ./week { Week }
+import ./week_file
+
+const places = ["Home", "Office", "School", "Nursery"]
+
+// A quarter of an hour from `first` to `last` o'clock.
+fn time(edit rng: random.Rng, first: Int, last: Int) -> Int {
+  15 * rng.between(first * 4, last * 4)
+}
+
+fn hours(start: Int, end: Int) -> Text { "Mon {time_text(start)}-{time_text(end)}" }
+
+fn parent_text(edit rng: random.Rng) -> Text {
+  work = hours(time(edit rng, 8, 10), time(edit rng, 15, 18))
+  var text = "work {work} {places[rng.below(2)]}\n"
+  for (title, first, last) in [("Review", 14, 16), ("Dentist", 18, 19)] {
+    if rng.below(3) == 0 { continue }
+    (start, window) = (time(edit rng, first, last), time(edit rng, 8, 16))
+    text.add("meeting {hours(start, start + 60)} {places[rng.below(3)]} {title}\n")
+    if rng.below(3) > 0 { text.add("moves {hours(window, window + time(edit rng, 1, 4))}\n") }
+  }
+
+  text
+}
+
+fn any_text(edit rng: random.Rng) -> Text {
+  var text = ""
+  for index, from in places {
+    for to in places[index + 1..] { text.add("travel {from} {to} {5 * rng.between(1, 5)}\n") }
+  }
+
+  for name in ["Ana", "Ben"] { text.add("parent {name}\n{parent_text(edit rng)}") }
+  for name in ["Mia", "Leo", "Sam"].first_items(rng.between(1, 3)) {
+    usual = hours(time(edit rng, 8, 9), time(edit rng, 15, 16))
+    text.add("child {name}\nattends {usual} {places[rng.between(2, 3)]}\n")
+    if rng.below(3) == 0 { text.add("extends Mon 7:30-18:00\n") }
+  }
+
+  if rng.below(2) == 0 {
+    text.add("helper Gran Home\noffers {hours(time(edit rng, 7, 15), time(edit rng, 16, 20))}\n")
+  }
+
+  text
+}
+
+pub fn ordinary_week(seed: u64) -> Week {
+  var rng = random.new(seed)
+  loop {
+    return week_file.parse(any_text(edit rng)) catch _ { continue }
+  }
+}
+
+// Makes mixed choices until it meets a problem with no fix, or none is left. Returns the sitting
+// just before and just after each.
+pub fn mixed_choices(week: Week, seed: u64) -> List<(Sitting, Sitting)> {
+  var rng = random.new(seed), sitting = Sitting.new(week), turns = List<(Sitting, Sitting)>()
+  while not sitting.problems.is_empty() {
+    sitting.select(rng.below(sitting.problems.size))
+    if sitting.fixes.is_empty() { break }
+    before = copy sitting
+    sitting.choose(rng.below(sitting.fixes.size))
+    turns.push((before, sitting))
+  }
+
+  turns
+}
