@@ -2,7 +2,8 @@
 
 ## Open questions
 SPEC.md is silent on these. Each has the answer that the program gives today.
-- **Does moving a meeting count as work given up?** No. The tally counts working hours taken off, and lists moved meetings beside them. So moving the dentist from an evening into working hours says "no work given up". The alternative is to count the working time that a move displaces, with its trips.
+- **What does a moved meeting cost if it lands beside another meeting?** The same as anywhere else: its working minutes, with the trips from work and back, even if the parent really comes from the other meeting. Otherwise moving that other meeting couldn't stay free.
+- **What does it cost to move such a meeting a second time?** The fix says the working minutes that aren't in the tally yet. Afterward the tally has only those of the new time.
 - **When are two fixes "otherwise equal"?** When they leave as many minutes uncovered and cost exactly as much. So a parent who would lose 30 minutes comes before one who would lose 35, whatever the tally says.
 - **May a child arrive late, or be collected early?** No. School and nursery hours are exact, and a fix can only lengthen them.
 - **Where may one adult hand a child to another?** Only at Home, which is also where a helper looks after them.
@@ -25,7 +26,8 @@ SPEC.md is silent on these. Each has the answer that the program gives today.
 ## Other rules
 - The week runs from Monday 0:00 to Sunday 24:00, nights and weekend included. Hours past its end are cut off, and someone who couldn't get from Home to their first commitment in time starts the week there.
 - A parent who is working can't have a child, even at Home or on the way to a meeting in working hours.
-- The trips to and from a meeting aren't work given up, even if a fix moved the meeting, or the parent goes on to a pickup and not back to work.
+- The trips to and from a meeting that isn't moved, or is free to move, aren't work given up, even if the parent goes on to a pickup and not back to work.
+- Of the slots that help the children equally, a meeting moves to one that costs the least work.
 - An adult can have any number of children, and may bring them all on a trip. A handoff takes no time.
 - A listed travel time is used as it stands. The search doesn't look for quicker detours.
 - A file is refused if a parent's meetings, a parent's working hours or a child's sessions already need impossible travel. A parent's entries at the same place may overlap.

@@ -41,6 +41,10 @@ A Sunday planning queue for two working parents. It finds each pickup, drop-off 
 
 Names of people and places are single words. Write anything that can't be given up, such as a shift or the dentist, as a `meeting`. If an `attends` line names a parent or a helper as its caregiver, they're kept there, and aren't given another child meanwhile.
 
+## The tally
+
+A parent's tally is their time off, plus the cost of their moved meetings, with no minute counted twice. A meeting that's written wholly outside their working hours, once moved, costs the working minutes that it takes, with the trips from work and back. **Moving any other meeting is free,** even if only one minute of it was in working hours and all of it now is.
+
 ## How far to trust it
 
 The proofs and the audit take the calendars as they were read from the file, and stop before anything is put into words.

@@ -1,5 +1,6 @@
 // The changes that a fix is made of, and the limits on them.
 import ./clock { Span }
+import ./tally { is_given, is_taken }
 import ./travel { TravelTable, Visit }
 import ./week { Adult, Child, Meeting, Session, Week }
 
@@ -21,17 +22,8 @@ pub spec fn are_all_for(changes: [Change], adult: Size?) -> Bool {
   every made in changes { made.adult() == adult }
 }
 
-// The tally: how much work a parent has given up, or how long a helper has been asked for.
-pub fn minutes_given(adult: Adult) -> Int {
-  claim result == given_by(adult)
-
-  adult.released.sum(span => span.end - span.start)
-}
-
-pub spec fn given_by(adult: Adult) -> Int { adult.released.sum(span => span.end - span.start) }
-
-// Each minute in the tally is in the adult's usual hours and in no meeting, and is there only once.
-pub spec fn has_honest_tally(adult: Adult) -> Bool {
+// Each released minute is in the adult's usual hours and in no meeting, and is released only once.
+pub spec fn has_honest_releases(adult: Adult) -> Bool {
   every index, span in adult.released {
     (every minute in span.start..span.end {
       any visit in adult.routine { visit.span.start <= minute < visit.span.end }
@@ -48,13 +40,6 @@ spec fn are_apart(one: Span, other: Span) -> Bool {
 // Returns none if the change isn't allowed.
 pub fn applied(take week: Week, change: Change) -> Week? {
   claim if result is some(after) { is_within_limits(old week, after) }
-
-  // A tally grows by just the time that's released, and only for that adult.
-  claim if result is some(after) {
-    every index, adult in (old week).adults {
-      minutes_given(after.adults[index]) == minutes_given(adult) + released_by(change, index)
-    }
-  }
 
   // Nobody else's calendar changes.
   claim if result is some(after) {
@@ -92,10 +77,14 @@ pub fn all_applied(week: Week, changes: [Change]) -> Week? {
   changed
 }
 
+// No minute joins a tally but those that the changes take.
 spec fn is_made_by(before: Week, changes: [Change], after: Week) -> Bool {
   is_within_limits(before, after) and every index, adult in before.adults {
-    given_by(after.adults[index]) == given_by(adult) + changes.sum(made => released_by(made, index))
-      and (after.adults[index] == adult or any made in changes { made.adult() == some(index) })
+    (every minute: Int {
+      if is_given(after.adults[index], before.travel, minute) {
+        is_given(adult, before.travel, minute) or is_taken(changes, before, index, minute)
+      }
+    }) and (after.adults[index] == adult or any made in changes { made.adult() == some(index) })
   }
 }
 
@@ -108,7 +97,7 @@ pub proof fn limits_carry_over(first: Week, second: Week, third: Week) {
 fn released(adult: Adult, span: Span) -> Adult? {
   claim if result is some(after) { is_fair_to(adult, after) }
 
-  // Each minute that joins the tally was a working minute, and wasn't in it already.
+  // Each minute that's released was a working minute, and wasn't released already.
   claim if result is not none {
     every minute in span.start..span.end {
       (any visit in adult.routine { visit.span.start <= minute < visit.span.end })
@@ -159,11 +148,7 @@ fn extended(child: Child, index: Size, span: Span, table: TravelTable) -> Child?
   after
 }
 
-pub spec fn released_by(change: Change, index: Int) -> Int {
-  if change is :release(adult, span) and adult == index { span.end - span.start } else { 0 }
-}
-
-spec fn includes(spans: [Span], minute: Int) -> Bool {
+pub spec fn includes(spans: [Span], minute: Int) -> Bool {
   any span in spans { span.start <= minute < span.end }
 }
 
@@ -175,11 +160,11 @@ pub spec fn is_within_limits(before: Week, after: Week) -> Bool {
     and (every index, child in before.children { keeps_sessions(child, after.children[index]) })
 }
 
-// No meeting is lost, nobody is asked for a minute that they didn't offer, and the tally stays
+// No meeting is lost, nobody is asked for a minute that they didn't offer, and releases stay
 // honest.
 spec fn is_fair_to(before: Adult, after: Adult) -> Bool {
   after == Adult { ..before, released: after.released, meetings: after.meetings }
-    and (has_honest_tally(after) or not has_honest_tally(before))
+    and (has_honest_releases(after) or not has_honest_releases(before))
     and after.meetings.size == before.meetings.size
     and (every index, meeting in before.meetings { is_kept(meeting, after.meetings[index]) })
     and every minute: Int {
@@ -194,6 +179,7 @@ spec fn is_kept(before: Meeting, after: Meeting) -> Bool {
   (was, now) = (before.visit.span, after.visit.span)
   after.windows == before.windows
     and after.visit.place == before.visit.place
+    and after.written == before.written
     and after.minutes == before.minutes
     and (now == was
       or (now.end - now.start == before.minutes

@@ -33,5 +33,6 @@ test "only work is given up, and only once" {
   expect not is_allowed([:release(0, hours(12, 14)), :release(0, hours(13, 15))])
 
   after = all_applied(busy_monday(), [:release(0, hours(12, 14)), :release(0, hours(16, 17))])
-  expect after is some(week) and week.adults.map(minutes_given) == [180, 0, 0]
+  expect after is some(week)
+    and week.adults.map(adult => tally.minutes_given(adult, week.travel)) == [180, 0, 0]
 }

@@ -1,5 +1,6 @@
 // A way to deal with a problem, and the order in which fixes are suggested.
 import ./change { Change, are_all_for }
+import ./tally { added_by, given_by, minutes_added, minutes_given }
 import ./week { Role, Week }
 
 // What a fix leaves undone and what it costs, most important first. Less is better.
@@ -32,8 +33,9 @@ pub spec fn Fix.is_priced(self, week: Week) -> Bool {
   adult = adult_in(@changes)
   are_all_for(@changes, adult)
     and @parent == (if has_role(week, adult, :parent) { adult } else { none })
-    and @merit.work_minutes == @changes.sum(made => released_in(made, week, :parent))
-    and @merit.helper_minutes == @changes.sum(made => released_in(made, week, :helper))
+    and @merit.work_minutes
+      == (if @parent is some(parent) { added_by(@changes, week, parent) } else { 0 })
+    and @merit.helper_minutes == @changes.sum(made => helper_time_in(made, week))
     and @merit.extra_care_minutes == @changes.sum(made => extra_care_in(made, week))
     and @merit.moved_meetings == @changes.count(made => made is :move(_, _, _))
 }
@@ -46,9 +48,9 @@ spec fn has_role(week: Week, adult: Size?, role: Role) -> Bool {
   adult is some(index) and index < week.adults.size and week.adults[index].role == role
 }
 
-spec fn released_in(made: Change, week: Week, role: Role) -> Int {
+spec fn helper_time_in(made: Change, week: Week) -> Int {
   :release(adult, span) = made else return 0
-  if has_role(week, adult, role) { span.end - span.start } else { 0 }
+  if has_role(week, adult, :helper) { span.end - span.start } else { 0 }
 }
 
 spec fn extra_care_in(made: Change, week: Week) -> Int {
@@ -57,14 +59,6 @@ spec fn extra_care_in(made: Change, week: Week) -> Int {
   session = pupil.sessions.get(index) else return 0
   booked = session.visit.span
   (booked.start - span.start) + (span.end - booked.end)
-}
-
-// The work that a fix says it costs is what its changes add to its parent's tally.
-pub proof fn work_is_the_parents(fix: Fix, week: Week) {
-  require fix.is_priced(week)
-  claim if fix.parent is some(parent) {
-    fix.merit.work_minutes == fix.changes.sum(made => change.released_by(made, parent))
-  }
 }
 
 // Works out whose fix this is and what it costs. What it achieves is left for a trial to fill in.
@@ -82,14 +76,17 @@ pub fn priced(changes: [Change], week: Week) -> Fix {
     add_cost(edit fix.merit, made, week)
   }
 
+  if fix.parent is some(parent) {
+    fix.merit.work_minutes = minutes_added(changes, week, parent)
+  }
+
   fix
 }
 
 fn add_cost(edit merit: Merit, made: Change, week: Week) {
   match made {
-    :release(adult, span) => match week.adults[adult].role {
-      :parent => merit.work_minutes += span.length()
-      :helper => merit.helper_minutes += span.length()
+    :release(adult, span) => if week.adults[adult].role is :helper {
+      merit.helper_minutes += span.length()
     }
     :move(_, _, _) => merit.moved_meetings += 1
     :extend(child, session, span) => {
@@ -100,7 +97,7 @@ fn add_cost(edit merit: Merit, made: Change, week: Week) {
 }
 
 fn given_up_so_far(fix: Fix, week: Week) -> Int {
-  if fix.parent is some(parent) { change.minutes_given(week.adults[parent]) } else { 0 }
+  if fix.parent is some(parent) { minutes_given(week.adults[parent], week.travel) } else { 0 }
 }
 
 // Between otherwise equal fixes, the parent who has given up less is suggested first.
@@ -118,7 +115,7 @@ pub spec fn is_fair_order(fixes: [Fix], week: Week) -> Bool {
 
 spec fn work_given_up(week: Week, parent: Int) -> Int {
   adult = week.adults.get(parent) else return 0
-  adult.released.sum(span => span.end - span.start)
+  given_by(adult, week.travel)
 }
 
 spec fn rank(merit: Merit) -> (Int, Int, Int, Int, Int, Int) {

@@ -5,6 +5,7 @@
 import ./change { Change, are_all_for }
 import ./clock { Span, day_minutes, span_in_week }
 import ./fix { Fix, adult_in }
+import ./tally { minutes_added }
 import ./trial { Outcome, Trial, uncovered_minutes }
 import ./week { Meeting }
 
@@ -64,7 +65,8 @@ fn with_release(edit trial: Trial, adult: Size, near: Span, moves: [Change]) -> 
   trial.outcome(moves + spans.map(span => Change.release(adult, span)))
 }
 
-// Moves each flexible meeting that's near the problem to the slot where it does the least harm.
+// Moves each flexible meeting that's near the problem to the slot where it does the least harm to
+// the children, and then costs the least work.
 fn moves_clearing(edit trial: Trial, adult: Size, near: Span) -> List<Change> {
   claim trial.week == old trial.week and are_all_for(result, adult)
 
@@ -75,7 +77,9 @@ fn moves_clearing(edit trial: Trial, adult: Size, near: Span) -> List<Change> {
     if not meeting.visit.span.overlaps(near) { continue }
 
     var tried = List<(Change, (Int, Int))>()
-    for slot in slots(meeting, near) {
+    cheapest_first = slots(meeting, near)
+      .sorted_by(slot => minutes_added([:move(adult, index, slot)], trial.week, adult))
+    for slot in cheapest_first {
       invariant every each in tried { each.0.adult() == some(adult) }
 
       move = Change.move(adult, index, slot)

@@ -21,7 +21,9 @@ fn parent_text(edit rng: random.Rng) -> Text {
     if rng.below(3) == 0 { continue }
     (start, window) = (time(edit rng, first, last), time(edit rng, 8, 16))
     text.add("meeting {hours(start, start + 60)} {places[rng.below(3)]} {title}\n")
-    if rng.below(3) > 0 { text.add("moves {hours(window, window + time(edit rng, 1, 4))}\n") }
+    if rng.below(3) > 0 {
+      text.add("moves {hours(window, window + time(edit rng, 1, 4))}\n")
+    }
   }
 
   text

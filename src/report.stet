@@ -1,8 +1,8 @@
 // What the parents take away: the verdict, the tally, what to arrange and each day's handoffs.
-import ./change { minutes_given }
 import ./clock { Day, length_text, time_text }
 import ./handoffs { Entry }
 import ./sitting { Sitting }
+import ./tally { minutes_given }
 import ./wording
 
 pub const covered = "The week is covered"
@@ -18,7 +18,7 @@ pub fn verdict(sitting: Sitting) -> Text {
 pub fn tally(sitting: Sitting) -> List<Text> {
   var lines = List<Text>()
   for index, adult in sitting.plan.week.adults {
-    given = length_text(minutes_given(adult))
+    given = length_text(minutes_given(adult, sitting.plan.week.travel))
     match adult.role {
       :parent => {
         moved = moved_meetings(sitting, index).with_noun("meeting", "meetings")

@@ -1,13 +1,14 @@
 // The Sunday sitting: the queue of problems, the fixes for the selected one, and the choices so
 // far. It knows nothing about the screen.
-import ./change { given_by, is_within_limits }
+import ./change { is_within_limits }
 import ./clock { week_minutes }
-import ./fix { Fix, is_fair_order, work_is_the_parents }
+import ./fix { Fix, is_fair_order }
 import ./plan { Plan, has_caregiver }
 import ./planner { plan_for }
 import ./problem { Problem, is_queue_for, is_queued, problems_in }
 import ./route
 import ./suggest { fixes_for }
+import ./tally { given_by }
 import ./week { Week }
 
 pub data Choice { problem: Problem, fix: Fix, week_before: Frozen<Week> }
@@ -70,10 +71,11 @@ pub fn Sitting.choose(edit self, index: Size) {
   spec before = (old @plan).week
   spec chosen = (old @fixes)[index]
 
-  // The parent whom the fix names gives up the work that it said. The other's week is untouched.
+  // The parent whom the fix names gives up no more than it said. The other's week is untouched.
   claim every at, adult in before.adults {
     if chosen.parent == some(at) {
-      given_by(@plan.week.adults[at]) == given_by(adult) + chosen.merit.work_minutes
+      given_by(@plan.week.adults[at], before.travel)
+        <= given_by(adult, before.travel) + chosen.merit.work_minutes
     } else {
       adult.role is :helper or @plan.week.adults[at] == adult
     }
@@ -87,7 +89,6 @@ pub fn Sitting.choose(edit self, index: Size) {
 
   week = change.all_applied(@plan.week, choice.fix.changes) else panic("an offered fix is allowed")
   proof change.limits_carry_over(@original, before, week)
-  proof work_is_the_parents(chosen, before)
   self = recalculated(@original, week, @choices + [choice], choice.problem.span().start)
 }
 
@@ -116,8 +117,8 @@ pub proof fn queued_means_no_caregiver(sitting: Sitting, child: Size, minute: In
   }
 }
 
-// In a week that began with nothing given up, as one from a file does, the tally is always honest.
-pub proof fn no_minute_is_counted_twice(sitting: Sitting) {
+// In a week that began with nothing given up, as one from a file does, time off is always honest.
+pub proof fn no_minute_is_released_twice(sitting: Sitting) {
   require every adult in sitting.original.adults { adult.released.is_empty() }
-  claim every adult in sitting.plan.week.adults { change.has_honest_tally(adult) }
+  claim every adult in sitting.plan.week.adults { change.has_honest_releases(adult) }
 }

@@ -55,7 +55,7 @@ test "any run of choices comes to an end, with a plan that passes the audit" (se
 
   for parent in 0..2 {
     chosen = sitting.choices.filter(choice => choice.fix.parent == some(parent))
-    expect change.minutes_given(sitting.plan.week.adults[parent])
+    expect tally.minutes_given(sitting.plan.week.adults[parent], sitting.original.travel)
       == chosen.sum(choice => choice.fix.merit.work_minutes)
   }
 }

@@ -2,6 +2,7 @@ import ./change
 import ./families { dentist_week, family, fixed_day, hours, mia, office_day }
 import ./planner { plan_for }
 import ./small_world { awkward_week }
+import ./tally
 import ./week_file
 import ./wording
 
@@ -197,7 +198,7 @@ test "every fix does what it says, to the minute" {
         expect after.difference(before).size == fix.opened_minutes
         for parent in 0..2 {
           expected = if fix.parent == some(parent) { fix.merit.work_minutes } else { 0 }
-          expect change.minutes_given(changed.adults[parent]) == expected
+          expect tally.minutes_given(changed.adults[parent], week.travel) == expected
         }
 
         tried += 1
@@ -242,4 +243,20 @@ test "moving a meeting into working hours costs that work, with the trips" {
 test "moving a meeting that's partly in working hours is free" {
   expect offered(dentist_week("16:30-17:30", "18:00-21:00"))
     == ["Ana moves Check-up from Mon 16:30 to Mon 13:00–14:00. Solves this · no work given up"]
+}
+
+test "a meeting moves to the slot that costs the least work, even if another is closer" {
+  (window, expected) = each(
+    ("10:00-17:00", "16:00–17:00. Solves this · Ana gives up 1 h 15 min"),
+    ("6:00-14:00", "7:45–8:45. Solves this · no work given up"),
+  )
+  expect offered(dentist_week("19:00-20:00", "18:30-21:00", window))
+    == ["Ana moves Check-up from Mon 19:00 to Mon {expected}"]
+}
+
+test "a move that costs work comes after asking a helper" {
+  ana = "{office_day}\nmeeting Mon 19:00-20:00 Office Class\nmoves Mon 13:00-14:00"
+  others = "child Mia\nattends Mon 8:00-18:00 School\nhelper Gran Home\noffers Mon 18:00-22:00"
+  fixes = offered(family(ana, "meeting Mon 19:00-21:00 Office Shift", others))
+  expect fixes.size == 2 and fixes[0].starts_with("Ask Gran") and fixes[1].ends_with("gives up 1 h")
 }

@@ -1,12 +1,12 @@
 // The frame around both pages, and the keys that work on either.
 import extra/term_ui as ui
 import extra/tui { Style }
-import ./change { minutes_given }
 import ./clock { length_text }
 import ./plan_page
 import ./queue_page
 import ./report
 import ./sitting { Sitting }
+import ./tally { minutes_given }
 
 pub data App { sitting: Sitting, is_reading_plan: Bool = false, plan_tab: Size = 0 }
 
@@ -46,8 +46,9 @@ fn key_hint(keys: Str, help: Str) {
 }
 
 fn header(sitting: Sitting) {
-  parents = sitting.plan.week.adults.filter(adult => adult.role is :parent)
-  given = parents.map(parent => "{parent.name} {length_text(minutes_given(parent))}")
+  week = sitting.plan.week
+  parents = week.adults.filter(adult => adult.role is :parent)
+  given = parents.map(parent => "{parent.name} {length_text(minutes_given(parent, week.travel))}")
   (verdict, tally) = (" {report.verdict(sitting)} ", "Work given up: {given.join(" · ")}")
   color: tui.Color = if sitting.plan.is_covered() { :green } else { :red }
   ui.with_size(height: :fit, (columns, _) => {

@@ -101,7 +101,8 @@ test "each number makes the fix that's shown beside it, in the order of the rank
       after = wide_screen_after("{index + 1}", edit app)
       expect app.sitting.choices.last()?.fix == fix
       for parent in app.sitting.plan.week.adults.first_items(2) {
-        expect after.lines()[0].contains("{parent.name} {length_text(minutes_given(parent))}")
+        given = minutes_given(parent, before.plan.week.travel)
+        expect after.lines()[0].contains("{parent.name} {length_text(given)}")
       }
 
       most = max(most, index + 1)

@@ -5,6 +5,8 @@ import ./travel { TravelTable, Visit }
 pub data Meeting {
   title: Text,
   visit: Visit,
+  // When the family's file has it. The visit is at another time once it's been moved.
+  written: Span,
   // Its whole length. The visit is shorter if the end of the week cuts it off.
   minutes: Size,
   // The times that it may be moved within. A fixed meeting has none.

@@ -70,7 +70,12 @@ fn sessions_led_by(adult: Adult, children: [Child], table: TravelTable) -> List<
         fail Mistake { line: none, message: "{adult.name} has no time for both {both}" }
       }
 
-      led.push(Meeting { title: "Has {child.name}", visit, minutes: visit.span.length() })
+      led.push(Meeting {
+        title: "Has {child.name}",
+        visit,
+        written: visit.span,
+        minutes: visit.span.length(),
+      })
     }
   }
 
@@ -196,7 +201,7 @@ fn read_meetings(
   minutes: Size,
   edit unread: List<Line>,
 ) -> List<Meeting> {
-  var meetings = visits.map(visit => Meeting { title, visit, minutes })
+  var meetings = visits.map(visit => Meeting { title, visit, written: visit.span, minutes })
   loop {
     var line = next_if(edit unread, ["moves"]) else return meetings
     windows = line.times()

@@ -136,8 +136,12 @@ test "every hour that's written is read, and no other" (
       role: :parent,
       routine: work[0].visits(2) + work[1].visits(2),
       offers: work[0].spans() + work[1].spans(),
-      meetings: meeting.visits(0)
-        .map(visit => Meeting { title: "Weekly call", visit, minutes: meeting.length }),
+      meetings: meeting.visits(0).map(visit => Meeting {
+        title: "Weekly call",
+        visit,
+        written: visit.span,
+        minutes: meeting.length,
+      }),
     },
     Adult {
       name: "Gran",
