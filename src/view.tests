@@ -1,5 +1,5 @@
 // A Session runs the view with no terminal.
-import ./families { family, fixed_day, mia, office_day }
+import ./families { family, fixed_day, mia, office_day, two_pickups_week }
 import ./clock { Day, time_text }
 import ./handoffs
 import ./untidy_world { any_sitting }
@@ -162,4 +162,27 @@ test "the header has the verdict and both tallies in full" (
   var app = App { sitting: Sitting.new(week) }, session = ui.Session.new((columns, 24))
   screen = render(edit session, edit app)
   expect screen.contains(report.verdict(app.sitting)) and screen.contains(tallies.join(" · "))
+}
+
+test "time off that a later choice makes needless is dropped, and the screen says so" {
+  screen = screen_after("{down}21", two_pickups_week())
+  expect screen.contains("No longer needed: Ben takes Mon 15:45–16:00 off work.")
+  expect screen.contains("The week is covered") and screen.contains("Ana 1 h 40 min · Ben 0 min")
+  expect screen.contains("• Ana takes Mon 14:20–16:00") and not screen.contains("• Ben takes")
+}
+
+test "one u undoes a choice, and brings back what it dropped" {
+  screen = screen_after("{down}21u", two_pickups_week())
+  expect screen == screen_after("{down}2", two_pickups_week())
+  expect screen.contains("1 problem left") and screen.contains("Mia: pickup")
+  expect screen.contains("Ana 0 min · Ben 15 min")
+}
+
+test "an extension that a later choice makes needless is dropped" {
+  summary = screen_after("{down}11", two_pickups_week())
+  expect summary.contains("No longer needed: Extend Leo's Monday at Nursery to end at 16:15.")
+  expect not summary.contains("• Extend")
+
+  var app = App { sitting: Sitting.new(two_pickups_week()) }
+  expect wide_screen_after("{down}11{right}", edit app).contains("16:00 Ana collects Leo")
 }
