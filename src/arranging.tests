@@ -49,7 +49,11 @@ fn extend(edit week: Week, sentence: Str) {
   child.sessions[index].visit.span = span
 }
 
-fn arrange(edit week: Week, sentence: Str) {
+pub fn sentences_in(lines: [Text]) -> List<Text> {
+  lines.flat_map(line => line.trim_suffix(".").split_text(". ").map(sentence => "{sentence}"))
+}
+
+pub fn arrange(edit week: Week, sentence: Str) {
   subject = sentence.cut(' ').0
   if subject == "Extend" {
     extend(edit week, sentence)
@@ -100,9 +104,7 @@ pub fn minutes_lost(written: Week, week: Week, index: Size) -> Set<Int> {
 fn expect_arrangements_match(sitting: Sitting) {
   printed = report.text(sitting)
   var week: Week = copy sitting.original
-  for line in section(printed, "To arrange") {
-    for sentence in line.trim_suffix(".").split_text(". ") { arrange(edit week, sentence) }
-  }
+  for sentence in sentences_in(section(printed, "To arrange")) { arrange(edit week, sentence) }
 
   expect week == sitting.plan.week
   tally = section(printed, "Tally")
@@ -141,7 +143,7 @@ test "a fix says what work it adds, and the tally has the work that's lost, each
 
       choice = after.choices[before.choices.size]
       var week = copy before.plan.week
-      for sentence in wording.fix_sentence(week, choice.fix).trim_suffix(".").split_text(". ") {
+      for sentence in sentences_in([wording.fix_sentence(week, choice.fix)]) {
         arrange(edit week, sentence)
       }
 
