@@ -1,14 +1,18 @@
 // The changes that a fix is made of, and the limits on them.
-import ./clock { Span }
+import ./clock { Minute, Span, span_in_week }
 import ./tally { is_given, is_taken }
 import ./travel { TravelTable, Visit }
 import ./week { Adult, Child, Meeting, Session, Week }
 
+// The new time for one end of a session.
+pub type Edge = start(Minute) | end(Minute)
+
+// One arrangement.
 pub type Change =
   // A parent gives up some work, or a helper is asked.
   | release(adult: Size, span: Span)
   | move(adult: Size, meeting: Size, span: Span)
-  | extend(child: Size, session: Size, span: Span)
+  | extend(child: Size, session: Size, edge: Edge)
 
 // The adult whose calendar it changes, if any.
 pub spec fn Change.adult(self) -> Size? {
@@ -52,8 +56,8 @@ pub fn applied(take week: Week, change: Change) -> Week? {
     :release(adult, span) => week.adults[adult] = try released(week.adults[adult], span)
     :move(adult, meeting, span) =>
       week.adults[adult] = try moved(week.adults[adult], meeting, span, week.travel)
-    :extend(child, session, span) =>
-      week.children[child] = try extended(week.children[child], session, span, week.travel)
+    :extend(child, session, edge) =>
+      week.children[child] = try extended(week.children[child], session, edge, week.travel)
   }
 
   week
@@ -133,10 +137,15 @@ fn moved(adult: Adult, index: Size, span: Span, table: TravelTable) -> Adult? {
   after
 }
 
-fn extended(child: Child, index: Size, span: Span, table: TravelTable) -> Child? {
+fn extended(child: Child, index: Size, edge: Edge, table: TravelTable) -> Child? {
   claim if result is some(after) { keeps_sessions(child, after) }
 
   session = child.sessions[index]
+  span = match edge {
+    :start(minute) => try span_in_week(minute, session.visit.span.end)
+    :end(minute) => try span_in_week(session.visit.span.start, minute)
+  }
+
   visit = Visit { ..session.visit, span }
   is_allowed = session.limit.contains(span)
     and span.contains(session.visit.span)

@@ -20,8 +20,8 @@ test "a meeting moves only within its windows, with time to get there" {
 }
 
 test "a session grows only to its limit, and not into the next one" {
-  expect is_allowed([:extend(0, 0, hours(7, 16))])
-  expect not is_allowed([:extend(0, 0, each(hours(6, 15), hours(9, 16), hours(8, 17)))])
+  expect is_allowed([:extend(0, 0, :start(7 * 60)), :extend(0, 0, :end(16 * 60))])
+  expect not is_allowed([:extend(0, 0, each(:start(6 * 60), :start(9 * 60), :end(17 * 60)))])
 }
 
 test "a helper is asked only for hours that they offered" {

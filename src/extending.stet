@@ -1,5 +1,5 @@
 // Fixes that start a session earlier, or end it later.
-import ./change { Change }
+import ./change { Change, Edge }
 import ./clock { Span }
 import ./fix { Fix }
 import ./trial { Trial }
@@ -18,10 +18,10 @@ pub fn fixes(edit trial: Trial, days: Span) -> List<Fix> {
       (booked, limit) = (session.visit.span, session.limit)
       if not limit.overlaps(days) { continue }
 
-      earlier = amounts(booked.start - limit.start).map(extra => booked.widened(extra, 0))
-      later = amounts(limit.end - booked.end).map(extra => booked.widened(0, extra))
-      for spans in [earlier, later] {
-        changes = spans.map(span => Change.extend(child, index, span))
+      earlier = amounts(booked.start - limit.start).map(extra => Edge.start(booked.start - extra))
+      later = amounts(limit.end - booked.end).map(extra => Edge.end(booked.end + extra))
+      for edges in [earlier, later] {
+        changes = edges.map(edge => Change.extend(child, index, edge))
         if first_best(edit trial, changes) is some(fix) { found.push(fix) }
       }
     }

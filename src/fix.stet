@@ -54,11 +54,14 @@ spec fn helper_time_in(made: Change, week: Week) -> Int {
 }
 
 spec fn extra_care_in(made: Change, week: Week) -> Int {
-  :extend(child, index, span) = made else return 0
+  :extend(child, index, edge) = made else return 0
   pupil = week.children.get(child) else return 0
   session = pupil.sessions.get(index) else return 0
   booked = session.visit.span
-  (booked.start - span.start) + (span.end - booked.end)
+  match edge {
+    :start(minute) => booked.start - minute
+    :end(minute) => minute - booked.end
+  }
 }
 
 // Works out whose fix this is and what it costs. What it achieves is left for a trial to fill in.
@@ -89,9 +92,12 @@ fn add_cost(edit merit: Merit, made: Change, week: Week) {
       merit.helper_minutes += span.length()
     }
     :move(_, _, _) => merit.moved_meetings += 1
-    :extend(child, session, span) => {
+    :extend(child, session, edge) => {
       booked = week.children[child].sessions[session].visit.span
-      merit.extra_care_minutes += span.length() - booked.length()
+      merit.extra_care_minutes += match edge {
+        :start(minute) => booked.start - minute
+        :end(minute) => minute - booked.end
+      }
     }
   }
 }

@@ -1,6 +1,6 @@
 // Sets the suggestions against other changes that could have been made, on generated weeks. It
 // scores each by the plan's own gaps, and shares no code with the trials that chose them.
-import ./change { Change }
+import ./change { Change, Edge }
 import ./clock { Span }
 import ./planner { Planner }
 import ./problem { Problem }
@@ -58,8 +58,12 @@ fn smaller(week: Week, made: Change) -> List<Change> {
         Change.release(adult, Span { start: span.start, end: span.end - cut }),
       ])
     }
-    :extend(child, session, span) => extensions(week, child, session).filter(other => {
-      other is :extend(_, _, less) and span.contains(less) and less != span
+    :extend(child, session, edge) => extensions(week, child, session).filter(other => {
+      match (edge, other) {
+        (:start(minute), :extend(_, _, :start(less))) => less > minute
+        (:end(minute), :extend(_, _, :end(less))) => less < minute
+        else => false
+      }
     })
     :move(_, _, _) => []
   }
@@ -68,9 +72,10 @@ fn smaller(week: Week, made: Change) -> List<Change> {
 fn extensions(week: Week, child: Size, index: Size) -> List<Change> {
   session = week.children[child].sessions[index]
   booked = session.visit.span
-  earlier = steps_to(booked.start - session.limit.start, 5).map(extra => booked.widened(extra, 0))
-  later = steps_to(session.limit.end - booked.end, 5).map(extra => booked.widened(0, extra))
-  (earlier + later).map(span => Change.extend(child, index, span))
+  earlier =
+    steps_to(booked.start - session.limit.start, 5).map(extra => Edge.start(booked.start - extra))
+  later = steps_to(session.limit.end - booked.end, 5).map(extra => Edge.end(booked.end + extra))
+  (earlier + later).map(edge => Change.extend(child, index, edge))
 }
 
 // Every extension and every move, and every release that's a whole stretch or half hours of one.

@@ -1,6 +1,6 @@
 // Puts problems and fixes into words.
 import ./change { Change }
-import ./clock { length_text, time_text, week_minutes }
+import ./clock { Span, length_text, time_text, week_minutes }
 import ./fix { Fix }
 import ./problem { Problem }
 import ./route { Leg }
@@ -69,15 +69,15 @@ fn change_sentence(week: Week, change: Change) -> Text {
       was = "{meeting.visit.span.day().short} {time_text(meeting.visit.span.start)}"
       "{week.adults[adult].name} moves {meeting.title} from {was} to {span}."
     }
-    :extend(child, index, span) => {
+    :extend(child, index, edge) => {
       session = week.children[child].sessions[index]
-      hours = if span.start < session.visit.span.start {
-        "start at {time_text(span.start)}"
-      } else {
-        "end at {span.end_text()}"
+      booked = session.visit.span
+      (day, hours) = match edge {
+        :start(start) => (Span { ..booked, start }.day(), "start at {time_text(start)}")
+        :end(end) => (booked.day(), "end at " + Span { ..booked, end }.end_text())
       }
 
-      "Extend {week.children[child].name}'s {span.day().title} at {session.caregiver} to {hours}."
+      "Extend {week.children[child].name}'s {day.title} at {session.caregiver} to {hours}."
     }
   }
 }
