@@ -1,7 +1,5 @@
 // The changes that a fix is made of, and the limits on them.
 import ./clock { Minute, Span, span_in_week }
-import ./tally { is_given, is_taken }
-import ./travel { TravelTable, Visit }
 import ./week { Adult, Child, Meeting, Session, Week }
 
 // The new time for one end of a session.
@@ -26,50 +24,31 @@ pub spec fn are_all_for(changes: [Change], adult: Size?) -> Bool {
   every made in changes { made.adult() == adult }
 }
 
-// Each released minute is in the adult's usual hours and in no meeting, and is released only once.
+// Each released minute is in the adult's usual hours, and is released only once.
 pub spec fn has_honest_releases(adult: Adult) -> Bool {
   every index, span in adult.released {
     (every minute in span.start..span.end {
       any visit in adult.routine { visit.span.start <= minute < visit.span.end }
-    })
-      and (every meeting in adult.meetings { are_apart(span, meeting.visit.span) })
-      and every earlier in 0..index { are_apart(span, adult.released[earlier]) }
+    }) and every earlier in 0..index { are_apart(span, adult.released[earlier]) }
   }
+}
+
+pub spec fn has_no_meeting_in(adult: Adult, span: Span) -> Bool {
+  every meeting in adult.meetings { are_apart(span, meeting.visit.span) }
 }
 
 spec fn are_apart(one: Span, other: Span) -> Bool {
   one.end <= other.start or other.end <= one.start
 }
 
-// Returns none if the change isn't allowed.
-pub fn applied(take week: Week, change: Change) -> Week? {
-  claim if result is some(after) { is_within_limits(old week, after) }
-
-  // Nobody else's calendar changes.
-  claim if result is some(after) {
-    every index, adult in (old week).adults {
-      change.adult() == some(index) or after.adults[index] == adult
-    }
-  }
-
-  match change {
-    :release(adult, span) => week.adults[adult] = try released(week.adults[adult], span)
-    :move(adult, meeting, span) =>
-      week.adults[adult] = try moved(week.adults[adult], meeting, span, week.travel)
-    :extend(child, session, edge) =>
-      week.children[child] = try extended(week.children[child], session, edge, week.travel)
-  }
-
-  week
-}
-
+// Returns none if the changes aren't allowed. They're judged together, so one may take the time
+// that a later one frees.
 pub fn all_applied(week: Week, changes: [Change]) -> Week? {
   claim if result is some(after) { is_made_by(week, changes, after) }
 
   var changed = copy week
   for at, change in changes {
-    // The claim already holds for the changes that have been made so far.
-    invariant is_made_by(week, changes[..at], changed)
+    invariant is_within_limits(week, changed) and has_only(week, changes[..at], changed)
 
     spec before = changed
     changed = try applied(changed, change)
@@ -78,18 +57,79 @@ pub fn all_applied(week: Week, changes: [Change]) -> Week? {
     proof limits_carry_over(week, before, changed)
   }
 
-  changed
+  if changes.all(change => fits(change, changed)) { changed } else { none }
 }
 
-// No minute joins a tally but those that the changes take.
-spec fn is_made_by(before: Week, changes: [Change], after: Week) -> Bool {
-  is_within_limits(before, after) and every index, adult in before.adults {
-    (every minute: Int {
-      if is_given(after.adults[index], before.travel, minute) {
-        is_given(adult, before.travel, minute) or is_taken(changes, before, index, minute)
+// The week is within its limits, and the adults' calendars have these changes and no others.
+pub spec fn is_made_by(before: Week, changes: [Change], after: Week) -> Bool {
+  is_within_limits(before, after)
+    and has_only(before, changes, after)
+    and every made in changes { is_in_force(made, after) }
+}
+
+spec fn has_only(before: Week, changes: [Change], after: Week) -> Bool {
+  after.adults.size == before.adults.size and every index, was in before.adults {
+    now = after.adults[index]
+    now.meetings.size == was.meetings.size
+      and (every span: Span {
+        now.released.has(span) == (was.released.has(span) or changes.has(:release(index, span)))
+      })
+      and every at, meeting in now.meetings {
+        meeting == was.meetings[at] or changes.has(:move(index, at, meeting.visit.span))
       }
-    }) and (after.adults[index] == adult or any made in changes { made.adult() == some(index) })
   }
+}
+
+spec fn is_in_force(made: Change, week: Week) -> Bool {
+  match made {
+    :release(adult, span) =>
+      adult < week.adults.size and has_no_meeting_in(week.adults[adult], span)
+    :move(adult, at, span) => adult < week.adults.size
+      and at < week.adults[adult].meetings.size
+      and week.adults[adult].meetings[at].visit.span == span
+    :extend(_, _, _) => true
+  }
+}
+
+// Whether a change that's been made is clear of the rest of its calendar.
+fn fits(change: Change, week: Week) -> Bool {
+  claim if result { is_in_force(change, week) }
+
+  match change {
+    :release(adult, span) =>
+      not week.adults[adult].meetings.any(meeting => meeting.visit.span.overlaps(span))
+    :move(whose, index, span) => {
+      adult = week.adults[whose]
+      visit = adult.meetings[index].visit
+      visit.span == span
+        and not adult.released.any(time_off => time_off.overlaps(span))
+        and every at, other in adult.meetings {
+          at == index or week.travel.allows_both(visit, other.visit)
+        }
+    }
+    :extend(child, index, _) => {
+      sessions = week.children[child].sessions
+      every at, other in sessions {
+        at == index or week.travel.allows_both(sessions[index].visit, other.visit)
+      }
+    }
+  }
+}
+
+// Returns none if the change is outside the limits that the family wrote.
+fn applied(take week: Week, change: Change) -> Week? {
+  claim if result is some(after) {
+    is_within_limits(old week, after) and has_only(old week, [change], after)
+  }
+
+  match change {
+    :release(adult, span) => week.adults[adult] = try released(week.adults[adult], span)
+    :move(adult, meeting, span) => week.adults[adult] = try moved(week.adults[adult], meeting, span)
+    :extend(child, session, edge) =>
+      week.children[child] = try extended(week.children[child], session, edge)
+  }
+
+  week
 }
 
 // However many fixes are chosen, the limits are still those of the week that the family wrote.
@@ -115,29 +155,25 @@ fn released(adult: Adult, span: Span) -> Adult? {
   }
 
   if not is_offered or adult.released.any(earlier => earlier.overlaps(span)) { return none }
-  if adult.meetings.any(meeting => meeting.visit.span.overlaps(span)) { return none }
   Adult { ..adult, released: adult.released + [span] }
 }
 
-fn moved(adult: Adult, index: Size, span: Span, table: TravelTable) -> Adult? {
+fn moved(adult: Adult, index: Size, span: Span) -> Adult? {
   claim if result is some(after) {
     is_fair_to(adult, after) and after.released == adult.released
   }
 
   meeting = adult.meetings[index]
-  visit = Visit { ..meeting.visit, span }
-  is_allowed = meeting.windows.any(window => window.contains(span))
-    and span.length() == meeting.minutes
-    and not adult.released.any(time_off => time_off.overlaps(span))
-    and every at, other in adult.meetings { at == index or table.allows_both(visit, other.visit) }
+  is_allowed =
+    meeting.windows.any(window => window.contains(span)) and span.length() == meeting.minutes
   if not is_allowed { return none }
 
   var after = adult
-  after.meetings[index].visit = visit
+  after.meetings[index].visit.span = span
   after
 }
 
-fn extended(child: Child, index: Size, edge: Edge, table: TravelTable) -> Child? {
+fn extended(child: Child, index: Size, edge: Edge) -> Child? {
   claim if result is some(after) { keeps_sessions(child, after) }
 
   session = child.sessions[index]
@@ -146,14 +182,10 @@ fn extended(child: Child, index: Size, edge: Edge, table: TravelTable) -> Child?
     :end(minute) => try span_in_week(session.visit.span.start, minute)
   }
 
-  visit = Visit { ..session.visit, span }
-  is_allowed = session.limit.contains(span)
-    and span.contains(session.visit.span)
-    and every at, other in child.sessions { at == index or table.allows_both(visit, other.visit) }
-  if not is_allowed { return none }
+  if not (session.limit.contains(span) and span.contains(session.visit.span)) { return none }
 
   var after = child
-  after.sessions[index].visit = visit
+  after.sessions[index].visit.span = span
   after
 }
 

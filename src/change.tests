@@ -1,4 +1,5 @@
 import ./families { family, hours, mia, office_day }
+import ./tally
 
 fn busy_monday() -> Week {
   family(
@@ -35,4 +36,18 @@ test "only work is given up, and only once" {
   after = all_applied(busy_monday(), [:release(0, hours(12, 14)), :release(0, hours(16, 17))])
   expect after is some(week)
     and week.adults.map(adult => tally.minutes_given(adult, week.travel)) == [180, 0, 0]
+}
+
+test "time off may come before the move that makes room for it" {
+  time_off = Change.release(0, hours(15, 16))
+  expect is_allowed([time_off, :move(0, 1, hours(12, 13))]) and not is_allowed([time_off])
+}
+
+test "two meetings may swap their times, but one can't move to two" {
+  calls =
+    ["9:00-10:00", "10:00-11:00"].map(at => "meeting Mon {at} Home Call\nmoves Mon 9:00-13:00")
+  week = family(calls.join("\n"), "")
+  expect all_applied(week, [:move(0, 0, hours(10, 11)), :move(0, 1, hours(9, 10))]) is not none
+  expect all_applied(week, [:move(0, 0, hours(10, 11))]) is none
+  expect all_applied(week, [:move(0, 0, hours(11, 12)), :move(0, 0, hours(12, 13))]) is none
 }

@@ -123,7 +123,7 @@ fn with_time_given(take week: Week, edit rng: random.Rng) -> Week {
   for _ in 0..6 {
     start = rng.between(1, hours - 4)
     span = Span { start: start * 60, end: (start + rng.between(1, 3)) * 60 }
-    if change.applied(week, :release(rng.below(3), span)) is some(after) { week = after }
+    if change.all_applied(week, [:release(rng.below(3), span)]) is some(after) { week = after }
   }
 
   week
