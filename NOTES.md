@@ -9,7 +9,6 @@ SPEC.md is silent on these. Each has the answer that the program gives today.
 - **Where may one adult hand a child to another?** Only at Home, which is also where a helper looks after them.
 - **Where is someone who is free at the very start or end of the week?** Wherever they're needed at the end, and at Home at the start, as if the night carried on from last week. So a helper who is asked from Monday 0:00, or until Sunday 24:00, is asked for those hours "plus any travel" beyond them. That trip isn't counted, or checked against their offer. The alternative is to keep it inside the week, and then no helper could cover a Sunday night.
 - **Should a fix cost more work so as to help another child too?** It does, if their gaps overlap. The cheaper fix for the selected problem alone isn't listed, though it could be.
-- **Should a choice be dropped once a later one makes it needless?** It stays, in the arrangements and the tally, until it's undone.
 - **Should choices outlast the sitting?** They don't. The finished plan lists them, and the week's file is never changed.
 
 ## Rules that must always hold
@@ -19,9 +18,11 @@ SPEC.md is silent on these. Each has the answer that the program gives today.
 4. Between otherwise equal fixes, the parent who has given up less is suggested first.
 5. No fix moves a fixed meeting, keeps a nursery open past its limit, or asks a helper for hours that they didn't offer.
 6. We aren't shown a problem in a week that we could cover as it stands, and a fix does what it said it would.
-7. The tally is the working time that each of us has given up, with no minute counted twice.
+7. The tally is the working time that each of us has given up under the arrangements that stand, with no minute counted twice.
 8. No plan takes a parent from work that they haven't given up, or a helper from home outside the hours asked for. Nobody skips a meeting, and no child skips a session.
 9. The queue shows every uncovered minute and no other, and the printed plan is the one that was checked.
+10. After every choice, no arrangement in our plan is needless.
+11. Dropping an arrangement never uncovers a child.
 
 ## Other rules
 - The week runs from Monday 0:00 to Sunday 24:00, nights and weekend included. Hours past its end are cut off, and someone who couldn't get from Home to their first commitment in time starts the week there.
@@ -35,6 +36,8 @@ SPEC.md is silent on these. Each has the answer that the program gives today.
 - If something has to be left uncovered, the plan misses as few trips as it can, and then as few minutes. Each child's minutes count separately.
 - Fixes are ranked by the minutes that they leave unsolved, then work given up, the week's uncovered minutes, a helper's time, extra school or nursery time, meetings moved, and last the tally. The best nine are shown.
 - A fix is offered only if it leaves less of the week uncovered. One that solves only part of a problem, or uncovers another time, says so.
+- When arrangements are dropped, the work that one costs is what the tally would fall by without it.
+- Moving a meeting again drops its earlier move before any other arrangement is judged. "To arrange" gives each move from the time in the week's file, and has nothing for a meeting that's back there.
 - Every extension on a problem's day is tried. Moves, time off and helpers are looked for within twice the longest trip of it. If there's no fix, each stretch of work or of a helper's offer on that day is tried too.
 - Nobody hands a child to themselves, or collects one from themselves. If the caregiver stays the same as a session starts or ends, the plan says who has the child, or takes them on.
 - A trip across midnight is listed when it sets out, and as "on the way" at the top of the next day.

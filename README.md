@@ -41,6 +41,12 @@ A Sunday planning queue for two working parents. It finds each pickup, drop-off 
 
 Names of people and places are single words. Write anything that can't be given up, such as a shift or the dentist, as a `meeting`. If an `attends` line names a parent or a helper as its caregiver, they're kept there, and aren't given another child meanwhile.
 
+## Arrangements that you no longer need
+
+An arrangement is one meeting moved, one stretch of time off, one request to a helper or one end of a session extended. After each choice, an arrangement is dropped if, without it, the others are still allowed and no child gains an uncovered minute. If several could go, the one that costs most work goes first, then the oldest, and the rest are judged again. An arrangement goes whole or stays whole.
+
+What's dropped leaves the plan, "To arrange" and the tally, and the screen names it until the next key. One `u` undoes the choice and brings it back. A fix is priced and ranked by what it adds, with no credit for what it lets go.
+
 ## The tally
 
 A parent's tally is their time off, plus the cost of their moved meetings, with no minute counted twice. A meeting that's written wholly outside their working hours, once moved, costs the working minutes that it takes, with the trips from work and back. **Moving any other meeting is free,** even if only one minute of it was in working hours and all of it now is.

@@ -127,7 +127,7 @@ fn expect_model_agrees(before: Sitting, after: Sitting) -> Int {
 test "after each choice, just the needless arrangements go, in order, and no child is uncovered" {
   set_time_limit(120s)
   var dropped = 0
-  for number in 0..60 {
+  for number in 0..120 {
     seed = u64(number)
     for week in [ordinary_week(seed), untidy_week(seed), awkward_week(seed)] {
       for (before, after) in mixed_choices(week, seed) {

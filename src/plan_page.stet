@@ -26,7 +26,7 @@ fn summary(sitting: Sitting) {
 
   ui.label("")
   ui.label(
-    if sitting.choices.is_empty() { "Nothing to arrange" } else { "To arrange" },
+    if sitting.standing.is_empty() { "Nothing to arrange" } else { "To arrange" },
     style: Style { bold: true },
   )
   for line in report.arrangements(sitting) { item("•", line) }

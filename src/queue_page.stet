@@ -14,7 +14,8 @@ const scroll_rows = 4
 // How much of the day the picture shows on each side of a problem.
 const context_minutes = 75
 
-pub fn show(edit sitting: Sitting) {
+// Returns true if a key chose a fix.
+pub fn show(edit sitting: Sitting) -> Bool {
   problem = sitting.problems[sitting.selected]
   labels = sitting.problems.map(each => wording.problem_label(sitting.plan.week, each))
   var selected = sitting.selected
@@ -33,8 +34,13 @@ pub fn show(edit sitting: Sitting) {
   fix_list(sitting, problem)
   sitting.select(selected)
   for index, key in fix_keys.char_list() {
-    if index < sitting.fixes.size and ui.is_pressed(:char(key)) { sitting.choose(index) }
+    if index < sitting.fixes.size and ui.is_pressed(:char(key)) {
+      sitting.choose(index)
+      return true
+    }
   }
+
+  false
 }
 
 fn fix_list(sitting: Sitting, problem: Problem) {

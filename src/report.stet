@@ -52,8 +52,24 @@ fn moved_meetings(sitting: Sitting, parent: Size) -> Int {
   moved
 }
 
+// A line for each choice, with what's left of it.
 pub fn arrangements(sitting: Sitting) -> List<Text> {
-  sitting.choices.map(choice => wording.fix_sentence(choice.week_before, choice.fix))
+  sitting.standing
+    .chunks_by(made => sitting.choices.find_last_where(choice => choice.fix.changes.has(made)))
+    .map(changes => wording.change_sentences(sitting.original, changes))
+}
+
+// Names what the latest choice dropped, if anything.
+pub fn no_longer_needed(sitting: Sitting) -> Text? {
+  week = sitting.original
+
+  // Moving a meeting back to where it was written was never something to arrange.
+  dropped = (try sitting.choices.last()).dropped.filter(made => {
+    made is not :move(adult, index, span) or span != week.adults[adult].meetings[index].written
+  })
+
+  if dropped.is_empty() { return none }
+  "No longer needed: {wording.change_sentences(week, dropped)}"
 }
 
 pub fn entry_line(entry: Entry) -> Text {
@@ -62,7 +78,7 @@ pub fn entry_line(entry: Entry) -> Text {
 
 pub fn text(sitting: Sitting) -> Text {
   var report = "{verdict(sitting)}.\n" + section("Tally", tally(sitting))
-  if not sitting.choices.is_empty() { report += section("To arrange", arrangements(sitting)) }
+  if not sitting.standing.is_empty() { report += section("To arrange", arrangements(sitting)) }
   for day in Day.all {
     report += section(day.title, handoffs.entries_for(sitting.plan, day).map(entry_line))
   }

@@ -84,9 +84,13 @@ test "a meeting that's moved back to where it was isn't counted as moved" {
   sitting.choose(0)
   expect tally(sitting)[1].ends_with("moved 1 meeting")
 
+  expect wording.fix_sentence(sitting.plan.week, sitting.fixes[0])
+    .starts_with("Ben moves Call from Mon 13:40 to Mon 12:40–13:00.")
   sitting.choose(0)
-  expect arrangements(sitting)[1].starts_with("Ben moves Call from Mon 13:40 to Mon 12:40–13:00.")
   expect tally(sitting)[1].ends_with("moved 0 meetings")
+  expect not arrangements(sitting).any(line => line.contains("moves"))
+  expect no_longer_needed(sitting)
+    == "No longer needed: Ben moves Call from Mon 12:40 to Mon 13:40–14:00."
 }
 
 test "a helper who brings a child to her own session doesn't hand him to herself" {

@@ -1,7 +1,8 @@
 // The Sunday sitting: the queue of problems, the fixes for the selected one, and the choices so
 // far. It knows nothing about the screen.
-import ./change { is_within_limits }
+import ./change { Change, is_made_by, is_within_limits }
 import ./clock { week_minutes }
+import ./dropping
 import ./fix { Fix, is_fair_order }
 import ./plan { Plan, has_caregiver }
 import ./planner { plan_for }
@@ -11,11 +12,20 @@ import ./suggest { fixes_for }
 import ./tally { given_by }
 import ./week { Week }
 
-pub data Choice { problem: Problem, fix: Fix, week_before: Frozen<Week> }
+pub data Choice {
+  problem: Problem,
+  fix: Fix,
+  // The arrangements that it made needless.
+  dropped: List<Change>,
+  standing_before: List<Change>,
+  week_before: Frozen<Week>,
+}
 
 pub type Sitting {
   // The week as the family wrote it.
   pub readonly original: Frozen<Week>,
+  // The arrangements that stand, oldest first.
+  pub readonly standing: List<Change>,
   pub readonly plan: Plan,
   pub readonly problems: List<Problem>,
   pub readonly selected: Size,
@@ -24,7 +34,12 @@ pub type Sitting {
 }
   // Whatever is chosen or undone, the week stays within the limits that the family wrote.
   claim is_within_limits(@original, @plan.week)
-  claim every choice in @choices { is_within_limits(@original, choice.week_before) }
+
+  // The adults' calendars have the arrangements that stand, and no others.
+  claim is_made_by(@original, @standing, @plan.week)
+  claim every choice in @choices {
+    is_made_by(@original, choice.standing_before, choice.week_before)
+  }
 
   // The queue holds just the uncovered minutes, and is empty only when the week is covered.
   claim is_queue_for(@problems, @plan.care)
@@ -38,26 +53,31 @@ pub type Sitting {
 pub fn Sitting.new(week: Week) -> Sitting {
   claim result.original == week and result.plan.week == week
 
-  recalculated(Frozen.of(week), week, [], 0)
+  recalculated(Frozen.of(week), [], week, [], 0)
 }
 
 // Selects the first problem that isn't over by `minute`, so that one that was skipped stays skipped
 // until the end of the queue.
 fn recalculated(
   take original: Frozen<Week>,
+  take standing: List<Change>,
   week: Week,
   take choices: List<Choice>,
   minute: Int,
 ) -> Sitting {
-  proved require is_within_limits(original, week)
-  proved require every choice in choices { is_within_limits(original, choice.week_before) }
+  proved require is_made_by(original, standing, week)
+  proved require every choice in choices {
+    is_made_by(original, choice.standing_before, choice.week_before)
+  }
+
   claim result.original == original and result.plan.week == week and result.choices == choices
+  claim result.standing == standing
 
   plan = plan_for(week)
   problems = problems_in(plan.care)
   selected = problems.find_where(each => each.span().end > minute) else 0
   fixes = if problems.get(selected) is some(one) { fixes_for(week, one) } else { [] }
-  Sitting { original, plan, problems, selected, fixes, choices }
+  Sitting { original, standing, plan, problems, selected, fixes, choices }
 }
 
 pub fn Sitting.select(edit self, index: Size) {
@@ -71,33 +91,43 @@ pub fn Sitting.choose(edit self, index: Size) {
   spec before = (old @plan).week
   spec chosen = (old @fixes)[index]
 
-  // The parent whom the fix names gives up no more than it said. The other's week is untouched.
+  // A parent gives up the work that the fix said, or less if something is dropped.
   claim every at, adult in before.adults {
-    if chosen.parent == some(at) {
-      given_by(@plan.week.adults[at], before.travel)
-        <= given_by(adult, before.travel) + chosen.merit.work_minutes
-    } else {
-      adult.role is :helper or @plan.week.adults[at] == adult
-    }
+    said = if chosen.parent == some(at) { chosen.merit.work_minutes } else { 0 }
+    added = given_by(@plan.week.adults[at], before.travel) - given_by(adult, before.travel)
+    adult.role is :helper
+      or added == said
+      or (added < said and @choices.last() is some(last) and not last.dropped.is_empty())
   }
 
+  (problem, fix) = (@problems[@selected], @fixes[index])
+  settled = dropping.settled(@original, @standing, fix.changes)
   choice = Choice {
-    problem: @problems[@selected],
-    fix: @fixes[index],
+    problem,
+    fix,
+    dropped: settled.dropped,
+    standing_before: @standing,
     week_before: Frozen.of(@plan.week),
   }
 
-  week = change.all_applied(@plan.week, choice.fix.changes) else panic("an offered fix is allowed")
-  proof change.limits_carry_over(@original, before, week)
-  self = recalculated(@original, week, @choices + [choice], choice.problem.span().start)
+  start = problem.span().start
+  self = recalculated(@original, settled.standing, settled.week, @choices + [choice], start)
 }
 
 // Takes back the latest choice, if there is one, and returns to its problem.
 pub fn Sitting.undo(edit self) {
-  claim if (old @choices).last() is some(last) { @plan.week == last.week_before }
+  claim if (old @choices).last() is some(last) {
+    @plan.week == last.week_before and @standing == last.standing_before
+  }
 
   choice = @choices.pop() else return
-  self = recalculated(@original, choice.week_before, @choices, choice.problem.span().start)
+  self = recalculated(
+    @original,
+    choice.standing_before,
+    choice.week_before,
+    @choices,
+    choice.problem.span().start,
+  )
   @select(@problems.find(choice.problem) else panic("the same week has the same problems"))
 }
 

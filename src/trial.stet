@@ -37,16 +37,16 @@ pub fn Trial.outcome(edit self, changes: [Change]) -> Outcome? {
   }
 
   after = problems_in(@planner.preview(try change.all_applied(@week, changes)))
-  opened_minutes = after.sum(new => uncovered_minutes([new]) - minutes_also_in(@before, new))
+  opened = opened_minutes(@before, after)
   var fix = priced(changes, @week)
-  fix.merit.unsolved_minutes = minutes_also_in(after, @problem) + opened_minutes
+  fix.merit.unsolved_minutes = minutes_also_in(after, @problem) + opened
   fix.merit.uncovered_minutes = uncovered_minutes(after)
-  fix.opened_minutes = opened_minutes
+  fix.opened_minutes = opened
   fix.other_problems_solved =
     @before.count(other => other != @problem and minutes_also_in(after, other) == 0)
 
   during = after.sum(each => each.children.size * each.span().shared_minutes(@problem.span()))
-  Outcome { fix, unsolved_for_all: during + opened_minutes }
+  Outcome { fix, unsolved_for_all: during + opened }
 }
 
 // Only fixes that leave less of the week uncovered are offered, so choosing can't go round in
@@ -58,6 +58,11 @@ pub fn Trial.is_progress(self, fix: Fix) -> Bool {
 // Each child's minutes count separately.
 pub fn uncovered_minutes(problems: [Problem]) -> Int {
   problems.sum(each => each.children.size * each.span().length())
+}
+
+// The minutes in which a child had a caregiver before, and has none after.
+pub fn opened_minutes(before: [Problem], after: [Problem]) -> Int {
+  after.sum(new => uncovered_minutes([new]) - minutes_also_in(before, new))
 }
 
 fn minutes_also_in(problems: [Problem], one: Problem) -> Int {

@@ -8,14 +8,29 @@ import ./report
 import ./sitting { Sitting }
 import ./tally { minutes_given }
 
-pub data App { sitting: Sitting, is_reading_plan: Bool = false, plan_tab: Size = 0 }
+pub data App {
+  sitting: Sitting,
+  is_reading_plan: Bool = false,
+  plan_tab: Size = 0,
+  // Whether the latest key chose a fix.
+  has_just_chosen: Bool = false,
+}
 
 pub fn show(edit app: App) {
+  ui.intercept_keys(event => {
+    if event is :key(_, _) { app.has_just_chosen = false }
+    false
+  })
+
   has_problems = not app.sitting.problems.is_empty()
   shows_queue = has_problems and not app.is_reading_plan
   header(app.sitting)
+  if app.has_just_chosen and report.no_longer_needed(app.sitting) is some(notice) {
+    ui.text(notice, style: Style { color: :yellow })
+  }
+
   if shows_queue {
-    queue_page.show(edit app.sitting)
+    if queue_page.show(edit app.sitting) { app.has_just_chosen = true }
   } else {
     plan_page.show(app.sitting, edit app.plan_tab)
   }

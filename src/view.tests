@@ -2,11 +2,13 @@
 import ./families { family, fixed_day, mia, office_day, two_pickups_week }
 import ./clock { Day, time_text }
 import ./handoffs
+import ./travel
 import ./untidy_world { any_sitting }
 import ./wording
 import ./week { Week }
 import ./week_file
 
+const up = "\x1b[A"
 const down = "\x1b[B"
 const right = "\x1b[C"
 const page_down = "\x1b[6~"
@@ -185,4 +187,22 @@ test "an extension that a later choice makes needless is dropped" {
 
   var app = App { sitting: Sitting.new(two_pickups_week()) }
   expect wide_screen_after("{down}11{right}", edit app).contains("16:00 Ana collects Leo")
+}
+
+test "what was dropped is named only until the next key" {
+  key = each("x", "1", "u", down, right, page_down)
+  expect not screen_after("{down}21{key}", two_pickups_week()).contains("No longer needed")
+}
+
+test "what was dropped is named above the queue too, and isn't named again after an undo" {
+  var week = two_pickups_week()
+  for edit parent in week.adults {
+    parent.routine.push(travel.Visit { place: travel.home, span: families.hours(33, 34) })
+    parent.offers.push(families.hours(33, 34))
+  }
+
+  screen = screen_after("{down}2{up}1", week)
+  expect screen.contains("No longer needed: Ben takes") and screen.contains("[1] Ben takes Tue")
+  expect not screen_after("{down}2{up}1{each("p", "1", "1u", page_down)}", week)
+    .contains("No longer")
 }

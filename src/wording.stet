@@ -51,8 +51,10 @@ fn need(week: Week, leg: Leg, names: Str, is_first: Bool) -> Text {
 }
 
 // `week` is as it was before the fix.
-pub fn fix_sentence(week: Week, fix: Fix) -> Text {
-  fix.changes.map(change => change_sentence(week, change)).join(" ")
+pub fn fix_sentence(week: Week, fix: Fix) -> Text { change_sentences(week, fix.changes) }
+
+pub fn change_sentences(week: Week, changes: [Change]) -> Text {
+  changes.map(change => change_sentence(week, change)).join(" ")
 }
 
 fn change_sentence(week: Week, change: Change) -> Text {
