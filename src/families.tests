@@ -64,3 +64,24 @@ pub fn two_pickups_week() -> Week {
     extends Mon 9:00-18:00
     """)
 }
+
+// Three pickups within a quarter of an hour, which take both parents.
+pub fn three_pickups_week() -> Week {
+  week_file.parse("""
+    travel Home School 15
+    travel Home Nursery 15
+    travel Home Office 15
+    travel School Office 15
+    travel Nursery Office 5
+    parent Ana
+    work Fri 10:00-16:00 Office
+    parent Ben
+    work Fri 10:00-15:30 Home
+    child Mia
+    attends Fri 8:30-15:30 School
+    child Leo
+    attends Fri 8:45-15:15 Nursery
+    child Sam
+    attends Fri 8:45-15:15 School
+    """)
+}

@@ -1,5 +1,5 @@
 // A Session runs the view with no terminal.
-import ./families { family, fixed_day, mia, office_day, two_pickups_week }
+import ./families { family, fixed_day, mia, office_day, three_pickups_week, two_pickups_week }
 import ./clock { Day, time_text }
 import ./handoffs
 import ./travel
@@ -205,4 +205,17 @@ test "what was dropped is named above the queue too, and isn't named again after
   expect screen.contains("No longer needed: Ben takes") and screen.contains("[1] Ben takes Tue")
   expect not screen_after("{down}2{up}1{each("p", "1", "1u", page_down)}", week)
     .contains("No longer")
+}
+
+test "if each parent has to take time off, and neither helps alone, one key chooses both" {
+  var app = App { sitting: Sitting.new(three_pickups_week()) }
+  queue = wide_screen_after("1", edit app)
+  expect queue.contains("Nobody can collect Sam") and not queue.contains("[2]")
+  expect queue.contains(
+    "[1] Ben takes Fri 15:00–15:30 off work. Ana takes Fri 15:45–16:00 off work."
+  )
+  expect queue.contains("Ana gives up 15 min · Ben gives up 30 min")
+
+  summary = wide_screen_after("1", edit app)
+  expect summary.contains("The week is covered") and summary.contains("Ana 50 min · Ben 30 min")
 }
