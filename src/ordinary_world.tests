@@ -29,12 +29,17 @@ fn parent_text(edit rng: random.Rng) -> Text {
   text
 }
 
-fn any_text(edit rng: random.Rng) -> Text {
+fn travel_text(edit rng: random.Rng) -> Text {
   var text = ""
   for index, from in places {
     for to in places[index + 1..] { text.add("travel {from} {to} {5 * rng.between(1, 5)}\n") }
   }
 
+  text
+}
+
+fn any_text(edit rng: random.Rng) -> Text {
+  var text = travel_text(edit rng)
   for name in ["Ana", "Ben"] { text.add("parent {name}\n{parent_text(edit rng)}") }
   for name in ["Mia", "Leo", "Sam"].first_items(rng.between(1, 3)) {
     usual = hours(time(edit rng, 8, 9), time(edit rng, 15, 16))
@@ -54,6 +59,24 @@ pub fn ordinary_week(seed: u64) -> Week {
   loop {
     return week_file.parse(any_text(edit rng)) catch _ { continue }
   }
+}
+
+// Three children come out within half an hour, shortly before both parents finish work.
+pub fn crowded_week(seed: u64) -> Week {
+  var rng = random.new(seed)
+  var text = travel_text(edit rng)
+  for name in ["Ana", "Ben"] {
+    work = hours(10 * 60, 15 * (60 + rng.between(1, 5)))
+    text.add("parent {name}\nwork {work} {places[rng.below(2)]}\n")
+  }
+
+  for name in ["Mia", "Leo", "Sam"] {
+    usual = hours(9 * 60, 15 * (60 + rng.below(3)))
+    text.add("child {name}\nattends {usual} {places[rng.between(2, 3)]}\n")
+  }
+
+  if rng.below(3) == 0 { text.add("helper Gran Home\noffers Mon 15:{rng.between(10, 59)}-17:00\n") }
+  week_file.parse(text)
 }
 
 // Makes mixed choices until it meets a problem with no fix, or none is left. Returns the sitting

@@ -2,6 +2,7 @@
 // scores each by the plan's own gaps, and shares no code with the trials that chose them.
 import ./change { Change, Edge }
 import ./clock { Span }
+import ./ordinary_world { mixed_choices, crowded_week }
 import ./planner { Planner }
 import ./problem { Problem }
 import ./sitting { Sitting }
@@ -132,6 +133,33 @@ fn Judge.can_one_change_help(edit self) -> Bool {
   false
 }
 
+// Each stretch that's on offer within `window`, and starts and ends on one of its quarter hours.
+fn releases_within(week: Week, index: Size, window: Span) -> List<Change> {
+  var changes = List<Change>()
+  for start in window.start..window.end by 15 {
+    for length in steps_to(window.end - start, 15) {
+      changes.push(:release(index, Span { start, end: start + length }))
+    }
+  }
+
+  changes.filter(made => change.all_applied(week, [made]) is not none)
+}
+
+fn Judge.can_two_adults_help(edit self) -> Bool {
+  before = @score([]) else panic("no change is always allowed")
+  window = @problem.span().widened(45, 45)
+  releases = List.filled_by(@week.adults.size, adult => releases_within(@week, adult, window))
+  for adult, own in releases {
+    for other in releases[adult + 1..].flat_map(each => each) {
+      for one in own {
+        if @score([one, other]) is some(score) and score.unsolved() < before.left { return true }
+      }
+    }
+  }
+
+  false
+}
+
 test "part way through a sitting, each fix does what it says and asks for no more than it needs" {
   set_time_limit(120s)
   var tried = 0
@@ -172,6 +200,27 @@ test "a problem has no fix only if no single change would help it, but for the k
   // In each, part of the helper's offer helps and all of it doesn't. In the first she'd be sent to
   // fetch the other child, and in the second she'd start the week at Home, too far from the pickup.
   expect missed == [133, 540] and without_fix > 25
+}
+
+test "with crowded pickups, a problem has no fix only if freeing two adults wouldn't help it" {
+  set_time_limit(120s)
+  var needing_two = 0, missed = List<Int>()
+  for seed in 0..410 {
+    for (_, sitting) in mixed_choices(crowded_week(u64(seed)), u64(seed)) {
+      for one in sitting.problems {
+        if fixes_for(sitting.plan.week, one).first() is some(fix) {
+          if fix.changes is [:release(first, _), :release(second, _)] and first != second {
+            needing_two += 1
+          }
+        } else {
+          var judge = Judge.new(sitting.plan.week, one)
+          if judge.can_two_adults_help() { missed.push_unique(seed) }
+        }
+      }
+    }
+  }
+
+  expect missed == [] and needing_two > 8
 }
 
 // Half days that could be whole ones. An adult who leads a session is held only to its old limit.
