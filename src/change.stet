@@ -13,15 +13,11 @@ pub type Change =
   | extend(child: Size, session: Size, edge: Edge)
 
 // The adult whose calendar it changes, if any.
-pub spec fn Change.adult(self) -> Size? {
+pub fn Change.adult(self) -> Size? {
   match self {
     :release(adult, _) | :move(adult, _, _) => adult
     :extend(_, _, _) => none
   }
-}
-
-pub spec fn are_all_for(changes: [Change], adult: Size?) -> Bool {
-  every made in changes { made.adult() == adult }
 }
 
 // Each released minute is in the adult's usual hours, and is released only once.

@@ -1,7 +1,7 @@
 // A way to deal with a problem, and the order in which fixes are suggested.
-import ./change { Change, are_all_for }
+import ./change { Change }
 import ./tally { added_by, given_by, minutes_added, minutes_given }
-import ./week { Role, Week }
+import ./week { Week }
 
 // What a fix leaves undone and what it costs, most important first. Less is better.
 pub data Merit is Ordered {
@@ -18,8 +18,8 @@ pub data Merit is Ordered {
 pub data Fix {
   changes: List<Change>,
   merit: Merit,
-  // The parent whose calendar it changes, if any.
-  parent: Size? = none,
+  // The work that it takes from each adult, which for a helper is none.
+  work: List<Int>,
   // Minutes that had a caregiver before the fix, and don't after it.
   opened_minutes: Int = 0,
   other_problems_solved: Int = 0,
@@ -27,30 +27,26 @@ pub data Fix {
 
 pub fn Fix.minutes_left(self) -> Int { @merit.unsolved_minutes - @opened_minutes }
 
-// The fix's parent and its costs are those of its changes, which are all for one adult or for none.
+// The fix's costs are those of its changes.
 pub spec fn Fix.is_priced(self, week: Week) -> Bool {
   opaque
-  adult = adult_in(@changes)
-  are_all_for(@changes, adult)
-    and @parent == (if has_role(week, adult, :parent) { adult } else { none })
-    and @merit.work_minutes
-      == (if @parent is some(parent) { added_by(@changes, week, parent) } else { 0 })
+  @has_each_parents_work(week)
+    and @merit.work_minutes == @work.sum()
     and @merit.helper_minutes == @changes.sum(made => helper_time_in(made, week))
     and @merit.extra_care_minutes == @changes.sum(made => extra_care_in(made, week))
     and @merit.moved_meetings == @changes.count(made => made is :move(_, _, _))
 }
 
-pub spec fn adult_in(changes: [Change]) -> Size? {
-  if changes.size > 0 { changes[0].adult() } else { none }
-}
-
-spec fn has_role(week: Week, adult: Size?, role: Role) -> Bool {
-  adult is some(index) and index < week.adults.size and week.adults[index].role == role
+spec fn Fix.has_each_parents_work(self, week: Week) -> Bool {
+  @work.size == week.adults.size and every index, adult in week.adults {
+    @work[index] == (if adult.role is :parent { added_by(@changes, week, index) } else { 0 })
+  }
 }
 
 spec fn helper_time_in(made: Change, week: Week) -> Int {
-  :release(adult, span) = made else return 0
-  if has_role(week, adult, :helper) { span.end - span.start } else { 0 }
+  :release(index, span) = made else return 0
+  adult = week.adults.get(index) else return 0
+  if adult.role is :helper { span.end - span.start } else { 0 }
 }
 
 spec fn extra_care_in(made: Change, week: Week) -> Int {
@@ -64,26 +60,17 @@ spec fn extra_care_in(made: Change, week: Week) -> Int {
   }
 }
 
-// Works out whose fix this is and what it costs. What it achieves is left for a trial to fill in.
+// Works out what the fix costs. What it achieves is left for a trial to fill in.
 pub fn priced(changes: [Change], week: Week) -> Fix {
-  proved require are_all_for(changes, adult_in(changes))
   claim result.changes == changes and result.is_priced(week)
 
-  var fix = Fix { changes: [], merit: Merit {} }
-  for made in changes {
-    fix.changes.push(made)
-    if made is :release(adult, _) | :move(adult, _, _) and week.adults[adult].role is :parent {
-      fix.parent = adult
-    }
+  work = List.filled_by(week.adults.size, adult => {
+    if week.adults[adult].role is :parent { minutes_added(changes, week, adult) } else { 0 }
+  })
 
-    add_cost(edit fix.merit, made, week)
-  }
-
-  if fix.parent is some(parent) {
-    fix.merit.work_minutes = minutes_added(changes, week, parent)
-  }
-
-  fix
+  var merit = Merit { work_minutes: work.sum() }
+  for made in changes { add_cost(edit merit, made, week) }
+  Fix { changes, merit, work }
 }
 
 fn add_cost(edit merit: Merit, made: Change, week: Week) {
@@ -102,26 +89,39 @@ fn add_cost(edit merit: Merit, made: Change, week: Week) {
   }
 }
 
-fn given_up_so_far(fix: Fix, week: Week) -> Int {
-  if fix.parent is some(parent) { minutes_given(week.adults[parent], week.travel) } else { 0 }
-}
-
-// Between otherwise equal fixes, the parent who has given up less is suggested first.
+// Between otherwise equal fixes, the one that asks more of the parent who has given up less is
+// suggested first.
 pub spec fn is_fair_order(fixes: [Fix], week: Week) -> Bool {
-  every i in 0..fixes.size {
-    every j in i + 1..fixes.size {
-      if fixes[i].merit == fixes[j].merit
-          and fixes[i].parent is some(first)
-          and fixes[j].parent is some(second) {
-        work_given_up(week, first) <= work_given_up(week, second)
+  every parent in 0..week.adults.size {
+    every i in 0..fixes.size {
+      every j in i + 1..fixes.size {
+        if has_given_least(week, parent) and fixes[i].merit == fixes[j].merit {
+          asks_as_much(fixes[i], fixes[j], parent)
+        }
       }
     }
   }
 }
 
-spec fn work_given_up(week: Week, parent: Int) -> Int {
-  adult = week.adults.get(parent) else return 0
-  given_by(adult, week.travel)
+spec fn has_given_least(week: Week, parent: Int) -> Bool {
+  adult = week.adults.get(parent) else return false
+  adult.role is :parent and every index, other in week.adults {
+    if other.role is :parent and index != parent {
+      given_by(adult, week.travel) < given_by(other, week.travel)
+    }
+  }
+}
+
+// Their work decides, and then whether their calendar changes at all, as it does in a free move.
+spec fn asks_as_much(one: Fix, other: Fix, parent: Int) -> Bool {
+  (ours, theirs) = (one.work.get(parent) else 0, other.work.get(parent) else 0)
+  ours > theirs or (ours == theirs and (involves(one, parent) or not involves(other, parent)))
+}
+
+spec fn involves(fix: Fix, adult: Int) -> Bool {
+  any made in fix.changes {
+    made is :release(whose, _) | :move(whose, _, _) and whose == adult
+  }
 }
 
 spec fn rank(merit: Merit) -> (Int, Int, Int, Int, Int, Int) {
@@ -147,5 +147,11 @@ pub fn ranked(fixes: [Fix], week: Week) -> List<Fix> {
   // The order doesn't depend on how Merit's fields happen to be listed.
   claim every i in 1..result.size { rank(result[i - 1].merit) <= rank(result[i].merit) }
 
-  fixes.sorted_by(fix => (fix.merit, given_up_so_far(fix, week)))
+  parent = week.adults.find_min_by(
+    adult => (adult.role is :helper, minutes_given(adult, week.travel))
+  ) else panic("a week has parents")
+  fixes.sorted_by(fix => {
+    is_spared = fix.changes.all(made => made.adult() != some(parent))
+    (fix.merit, -fix.work[parent], is_spared)
+  })
 }

@@ -2,9 +2,9 @@
 //
 // It frees all that it can around the problem, and then gives back whatever the plan turns out not
 // to need. So travel is allowed for by the planner, and isn't worked out a second time here.
-import ./change { Change, are_all_for }
+import ./change { Change }
 import ./clock { Span, day_minutes, span_in_week }
-import ./fix { Fix, adult_in }
+import ./fix { Fix }
 import ./tally { minutes_added }
 import ./trial { Outcome, Trial, uncovered_minutes }
 import ./week { Meeting }
@@ -21,7 +21,7 @@ pub fn best_fix(edit trial: Trial, adult: Size, near: Span) -> Fix? {
   for moves in ways {
     generous =
       with_release(edit trial, adult, near, moves) else panic("these moves were allowed before")
-    fix = pared_down(edit trial, adult, generous).fix
+    fix = pared_down(edit trial, generous).fix
     if trial.is_progress(fix) { found.push(fix) }
   }
 
@@ -43,21 +43,17 @@ pub fn distant_fix(edit trial: Trial, adult: Size, days: Span) -> Fix? {
     if not span.overlaps(days) { continue }
     generous = trial.outcome([:release(adult, span)]) else panic("this time is on offer")
     if generous.fix.merit.unsolved_minutes < minutes {
-      found.push(pared_down(edit trial, adult, generous).fix)
+      found.push(pared_down(edit trial, generous).fix)
     }
   }
 
   found.min_by(fix => fix.merit)
 }
 
-spec fn frees(outcome: Outcome, adult: Size, trial: Trial) -> Bool {
-  are_all_for(outcome.fix.changes, adult) and outcome.fix.is_priced(trial.week)
-}
-
 // Makes the moves, and then releases all of `near` that's on offer and has no meeting.
 fn with_release(edit trial: Trial, adult: Size, near: Span, moves: [Change]) -> Outcome? {
-  proved require are_all_for(moves, adult)
-  claim trial.week == old trial.week and if result is some(outcome) { frees(outcome, adult, trial) }
+  claim trial.week == old trial.week
+    and if result is some(outcome) { outcome.fix.is_priced(trial.week) }
 
   person = (try change.all_applied(trial.week, moves)).adults[adult]
   meetings = person.meetings.map(meeting => meeting.visit.span)
@@ -68,11 +64,11 @@ fn with_release(edit trial: Trial, adult: Size, near: Span, moves: [Change]) -> 
 // Moves each flexible meeting that's near the problem to the slot where it does the least harm to
 // the children, and then costs the least work.
 fn moves_clearing(edit trial: Trial, adult: Size, near: Span) -> List<Change> {
-  claim trial.week == old trial.week and are_all_for(result, adult)
+  claim trial.week == old trial.week
 
   var moves = List<Change>()
   for index, meeting in copy trial.week.adults[adult].meetings {
-    invariant trial.week == old trial.week and are_all_for(moves, adult)
+    invariant trial.week == old trial.week
 
     if not meeting.visit.span.overlaps(near) { continue }
 
@@ -80,8 +76,6 @@ fn moves_clearing(edit trial: Trial, adult: Size, near: Span) -> List<Change> {
     cheapest_first = slots(meeting, near)
       .sorted_by(slot => minutes_added([:move(adult, index, slot)], trial.week, adult))
     for slot in cheapest_first {
-      invariant every each in tried { each.0.adult() == some(adult) }
-
       move = Change.move(adult, index, slot)
       outcome = with_release(edit trial, adult, near, (copy moves) + [move]) else continue
       tried.push((move, outcome.shortfall()))
@@ -112,21 +106,21 @@ fn slots(meeting: Meeting, near: Span) -> List<Span> {
 }
 
 // Giving back one thing can leave another with no purpose, so it goes on until nothing can go.
-fn pared_down(edit trial: Trial, adult: Size, take generous: Outcome) -> Outcome {
-  proved require frees(generous, adult, trial)
-  claim trial.week == old trial.week and frees(result, adult, trial)
+fn pared_down(edit trial: Trial, take generous: Outcome) -> Outcome {
+  proved require generous.fix.is_priced(trial.week)
+  claim trial.week == old trial.week and result.fix.is_priced(trial.week)
 
   var best = generous
   loop {
-    give_back(edit trial, edit best, adult)
-    if not adopt_next_smaller(edit trial, edit best, adult) { return best }
+    give_back(edit trial, edit best)
+    if not adopt_next_smaller(edit trial, edit best) { return best }
   }
 }
 
 // Looks for a change that can be left out, or a release that can lose its first or last minute.
-fn adopt_next_smaller(edit trial: Trial, edit best: Outcome, adult: Size) -> Bool {
-  proved require frees(best, adult, trial)
-  claim trial.week == old trial.week and frees(best, adult, trial)
+fn adopt_next_smaller(edit trial: Trial, edit best: Outcome) -> Bool {
+  proved require best.fix.is_priced(trial.week)
+  claim trial.week == old trial.week and best.fix.is_priced(trial.week)
 
   changes = copy best.fix.changes
   for index, made in changes {
@@ -134,7 +128,7 @@ fn adopt_next_smaller(edit trial: Trial, edit best: Outcome, adult: Size) -> Boo
     _ = others.remove(index)
     if adopt(edit trial, edit best, others) { return true }
 
-    :release(_, span) = made else continue
+    :release(adult, span) = made else continue
     for (start, end) in [(span.start + 1, span.end), (span.start, span.end - 1)] {
       var shorter = copy changes
       shorter[index] = :release(adult, span_in_week(start, end) else continue)
@@ -146,16 +140,16 @@ fn adopt_next_smaller(edit trial: Trial, edit best: Outcome, adult: Size) -> Boo
 }
 
 // The releases come last, so going backwards shortens them before it asks which moves are needed.
-fn give_back(edit trial: Trial, edit best: Outcome, adult: Size) {
-  proved require frees(best, adult, trial)
-  claim trial.week == old trial.week and frees(best, adult, trial)
+fn give_back(edit trial: Trial, edit best: Outcome) {
+  proved require best.fix.is_priced(trial.week)
+  claim trial.week == old trial.week and best.fix.is_priced(trial.week)
 
   for index in reverse 0..best.fix.changes.size {
     var others = copy best.fix.changes
     left_out = others.remove(index)
     if adopt(edit trial, edit best, others) { continue }
 
-    :release(_, span) = left_out else continue
+    :release(adult, span) = left_out else continue
     start = span.start + longest_cut(edit trial, edit best, adult, index, span.length(), cut => {
       Span { start: span.start + cut, end: span.end }
     })
@@ -175,14 +169,12 @@ fn longest_cut(
   length: Int,
   shortened: fn(Int) -> Span,
 ) -> Int {
-  proved require frees(best, adult, trial)
-  claim trial.week == old trial.week and frees(best, adult, trial)
+  proved require best.fix.is_priced(trial.week)
+  claim trial.week == old trial.week and best.fix.is_priced(trial.week)
 
   var changes = copy best.fix.changes, enough = 0, too_much = length
   while too_much - enough > 1 {
-    invariant trial.week == old trial.week
-      and frees(best, adult, trial)
-      and are_all_for(changes, adult)
+    invariant trial.week == old trial.week and best.fix.is_priced(trial.week)
 
     cut = (enough + too_much) / 2
     changes[index] = :release(adult, shortened(cut))
@@ -194,7 +186,6 @@ fn longest_cut(
 
 // Replaces `best` if these smaller changes do as well.
 fn adopt(edit trial: Trial, edit best: Outcome, changes: [Change]) -> Bool {
-  proved require are_all_for(changes, adult_in(changes))
   claim trial.week == old trial.week
   claim best == old best or (best.fix.changes == changes and best.fix.is_priced(trial.week))
 

@@ -75,7 +75,10 @@ pub fn crowded_week(seed: u64) -> Week {
     text.add("child {name}\nattends {usual} {places[rng.between(2, 3)]}\n")
   }
 
-  if rng.below(3) == 0 { text.add("helper Gran Home\noffers Mon 15:{rng.between(10, 59)}-17:00\n") }
+  if rng.below(3) == 0 {
+    text.add("helper Gran Home\noffers Mon 15:{rng.between(10, 59)}-17:00\n")
+  }
+
   week_file.parse(text)
 }
 

@@ -93,7 +93,7 @@ pub fn Sitting.choose(edit self, index: Size) {
 
   // A parent gives up the work that the fix said, or less if something is dropped.
   claim every at, adult in before.adults {
-    said = if chosen.parent == some(at) { chosen.merit.work_minutes } else { 0 }
+    said = chosen.work[at]
     added = given_by(@plan.week.adults[at], before.travel) - given_by(adult, before.travel)
     adult.role is :helper
       or added == said

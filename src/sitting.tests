@@ -54,8 +54,7 @@ test "any run of choices comes to an end, with a plan that passes the audit" (se
   }
 
   for parent in 0..2 {
-    chosen = sitting.choices.filter(choice => choice.fix.parent == some(parent))
-    said = chosen.sum(choice => choice.fix.merit.work_minutes)
+    said = sitting.choices.sum(choice => choice.fix.work[parent])
     given = tally.minutes_given(sitting.plan.week.adults[parent], sitting.original.travel)
     has_dropped = sitting.choices.flat_map(choice => choice.dropped).any(made => {
       made is :release(adult, _) | :move(adult, _, _) and adult == parent

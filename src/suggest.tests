@@ -197,10 +197,10 @@ test "every fix does what it says, to the minute" {
         expect after.intersection(bare_minutes([one])).size == fix.minutes_left()
         expect after.difference(before).size == fix.opened_minutes
         for parent in 0..2 {
-          expected = if fix.parent == some(parent) { fix.merit.work_minutes } else { 0 }
-          expect tally.minutes_given(changed.adults[parent], week.travel) == expected
+          expect tally.minutes_given(changed.adults[parent], week.travel) == fix.work[parent]
         }
 
+        expect fix.merit.work_minutes == fix.work[0] + fix.work[1]
         tried += 1
       }
     }

@@ -1,6 +1,6 @@
 // Judges changes by making them to a copy of the week, and planning that.
-import ./change { Change, are_all_for }
-import ./fix { Fix, adult_in, priced }
+import ./change { Change }
+import ./fix { Fix, priced }
 import ./planner { Planner }
 import ./problem { Problem, problems_in }
 import ./week { Week }
@@ -30,7 +30,6 @@ pub fn Trial.new(week: Week, problem: Problem) -> Trial {
 
 // Returns none if the changes aren't allowed.
 pub fn Trial.outcome(edit self, changes: [Change]) -> Outcome? {
-  proved require are_all_for(changes, adult_in(changes))
   claim @week == old @week
   claim if result is some(outcome) {
     outcome.fix.changes == changes and outcome.fix.is_priced(@week)

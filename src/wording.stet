@@ -105,9 +105,12 @@ pub fn fix_effects(week: Week, problem: Problem, fix: Fix) -> Text {
     effects.add(" · uncovers another {length_text(fix.opened_minutes)}")
   }
 
-  if fix.parent is some(parent) and fix.merit.work_minutes > 0 {
-    effects + " · {week.adults[parent].name} gives up {length_text(fix.merit.work_minutes)}"
-  } else {
-    effects + " · no work given up"
+  for index, minutes in fix.work {
+    if minutes > 0 {
+      effects.add(" · {week.adults[index].name} gives up {length_text(minutes)}")
+    }
   }
+
+  if fix.merit.work_minutes == 0 { effects.add(" · no work given up") }
+  effects
 }
