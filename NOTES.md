@@ -15,7 +15,7 @@ SPEC.md is silent on these. Each has the answer that the program gives today.
 1. Our week is called covered only when every child has a named caregiver for every minute.
 2. Whoever is named is really there: with the child, not at work or in a meeting, and not somewhere else with another child.
 3. Nobody is expected to travel faster than the table allows.
-4. Between otherwise equal fixes, the parent who has given up less is suggested first.
+4. Between otherwise equal fixes, the parent who has given up less is suggested first, or is asked for more if a fix needs both.
 5. No fix moves a fixed meeting, keeps a nursery open past its limit, or asks a helper for hours that they didn't offer.
 6. We aren't shown a problem in a week that we could cover as it stands, and a fix does what it said it would.
 7. The tally is the working time that each of us has given up under the arrangements that stand, with no minute counted twice.

@@ -77,6 +77,8 @@ The audit doesn't look before Monday 0:00 or after Sunday 24:00, so it doesn't c
 - That fixes are offered at all, and that every session whose extension would help a problem is among them.
 - Reading the calendars, undo, the screen and the keys.
 
-**Suggestions aren't exhaustive.** Each involves one adult or one session, so a problem that needs two of those at once shows no fix. Now and then a single change is missed too, because freeing an adult for longer can help less, or because only a meeting's odd slot would help. That leaves a problem with no fix in 2 of the tests' 600 deliberately awkward sittings. More rarely still, a fix could have been shorter.
+**Suggestions aren't exhaustive.** Most involve one adult or one session. If a problem has none of those, each pair of adults is tried, by time off or a helper's offer, within twice the longest trip of the problem. Both are freed for all of that time, and then given back what isn't needed, once with each of them first. So a pair has at most two fixes, and another split could be cheaper. A problem that needs three adults, or two along with a move or an extension, or one along with an extension, can still show no fix.
+
+Now and then a single change is missed too, because freeing an adult for longer can help less, or because only a meeting's odd slot would help. That leaves a problem with no fix in 2 of the tests' 600 deliberately awkward sittings. More rarely still, a fix could have been shorter.
 
 A key usually takes a few hundredths of a second. With six children at six schools and four helpers, it often takes a second, and can take twenty or more.

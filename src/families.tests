@@ -65,8 +65,8 @@ pub fn two_pickups_week() -> Week {
     """)
 }
 
-// Three pickups within a quarter of an hour, which take both parents.
-pub fn three_pickups_week() -> Week {
+// Three pickups within a quarter of an hour, which take two adults. `more` follows Ana's work.
+pub fn three_pickups_week(more: Str = "") -> Week {
   week_file.parse("""
     travel Home School 15
     travel Home Nursery 15
@@ -75,6 +75,7 @@ pub fn three_pickups_week() -> Week {
     travel Nursery Office 5
     parent Ana
     work Fri 10:00-16:00 Office
+    {more}
     parent Ben
     work Fri 10:00-15:30 Home
     child Mia

@@ -1,4 +1,5 @@
-// Fixes that free one adult: a helper is asked, or a parent moves meetings and takes time off.
+// Fixes that free one adult or two: a helper is asked, or a parent moves meetings and takes time
+// off.
 //
 // It frees all that it can around the problem, and then gives back whatever the plan turns out not
 // to need. So travel is allowed for by the planner, and isn't worked out a second time here.
@@ -7,7 +8,7 @@ import ./clock { Span, day_minutes, span_in_week }
 import ./fix { Fix }
 import ./tally { minutes_added }
 import ./trial { Outcome, Trial, uncovered_minutes }
-import ./week { Meeting }
+import ./week { Meeting, Week }
 
 // A meeting moves to the start of one of its windows, or a multiple of this many minutes later.
 const slot_step = 15
@@ -50,15 +51,50 @@ pub fn distant_fix(edit trial: Trial, adult: Size, days: Span) -> Fix? {
   found.min_by(fix => fix.merit)
 }
 
-// Makes the moves, and then releases all of `near` that's on offer and has no meeting.
+// Fixes that release two adults within `near`, for a problem that neither can help alone.
+pub fn joint_fixes(edit trial: Trial, near: Span) -> List<Fix> {
+  claim trial.week == old trial.week and every fix in result { fix.is_priced(trial.week) }
+
+  offered = List
+    .filled_by(trial.week.adults.size, adult => releases(trial.week, adult, near))
+    .filter(each => not each.is_empty())
+  minutes = uncovered_minutes([trial.problem])
+  var found = List<Fix>()
+
+  // The second adult's time is given back first, so each order may share the load differently.
+  for first in offered {
+    for second in offered.filter(each => each != first) {
+      generous = trial.outcome((copy first) + second) else panic("this time is on offer")
+      if generous.fix.merit.unsolved_minutes >= minutes { continue }
+
+      changes = pared_down(edit trial, generous).fix.changes.sorted_by(start_and_adult)
+      found.push_unique((trial.outcome(changes) else panic("their order doesn't matter")).fix)
+    }
+  }
+
+  found
+}
+
+fn start_and_adult(made: Change) -> (Int, Int) {
+  :release(adult, span) = made else panic("a joint fix only releases time")
+  (span.start, adult)
+}
+
+// All of `near` that the adult has on offer, and that has no meeting.
+fn releases(week: Week, adult: Size, near: Span) -> List<Change> {
+  person = week.adults[adult]
+  meetings = person.meetings.map(meeting => meeting.visit.span)
+  spans = near.without(near.without(person.offers) + person.released + meetings)
+  spans.map(span => Change.release(adult, span))
+}
+
+// Makes the moves, and then releases all of `near` that it can.
 fn with_release(edit trial: Trial, adult: Size, near: Span, moves: [Change]) -> Outcome? {
   claim trial.week == old trial.week
     and if result is some(outcome) { outcome.fix.is_priced(trial.week) }
 
-  person = (try change.all_applied(trial.week, moves)).adults[adult]
-  meetings = person.meetings.map(meeting => meeting.visit.span)
-  spans = near.without(near.without(person.offers) + person.released + meetings)
-  trial.outcome(moves + spans.map(span => Change.release(adult, span)))
+  moved = try change.all_applied(trial.week, moves)
+  trial.outcome(moves + releases(moved, adult, near))
 }
 
 // Moves each flexible meeting that's near the problem to the slot where it does the least harm to

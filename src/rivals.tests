@@ -2,6 +2,7 @@
 // scores each by the plan's own gaps, and shares no code with the trials that chose them.
 import ./change { Change, Edge }
 import ./clock { Span }
+import ./fix { Fix }
 import ./ordinary_world { mixed_choices, crowded_week }
 import ./planner { Planner }
 import ./problem { Problem }
@@ -17,6 +18,10 @@ data Judge { week: Week, problem: Problem, planner: Planner, before: List<List<S
 data Score { left: Int = 0, opened: Int = 0, total: Int = 0 }
 
 fn Score.unsolved(self) -> Int { @left + @opened }
+
+fn said_by(fix: Fix) -> Score {
+  Score { left: fix.minutes_left(), opened: fix.opened_minutes, total: fix.merit.uncovered_minutes }
+}
 
 fn gaps(edit planner: Planner, week: Week) -> List<List<Span>> {
   planner.preview(week).map(list => {
@@ -168,13 +173,7 @@ test "part way through a sitting, each fix does what it says and asks for no mor
     for one in sitting.problems {
       var judge = Judge.new(sitting.plan.week, one)
       for fix in fixes_for(sitting.plan.week, one) {
-        said = Score {
-          left: fix.minutes_left(),
-          opened: fix.opened_minutes,
-          total: fix.merit.uncovered_minutes,
-        }
-
-        expect (seed, judge.score(fix.changes)) == (seed, some(said))
+        expect (seed, judge.score(fix.changes)) == (seed, some(said_by(fix)))
         expect (seed, judge.is_wasteful(fix.changes)) == (seed, false)
         tried += 1
       }
@@ -208,13 +207,15 @@ test "with crowded pickups, a problem has no fix only if freeing two adults woul
   for seed in 0..410 {
     for (_, sitting) in mixed_choices(crowded_week(u64(seed)), u64(seed)) {
       for one in sitting.problems {
-        if fixes_for(sitting.plan.week, one).first() is some(fix) {
-          if fix.changes is [:release(first, _), :release(second, _)] and first != second {
-            needing_two += 1
-          }
-        } else {
-          var judge = Judge.new(sitting.plan.week, one)
-          if judge.can_two_adults_help() { missed.push_unique(seed) }
+        var judge = Judge.new(sitting.plan.week, one)
+        fixes = fixes_for(sitting.plan.week, one)
+        if fixes.is_empty() and judge.can_two_adults_help() { missed.push_unique(seed) }
+
+        joint = fixes.filter(fix => fix.changes.any(made => made.adult() != fix.changes[0].adult()))
+        if not joint.is_empty() { needing_two += 1 }
+        for fix in joint {
+          expect (seed, judge.score(fix.changes)) == (seed, some(said_by(fix)))
+          expect (seed, judge.is_wasteful(fix.changes)) == (seed, false)
         }
       }
     }

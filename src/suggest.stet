@@ -34,6 +34,8 @@ pub fn fixes_for(week: Week, problem: Problem) -> List<Fix> {
     }
   }
 
+  if found.is_empty() { found = freeing.joint_fixes(edit trial, near) }
+
   // When two children need the same adult, the plan may send a freed one to the other child. Such a
   // fix is still a step forward, so it's offered if there's nothing better.
   direct = found.filter(fix => fix.minutes_left() < minutes)

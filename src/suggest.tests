@@ -1,8 +1,10 @@
 import ./change
-import ./families { dentist_week, family, fixed_day, hours, mia, office_day }
+import ./families { dentist_week, family, fixed_day, hours, mia, office_day, three_pickups_week }
+import ./ordinary_world { crowded_week, mixed_choices }
 import ./planner { plan_for }
 import ./small_world { awkward_week }
 import ./tally
+import ./travel { Visit, home }
 import ./week_file
 import ./wording
 
@@ -259,4 +261,34 @@ test "a move that costs work comes after asking a helper" {
   others = "child Mia\nattends Mon 8:00-18:00 School\nhelper Gran Home\noffers Mon 18:00-22:00"
   fixes = offered(family(ana, "meeting Mon 19:00-21:00 Office Shift", others))
   expect fixes.size == 2 and fixes[0].starts_with("Ask Gran") and fixes[1].ends_with("gives up 1 h")
+}
+
+test "a parent and a helper are freed at once, if neither helps alone" {
+  week = three_pickups_week(
+    "meeting Fri 15:45-16:00 Office Review\nhelper Gran Home\noffers Fri 15:30-17:00"
+  )
+  for_leo = fixes_for(week, problems_of(week)[0])[0]
+  expect offered(change.all_applied(week, for_leo.changes) else panic("it was offered")) == [
+    "Ben takes Fri 15:00–15:30 off work. Ask Gran for Fri 15:30–15:45, travel included. "
+      + "Solves this · solves 1 more · Ben gives up 30 min",
+  ]
+}
+
+test "of two equal ways to share time off, the first takes more from who has given up less" {
+  seed = u64(each(352, 386, 1163))
+  (generous, other) = each((0, 1), (1, 0))
+  var ties = 0
+  for (_, sitting) in mixed_choices(crowded_week(seed), seed) {
+    var week = copy sitting.plan.week
+    week.adults[generous].routine.push(Visit { place: home, span: hours(33, 41) })
+    week.adults[generous].released.push(hours(33, 41))
+    for one in sitting.problems {
+      [first, second] = fixes_for(week, one) else continue
+      if first.merit != second.merit or first.work[generous] == 0 { continue }
+      expect first.work[other] > second.work[other]
+      ties += 1
+    }
+  }
+
+  expect ties > 0
 }
