@@ -60,6 +60,11 @@ spec fn extra_care_in(made: Change, week: Week) -> Int {
   }
 }
 
+pub proof fn work_is_each_parents(fix: Fix, week: Week) {
+  require fix.is_priced(week)
+  claim fix.has_each_parents_work(week)
+}
+
 // Works out what the fix costs. What it achieves is left for a trial to fill in.
 pub fn priced(changes: [Change], week: Week) -> Fix {
   claim result.changes == changes and result.is_priced(week)

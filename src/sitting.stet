@@ -3,13 +3,13 @@
 import ./change { Change, is_made_by, is_within_limits }
 import ./clock { week_minutes }
 import ./dropping
-import ./fix { Fix, is_fair_order }
+import ./fix { Fix, is_fair_order, work_is_each_parents }
 import ./plan { Plan, has_caregiver }
 import ./planner { plan_for }
 import ./problem { Problem, is_queue_for, is_queued, problems_in }
 import ./route
 import ./suggest { fixes_for }
-import ./tally { given_by }
+import ./tally { given_by, is_as_written, is_taken }
 import ./week { Week }
 
 pub data Choice {
@@ -92,7 +92,7 @@ pub fn Sitting.choose(edit self, index: Size) {
   spec chosen = (old @fixes)[index]
 
   // A parent gives up the work that the fix said, or less if something is dropped.
-  claim every at, adult in before.adults {
+  claim not is_as_written(@original) or every at, adult in before.adults {
     said = chosen.work[at]
     added = given_by(@plan.week.adults[at], before.travel) - given_by(adult, before.travel)
     adult.role is :helper
@@ -102,6 +102,10 @@ pub fn Sitting.choose(edit self, index: Size) {
 
   (problem, fix) = (@problems[@selected], @fixes[index])
   settled = dropping.settled(@original, @standing, fix.changes)
+  proof tally.price_is_added(
+    @original, @standing, before, fix.changes, settled.standing, settled.week,
+  )
+  proof work_is_each_parents(fix, before)
   choice = Choice {
     problem,
     fix,
@@ -147,8 +151,21 @@ pub proof fn queued_means_no_caregiver(sitting: Sitting, child: Size, minute: In
   }
 }
 
-// In a week that began with nothing given up, as one from a file does, time off is always honest.
-pub proof fn no_minute_is_released_twice(sitting: Sitting) {
+// In a week from a file, the tally counts the minutes that the standing arrangements take.
+pub proof fn tally_is_what_stands(sitting: Sitting, index: Size) {
+  require is_as_written(sitting.original), index < sitting.original.adults.size
+  claim given_by(sitting.plan.week.adults[index], sitting.plan.week.travel)
+    == range_list(0, week_minutes)
+      .count(minute => is_taken(sitting.standing, sitting.original, index, minute))
+
+  tally.given_means_taken(sitting.original, sitting.standing, sitting.plan.week)
+}
+
+// In a week from a file, time off is in working hours and in no meeting, and is never taken twice.
+pub proof fn time_off_is_honest(sitting: Sitting) {
   require every adult in sitting.original.adults { adult.released.is_empty() }
-  claim every adult in sitting.plan.week.adults { change.has_honest_releases(adult) }
+  claim every adult in sitting.plan.week.adults {
+    change.has_honest_releases(adult)
+      and every span in adult.released { change.has_no_meeting_in(adult, span) }
+  }
 }

@@ -1,5 +1,5 @@
 // The tally: how much work a parent has given up, or how long a helper has been asked for.
-import ./change { Change, includes }
+import ./change { Change, includes, is_made_by }
 import ./clock { Span, week_minutes }
 import ./travel { TravelTable, Visit }
 import ./week { Adult, Meeting, Week }
@@ -56,6 +56,15 @@ pub spec fn added_by(changes: [Change], week: Week, index: Int) -> Int {
   range_list(0, week_minutes).count(minute => {
     is_taken(changes, week, index, minute) and not is_given(adult, week.travel, minute)
   })
+}
+
+// Nothing has been given up or moved.
+pub spec fn is_as_written(week: Week) -> Bool {
+  every adult in week.adults { adult.released.is_empty() and are_unmoved(adult.meetings) }
+}
+
+pub spec fn are_unmoved(meetings: [Meeting]) -> Bool {
+  every meeting in meetings { meeting.visit.span == meeting.written }
 }
 
 pub fn minutes_given(adult: Adult, table: TravelTable) -> Int {
@@ -129,4 +138,72 @@ fn minutes_in(spans: [Span], except: [Span]) -> Int {
   }
 
   count
+}
+
+// A tally has just the minutes that the arrangements take.
+pub proof fn given_means_taken(original: Week, changes: [Change], week: Week) {
+  require is_as_written(original), is_made_by(original, changes, week)
+  claim every index, adult in week.adults {
+    every minute: Int {
+      is_given(adult, week.travel, minute) == is_taken(changes, original, index, minute)
+    }
+  }
+}
+
+// A choice adds its price to each tally, or less if some of the arrangements no longer stand.
+pub proof fn price_is_added(
+  original: Week,
+  earlier: [Change],
+  before: Week,
+  chosen: [Change],
+  standing: [Change],
+  after: Week,
+) {
+  require is_made_by(original, earlier, before), is_made_by(original, standing, after)
+  require every made in standing { earlier.has(made) or chosen.has(made) }
+
+  spec all_stand = every made in earlier + chosen { standing.has(made) }
+  claim every index, adult in before.adults {
+    added = given_by(after.adults[index], before.travel) - given_by(adult, before.travel)
+    price = added_by(chosen, before, index)
+    not is_as_written(original) or added == price or (added < price and not all_stand)
+  }
+
+  if is_as_written(original) {
+    given_means_taken(original, earlier, before)
+    given_means_taken(original, standing, after)
+    prove every index, adult in before.adults {
+      added = given_by(after.adults[index], before.travel) - given_by(adult, before.travel)
+      price = added_by(chosen, before, index)
+      added == price or (added < price and not all_stand)
+    } by {
+      prove every minute: Int {
+        is_taken(chosen, before, index, minute) == is_taken(chosen, original, index, minute)
+      }
+
+      now = after.adults[index]
+      count_of_either(
+        range_list(0, week_minutes),
+        minute => is_given(now, before.travel, minute),
+        minute => is_given(adult, before.travel, minute),
+        minute => is_taken(chosen, before, index, minute),
+      )
+    }
+  }
+}
+
+proof fn count_of_either(
+  minutes: [Int],
+  now: fn(Int) -> Bool,
+  was: fn(Int) -> Bool,
+  new: fn(Int) -> Bool,
+) {
+  spec total = minutes.count(was) + minutes.count(minute => new(minute) and not was(minute))
+  claim if every minute in minutes { not now(minute) or was(minute) or new(minute) } {
+    minutes.count(now) <= total
+  }
+
+  claim if every minute in minutes { now(minute) == (was(minute) or new(minute)) } {
+    minutes.count(now) == total
+  }
 }

@@ -1,6 +1,7 @@
 // Reads the file in which a family describes its week. README.md gives the format.
 import ./clock { Span, week_minutes, whole_week }
 import ./file_line { Line, Mistake, lines_of }
+import ./tally { are_unmoved, is_as_written }
 import ./travel { TravelTable, TravelTime, TripMinutes, Visit }
 import ./week { Adult, Child, Meeting, Role, Session, Week }
 
@@ -12,14 +13,14 @@ pub fn parse(text: Str) -> Week {
   }
 
   // Every tally starts at nothing.
-  claim if succeeds {
-    every adult in result.adults { adult.released.is_empty() }
-  }
+  claim if succeeds { is_as_written(result) }
 
   lines = lines_of(text)
   var week = Week { travel: read_travel(lines.filter(line => line.keyword == "travel")) }
   var unread = lines.filter(line => line.keyword != "travel")
   while not unread.is_empty() {
+    invariant is_as_written(week)
+
     var heading = unread.remove(0)
     match heading.keyword {
       "parent" => week.adults.push(read_parent(week, edit heading, edit unread))
@@ -48,6 +49,8 @@ pub fn parse(text: Str) -> Week {
   }
 
   for edit adult in week.adults {
+    invariant is_as_written(week)
+
     adult.meetings += sessions_led_by(adult, week.children, week.travel)
   }
 
@@ -56,6 +59,8 @@ pub fn parse(text: Str) -> Week {
 
 // A session that names an adult is a fixed meeting of theirs, for as long as it could be extended.
 fn sessions_led_by(adult: Adult, children: [Child], table: TravelTable) -> List<Meeting> {
+  claim if succeeds { are_unmoved(result) }
+
   var own = adult.meetings.map(meeting => meeting.visit), led = List<Meeting>()
   if adult.role is :parent { own += adult.routine }
   for child in children {
@@ -164,6 +169,8 @@ fn described(visit: Visit, table: TravelTable) -> Text {
 }
 
 fn read_parent(week: Week, edit heading: Line, edit unread: List<Line>) -> Adult {
+  claim if succeeds { result.released.is_empty() and are_unmoved(result.meetings) }
+
   var parent = Adult { name: new_name(week, edit heading), role: :parent }
   finish(edit heading)
   loop {
@@ -201,6 +208,8 @@ fn read_meetings(
   minutes: Size,
   edit unread: List<Line>,
 ) -> List<Meeting> {
+  claim if succeeds { are_unmoved(result) }
+
   var meetings = visits.map(visit => Meeting { title, visit, written: visit.span, minutes })
   loop {
     var line = next_if(edit unread, ["moves"]) else return meetings
