@@ -138,3 +138,12 @@ test "after each choice, just the needless arrangements go, in order, and no chi
 
   expect dropped > 30
 }
+
+test "a session that's extended back past midnight, and then at its end, goes by one day" {
+  turns = mixed_choices(awkward_week(494), 494)
+  for (before, after) in turns { _ = expect_model_agrees(before, after) }
+  expect report.arrangements(turns[1].1) == [
+    "Extend Leo's Monday at Club to start at 23:50.",
+    "Extend Leo's Monday at Club to end at 2:00.",
+  ]
+}

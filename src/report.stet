@@ -1,9 +1,11 @@
 // What the parents take away: the verdict, the tally, what to arrange and each day's handoffs.
+import ./change
 import ./clock { Day, length_text, time_text }
 import ./handoffs { Entry }
 import ./sitting { Sitting }
 import ./tally { minutes_given }
 import ./wording
+import ./week { Week }
 
 pub const covered = "The week is covered"
 
@@ -54,9 +56,20 @@ fn moved_meetings(sitting: Sitting, parent: Size) -> Int {
 
 // A line for each choice, with what's left of it.
 pub fn arrangements(sitting: Sitting) -> List<Text> {
-  sitting.standing
-    .chunks_by(made => sitting.choices.find_last_where(choice => choice.fix.changes.has(made)))
-    .map(changes => wording.change_sentences(sitting.original, changes))
+  by_choice = sitting.standing.chunks_by(
+    made => sitting.choices.find_last_where(choice => choice.fix.changes.has(made))
+  )
+  var week: Week = copy sitting.original, lines = List<Text>()
+  for changes in by_choice {
+    lines.push(wording.change_sentences(week, changes))
+
+    // A session goes by the day on which it starts, which an earlier line may have changed.
+    if changes is [:extend(_, _, _)] {
+      week = change.all_applied(week, changes) else panic("an extension needs no other change")
+    }
+  }
+
+  lines
 }
 
 // Names what the latest choice dropped, if anything.
