@@ -1,15 +1,9 @@
 # Notes
 
 ## Open questions
-SPEC.md is silent on these. Each has the answer that the program gives today.
+SPEC.md and the tickets are silent on these. Each has the answer that the program gives today.
 - **What does a moved meeting cost if it lands beside another meeting?** The same as anywhere else: its working minutes, with the trips from work and back, even if the parent really comes from the other meeting. Otherwise moving that other meeting couldn't stay free.
 - **What does it cost to move such a meeting a second time?** The fix says the working minutes that aren't in the tally yet. Afterward the tally has only those of the new time.
-- **When are two fixes "otherwise equal"?** When they leave as many minutes uncovered and cost exactly as much. So a parent who would lose 30 minutes comes before one who would lose 35, whatever the tally says.
-- **May a child arrive late, or be collected early?** No. School and nursery hours are exact, and a fix can only lengthen them.
-- **Where may one adult hand a child to another?** Only at Home, which is also where a helper looks after them.
-- **Where is someone who is free at the very start or end of the week?** Wherever they're needed at the end, and at Home at the start, as if the night carried on from last week. So a helper who is asked from Monday 0:00, or until Sunday 24:00, is asked for those hours "plus any travel" beyond them. That trip isn't counted, or checked against their offer. The alternative is to keep it inside the week, and then no helper could cover a Sunday night.
-- **Should a fix cost more work so as to help another child too?** It does, if their gaps overlap. The cheaper fix for the selected problem alone isn't listed, though it could be.
-- **Should choices outlast the sitting?** They don't. The finished plan lists them, and the week's file is never changed.
 
 ## Rules that must always hold
 1. Our week is called covered only when every child has a named caregiver for every minute.
@@ -26,6 +20,9 @@ SPEC.md is silent on these. Each has the answer that the program gives today.
 
 ## Other rules
 - The week runs from Monday 0:00 to Sunday 24:00, nights and weekend included. Hours past its end are cut off, and someone who couldn't get from Home to their first commitment in time starts the week there.
+- Someone who is free is at Home at the very start of the week, and wherever they're needed at its very end. A helper who is asked from Monday 0:00, or until Sunday 24:00, is asked for those hours "plus any travel" beyond them. That trip isn't counted, or checked against their offer.
+- School and nursery hours are exact. No child arrives late or is collected early, and a fix can only lengthen the hours.
+- One adult hands a child to another only at Home, which is also where a helper looks after them.
 - A parent who is working can't have a child, even at Home or on the way to a meeting in working hours.
 - The trips to and from a meeting that isn't moved, or is free to move, aren't work given up, even if the parent goes on to a pickup and not back to work.
 - Of the slots that help the children equally, a meeting moves to one that costs the least work.
@@ -35,13 +32,17 @@ SPEC.md is silent on these. Each has the answer that the program gives today.
 - A parent or helper who is named on an `attends` line is held for the session's longest hours, `extends` included. That time isn't in the tally. The file is refused if their own calendar leaves no time for it, or if the name is a child's.
 - If something has to be left uncovered, the plan misses as few trips as it can, and then as few minutes. Each child's minutes count separately.
 - Fixes are ranked by the minutes that they leave unsolved, then work given up, the week's uncovered minutes, a helper's time, extra school or nursery time, meetings moved, and last the tally. The best nine are shown.
+- Two fixes are "otherwise equal" when they leave as many minutes uncovered and cost exactly as much in total. So a parent who would lose 30 minutes comes before one who would lose 35, whatever the tally says.
+- A fix costs more work so as to help another child too, if their gaps overlap. The cheaper fix for the selected problem alone isn't listed.
 - A fix is offered only if it leaves less of the week uncovered. One that solves only part of a problem, or uncovers another time, says so.
 - When arrangements are dropped, the work that one costs is what the tally would fall by without it.
 - Moving a meeting again drops its earlier move before any other arrangement is judged. "To arrange" gives each move from the time in the week's file, and has nothing for a meeting that's back there.
-- Every extension on a problem's day is tried. Moves, time off and helpers are looked for within twice the longest trip of it. If there's no fix, each stretch of work or of a helper's offer on that day is tried too.
+- Every extension on a problem's day is tried. Moves, time off and helpers are looked for within twice the longest trip of it. If there's no fix, each stretch of work or of a helper's offer on that day is tried too, and then each pair of adults. If one of a pair turns out not to be needed, the fix is offered with the other alone.
+- The two rare missed fixes that the tests pin aren't worth a slower key, and the time that six schools take can stay. With three children and a helper, a key takes under a second.
 - Nobody hands a child to themselves, or collects one from themselves. If the caregiver stays the same as a session starts or ends, the plan says who has the child, or takes them on.
 - A trip across midnight is listed when it sets out, and as "on the way" at the top of the next day.
 - A meeting moves in steps of 15 minutes from the start of its `moves` hours, never onto another meeting or time off, and only to where all of it is inside the week. One that's listed for several days stays on its own day.
 - A session is extended in steps of 5 minutes, or to its limit.
+- Choices don't outlast the sitting. The finished plan lists the arrangements, and the week's file is never changed.
 - A comment is a line that starts with #, or the rest of a line from a # with a space on each side. So "Sprint #4" is a title, and "#term" after a session's place is a caregiver's name.
 - The exit code is 0 after q, even with problems left, 1 for a file or a terminal that can't be used, 2 for a wrong command line and 130 after Ctrl-C.

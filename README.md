@@ -59,9 +59,10 @@ The proofs and the audit take the calendars as they were read from the file, and
 - The week is called covered only if every child has a named caregiver for every minute: the one on an `attends` line during its hours, or an adult who is with the child and isn't at work or in a meeting.
 - The queue holds exactly the minutes in which the plan gives a child no caregiver, and it's empty just when the week is called covered.
 - Each time in the travel table is the one on the `travel` line for that trip, or else for the way back, or else the sum of the way through Home. Splitting the file into words is only tested.
-- Between otherwise equal fixes, the parent who has given up less comes first. Each fix belongs to the parent whose calendar it changes, and its work, helper's time, extra care and moved meetings are those of its changes. The minutes that it would leave uncovered also decide what's equal, and counting those is only tested.
+- Between otherwise equal fixes, the one that takes more work from the parent who has given up less comes first, or else the one that changes that parent's calendar. A fix's work for each parent, helper's time, extra care and moved meetings are those of its changes. The minutes that it would leave uncovered also decide what's equal, and counting those is only tested.
 - No run of choices and undos can move a fixed meeting, shorten a flexible one or move it outside its hours, extend a session past its limit, or ask a helper for a minute of the week that they didn't offer.
-- A choice adds just the work that it said to its parent's tally, and leaves the other parent's calendar alone. Every minute in a parent's tally is a working minute outside their meetings, and is counted once.
+- A parent's tally is just the minutes that the standing arrangements take, by the rule above, each counted once. Time off is in working hours and in no meeting.
+- A choice adds to each parent's tally just the work that it said, or less if it drops something. The adults' calendars have the arrangements that stand and no others, and each arrangement either stands as it was chosen or is dropped whole.
 
 **Checked on every plan,** by an audit that's proved to enforce these. The program would sooner fail than show a plan that breaks one.
 - No adult or child makes a trip faster than the table allows, or is in two places at once.
@@ -72,13 +73,14 @@ The audit doesn't look before Monday 0:00 or after Sunday 24:00, so it doesn't c
 
 **Only tested**
 - That the search covers any week that can be covered. It's compared with an exhaustive model on 1,000 small families, some with time off, across midnight or with short trips. In those, no detour is quicker than the direct way, as the search doesn't look for one.
-- That the printed plan is the audited one. On 200 generated sittings, the days are read back to the same caregiver and place for every minute, and the arrangements to the same week and tally.
+- That the printed plan is the audited one. On 200 generated sittings, the days are read back to the same caregiver and place for every minute, with nobody handing a child to themselves, and the arrangements to the same week and tally.
+- That no arrangement is needless after a choice, that they go in the right order, that dropping one never uncovers a child, and that the sessions have just the extensions that stand. Every choice in 360 generated sittings is compared with a slow model, which shares the planner.
 - That a fix does what it says, and that it would do less if a change were left out or shortened at either end. Time off is an unbroken stretch, which may have idle minutes in the middle.
-- That fixes are offered at all, and that every session whose extension would help a problem is among them.
+- That fixes are offered at all, and that every session whose extension would help a problem is among them. In 410 generated weeks with crowded pickups, no problem is left without a fix that freeing two adults by quarter hours would help.
 - Reading the calendars, undo, the screen and the keys.
 
 **Suggestions aren't exhaustive.** Most involve one adult or one session. If a problem has none of those, each pair of adults is tried, by time off or a helper's offer, within twice the longest trip of the problem. Both are freed for all of that time, and then given back what isn't needed, once with each of them first. So a pair has at most two fixes, and another split could be cheaper. A problem that needs three adults, or two along with a move or an extension, or one along with an extension, can still show no fix.
 
 Now and then a single change is missed too, because freeing an adult for longer can help less, or because only a meeting's odd slot would help. That leaves a problem with no fix in 2 of the tests' 600 deliberately awkward sittings. More rarely still, a fix could have been shorter.
 
-A key usually takes a few hundredths of a second. With six children at six schools and four helpers, it often takes a second, and can take twenty or more.
+A key usually takes a few hundredths of a second, and took at most about a tenth in 300 generated weeks with three children and a helper. With six children at six schools and four helpers, it often takes a second, and can take twenty or more.
