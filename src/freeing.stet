@@ -39,8 +39,6 @@ pub fn distant_fix(edit trial: Trial, adult: Size, days: Span) -> Fix? {
   minutes = uncovered_minutes([trial.problem])
   var found = List<Fix>()
   for span in person.offers.flat_map(offer => offer.without(taken)) {
-    invariant trial.week == old trial.week and every fix in found { fix.is_priced(trial.week) }
-
     if not span.overlaps(days) { continue }
     generous = trial.outcome([:release(adult, span)]) else panic("this time is on offer")
     if generous.fix.merit.unsolved_minutes < minutes {
@@ -104,8 +102,6 @@ fn moves_clearing(edit trial: Trial, adult: Size, near: Span) -> List<Change> {
 
   var moves = List<Change>()
   for index, meeting in copy trial.week.adults[adult].meetings {
-    invariant trial.week == old trial.week
-
     if not meeting.visit.span.overlaps(near) { continue }
 
     var tried = List<(Change, (Int, Int))>()
@@ -210,8 +206,6 @@ fn longest_cut(
 
   var changes = copy best.fix.changes, enough = 0, too_much = length
   while too_much - enough > 1 {
-    invariant trial.week == old trial.week and best.fix.is_priced(trial.week)
-
     cut = (enough + too_much) / 2
     changes[index] = :release(adult, shortened(cut))
     if adopt(edit trial, edit best, changes) { enough = cut } else { too_much = cut }

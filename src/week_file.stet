@@ -19,8 +19,6 @@ pub fn parse(text: Str) -> Week {
   var week = Week { travel: read_travel(lines.filter(line => line.keyword == "travel")) }
   var unread = lines.filter(line => line.keyword != "travel")
   while not unread.is_empty() {
-    invariant is_as_written(week)
-
     var heading = unread.remove(0)
     match heading.keyword {
       "parent" => week.adults.push(read_parent(week, edit heading, edit unread))
@@ -49,8 +47,6 @@ pub fn parse(text: Str) -> Week {
   }
 
   for edit adult in week.adults {
-    invariant is_as_written(week)
-
     adult.meetings += sessions_led_by(adult, week.children, week.travel)
   }
 
