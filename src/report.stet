@@ -4,8 +4,8 @@ import ./clock { Day, length_text, time_text }
 import ./handoffs { Entry }
 import ./sitting { Sitting }
 import ./tally { minutes_given }
-import ./wording
 import ./week { Week }
+import ./wording
 
 pub const covered = "The week is covered"
 

@@ -91,6 +91,10 @@ pub fn Sitting.choose(edit self, index: Size) {
   spec before = (old @plan).week
   spec chosen = (old @fixes)[index]
 
+  // Each arrangement, old or new, either stands as it was chosen or is recorded as dropped.
+  claim @choices.last() is some(last)
+    and is_permutation(@standing + last.dropped, old @standing + chosen.changes)
+
   // A parent gives up the work that the fix said, or less if something is dropped.
   claim not is_as_written(@original) or every at, adult in before.adults {
     said = chosen.work[at]
