@@ -2,14 +2,14 @@
 
 ## Open questions
 SPEC.md and the tickets are silent on these. Each has the answer that the program gives today.
-- **What does a moved meeting cost if it lands beside another meeting?** The same as anywhere else: its working minutes, with the trips from work and back, even if the parent really comes from the other meeting. Otherwise moving that other meeting couldn't stay free.
-- **What does it cost to move such a meeting a second time?** The fix says the working minutes that aren't in the tally yet. Afterward the tally has only those of the new time.
+- **How old is an arrangement from the book that's undone and chosen again?** As old as the new choice, since `u` started the week afresh. That's its place in "Already arranged", and in the book.
+- **Which move stays, if an old one needs a new one to make room for it, and the new one now clashes with a third?** Moves come back oldest first, each with those that it needs. So the oldest of the three decides, even if that keeps the newer of the two that clash. Time off has no such say: it's judged after the moves.
 
 ## Rules that must always hold
 1. Our week is called covered only when every child has a named caregiver for every minute.
 2. Whoever is named is really there: with the child, not at work or in a meeting, and not somewhere else with another child.
 3. Nobody is expected to travel faster than the table allows.
-4. Between otherwise equal fixes, the parent who has given up less is suggested first, or is asked for more if a fix needs both.
+4. Between otherwise equal fixes, the parent whose running total is less is suggested first, or is asked for more if a fix needs both.
 5. No fix moves a fixed meeting, keeps a nursery open past its limit, or asks a helper for hours that they didn't offer.
 6. We aren't shown a problem in a week that we could cover as it stands, and a fix does what it said it would.
 7. The tally is the working time that each of us has given up under the arrangements that stand, with no minute counted twice.
@@ -17,6 +17,9 @@ SPEC.md and the tickets are silent on these. Each has the answer that the progra
 9. The queue shows every uncovered minute and no other, and the printed plan is the one that was checked.
 10. After every choice, no arrangement in our plan is needless.
 11. Dropping an arrangement never uncovers a child.
+12. Opening a finished week again, with its file unchanged, gives the same arrangements, tally and daily plan. However often we finish a week, it counts once.
+13. Nothing from the book gets into our plan unless today's file allows it.
+14. Every arrangement in the week's entry is listed as already arranged or to cancel, and never both.
 
 ## Other rules
 - The week runs from Monday 0:00 to Sunday 24:00, nights and weekend included. Hours past its end are cut off, and someone who couldn't get from Home to their first commitment in time starts the week there.
@@ -25,14 +28,16 @@ SPEC.md and the tickets are silent on these. Each has the answer that the progra
 - One adult hands a child to another only at Home, which is also where a helper looks after them.
 - A parent who is working can't have a child, even at Home or on the way to a meeting in working hours.
 - The trips to and from a meeting that isn't moved, or is free to move, aren't work given up, even if the parent goes on to a pickup and not back to work.
+- A moved meeting that lands beside another meeting costs the same as anywhere else: its working minutes, with the trips from work and back, even if the parent really comes from the other meeting.
+- A fix that moves a meeting a second time says the working minutes that aren't in the tally yet. Afterward the tally has only those of the new time.
 - Of the slots that help the children equally, a meeting moves to one that costs the least work.
 - An adult can have any number of children, and may bring them all on a trip. A handoff takes no time.
 - A listed travel time is used as it stands. The search doesn't look for quicker detours.
 - A file is refused if a parent's meetings, a parent's working hours or a child's sessions already need impossible travel. A parent's entries at the same place may overlap.
 - A parent or helper who is named on an `attends` line is held for the session's longest hours, `extends` included. That time isn't in the tally. The file is refused if their own calendar leaves no time for it, or if the name is a child's.
 - If something has to be left uncovered, the plan misses as few trips as it can, and then as few minutes. Each child's minutes count separately.
-- Fixes are ranked by the minutes that they leave unsolved, then work given up, the week's uncovered minutes, a helper's time, extra school or nursery time, meetings moved, and last the tally. The best nine are shown.
-- Two fixes are "otherwise equal" when they leave as many minutes uncovered and cost exactly as much in total. So a parent who would lose 30 minutes comes before one who would lose 35, whatever the tally says.
+- Fixes are ranked by the minutes that they leave unsolved, then work given up, the week's uncovered minutes, a helper's time, extra school or nursery time, meetings moved, and last the running total, which without a book is the tally. The best nine are shown.
+- Two fixes are "otherwise equal" when they leave as many minutes uncovered and cost exactly as much in total. So a parent who would lose 30 minutes comes before one who would lose 35, whatever the running totals say.
 - A fix costs more work so as to help another child too, if their gaps overlap. The cheaper fix for the selected problem alone isn't listed.
 - A fix is offered only if it leaves less of the week uncovered. One that solves only part of a problem, or uncovers another time, says so.
 - When arrangements are dropped, the work that one costs is what the tally would fall by without it.
@@ -43,6 +48,15 @@ SPEC.md and the tickets are silent on these. Each has the answer that the progra
 - A trip across midnight is listed when it sets out, and as "on the way" at the top of the next day.
 - A meeting moves in steps of 15 minutes from the start of its `moves` hours, never onto another meeting or time off, and only to where all of it is inside the week. One that's listed for several days stays on its own day.
 - A session is extended in steps of 5 minutes, or to its limit.
-- Choices don't outlast the sitting. The finished plan lists the arrangements, and the week's file is never changed.
+- Without a book, choices don't outlast the sitting. The week's file is never changed.
+- The `week` line may be anywhere in the file. A wrong or a second one is refused even without `--book`.
+- A book with no bytes in it is cut short, and one that's been edited by hand is damaged.
+- `q` reads the book again as it saves, so it keeps a week that another sitting has saved meanwhile, and leaves alone a book that's been damaged meanwhile. Of two sittings on one week, the last to finish is kept.
+- If one of the book and the `--out` file can't be saved, the other still is.
+- Time off doesn't come back for someone who is now a helper, nor a request for someone who is now a parent.
+- An extension is no longer needed if the session's usual hours now reach just that time, and no longer possible if they go past it.
+- If no arrangement stands once a week is opened, there's nothing to undo.
+- "To arrange" has a line for each choice, and the other two lists a line for each arrangement. The summary says "Nothing to arrange" only if all three are empty.
+- "In all" counts every earlier week in the book, even one with problems left, or with other parents' names.
 - A comment is a line that starts with #, or the rest of a line from a # with a space on each side. So "Sprint #4" is a title, and "#term" after a session's place is a caregiver's name.
 - The exit code is 0 after q, even with problems left, 1 for a file or a terminal that can't be used, 2 for a wrong command line and 130 after Ctrl-C.
