@@ -1,4 +1,5 @@
 // The family's week: who has to be where, and what could be changed.
+import time { Date }
 import ./clock { Span }
 import ./travel { TravelTable, Visit }
 
@@ -38,7 +39,12 @@ pub data Session {
 
 pub data Child { name: Text, sessions: List<Session> = [] }
 
-pub data Week { travel: TravelTable, adults: List<Adult> = [], children: List<Child> = [] }
+pub data Week {
+  travel: TravelTable,
+  adults: List<Adult> = [],
+  children: List<Child> = [],
+  monday: Date? = none,
+}
 
 // Whether one calendar can hold both visits. Entries at the same place may overlap, as they do in
 // real calendars.

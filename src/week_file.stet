@@ -1,4 +1,5 @@
 // Reads the file in which a family describes its week. README.md gives the format.
+import time { Date }
 import ./clock { Span, week_minutes, whole_week }
 import ./file_line { Line, Mistake, lines_of }
 import ./tally { are_unmoved, is_as_written }
@@ -17,7 +18,8 @@ pub fn parse(text: Str) -> Week {
 
   lines = lines_of(text)
   var week = Week { travel: read_travel(lines.filter(line => line.keyword == "travel")) }
-  var unread = lines.filter(line => line.keyword != "travel")
+  week.monday = read_monday(lines.filter(line => line.keyword == "week"))
+  var unread = lines.filter(line => line.keyword != "travel" and line.keyword != "week")
   while not unread.is_empty() {
     var heading = unread.remove(0)
     match heading.keyword {
@@ -131,6 +133,21 @@ fn read_travel(lines: [Line]) -> TravelTable {
 fn parse_minutes(words: [Text]) -> TripMinutes? {
   [word] = words else return none
   TripMinutes.of(try word.to_int())
+}
+
+fn read_monday(lines: [Line]) -> Date? {
+  var line = copy try lines.first()
+  word = line.word("its Monday's date, such as 2027-01-11")
+  date = Date.parse(word)
+    else fail line.mistake("expected a real date, such as 2027-01-11, but found {word}")
+  day = clock.Day.all[date.weekday() - 1]
+  if day is not :monday {
+    fail line.mistake("{date} is a {day.title}, and not a Monday")
+  }
+
+  finish(edit line)
+  if lines.get(1) is some(second) { fail second.mistake("there's already a `week` line") }
+  date
 }
 
 // The plan tells people apart only by their names.

@@ -193,3 +193,26 @@ test "a parent can be named for a session just when their calendar leaves time f
   expect (mistake_in("{entry}\nchild Leo\nattends {session.words()} Home Ben") == "none")
     == has_time
 }
+
+test "a `week` line, wherever it is, gives the Monday and changes nothing else" {
+  var lines =
+    (family + "meeting Mon 9:00-10:00 Home A\nmoves Mon 9:00-12:00").lines().map(line => "{line}")
+  undated = parse(lines.join("\n"))
+  lines.insert(each(0..=7), "week 2027-01-11")
+  expect undated.monday is none
+  expect parse(lines.join("\n")) == Week { ..undated, monday: Date.of(2027, 1, 11) }
+}
+
+test "anything but one real Monday is refused by line" {
+  for (extra, expected) in [
+    ("week 2027-01-12", "6: 2027-01-12 is a Tuesday, and not a Monday"),
+    ("week 2027-01-10", "6: 2027-01-10 is a Sunday, and not a Monday"),
+    ("week 2027-02-29", "6: expected a real date, such as 2027-01-11, but found 2027-02-29"),
+    ("week 11/1/2027", "6: expected a real date, such as 2027-01-11, but found 11/1/2027"),
+    ("week", "6: `week` needs its Monday's date, such as 2027-01-11"),
+    ("week 2027-01-11 again", "6: didn't expect `again` at the end"),
+    ("week 2027-01-11\nweek 2027-01-11", "7: there's already a `week` line"),
+  ] {
+    expect mistake_in(extra) == expected
+  }
+}
