@@ -1,10 +1,9 @@
 // What the parents take away: the verdict, the tally, what to arrange and each day's handoffs.
-import ./change
+import ./booking { bookings_of }
 import ./clock { Day, length_text, time_text }
 import ./handoffs { Entry }
 import ./sitting { Sitting }
 import ./tally { minutes_given }
-import ./week { Week }
 import ./wording
 
 pub const covered = "The week is covered"
@@ -56,20 +55,15 @@ fn moved_meetings(sitting: Sitting, parent: Size) -> Int {
 
 // A line for each choice, with what's left of it.
 pub fn arrangements(sitting: Sitting) -> List<Text> {
-  by_choice = sitting.standing.chunks_by(
-    made => sitting.choices.find_last_where(choice => choice.fix.changes.has(made))
-  )
-  var week: Week = copy sitting.original, lines = List<Text>()
-  for changes in by_choice {
-    lines.push(wording.change_sentences(week, changes))
+  bookings = bookings_of(sitting.standing, sitting.original)
+  by_choice = List.filled_by(bookings.size, at => {
+    choice = sitting.choices.find_last_where(each => each.fix.changes.has(sitting.standing[at]))
+    (choice, copy bookings[at].sentence)
+  })
 
-    // A session goes by the day on which it starts, which an earlier line may have changed.
-    if changes is [:extend(_, _, _)] {
-      week = change.all_applied(week, changes) else panic("an extension needs no other change")
-    }
-  }
-
-  lines
+  by_choice
+    .chunks_by(((choice, _)) => choice)
+    .map(line => line.map(((_, sentence)) => sentence).join(" "))
 }
 
 // Names what the latest choice dropped, if anything.

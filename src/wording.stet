@@ -57,7 +57,7 @@ pub fn change_sentences(week: Week, changes: [Change]) -> Text {
   changes.map(change => change_sentence(week, change)).join(" ")
 }
 
-fn change_sentence(week: Week, change: Change) -> Text {
+pub fn change_sentence(week: Week, change: Change) -> Text {
   match change {
     :release(adult, span) => match week.adults[adult].role {
       :parent => "{week.adults[adult].name} takes {span} off work."
