@@ -1,5 +1,6 @@
 // Times within the week that's being planned. The week is one timeline, so a night shift or a trip
 // past midnight is nothing special.
+import json { Json }
 
 pub const day_minutes = 24 * 60
 pub const week_minutes = 7 * day_minutes
@@ -19,6 +20,8 @@ pub table Day | short: Str | title: Str {
 
 // The minutes from `start` up to, but not including, `end`.
 pub data Span { start: Minute, end: Minute } where start < end
+
+pub Span is Json
 
 pub const whole_week = Span { start: 0, end: week_minutes }
 

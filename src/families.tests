@@ -1,4 +1,5 @@
 // Families for other modules' tests.
+import time { Date }
 import ./clock { Span }
 import ./week { Week }
 import ./week_file
@@ -27,6 +28,11 @@ pub fn family(ana: Str, ben: Str, others: Str = mia) -> Week {
 
 // Whole hours since the week began.
 pub fn hours(start: Int, end: Int) -> Span { Span { start: start * 60, end: end * 60 } }
+
+// The Monday that's this many weeks after 2027-01-11.
+pub fn monday(weeks: Int) -> Date {
+  Date { year: 2027, month: 1, day: 11 }.plus_days(7 * weeks) else panic("it's in the calendar")
+}
 
 // Ana's check-up and Ben's shift leave Mia alone, unless the check-up moves.
 pub fn dentist_week(check_up: Str, shift: Str, moves: Str = "13:00-14:00") -> Week {

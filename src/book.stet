@@ -1,0 +1,41 @@
+// The book of finished weeks, and the file that it's kept in.
+import crc
+import json { Json }
+import time { Date }
+import ./booking { Booking }
+import ./clock { week_minutes }
+
+pub type Given = Int where 0 <= it <= week_minutes
+
+pub data Entry {
+  // The minutes of work that each parent gave up.
+  tally: Map<Text, Given>,
+  // Oldest first.
+  bookings: List<Booking>,
+}
+
+// Each week is under its Monday, so it can only be there once.
+pub data Book { weeks: Map<Date, Entry> }
+
+Book is Json { is_saved = true }
+
+pub data Damaged {}
+
+// `contents` is none if there's no file yet.
+pub fn read(contents: [u8]?) -> Book {
+  saved = contents else return Book { weeks: Map() }
+  (first_line, some(body)) = saved.cut('\n') else fail Damaged {}
+  if first_line != heading(body).bytes { fail Damaged {} }
+  json.decode_saved<Book>(body) catch _ { fail Damaged {} }
+}
+
+// What the file should hold once this week is finished.
+pub fn with_week(contents: [u8]?, monday: Date, entry: Entry) -> List<u8> {
+  var book = read(contents)
+  book.weeks[monday] = entry
+  body = json.pretty(json.encode(book)) + "\n"
+  concat([heading(body), "\n", body])
+}
+
+// JSON alone wouldn't show that a digit of a tally or a time has changed.
+fn heading(body: [u8]) -> Text { "kids book {crc.crc32(0, body).hex(8)}" }
