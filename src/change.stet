@@ -20,6 +20,11 @@ pub fn Change.adult(self) -> Size? {
   }
 }
 
+pub fn Change.moves_same_meeting(self, other: Change) -> Bool {
+  :move(adult, meeting, _) = self else return false
+  other is :move(whose, which, _) and whose == adult and which == meeting
+}
+
 // Each released minute is in the adult's usual hours, and is released only once.
 pub spec fn has_honest_releases(adult: Adult) -> Bool {
   every index, span in adult.released {
@@ -111,6 +116,9 @@ fn fits(change: Change, week: Week) -> Bool {
     }
   }
 }
+
+// Whether the change is within the limits that the family wrote, whatever may be in its way.
+pub fn is_on_offer(change: Change, week: Week) -> Bool { applied(week, change) is not none }
 
 // Returns none if the change is outside the limits that the family wrote.
 fn applied(take week: Week, change: Change) -> Week? {

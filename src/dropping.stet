@@ -29,8 +29,7 @@ pub fn settled(original: Week, earlier: [Change], chosen: [Change]) -> Settled {
 
 // A meeting can only be at one time, so its new move replaces its old one.
 fn is_moved_again(made: Change, chosen: [Change]) -> Bool {
-  :move(adult, meeting, _) = made else return false
-  chosen.any(new => new is :move(whose, which, _) and whose == adult and which == meeting)
+  chosen.any(new => new.moves_same_meeting(made))
 }
 
 // Returns the position of the needless arrangement that costs the most work, or the oldest of
