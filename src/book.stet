@@ -2,8 +2,10 @@
 import crc
 import json { Json }
 import time { Date }
-import ./booking { Booking }
+import ./booking { Booking, bookings_of }
 import ./clock { week_minutes }
+import ./sitting { Sitting }
+import ./tally { minutes_given }
 
 pub type Given = Int where 0 <= it <= week_minutes
 
@@ -18,6 +20,19 @@ pub data Entry {
 pub data Book { weeks: Map<Date, Entry> }
 
 Book is Json { is_saved = true }
+
+pub fn entry_for(sitting: Sitting) -> Entry {
+  week = sitting.plan.week
+  parents = week.adults.filter(adult => adult.role is :parent)
+  Entry {
+    tally: Map.of(parents, parent => (parent.name, Given(minutes_given(parent, week.travel)))),
+    bookings: bookings_of(sitting.standing, sitting.original),
+  }
+}
+
+pub fn Book.bookings_for(self, monday: Date) -> List<Booking> {
+  @weeks.get(monday)?.bookings else []
+}
 
 pub data Damaged {}
 

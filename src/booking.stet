@@ -51,3 +51,7 @@ pub fn bookings_of(changes: [Change], original: Week) -> List<Booking> {
 
   bookings
 }
+
+pub fn Booking.is_among(self, changes: [Change], original: Week) -> Bool {
+  changes.any(made => terms_of(made, original) == @terms)
+}

@@ -53,23 +53,23 @@ pub fn dentist_week(check_up: Str, shift: Str, moves: Str = "13:00-14:00") -> We
 }
 
 // Nobody can fetch Mia, or then Leo. Ana can fetch both, if she takes time off for Mia.
-pub fn two_pickups_week() -> Week {
-  week_file.parse("""
-    travel Home School 10
-    travel Home Nursery 15
-    travel Home Office 30
-    parent Ana
-    work Mon 10:00-16:00 Office
-    parent Ben
-    work Mon 10:00-16:00 Home
-    meeting Mon 14:00-15:45 Home Review
-    child Mia
-    attends Mon 9:00-15:00 School
-    child Leo
-    attends Mon 9:00-16:00 Nursery
-    extends Mon 9:00-18:00
-    """)
-}
+pub const two_pickups = """
+  travel Home School 10
+  travel Home Nursery 15
+  travel Home Office 30
+  parent Ana
+  work Mon 10:00-16:00 Office
+  parent Ben
+  work Mon 10:00-16:00 Home
+  meeting Mon 14:00-15:45 Home Review
+  child Mia
+  attends Mon 9:00-15:00 School
+  child Leo
+  attends Mon 9:00-16:00 Nursery
+  extends Mon 9:00-18:00
+  """
+
+pub fn two_pickups_week() -> Week { week_file.parse(two_pickups) }
 
 // Three pickups within a quarter of an hour, which take two adults. `more` follows Ana's work.
 pub fn three_pickups_week(more: Str = "") -> Week {

@@ -48,7 +48,7 @@ fn fix_list(sitting: Sitting, problem: Problem) {
   title = if sitting.fixes.is_empty() { "No fix found" } else { "Press a number to choose a fix" }
 
   // Each problem's list has its own name, so that it starts at the top.
-  name = "fixes {sitting.choices.size} {sitting.selected}"
+  name = "fixes {sitting.choices.size} {sitting.standing.size} {sitting.selected}"
   scroll_by_page_keys(name)
   ui.panel(title, height: :fill, padding: (1, 0), () => {
     ui.text(wording.problem_sentence(week, problem), style: Style { bold: true })

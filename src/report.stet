@@ -1,5 +1,6 @@
 // What the parents take away: the verdict, the tally, what to arrange and each day's handoffs.
 import ./booking { bookings_of }
+import ./change { Change }
 import ./clock { Day, length_text, time_text }
 import ./handoffs { Entry }
 import ./sitting { Sitting }
@@ -77,6 +78,20 @@ pub fn no_longer_needed(sitting: Sitting) -> Text? {
 
   if dropped.is_empty() { return none }
   "No longer needed: {wording.change_sentences(week, dropped)}"
+}
+
+// Names the bookings that didn't come back, in a sitting that's just been opened.
+pub fn losses(sitting: Sitting, needless: [Change]) -> List<Text> {
+  lost = sitting.booked.filter(each => not each.is_among(sitting.standing, sitting.original))
+  var notices = List<Text>()
+  for (reason, is_needless) in [("No longer possible", false), ("No longer needed", true)] {
+    named = lost.filter(each => each.is_among(needless, sitting.original) == is_needless)
+    if not named.is_empty() {
+      notices.push("{reason}: {named.map(each => each.sentence).join(" ")}")
+    }
+  }
+
+  notices
 }
 
 pub fn entry_line(entry: Entry) -> Text {

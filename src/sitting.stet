@@ -1,5 +1,6 @@
 // The Sunday sitting: the queue of problems, the fixes for the selected one, and the choices so
 // far. It knows nothing about the screen.
+import ./booking { Booking }
 import ./change { Change, is_made_by, is_within_limits }
 import ./clock { week_minutes }
 import ./dropping
@@ -7,6 +8,7 @@ import ./fix { Fix, is_fair_order, work_is_each_parents }
 import ./plan { Plan, has_caregiver }
 import ./planner { plan_for }
 import ./problem { Problem, is_queue_for, is_queued, problems_in }
+import ./restoring
 import ./route
 import ./suggest { fixes_for }
 import ./tally { given_by, is_as_written, is_taken }
@@ -24,6 +26,8 @@ pub data Choice {
 pub type Sitting {
   // The week as the family wrote it.
   pub readonly original: Frozen<Week>,
+  // What the book had for this week when it was opened, oldest first.
+  pub readonly booked: List<Booking>,
   // The arrangements that stand, oldest first.
   pub readonly standing: List<Change>,
   pub readonly plan: Plan,
@@ -53,13 +57,21 @@ pub type Sitting {
 pub fn Sitting.new(week: Week) -> Sitting {
   claim result.original == week and result.plan.week == week
 
-  recalculated(Frozen.of(week), [], week, [], 0)
+  recalculated(Frozen.of(week), [], [], week, [], 0)
+}
+
+// Starts with the bookings that are still allowed and needed. Also returns those that were allowed,
+// but were then dropped as needless.
+pub fn Sitting.reopened(week: Week, booked: [Booking]) -> (Sitting, List<Change>) {
+  settled = dropping.settled(week, [], restoring.still_allowed(booked, week))
+  (recalculated(Frozen.of(week), booked, settled.standing, settled.week, [], 0), settled.dropped)
 }
 
 // Selects the first problem that isn't over by `minute`, so that one that was skipped stays skipped
 // until the end of the queue.
 fn recalculated(
   take original: Frozen<Week>,
+  take booked: List<Booking>,
   take standing: List<Change>,
   week: Week,
   take choices: List<Choice>,
@@ -71,13 +83,13 @@ fn recalculated(
   }
 
   claim result.original == original and result.plan.week == week and result.choices == choices
-  claim result.standing == standing
+  claim result.booked == booked and result.standing == standing
 
   plan = plan_for(week)
   problems = problems_in(plan.care)
   selected = problems.find_where(each => each.span().end > minute) else 0
   fixes = if problems.get(selected) is some(one) { fixes_for(week, one) } else { [] }
-  Sitting { original, standing, plan, problems, selected, fixes, choices }
+  Sitting { original, booked, standing, plan, problems, selected, fixes, choices }
 }
 
 pub fn Sitting.select(edit self, index: Size) {
@@ -119,18 +131,30 @@ pub fn Sitting.choose(edit self, index: Size) {
   }
 
   start = problem.span().start
-  self = recalculated(@original, settled.standing, settled.week, @choices + [choice], start)
+  self =
+    recalculated(@original, @booked, settled.standing, settled.week, @choices + [choice], start)
 }
 
-// Takes back the latest choice, if there is one, and returns to its problem.
+pub fn Sitting.can_undo(self) -> Bool { not @choices.is_empty() or not @standing.is_empty() }
+
+// Takes back the latest choice, and returns to its problem. With no choice left, anything that
+// stands came from the book, and all of it goes.
 pub fn Sitting.undo(edit self) {
   claim if (old @choices).last() is some(last) {
     @plan.week == last.week_before and @standing == last.standing_before
   }
 
-  choice = @choices.pop() else return
+  claim if (old @choices).is_empty() { @standing.is_empty() }
+
+  if not @can_undo() { return }
+  choice = @choices.pop() else {
+    self = recalculated(copy @original, @booked, [], @original, [], 0)
+    return
+  }
+
   self = recalculated(
     @original,
+    @booked,
     choice.standing_before,
     choice.week_before,
     @choices,

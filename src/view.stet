@@ -1,36 +1,45 @@
 // The frame around both pages, and the keys that work on either.
+import time { Date }
 import extra/term_ui as ui
 import extra/tui { Style }
+import ./book { Book }
 import ./clock { length_text }
 import ./plan_page
 import ./queue_page
 import ./report
 import ./sitting { Sitting }
 import ./tally { minutes_given }
+import ./week { Week }
 
 pub data App {
   sitting: Sitting,
   is_reading_plan: Bool = false,
   plan_tab: Size = 0,
-  // Whether the latest key chose a fix.
-  has_just_chosen: Bool = false,
+  // The arrangements that have just been lost, which are named until the next key.
+  notices: List<Text> = [],
+}
+
+pub fn App.from_book(book: Book, week: Week, monday: Date) -> App {
+  (sitting, needless) = Sitting.reopened(week, book.bookings_for(monday))
+  App { notices: report.losses(sitting, needless), sitting }
 }
 
 pub fn show(edit app: App) {
   ui.intercept_keys(event => {
-    if event is :key(_, _) { app.has_just_chosen = false }
+    if event is :key(_, _) { app.notices.clear() }
     false
   })
 
   has_problems = not app.sitting.problems.is_empty()
   shows_queue = has_problems and not app.is_reading_plan
   header(app.sitting)
-  if app.has_just_chosen and report.no_longer_needed(app.sitting) is some(notice) {
-    ui.text(notice, style: Style { color: :yellow })
-  }
+  for notice in app.notices { ui.text(notice, style: Style { color: :yellow }) }
 
   if shows_queue {
-    if queue_page.show(edit app.sitting) { app.has_just_chosen = true }
+    has_chosen = queue_page.show(edit app.sitting)
+    if has_chosen and report.no_longer_needed(app.sitting) is some(notice) {
+      app.notices = [notice]
+    }
   } else {
     plan_page.show(app.sitting, edit app.plan_tab)
   }
@@ -40,9 +49,7 @@ pub fn show(edit app: App) {
     app.is_reading_plan = shows_queue
   }
 
-  if not app.sitting.choices.is_empty() and ui.is_pressed(:char('u'), help: "undo") {
-    app.sitting.undo()
-  }
+  if app.sitting.can_undo() and ui.is_pressed(:char('u'), help: "undo") { app.sitting.undo() }
 
   if ui.is_pressed(:char('q'), help: "finish") { ui.quit() }
   ui.row(gap: 2, () => {

@@ -5,7 +5,6 @@ import ./handoffs
 import ./travel
 import ./untidy_world { any_sitting }
 import ./wording
-import ./week { Week }
 import ./week_file
 
 const up = "\x1b[A"
