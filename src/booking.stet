@@ -52,6 +52,10 @@ pub fn bookings_of(changes: [Change], original: Week) -> List<Booking> {
   bookings
 }
 
+pub fn Booking.is_in(self, bookings: [Booking]) -> Bool {
+  bookings.any(other => other.terms == @terms)
+}
+
 pub fn Booking.is_among(self, changes: [Change], original: Week) -> Bool {
   changes.any(made => terms_of(made, original) == @terms)
 }

@@ -21,15 +21,19 @@ pub fn show(sitting: Sitting, edit tab: Size) {
 }
 
 fn summary(sitting: Sitting) {
-  ui.label("Tally", style: Style { bold: true })
-  for line in report.tally(sitting) { item("•", line) }
+  section("Tally", report.tally(sitting))
 
-  ui.label("")
-  ui.label(
-    if sitting.standing.is_empty() { "Nothing to arrange" } else { "To arrange" },
-    style: Style { bold: true },
-  )
-  for line in report.arrangements(sitting) { item("•", line) }
+  var lists = report.lists(sitting)
+  if lists.is_empty() { lists.push(("Nothing to arrange", [])) }
+  for (title, lines) in lists {
+    ui.label("")
+    section(title, lines)
+  }
+}
+
+fn section(title: Str, lines: [Text]) {
+  ui.label(title, style: Style { bold: true })
+  for line in lines { item("•", line) }
 }
 
 fn day_plan(plan: Plan, day: Day) {

@@ -2,6 +2,7 @@
 import extra/term_ui as ui
 import ./book
 import ./families { monday, two_pickups }
+import ./report
 import ./view { App }
 import ./week_file
 import ./wording
@@ -42,6 +43,11 @@ fn choose(sentence: Str, edit app: App) {
 
 const anas_afternoon = "Ana takes Mon 14:20–16:00 off work."
 
+fn with_ben_first() -> Text {
+  ana = "parent Ana\nwork Mon 10:00-16:00 Office\n"
+  "{two_pickups.replace(ana, "")}\n{ana}"
+}
+
 fn with_anas_call() -> Text {
   two_pickups.replace("parent Ben", "meeting Mon 15:00-15:30 Office Call\nparent Ben")
 }
@@ -49,6 +55,8 @@ fn with_anas_call() -> Text {
 fn with_ben_free() -> Text {
   two_pickups.replace("16:00 Home\nmeeting Mon 14:00-15:45 Home Review", "14:00 Home")
 }
+
+fn without_grans_friday() -> Text { week_file.example.replace("offers  Fri 6:30-12:00", "") }
 
 const call_at_pickup = """
   travel Home School 10
@@ -63,8 +71,7 @@ const call_at_pickup = """
   """
 
 test "a finished week is covered at once, whichever parent's lines come first" {
-  ana = "parent Ana\nwork Mon 10:00-16:00 Office\n"
-  text = each("{two_pickups}", "{two_pickups.replace(ana, "")}\n{ana}")
+  text = each("{two_pickups}", with_ben_first())
   var app = shelf_after("1", two_pickups).open(text)
   screen = press("", edit app)
   expect screen.contains("The week is covered") and not screen.contains("No longer")
@@ -96,8 +103,7 @@ test "u starts a reopened week afresh" {
 }
 
 test "when a helper takes back an offer, the queue has just what that uncovers" {
-  text = week_file.example.replace("offers  Fri 6:30-12:00", "")
-  var app = shelf_after("1111", week_file.example).open(text)
+  var app = shelf_after("1111", week_file.example).open(without_grans_friday())
   expect press("", edit app)
     .contains("No longer possible: Ask Gran for Fri 7:05–9:05, travel included.")
   labels = app.sitting.problems.map(each => wording.problem_label(app.sitting.original, each))
@@ -134,4 +140,76 @@ test "a later choice can make an arrangement from the book needless" {
   screen = press("1", edit app)
   expect screen.contains("No longer needed: Ben takes Mon 15:45–16:00 off work.")
   expect screen.contains("Ana 1 h 40 min · Ben 0 min")
+}
+
+// The lines of the printed plan between its tally and its days.
+fn printed_lists(app: App) -> List<Text> {
+  printed = report.text(app.sitting)
+  sections = printed.cut_text("\n\nMonday\n").0.split_text("\n\n").list()
+  sections[2..].flat_map(section => section.lines().map(line => "{line.trim()}"))
+}
+
+test "what's to arrange on Sunday is already arranged when the week is opened again" {
+  var shelf = Shelf {}
+  var app = shelf.open(two_pickups)
+  choose(anas_afternoon, edit app)
+  expect printed_lists(app) == ["To arrange", anas_afternoon]
+
+  shelf.finish(app)
+  again = shelf.open(two_pickups)
+  expect report.text(again.sitting)
+    == report.text(app.sitting).replace("To arrange", "Already arranged")
+
+  shelf.finish(again)
+  expect printed_lists(shelf.open(with_ben_first())) == ["Already arranged", anas_afternoon]
+}
+
+test "what's lost is to cancel, until the week is finished without it" {
+  text = each(with_anas_call(), with_ben_free())
+  var shelf = shelf_after("1", two_pickups)
+  var app = shelf.open(text)
+  summary = press("p", edit app)
+  expect summary.contains("To cancel") and summary.contains("• {anas_afternoon}")
+  expect not summary.contains("arrange") and printed_lists(app) == ["To cancel", anas_afternoon]
+
+  shelf.finish(app)
+  app = shelf.open(text)
+  expect printed_lists(app).is_empty() and press("p", edit app).contains("Nothing to arrange")
+}
+
+test "what's undone is to cancel, and is already arranged if it's chosen again" {
+  var app = shelf_after("1", two_pickups).open(two_pickups)
+  _ = press("u", edit app)
+  expect printed_lists(app) == ["To cancel", anas_afternoon]
+  choose(anas_afternoon, edit app)
+  expect printed_lists(app) == ["Already arranged", anas_afternoon]
+}
+
+test "the three lists come in order, each oldest first, in print and on the summary" {
+  var app = shelf_after("1111", week_file.example).open(without_grans_friday())
+  choose("Ana takes Fri 8:00–9:10 off work.", edit app)
+  expect printed_lists(app) == [
+    "To cancel",
+    "Ask Gran for Fri 7:05–9:05, travel included.",
+    "To arrange",
+    "Ana takes Fri 8:00–9:10 off work.",
+    "Already arranged",
+    "Ask Gran for Tue 14:55–17:15, travel included.",
+    "Ana moves Design review from Wed 14:30 to Wed 12:15–13:15.",
+    "Ben moves Study group from Thu 19:30 to Wed 19:30–20:30.",
+  ]
+
+  var rest = press("", edit app)
+  for line in printed_lists(app) {
+    rest = "{rest.cut_text(line).1 else panic("the summary doesn't go on to `{line}`")}"
+  }
+}
+
+test "what's to cancel keeps its words, whatever has left the file" {
+  (from, to) = each(("moves Mon 10:00-11:00", ""), ("Ana", "Anna"))
+  expect printed_lists(shelf_after("1", call_at_pickup).open(call_at_pickup.replace(from, to))) == [
+    "To cancel",
+    "Ana moves Call from Mon 15:00 to Mon 10:00–11:00.",
+    "Ana takes Mon 15:20–16:00 off work.",
+  ]
 }

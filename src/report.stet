@@ -1,5 +1,5 @@
 // What the parents take away: the verdict, the tally, what to arrange and each day's handoffs.
-import ./booking { bookings_of }
+import ./booking { Booking, bookings_of }
 import ./change { Change }
 import ./clock { Day, length_text, time_text }
 import ./handoffs { Entry }
@@ -54,18 +54,41 @@ fn moved_meetings(sitting: Sitting, parent: Size) -> Int {
   moved
 }
 
-// A line for each choice, with what's left of it.
+// What to do now. Each list is oldest first.
+data Agenda { to_cancel: List<Booking>, to_arrange: List<Booking>, already_arranged: List<Booking> }
+
+fn agenda(sitting: Sitting) -> Agenda {
+  standing = bookings_of(sitting.standing, sitting.original)
+  Agenda {
+    to_cancel: sitting.booked.filter(each => not each.is_in(standing)),
+    to_arrange: standing.filter(each => not each.is_in(sitting.booked)),
+    already_arranged: standing.filter(each => each.is_in(sitting.booked)),
+  }
+}
+
+// The title and the lines of each list that isn't empty.
+pub fn lists(sitting: Sitting) -> List<(Text, List<Text>)> {
+  now = agenda(sitting)
+  all: List<(Text, List<Text>)> = [
+    ("To cancel", sentences(now.to_cancel)),
+    ("To arrange", arrangements(sitting)),
+    ("Already arranged", sentences(now.already_arranged)),
+  ]
+
+  all.filter(((_, lines)) => not lines.is_empty())
+}
+
+// A line for each choice, with what's left of it to arrange.
 pub fn arrangements(sitting: Sitting) -> List<Text> {
-  bookings = bookings_of(sitting.standing, sitting.original)
-  by_choice = List.filled_by(bookings.size, at => {
-    choice = sitting.choices.find_last_where(each => each.fix.changes.has(sitting.standing[at]))
-    (choice, copy bookings[at].sentence)
+  new = agenda(sitting).to_arrange
+  by_choice = new.chunks_by(each => {
+    sitting.choices.find_last_where(choice => each.is_among(choice.fix.changes, sitting.original))
   })
 
-  by_choice
-    .chunks_by(((choice, _)) => choice)
-    .map(line => line.map(((_, sentence)) => sentence).join(" "))
+  by_choice.map(bookings => sentences(bookings).join(" "))
 }
+
+fn sentences(bookings: [Booking]) -> List<Text> { bookings.map(each => each.sentence) }
 
 // Names what the latest choice dropped, if anything.
 pub fn no_longer_needed(sitting: Sitting) -> Text? {
@@ -82,13 +105,11 @@ pub fn no_longer_needed(sitting: Sitting) -> Text? {
 
 // Names the bookings that didn't come back, in a sitting that's just been opened.
 pub fn losses(sitting: Sitting, needless: [Change]) -> List<Text> {
-  lost = sitting.booked.filter(each => not each.is_among(sitting.standing, sitting.original))
+  lost = agenda(sitting).to_cancel
   var notices = List<Text>()
   for (reason, is_needless) in [("No longer possible", false), ("No longer needed", true)] {
     named = lost.filter(each => each.is_among(needless, sitting.original) == is_needless)
-    if not named.is_empty() {
-      notices.push("{reason}: {named.map(each => each.sentence).join(" ")}")
-    }
+    if not named.is_empty() { notices.push("{reason}: {sentences(named).join(" ")}") }
   }
 
   notices
@@ -100,7 +121,7 @@ pub fn entry_line(entry: Entry) -> Text {
 
 pub fn text(sitting: Sitting) -> Text {
   var report = "{verdict(sitting)}.\n" + section("Tally", tally(sitting))
-  if not sitting.standing.is_empty() { report += section("To arrange", arrangements(sitting)) }
+  for (title, lines) in lists(sitting) { report += section(title, lines) }
   for day in Day.all {
     report += section(day.title, handoffs.entries_for(sitting.plan, day).map(entry_line))
   }
