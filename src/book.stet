@@ -36,6 +36,10 @@ pub fn Book.bookings_for(self, monday: Date) -> List<Booking> {
 
 pub data Damaged {}
 
+pub Damaged is Shown {
+  fn text(self) -> LogLine { "it's damaged or cut short, or isn't a book" }
+}
+
 // `contents` is none if there's no file yet.
 pub fn read(contents: [u8]?) -> Book {
   saved = contents else return Book { weeks: Map() }

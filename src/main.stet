@@ -1,12 +1,15 @@
-// kids FILE [--out FILE]
+// kids FILE [--out FILE] [--book FILE]
 //
 // Reads a family's week, lets the parents work through its problems, and then prints their plan.
 import cli
+import file_details
 import io
 import screen_io { ScreenIo }
 import system
 import terminal
+import time { Date }
 import extra/term_ui as ui
+import ./book { Book }
 import ./file_line { Mistake }
 import ./report
 import ./sitting { Sitting }
@@ -18,6 +21,7 @@ import ./week_file
 data Options {
   file: cli.File?,  // your week
   out: cli.File?,   // save the plan here, as well as printing it
+  book: cli.File?,  // keep each week's arrangements and tally here
   example: Bool,    // print an example week to start from
 } where example == (file is none), "give a week's FILE, or --example to see one"
 
@@ -47,6 +51,46 @@ fn protect_week(path: Path, out: Path) {
   if is_same { fail Failure { message: "--out would overwrite your week" } }
 }
 
+fn protect_book(path: Path, week_path: Path, out: Path?) {
+  (is_week, is_out) = {
+    (io.is_same_file(path, week_path), out is some(target) and would_save_one_file(path, target))
+  } catch e {
+    fail Failure { message: "can't use --book: {e}" }
+  }
+
+  if is_week { fail Failure { message: "--book would overwrite your week" } }
+  if is_out { fail Failure { message: "--out would overwrite your book" } }
+}
+
+// `is_same_file` alone would miss a file that doesn't exist yet, or a link to one.
+fn would_save_one_file(first: Path, second: Path) -> Bool {
+  (one, other) = (file_details.resolve_link(first), file_details.resolve_link(second))
+  io.is_same_file(first, second) or (io.is_within(one, other) and io.is_within(other, one))
+}
+
+fn monday_of(week: Week) -> Date {
+  week.monday else fail Failure {
+    message: "with --book, your week needs a line that gives its Monday, such as `week 2027-01-11`",
+  }
+}
+
+fn load_book(path: Path) -> Book {
+  contents: List<u8>? = some(io.read(path)) catch e {
+    if e.reason is not :missing { fail Failure { message: "can't read the book: {e}" } }
+    none
+  }
+
+  book.read(contents) catch e { fail Failure { message: "can't read the book: {e}" } }
+}
+
+// The book is read again, since another sitting may have saved a week in it meanwhile.
+fn save_week(sitting: Sitting, path: Path) {
+  (monday, entry) = (monday_of(sitting.original), book.entry_for(sitting))
+  io.update(path, contents => book.with_week(contents, monday, entry)) catch e {
+    fail Failure { message: "{e}" }
+  }
+}
+
 // Takes over the terminal, runs the view until it ends, and then puts the terminal back.
 fn run_on_screen(edit app: App) -> ui.Ending {
   (ending, received) = terminal.full_screen(time_to_stop, screen => with ScreenIo = screen.io() {
@@ -62,19 +106,40 @@ fn run_on_screen(edit app: App) -> ui.Ending {
   ending
 }
 
-fn run(path: Path, out: Path?) -> ui.Ending {
-  var app = App { sitting: Sitting.new(load(path)) }
-  if out is some(target) { protect_week(path, target) }
-  if run_on_screen(edit app) is :interrupted { return :interrupted }
-
+// Prints the plan and saves it, and returns the exit code. If one save fails, the other still runs.
+fn finish(sitting: Sitting, out: Path?, book_path: Path?) -> u8 {
   // It's printed first, so that a save that fails doesn't lose it.
-  plan = report.text(app.sitting)
+  plan = report.text(sitting)
   Console.print(plan.trim_end())
-  if out is some(target) {
-    io.save(target, plan) catch e { fail Failure { message: "can't save the plan: {e}" } }
+
+  var code: u8 = 0
+  if book_path is some(target) {
+    save_week(sitting, target) catch failure {
+      code = io.report(1, "kids: can't save the book: {failure.message}")
+    }
   }
 
-  :quit
+  if out is some(target) {
+    io.save(target, plan) catch e { code = io.report(1, "kids: can't save the plan: {e}") }
+  }
+
+  code
+}
+
+fn run(path: Path, out: Path?, book_path: Path?) -> u8 {
+  week = load(path)
+  if out is some(target) { protect_week(path, target) }
+  var app = if book_path is some(source) {
+    protect_book(source, path, out)
+    App.from_book(load_book(source), week, monday_of(week))
+  } else {
+    App { sitting: Sitting.new(week) }
+  }
+
+  match run_on_screen(edit app) {
+    :quit => finish(app.sitting, out, book_path)
+    :interrupted => 130  // as a shell reports Ctrl-C
+  }
 }
 
 fn main() -> u8 {
@@ -84,12 +149,7 @@ fn main() -> u8 {
     return 0
   }
 
-  ending = run(file.path(), options.out?.path()) catch failure {
-    return io.report(1, "kids: {failure.message}")
-  }
-
-  match ending {
-    :quit => 0
-    :interrupted => 130  // as a shell reports Ctrl-C
+  run(file.path(), options.out?.path(), options.book?.path()) catch failure {
+    io.report(1, "kids: {failure.message}")
   }
 }

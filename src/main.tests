@@ -1,8 +1,10 @@
 // These tests run the real main on a simulated machine.
 import extra/tui
 import server/scenarios {
-  CommandResult, HostProcess, becomes_true, read_file, run_command, start_command,
+  CommandResult, HostProcess, becomes_true, read_file, run_command, start_command, write_file,
+  set_disk_fault,
 }
+import ./families { monday, two_pickups }
 
 fn with_files(scene: fn()) {
   files = [("week", week_file.example.bytes), ("typo", "\nparnet Ana".bytes)]
@@ -71,4 +73,155 @@ test "each failure is explained" with scenarios {
       expect result.exit_code == 1 and result.stderr.starts_with(message)
     }
   )
+}
+
+fn write_week(path: Str, week: Int, text: Str = two_pickups) {
+  write_file(path, "week {monday(week)}\n{text}")
+}
+
+// Starts a sitting, and waits for the screen to show this text.
+fn opened(arguments: Str, text: Str) -> HostProcess {
+  process = start_command(arguments, has_terminal: true)
+  expect shows(process, text)
+  process
+}
+
+fn exit_after(keys: Str, process: HostProcess) -> Int? {
+  process.type_text(keys)
+  process.wait_for_exit(60s)
+}
+
+fn weeks_in_book() -> List<Date> { book.read(read_file("book")?.bytes).weeks.keys().sorted() }
+
+test "q saves the week in the book, and Ctrl-C saves nothing" with scenarios {
+  with_files(() => {
+    write_week("week", 0)
+    expect exit_after("1\x03", opened("week --book book", "2 problems left")) == 130
+    expect read_file("book") is none
+    expect exit_after("1q", opened("week --book book", "2 problems left")) == 0
+    saved = read_file("book")
+
+    write_week(
+      "week",
+      0,
+      two_pickups.replace("parent Ben", "meeting Mon 15:00-15:30 Office Call\nparent Ben"),
+    )
+    expect exit_after("\x03", opened("week --book book", "No longer possible: Ana takes")) == 130
+
+    write_week("week", 0)
+    expect exit_after("q", opened("week --book book --out plan", "Already arranged")) == 0
+    expect read_file("book") == saved and weeks_in_book() == [monday(0)]
+    expect read_file("plan") is some(plan)
+      and plan.contains("Already arranged\n  Ana takes Mon 14:20")
+  })
+}
+
+test "a week with problems left is saved too" with scenarios {
+  with_files(() => {
+    write_week("week", 0, week_file.example)
+    expect exit_after("1q", opened("week --book book", "6 problems left")) == 0
+    expect exit_after("q", opened("week --book book", "4 problems left")) == 0
+    expect exit_after("q", opened("week", "6 problems left")) == 0
+  })
+}
+
+test "a wrong date or book is refused before the screen opens, and no file changes" with scenarios {
+  with_files(() => {
+    for week in 0..2 {
+      write_week("dated", week)
+      expect exit_after("1q", opened("dated --book book", "problems left")) == 0
+    }
+
+    whole = read_file("book") else panic("it was just saved")
+    write_file("half", whole.bytes[..whole.size / 2])
+    write_file("hello", "hello")
+    write_file("empty", "")
+    write_file("tuesday", "week 2027-01-12\n{two_pickups}")
+    write_file("unreal", "week 2027-02-29\n{two_pickups}")
+    scenarios.main_host().edit_disk(disk => with Fs, Disk, FileInfo, FileControl = edit disk {
+      file_details.make_symlink("new", "link") catch e { panic("{e}") }
+    })
+
+    names = ["week", "dated", "book", "half", "hello", "empty", "new"]
+    before = names.map(name => scenarios.read_file_bytes(name))
+    for (arguments, message) in [
+      ("tuesday --book new", "kids: line 1: 2027-01-12 is a Tuesday"),
+      ("unreal --book new", "kids: line 1: expected a real date"),
+      ("week --book new", "kids: with --book, your week needs a line that gives its Monday"),
+      ("dated --book hello --out new", "kids: can't read the book: it's damaged or cut short"),
+      ("dated --book half", "kids: can't read the book: it's damaged or cut short"),
+      ("dated --book empty", "kids: can't read the book: it's damaged or cut short"),
+      ("dated --book ./dated", "kids: --book would overwrite your week"),
+      ("dated --book book --out ./book", "kids: --out would overwrite your book"),
+      ("dated --book new --out new", "kids: --out would overwrite your book"),
+      ("dated --book new --out link", "kids: --out would overwrite your book"),
+      ("dated --book new --out ./new", "kids: --out would overwrite your book"),
+    ] {
+      process = start_command(arguments, has_terminal: true)
+      expect process.wait_for_exit(5s) == 1
+      expect (process.terminal_output() + process.stderr()).starts_with(message)
+      expect names.map(name => scenarios.read_file_bytes(name)) == before
+    }
+  })
+}
+
+test "on a full disk the plan is still printed, and the old book stays whole" with scenarios {
+  with_files(() => {
+    write_week("week", 0)
+    expect exit_after("q", opened("week --book book", "2 problems left")) == 0
+    before = read_file("book")
+
+    process = opened("week --book book", "2 problems left")
+    set_disk_fault(:full)
+    expect exit_after("1q", process) == 1 and process.terminal_output().contains("Wednesday")
+    expect read_file("book") == before
+  })
+}
+
+test "if one of the book and the plan can't be saved, the other still is" with scenarios {
+  with_files(() => {
+    write_week("week", 0)
+    expect exit_after("1q", opened("week --book book --out nowhere/plan", "2 problems left")) == 1
+    expect exit_after("1q", opened("week --book nowhere/book --out plan", "2 problems left")) == 1
+    expect weeks_in_book() == [monday(0)] and read_file("plan") is not none
+  })
+}
+
+test "a book that's damaged during the sitting is left alone" with scenarios {
+  with_files(() => {
+    write_week("week", 0)
+    process = opened("week --book book", "2 problems left")
+    write_file("book", "hello")
+    expect exit_after("1q", process) == 1 and read_file("book") == "hello"
+    expect (process.terminal_output() + process.stderr()).contains(
+      "can't save the book: it's damaged"
+    )
+  })
+}
+
+test "sittings that are open at once, and finish at once, each keep their week" with scenarios {
+  with_files(() => {
+    processes = List.filled_by(3, week => {
+      write_week("week{week}", week)
+      opened("week{week} --book book", "2 problems left")
+    })
+
+    for process in processes { process.type_text("1q") }
+    for process in processes { expect process.wait_for_exit(60s) == 0 }
+    expect weeks_in_book() == [monday(0), monday(1), monday(2)]
+  })
+}
+
+test "whatever fails while a week is saved, the book is the old one or the new one" with scenarios {
+  with_files(() => {
+    write_week("week", 0)
+    expect exit_after("1q", opened("week --book book", "2 problems left")) == 0
+    before = read_file("book")
+
+    write_week("week", 1)
+    process = opened("week --book book", "2 problems left")
+    var code: Int? = none
+    simulate(() => { code = exit_after("q", process) })
+    expect weeks_in_book() == [monday(0), monday(1)] or (code != 0 and read_file("book") == before)
+  })
 }
