@@ -6,6 +6,7 @@ import ./booking { Booking, bookings_of }
 import ./clock { week_minutes }
 import ./sitting { Sitting }
 import ./tally { minutes_given }
+import ./week { Week }
 
 pub type Given = Int where 0 <= it <= week_minutes
 
@@ -32,6 +33,17 @@ pub fn entry_for(sitting: Sitting) -> Entry {
 
 pub fn Book.bookings_for(self, monday: Date) -> List<Booking> {
   @weeks.get(monday)?.bookings else []
+}
+
+// Returns the week with the tallies of the weeks before it carried forward.
+pub fn Book.carried_into(self, take week: Week, monday: Date) -> Week {
+  earlier = @weeks.entry_list().filter(each => each.key < monday)
+  week.earlier_weeks = earlier.size
+  for edit adult in week.adults {
+    adult.given_earlier = earlier.sum(each => each.value.tally.get(adult.name) else 0)
+  }
+
+  week
 }
 
 pub data Damaged {}

@@ -1,6 +1,6 @@
 // A way to deal with a problem, and the order in which fixes are suggested.
 import ./change { Change }
-import ./tally { added_by, given_by, minutes_added, minutes_given }
+import ./tally { added_by, given_by, minutes_added, running_total }
 import ./week { Week }
 
 // What a fix leaves undone and what it costs, most important first. Less is better.
@@ -95,7 +95,7 @@ fn add_cost(edit merit: Merit, made: Change, week: Week) {
 }
 
 // Between otherwise equal fixes, the one that asks more of the parent who has given up less is
-// suggested first.
+// suggested first. That counts the earlier weeks too.
 pub spec fn is_fair_order(fixes: [Fix], week: Week) -> Bool {
   every parent in 0..week.adults.size {
     every i in 0..fixes.size {
@@ -112,7 +112,8 @@ spec fn has_given_least(week: Week, parent: Int) -> Bool {
   adult = week.adults.get(parent) else return false
   adult.role is :parent and every index, other in week.adults {
     if other.role is :parent and index != parent {
-      given_by(adult, week.travel) < given_by(other, week.travel)
+      adult.given_earlier + given_by(adult, week.travel)
+        < other.given_earlier + given_by(other, week.travel)
     }
   }
 }
@@ -153,7 +154,7 @@ pub fn ranked(fixes: [Fix], week: Week) -> List<Fix> {
   claim every i in 1..result.size { rank(result[i - 1].merit) <= rank(result[i].merit) }
 
   parent = week.adults.find_min_by(
-    adult => (adult.role is :helper, minutes_given(adult, week.travel))
+    adult => (adult.role is :helper, running_total(adult, week.travel))
   ) else panic("a week has parents")
   fixes.sorted_by(fix => {
     is_spared = fix.changes.all(made => made.adult() != some(parent))

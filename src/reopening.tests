@@ -1,6 +1,7 @@
 // Finishes weeks into a book, edits their files, and opens them again on a screen of 80 by 24.
 import extra/term_ui as ui
 import ./book
+import ./booking
 import ./families { monday, two_pickups }
 import ./report
 import ./view { App }
@@ -212,4 +213,82 @@ test "what's to cancel keeps its words, whatever has left the file" {
     "Ana moves Call from Mon 15:00 to Mon 10:00–11:00.",
     "Ana takes Mon 15:20–16:00 off work.",
   ]
+}
+
+const equal_parents = """
+  travel Home School 10
+  parent Ana
+  work Mon 9:00-15:30 Home
+  parent Ben
+  work Mon 9:00-15:30 Home
+  child Mia
+  attends Mon 8:30-15:30 School
+  """
+
+test "the parent who gave up less last week is suggested first, and a later week doesn't count" {
+  var shelf = Shelf {}
+  var app = shelf.open(equal_parents)
+  expect press("", edit app).contains("[1] Ana takes Mon 15:20–15:30 off work.")
+  _ = press("1", edit app)
+  for _ in 0..each(1, 3) { shelf.finish(app) }
+
+  app = shelf.open(equal_parents, week: 1)
+  queue = press("", edit app)
+  expect queue.contains("[1] Ben takes Mon 15:20–15:30 off work.") and printed_lists(app).is_empty()
+  expect queue.contains("Work given up: Ana 0 min · Ben 0 min")
+  expect queue.contains("In all, with 1 earlier week: Ana 10 min, Ben 0 min")
+  expect press("1u", edit app) == queue
+  _ = press("1", edit app)
+  shelf.finish(app, week: 1)
+  expect report.text(app.sitting).lines()[2..7] == [
+    "Tally",
+    "  Ana gave up 0 min of work, and moved 0 meetings",
+    "  Ben gave up 10 min of work, and moved 0 meetings",
+    "  In all, with 1 earlier week: Ana 10 min, Ben 10 min",
+    "",
+  ]
+
+  app = shelf.open(equal_parents)
+  summary = press("", edit app)
+  expect summary.contains("The week is covered") and summary.contains("Ana 10 min · Ben 0 min")
+  expect not summary.contains("In all") and not report.text(app.sitting).contains("In all")
+}
+
+test "a running total goes by name, and not by a parent's place in the file" {
+  text = equal_parents.replace("Ana", "Cy").replace("Ben", "Ana")
+  var app = shelf_after("1", equal_parents).open(text, week: 52)
+  expect press("", edit app).contains("In all, with 1 earlier week: Cy 0 min, Ana 10 min")
+}
+
+test "a running total outweighs this week's tally, but never a cheaper fix" {
+  shelf = shelf_after("1", two_pickups)
+  var app = shelf.open(equal_parents.replace("Mon", "Mon,Tue"), week: 1)
+  expect press("11", edit app).contains("Ana 0 min · Ben 20 min")
+
+  app = shelf.open(equal_parents.replace("15:30 Home\nchild", "15:31 Home\nchild"), week: 1)
+  expect press("", edit app).contains("[1] Ana takes")
+}
+
+test "at 80 by 24 the screen has long names' tallies, running totals and twenty losses" {
+  (first, second) = ("Alexandra-Maria", "Christopher-Lee")
+  var shelf = Shelf {}
+  entry = book.Entry {
+    tally: Map.of_pairs([(first, 10_079), (second, 9_999)]),
+    bookings: List.filled_by(20, number => booking.Booking {
+      sentence: "Ask Aunt{number} for Fri 12:00–13:00, travel included.",
+      terms: :request("Aunt{number}", families.hours(108, 109)),
+    }),
+  }
+
+  for week in 0..=12 {
+    shelf.contents = book.with_week(shelf.contents, monday(week), entry)
+  }
+
+  var app = shelf.open(week_file.example.replace("Ana", first).replace("Ben", second), week: 12)
+  screen = press("", edit app)
+  words = screen.words().list().join(" ")
+  expect words.contains("{first} 0 min · {second} 0 min")
+  expect words.contains("12 earlier weeks: {first} 2015 h 48 min, {second} 1999 h 48 min")
+  for lost in entry.bookings { expect words.contains(lost.sentence) }
+  expect press("x", edit app).contains("[1] Ask Gran")
 }

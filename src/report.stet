@@ -4,7 +4,8 @@ import ./change { Change }
 import ./clock { Day, length_text, time_text }
 import ./handoffs { Entry }
 import ./sitting { Sitting }
-import ./tally { minutes_given }
+import ./tally { minutes_given, running_total }
+import ./week { Week }
 import ./wording
 
 pub const covered = "The week is covered"
@@ -16,7 +17,7 @@ pub fn verdict(sitting: Sitting) -> Text {
   "NOT covered: {sitting.problems.size.with_noun("problem", "problems")} left"
 }
 
-// A line for each parent, and for each helper who was asked.
+// A line for each parent, for each helper who was asked, and then for any running totals.
 pub fn tally(sitting: Sitting) -> List<Text> {
   var lines = List<Text>()
   for index, adult in sitting.plan.week.adults {
@@ -32,7 +33,16 @@ pub fn tally(sitting: Sitting) -> List<Text> {
     }
   }
 
+  if running_totals(sitting.plan.week) is some(line) { lines.push(line) }
   lines
+}
+
+pub fn running_totals(week: Week) -> Text? {
+  if week.earlier_weeks == 0 { return none }
+  parents = week.adults.filter(adult => adult.role is :parent)
+  totals = parents.map(each => "{each.name} {length_text(running_total(each, week.travel))}")
+  weeks = week.earlier_weeks.with_noun("earlier week", "earlier weeks")
+  "In all, with {weeks}: {totals.join(", ")}"
 }
 
 fn moved_meetings(sitting: Sitting, parent: Size) -> Int {

@@ -73,6 +73,12 @@ pub fn minutes_given(adult: Adult, table: TravelTable) -> Int {
   minutes_in(spans_given(adult, table), except: [])
 }
 
+pub fn running_total(adult: Adult, table: TravelTable) -> Int {
+  claim result == adult.given_earlier + given_by(adult, table)
+
+  adult.given_earlier + minutes_given(adult, table)
+}
+
 // What the changes would add to this adult's tally, with no credit for what they'd take out of it.
 pub fn minutes_added(changes: [Change], week: Week, index: Size) -> Int {
   claim result == added_by(changes, week, index)

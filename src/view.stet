@@ -20,7 +20,7 @@ pub data App {
 }
 
 pub fn App.from_book(book: Book, week: Week, monday: Date) -> App {
-  (sitting, needless) = Sitting.reopened(week, book.bookings_for(monday))
+  (sitting, needless) = Sitting.reopened(book.carried_into(week, monday), book.bookings_for(monday))
   App { notices: report.losses(sitting, needless), sitting }
 }
 
@@ -35,14 +35,16 @@ pub fn show(edit app: App) {
   header(app.sitting)
   for notice in app.notices { ui.text(notice, style: Style { color: :yellow }) }
 
-  if shows_queue {
+  // The page gets just the rows that are left. In a column, it could cut short the header or a
+  // notice.
+  ui.with_size((_, _) => if shows_queue {
     has_chosen = queue_page.show(edit app.sitting)
     if has_chosen and report.no_longer_needed(app.sitting) is some(notice) {
       app.notices = [notice]
     }
   } else {
     plan_page.show(app.sitting, edit app.plan_tab)
-  }
+  })
 
   if has_problems
       and ui.is_pressed(:char('p'), help: if shows_queue { "plan" } else { "problems" }) {
@@ -82,4 +84,6 @@ fn header(sitting: Sitting) {
 
     if not fits_one_row { ui.text(tally) }
   })
+
+  if report.running_totals(week) is some(totals) { ui.text(totals) }
 }

@@ -27,6 +27,8 @@ pub data Adult {
   // The work that a parent has given up, or the hours that a helper has been asked for.
   released: List<Span> = [],
   meetings: List<Meeting> = [],
+  // The minutes of work given up under this name in the book's earlier weeks.
+  given_earlier: Int = 0,
 }
 
 // One day's stay at a school, a nursery or a club.
@@ -44,6 +46,8 @@ pub data Week {
   adults: List<Adult> = [],
   children: List<Child> = [],
   monday: Date? = none,
+  // How many weeks the book has before this one.
+  earlier_weeks: Size = 0,
 }
 
 // Whether one calendar can hold both visits. Entries at the same place may overlap, as they do in
