@@ -11,7 +11,7 @@ import ./untidy_world { untidy_week }
 import ./week { Week }
 import ./wording
 
-type Item =
+pub type Item =
   | time(adult: Size, span: Span)
   | meeting(adult: Size, index: Size, span: Span)
   | start(child: Size, index: Size, minute: Minute)
@@ -37,7 +37,7 @@ fn difference(before: Week, after: Week) -> Item {
   panic("every sentence changes something")
 }
 
-fn items_in(lines: [Text], take week: Week) -> List<Item> {
+pub fn items_in(lines: [Text], take week: Week) -> List<Item> {
   var items = List<Item>()
   for sentence in sentences_in(lines) {
     before = copy week
@@ -48,7 +48,7 @@ fn items_in(lines: [Text], take week: Week) -> List<Item> {
   items
 }
 
-fn week_with(items: [Item], take week: Week) -> Week {
+pub fn week_with(items: [Item], take week: Week) -> Week {
   for item in items {
     match item {
       :time(adult, span) => week.adults[adult].released.push(span)
@@ -62,7 +62,7 @@ fn week_with(items: [Item], take week: Week) -> Week {
 }
 
 // Only a meeting that has gone back can be in the way of what's left.
-fn has_clash(written: Week, week: Week) -> Bool {
+pub fn has_clash(written: Week, week: Week) -> Bool {
   any at, adult in week.adults {
     any index, meeting in adult.meetings {
       adult.released.any(span => span.overlaps(meeting.visit.span))
@@ -90,7 +90,7 @@ fn work_lost(written: Week, week: Week) -> Int {
   minutes_lost(written, week, 0).size + minutes_lost(written, week, 1).size
 }
 
-fn next_to_go(edit planner: Planner, items: [Item], written: Week) -> Size? {
+pub fn next_to_go(edit planner: Planner, items: [Item], written: Week) -> Size? {
   week = week_with(items, written)
   gaps = uncovered(edit planner, week)
   var needless = List<(Int, Size)>()
