@@ -6,7 +6,7 @@ import ./booking { Booking, bookings_of }
 import ./clock { week_minutes }
 import ./sitting { Sitting }
 import ./tally { minutes_given }
-import ./week { Week }
+import ./week { Adult, Week }
 
 pub type Given = Int where 0 <= it <= week_minutes
 
@@ -37,6 +37,20 @@ pub fn Book.bookings_for(self, monday: Date) -> List<Booking> {
 
 // Returns the week with the tallies of the weeks before it carried forward.
 pub fn Book.carried_into(self, take week: Week, monday: Date) -> Week {
+  spec before = old week
+  claim result.earlier_weeks == @weeks.entry_list().count(each => each.key < monday)
+  claim result.travel == before.travel and result.children == before.children
+  claim result.adults.size == before.adults.size and every at, adult in result.adults {
+    adult == Adult { ..before.adults[at], given_earlier: adult.given_earlier }
+      and adult.given_earlier == @weeks.entry_list().sum(each => {
+        if each.key < monday and each.value.tally.get(adult.name) is some(given) {
+          given
+        } else {
+          0
+        }
+      })
+  }
+
   earlier = @weeks.entry_list().filter(each => each.key < monday)
   week.earlier_weeks = earlier.size
   for edit adult in week.adults {
@@ -62,9 +76,27 @@ pub fn read(contents: [u8]?) -> Book {
 
 // What the file should hold once this week is finished.
 pub fn with_week(contents: [u8]?, monday: Date, entry: Entry) -> List<u8> {
+  // That replaces this week's entry, and touches no other.
+  claim if succeeds and read(contents) returns before and read(result) returns after {
+    after.weeks.get(monday) == entry and every other: Date {
+      other == monday or after.weeks.get(other) == before.weeks.get(other)
+    }
+  }
+
   var book = read(contents)
   book.weeks[monday] = entry
-  body = json.pretty(json.encode(book)) + "\n"
+  with_heading(as_json(book))
+}
+
+fn as_json(book: Book) -> Text {
+  claim if json.decode_saved<Book>(result) returns again { again == book }
+
+  json.pretty(json.encode(book)) + "\n"
+}
+
+fn with_heading(body: [u8]) -> List<u8> {
+  claim result.cut('\n').1 == body
+
   concat([heading(body), "\n", body])
 }
 

@@ -15,8 +15,35 @@ pub type Terms =
 
 pub data Booking { sentence: Text, terms: Terms }
 
+// In this week, the change is to just those people, days and times.
+pub spec fn has_terms(made: Change, week: Week, terms: Terms) -> Bool {
+  match made {
+    :release(whose, span) => week.adults.get(whose) is some(adult) and match terms {
+      :time_off(name, hours) => adult.role is :parent and adult.name == name and hours == span
+      :request(name, hours) => adult.role is :helper and adult.name == name and hours == span
+      else => false
+    }
+    :move(whose, index, span) => week.adults.get(whose) is some(adult)
+      and adult.meetings.get(index) is some(meeting)
+      and terms == :move(adult.name, meeting.title, meeting.written.start, span)
+    :extend(whose, index, edge) => week.children.get(whose) is some(child)
+      and child.sessions.get(index) is some(session)
+      and terms == match edge {
+        :start(minute) => Terms.earlier_start(child.name, session.caregiver, minute)
+        :end(minute) =>
+          Terms.later_end(child.name, session.caregiver, session.visit.span.day(), minute)
+      }
+  }
+}
+
+pub spec fn is_booked(made: Change, week: Week, bookings: [Booking]) -> Bool {
+  any booking in bookings { has_terms(made, week, booking.terms) }
+}
+
 // `week` is as the family wrote it.
 pub fn terms_of(made: Change, week: Week) -> Terms {
+  claim every terms: Terms { has_terms(made, week, terms) == (terms == result) }
+
   match made {
     :release(whose, span) => {
       adult = week.adults[whose]
@@ -38,6 +65,9 @@ pub fn terms_of(made: Change, week: Week) -> Terms {
 }
 
 pub fn bookings_of(changes: [Change], original: Week) -> List<Booking> {
+  claim result.size == changes.size
+    and every at, made in changes { has_terms(made, original, result[at].terms) }
+
   var week = copy original, bookings = List<Booking>()
   for made in changes {
     sentence = wording.change_sentence(week, made)

@@ -127,6 +127,10 @@ fn finish(sitting: Sitting, out: Path?, book_path: Path?) -> u8 {
 }
 
 fn run(path: Path, out: Path?, book_path: Path?) -> u8 {
+  // Nothing is saved after Ctrl-C, or if a file is refused.
+  claim before io.update { run_on_screen returned :quit }
+  claim before io.save { run_on_screen returned :quit }
+
   week = load(path)
   if out is some(target) { protect_week(path, target) }
   var app = if book_path is some(source) {

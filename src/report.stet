@@ -1,5 +1,5 @@
 // What the parents take away: the verdict, the tally, what to arrange and each day's handoffs.
-import ./booking { Booking, bookings_of }
+import ./booking { Booking, bookings_of, has_terms, is_booked }
 import ./change { Change }
 import ./clock { Day, length_text, time_text }
 import ./handoffs { Entry }
@@ -68,6 +68,26 @@ fn moved_meetings(sitting: Sitting, parent: Size) -> Int {
 data Agenda { to_cancel: List<Booking>, to_arrange: List<Booking>, already_arranged: List<Booking> }
 
 fn agenda(sitting: Sitting) -> Agenda {
+  // Each booking is already arranged if it stands, and to cancel if it doesn't, but never both.
+  claim every booking in sitting.booked {
+    stands = any made in sitting.standing { has_terms(made, sitting.original, booking.terms) }
+    (any listed in result.already_arranged { listed.terms == booking.terms }) == stands
+      and result.to_cancel.has(booking) != stands
+  }
+
+  // We're never told to book something twice, or to cancel what we never booked.
+  claim every listed in result.to_arrange {
+    every booking in sitting.booked { booking.terms != listed.terms }
+  }
+
+  claim every listed in result.to_cancel { sitting.booked.has(listed) }
+
+  // The plan relies on nothing that we haven't booked, unless we're told to arrange it.
+  claim every made in sitting.standing {
+    is_booked(made, sitting.original, sitting.booked)
+      or is_booked(made, sitting.original, result.to_arrange)
+  }
+
   standing = bookings_of(sitting.standing, sitting.original)
   Agenda {
     to_cancel: sitting.booked.filter(each => not each.is_in(standing)),

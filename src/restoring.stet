@@ -1,11 +1,13 @@
 // Finds which of a week's bookings its file still allows.
-import ./booking { Booking, Terms, terms_of }
+import ./booking { Booking, Terms, has_terms, is_booked, terms_of }
 import ./change { Change, Edge, all_applied }
 import ./travel { Visit }
 import ./week { Week }
 
 // Returns the changes that come back, oldest first.
 pub fn still_allowed(bookings: [Booking], week: Week) -> List<Change> {
+  claim every made in result { is_booked(made, week, bookings) }
+
   wanted = one_of_each(bookings.map(booking => changes_meant(booking.terms, week)))
   var kept = List<Change>()
 
@@ -22,6 +24,8 @@ pub fn still_allowed(bookings: [Booking], week: Week) -> List<Change> {
 // The changes that have these terms, and that the week has on offer. There's more than one only if
 // two meetings share a title and a time.
 fn changes_meant(terms: Terms, week: Week) -> List<Change> {
+  claim every made in result { has_terms(made, week, terms) }
+
   var changes = List<Change>()
   match terms {
     :time_off(_, span) | :request(_, span) => for adult in 0..week.adults.size {
@@ -49,6 +53,10 @@ fn extensions_to(edge: Edge, week: Week) -> List<Change> {
 
 // Picks a change from each list that has any, so that as few as possible move the same meeting.
 fn one_of_each(options: [List<Change>]) -> List<Change> {
+  claim every made in result {
+    any list in options { list.has(made) }
+  }
+
   var picks: List<Change?> = List.filled(options.size, none)
   for at in 0..options.size {
     var asked = Set<Size>()
@@ -63,6 +71,11 @@ fn one_of_each(options: [List<Change>]) -> List<Change> {
   changes
 }
 
+spec fn are_from(picks: [Change?], options: [List<Change>]) -> Bool {
+  picks.size == options.size
+    and every at, picked in picks { picked is not some(made) or options[at].has(made) }
+}
+
 // Picks from the list at `at`. If another list has taken the meeting, that one is asked to pick
 // again. Returns false if there's no way.
 fn pick(
@@ -71,6 +84,8 @@ fn pick(
   edit picks: List<Change?>,
   edit asked: Set<Size>,
 ) -> Bool {
+  claim if are_from(old picks, options) { are_from(picks, options) }
+
   if asked.has(at) { return false }
   asked.add(at)
   for made in options[at] {

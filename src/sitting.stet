@@ -1,6 +1,6 @@
 // The Sunday sitting: the queue of problems, the fixes for the selected one, and the choices so
 // far. It knows nothing about the screen.
-import ./booking { Booking }
+import ./booking { Booking, is_booked }
 import ./change { Change, is_made_by, is_within_limits }
 import ./clock { week_minutes }
 import ./dropping
@@ -63,6 +63,12 @@ pub fn Sitting.new(week: Week) -> Sitting {
 // Starts with the bookings that are still allowed and needed. Also returns those that were allowed,
 // but were then dropped as needless.
 pub fn Sitting.reopened(week: Week, booked: [Booking]) -> (Sitting, List<Change>) {
+  // So the claims on a Sitting hold its plan to the limits in today's file.
+  claim result.0.original == week and result.0.booked == booked
+
+  // Nothing is made up, or cut to fit.
+  claim every made in result.0.standing { is_booked(made, week, booked) }
+
   settled = dropping.settled(week, [], restoring.still_allowed(booked, week))
   (recalculated(Frozen.of(week), booked, settled.standing, settled.week, [], 0), settled.dropped)
 }
