@@ -55,6 +55,7 @@ SPEC.md and the tickets are silent on these. Each has the answer that the progra
 - If one of the book and the `--out` file can't be saved, the other still is.
 - Time off doesn't come back for someone who is now a helper, nor a request for someone who is now a parent.
 - An extension is no longer needed if the session's usual hours now reach just that time, and no longer possible if they go past it.
+- A move or an extension comes back at its booked time, even if that's no longer on one of the steps of 15 or 5 minutes.
 - If no arrangement stands once a week is opened, there's nothing to undo.
 - "To arrange" has a line for each choice, and the other two lists a line for each arrangement. The summary says "Nothing to arrange" only if all three are empty.
 - "In all" counts every earlier week in the book, even one with problems left, or with other parents' names.

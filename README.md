@@ -5,6 +5,7 @@ A Sunday planning queue for two working parents. It finds each pickup, drop-off 
     stet build
     tmp/main --example > ours.week     # then edit it to match your week
     tmp/main ours.week --out plan.txt
+    tmp/main ours.week --book our.book # remembers your choices, and needs a `week` line
 
 | Key | What it does |
 |-|-|
@@ -12,10 +13,12 @@ A Sunday planning queue for two working parents. It finds each pickup, drop-off 
 | 1 to 9 | Chooses a fix. The best suggestion is 1 |
 | u | Undoes the last choice |
 | p | Switches between the problems and the plan, where ← → select a day |
-| q | Finishes: prints the plan, and saves it if you gave `--out`. Any gaps that are left are marked |
-| Ctrl-C | Leaves without a plan |
+| q | Finishes: prints the plan, and saves it if you gave `--out`. Any gaps that are left are marked. With `--book`, it saves the week there |
+| Ctrl-C | Leaves without a plan, and saves nothing |
 
 ## The week's file
+
+    week 2027-01-11             # its Monday, which only --book needs
 
     travel Home Nursery 15      # minutes, both ways unless you list the way back
     travel Home Office 30       # every place needs a time to Home
@@ -51,6 +54,24 @@ What's dropped leaves the plan, "To arrange" and the tally, and the screen names
 
 A parent's tally is their time off, plus the cost of their moved meetings, with no minute counted twice. A meeting that's written wholly outside their working hours, once moved, costs the working minutes that it takes, with the trips from work and back. **Moving any other meeting is free,** even if only one minute of it was in working hours and all of it now is.
 
+## The book
+
+`--book FILE` keeps each week's arrangements and tally, under the date on its `week` line. A missing book starts empty. `q` replaces this week's entry, even with problems left, and touches no other. If that fails, the plan is still printed and the old book stays whole. A book that's damaged or cut short is refused and left alone, and so is one that's also the week's file or the `--out` file. Don't edit it by hand, as its first line has a checksum.
+
+**Opening a week again** brings its arrangements back, though its file may have changed. Each comes back whole if the file, with the others that come back, still allows it. If two now clash, the older stays, unless a still older move needs the newer. Needless ones are then dropped, as after a choice. Until the next key, the screen names those that are "No longer possible" or "No longer needed". At 80 by 24 it has room for twenty or so, and "To cancel" has them all. Bringing them back counts as one choice, so `u` there starts the week afresh.
+
+An arrangement is known by the names, days and times in its sentence, whatever the order of the file's lines. **Renaming isn't followed.** If you rename a person, a meeting or a caregiver, their arrangements are no longer possible. Nor is a meeting's move once you write the meeting at another time, so leave a moved meeting's line as it was.
+
+The summary and the printed plan have three lists after the tally. Each is oldest first, and an empty one is left out.
+
+| List | What's in it |
+|-|-|
+| To cancel | What the book had when you opened the week, and doesn't stand now, in the words that it had then |
+| To arrange | What stands now, and wasn't in the book |
+| Already arranged | What's in both, even if you undid it and chose it again |
+
+**A parent's running total** is this week's tally plus the tallies under their name in the book's earlier weeks. If there are such weeks, the screen and the printed tally have a line such as "In all, with 2 earlier weeks: Ana 3 h 20 min, Ben 45 min". Between otherwise equal fixes, "given up less" means that total.
+
 ## How far to trust it
 
 The proofs and the audit take the calendars as they were read from the file, and stop before anything is put into words.
@@ -59,10 +80,14 @@ The proofs and the audit take the calendars as they were read from the file, and
 - The week is called covered only if every child has a named caregiver for every minute: the one on an `attends` line during its hours, or an adult who is with the child and isn't at work or in a meeting.
 - The queue holds exactly the minutes in which the plan gives a child no caregiver, and it's empty just when the week is called covered.
 - Each time in the travel table is the one on the `travel` line for that trip, or else for the way back, or else the sum of the way through Home. Splitting the file into words is only tested.
-- Between otherwise equal fixes, the one that takes more work from the parent who has given up less comes first, or else the one that changes that parent's calendar. A fix's work for each parent, helper's time, extra care and moved meetings are those of its changes. The minutes that it would leave uncovered also decide what's equal, and counting those is only tested.
+- Between otherwise equal fixes, the one that takes more work from the parent whose running total is less comes first, or else the one that changes that parent's calendar. A fix's work for each parent, helper's time, extra care and moved meetings are those of its changes. The minutes that it would leave uncovered also decide what's equal, and counting those is only tested.
 - No run of choices and undos can move a fixed meeting, shorten a flexible one or move it outside its hours, extend a session past its limit, or ask a helper for a minute of the week that they didn't offer.
 - A parent's tally is just the minutes that the standing arrangements take, by the rule above, each counted once. Time off is in working hours and in no meeting.
 - A choice adds to each parent's tally just the work that it said, or less if it drops something. The adults' calendars have the arrangements that stand and no others, and each arrangement either stands as it was chosen or is dropped whole.
+- A week that's opened from the book is held to all of the above, by today's file. Each arrangement that comes back has just the names, days and times of one that was booked.
+- Every booked arrangement is already arranged if it stands, and to cancel if it doesn't, and never both. Nothing that's booked is to arrange, and all else that stands is. Finding the week's entry, and printing each list under its title, are only tested.
+- If a saved book can be read, it has the entry that it was given for this week, and every other week as it was. That it can be read, and that the entry is the finished week's, are only tested.
+- What's carried into a running total is the tally under that name in each week with an earlier date, once.
 
 **Checked on every plan,** by an audit that's proved to enforce these. The program would sooner fail than show a plan that breaks one.
 - No adult or child makes a trip faster than the table allows, or is in two places at once.
@@ -77,10 +102,12 @@ The audit doesn't look before Monday 0:00 or after Sunday 24:00, so it doesn't c
 - That no arrangement is needless after a choice, that they go in the right order, that dropping one never uncovers a child, and that the sessions have just the extensions that stand. Every choice in 360 generated sittings is compared with a slow model, which shares the planner.
 - That a fix does what it says, and that it would do less if a change were left out or shortened at either end. Time off is an unbroken stretch, which may have idle minutes in the middle.
 - That fixes are offered at all, and that every session whose extension would help a problem is among them. In 410 generated weeks with crowded pickups, no problem is left without a fix that freeing two adults by quarter hours would help.
+- That a finished week comes back with the same arrangements, tally and plan, and that after an edit all that's still allowed and needed comes back, with the older winning a clash. After every choice in 300 generated sittings, the week is saved and opened again, both unchanged and edited. The edited one is compared with a slow model that tries every subset.
+- That a damaged book is refused, by cutting one at every byte and changing each of its bits, and that a save leaves the old book or the new one on a failing disk, and loses no week if several sittings finish at once.
 - Reading the calendars, undo, the screen and the keys.
 
 **Suggestions aren't exhaustive.** Most involve one adult or one session. If a problem has none of those, each pair of adults is tried, by time off or a helper's offer, within twice the longest trip of the problem. Both are freed for all of that time, and then given back what isn't needed, once with each of them first. So a pair has at most two fixes, and another split could be cheaper. A problem that needs three adults, or two along with a move or an extension, or one along with an extension, can still show no fix.
 
 Now and then a single change is missed too, because freeing an adult for longer can help less, or because only a meeting's odd slot would help. That leaves a problem with no fix in 2 of the tests' 600 deliberately awkward sittings. More rarely still, a fix could have been shorter.
 
-A key usually takes a few hundredths of a second, and took at most about a tenth in 300 generated weeks with three children and a helper. With six children at six schools and four helpers, it often takes a second, and can take twenty or more.
+A key usually takes a few hundredths of a second, and took at most about a tenth in 300 generated weeks with three children and a helper. With six children at six schools and four helpers, it often takes a second, and can take twenty or more. With five years in the book, a week of three children, a helper and twenty arrangements opens in about 0.02 s.
