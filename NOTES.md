@@ -2,8 +2,8 @@
 
 ## Open questions
 SPEC.md and the tickets are silent on these. Each has the answer that the program gives today.
-- **How old is an arrangement from the book that's undone and chosen again?** As old as the new choice, since `u` started the week afresh. That's its place in "Already arranged", and in the book.
-- **Which move stays, if an old one needs a new one to make room for it, and the new one now clashes with a third?** Moves come back oldest first, each with those that it needs. So the oldest of the three decides, even if that keeps the newer of the two that clash. Time off has no such say: it's judged after the moves.
+- **If a move is taken back, what becomes of time off, or another move, that has the meeting's written time?** It can't stand beside the meeting (rules 7 and 8), so it goes too, whole, and is named after "No longer possible:". The time that it covered may be uncovered again, even outside the meeting. Rule 11 is read as being about needless arrangements alone.
+- **If both ends of a session are extended, does taking back one take back the other?** No. Each end is its own arrangement, so just that end is as the file has it.
 
 ## Rules that must always hold
 1. Our week is called covered only when every child has a named caregiver for every minute.
@@ -20,6 +20,8 @@ SPEC.md and the tickets are silent on these. Each has the answer that the progra
 12. Opening a finished week again, with its file unchanged, gives the same arrangements, tally and daily plan. However often we finish a week, it counts once.
 13. Nothing from the book gets into our plan unless today's file allows it.
 14. Every arrangement in the week's entry is listed as already arranged or to cancel, and never both.
+15. We can take back any arrangement that stands, and it stays out of our plan and tally until we undo that or choose it again.
+16. One `u` after taking back gives the same arrangements, in the same order, with the same tally and daily plan as before.
 
 ## Other rules
 - The week runs from Monday 0:00 to Sunday 24:00, nights and weekend included. Hours past its end are cut off, and someone who couldn't get from Home to their first commitment in time starts the week there.
@@ -56,6 +58,10 @@ SPEC.md and the tickets are silent on these. Each has the answer that the progra
 - Time off doesn't come back for someone who is now a helper, nor a request for someone who is now a parent.
 - An extension is no longer needed if the session's usual hours now reach just that time, and no longer possible if they go past it.
 - A move or an extension comes back at its booked time, even if that's no longer on one of the steps of 15 or 5 minutes.
+- An arrangement from the book that's undone, or taken back, and chosen again is as old as the new choice. That's its place in "Already arranged", and in the book.
+- Moves come back from the book oldest first, each with those that it needs to make room for it. So if an old one needs a new one, which now clashes with a third, the oldest of the three decides, even if that keeps the newer of the two that clash. Time off has no such say: it's judged after the moves.
+- Taking back counts as a choice, so whatever it leaves needless is dropped and named, such as the other half of a fix that frees two adults.
+- After taking back, a minute is newly uncovered if that child had a caregiver in it before the key. Undoing it returns to the problem that was selected.
 - If no arrangement stands once a week is opened, there's nothing to undo.
 - "To arrange" has a line for each choice, and the other two lists a line for each arrangement. The summary says "Nothing to arrange" only if all three are empty.
 - "In all" counts every earlier week in the book, even one with problems left, or with other parents' names.
