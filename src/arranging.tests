@@ -141,13 +141,13 @@ test "a fix says what work it adds, and the tally has the work that's lost, each
     for (before, after) in mixed_choices(ordinary_week(u64(seed)), u64(seed)) {
       expect_arrangements_match(after)
 
-      choice = after.choices[before.choices.size]
+      :fix(fix) = after.choices[before.choices.size].action else panic("a fix was chosen")
       var week = copy before.plan.week
-      for sentence in sentences_in([wording.fix_sentence(week, choice.fix)]) {
+      for sentence in sentences_in([wording.fix_sentence(week, fix)]) {
         arrange(edit week, sentence)
       }
 
-      effects = wording.fix_effects(before.plan.week, choice.problem, choice.fix)
+      effects = wording.fix_effects(before.plan.week, before.problems[before.selected], fix)
       for index, parent in before.plan.week.adults.first_items(2) {
         so_far = minutes_lost(before.original, before.plan.week, index)
         added = minutes_lost(before.original, week, index).difference(so_far).size

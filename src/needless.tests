@@ -108,7 +108,8 @@ pub fn next_to_go(edit planner: Planner, items: [Item], written: Week) -> Size? 
 
 // Returns how many arrangements went.
 fn expect_model_agrees(before: Sitting, after: Sitting) -> Int {
-  (written, fix) = (before.original, after.choices[before.choices.size].fix)
+  written = before.original
+  :fix(fix) = after.choices[before.choices.size].action else panic("a fix was chosen")
   var items = items_in(report.arrangements(before), written)
     + items_in([wording.fix_sentence(before.plan.week, fix)], before.plan.week)
   var planner = Planner.new(written.travel), dropped = 0

@@ -112,7 +112,9 @@ pub fn lists(sitting: Sitting) -> List<(Text, List<Text>)> {
 pub fn arrangements(sitting: Sitting) -> List<Text> {
   new = agenda(sitting).to_arrange
   by_choice = new.chunks_by(each => {
-    sitting.choices.find_last_where(choice => each.is_among(choice.fix.changes, sitting.original))
+    sitting.choices.find_last_where(choice => {
+      choice.action is :fix(fix) and each.is_among(fix.changes, sitting.original)
+    })
   })
 
   by_choice.map(bookings => sentences(bookings).join(" "))

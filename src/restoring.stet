@@ -1,4 +1,4 @@
-// Finds which of a week's bookings its file still allows.
+// Finds which arrangements a week's file still allows.
 import ./booking { Booking, Terms, has_terms, is_booked, terms_of }
 import ./change { Change, Edge, all_applied }
 import ./travel { Visit }
@@ -8,7 +8,13 @@ import ./week { Week }
 pub fn still_allowed(bookings: [Booking], week: Week) -> List<Change> {
   claim every made in result { is_booked(made, week, bookings) }
 
-  wanted = one_of_each(bookings.map(booking => changes_meant(booking.terms, week)))
+  allowed_among(one_of_each(bookings.map(booking => changes_meant(booking.terms, week))), week)
+}
+
+// Returns the changes that can stand together, oldest first.
+pub fn allowed_among(wanted: [Change], week: Week) -> List<Change> {
+  claim every made in result { wanted.has(made) }
+
   var kept = List<Change>()
 
   // Time off can need a move, but can't clash with one, so it waits until the moves are settled.

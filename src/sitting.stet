@@ -12,11 +12,18 @@ import ./restoring
 import ./route
 import ./suggest { fixes_for }
 import ./tally { given_by, is_as_written, is_taken }
+import ./trial { opened_minutes }
 import ./week { Week }
 
+pub type Action =
+  | fix(Fix)
+  // The `impossible` ones needed a meeting to be out of their way, and went with its move.
+  | take_back(made: Change, impossible: List<Change>)
+
 pub data Choice {
-  problem: Problem,
-  fix: Fix,
+  // The one that was selected, unless the week was covered.
+  problem: Problem?,
+  action: Action,
   // The arrangements that it made needless.
   dropped: List<Change>,
   standing_before: List<Change>,
@@ -57,7 +64,7 @@ pub type Sitting {
 pub fn Sitting.new(week: Week) -> Sitting {
   claim result.original == week and result.plan.week == week
 
-  recalculated(Frozen.of(week), [], [], week, [], 0)
+  recalculated(Frozen.of(week), [], [], week, [], _ => true)
 }
 
 // Starts with the bookings that are still allowed and needed. Also returns those that were allowed,
@@ -70,18 +77,18 @@ pub fn Sitting.reopened(week: Week, booked: [Booking]) -> (Sitting, List<Change>
   claim every made in result.0.standing { is_booked(made, week, booked) }
 
   settled = dropping.settled(week, [], restoring.still_allowed(booked, week))
-  (recalculated(Frozen.of(week), booked, settled.standing, settled.week, [], 0), settled.dropped)
+  sitting = recalculated(Frozen.of(week), booked, settled.standing, settled.week, [], _ => true)
+  (sitting, settled.dropped)
 }
 
-// Selects the first problem that isn't over by `minute`, so that one that was skipped stays skipped
-// until the end of the queue.
+// Selects the earliest problem that `is_next` accepts, or else the first.
 fn recalculated(
   take original: Frozen<Week>,
   take booked: List<Booking>,
   take standing: List<Change>,
   week: Week,
   take choices: List<Choice>,
-  minute: Int,
+  is_next: fn(Problem) -> Bool,
 ) -> Sitting {
   proved require is_made_by(original, standing, week)
   proved require every choice in choices {
@@ -93,7 +100,7 @@ fn recalculated(
 
   plan = plan_for(week)
   problems = problems_in(plan.care)
-  selected = problems.find_where(each => each.span().end > minute) else 0
+  selected = problems.find_where(is_next) else 0
   fixes = if problems.get(selected) is some(one) { fixes_for(week, one) } else { [] }
   Sitting { original, booked, standing, plan, problems, selected, fixes, choices }
 }
@@ -130,21 +137,54 @@ pub fn Sitting.choose(edit self, index: Size) {
   proof work_is_each_parents(fix, before)
   choice = Choice {
     problem,
-    fix,
+    action: :fix(fix),
     dropped: settled.dropped,
     standing_before: @standing,
     week_before: Frozen.of(@plan.week),
   }
 
+  // A problem that was skipped stays skipped until the end of the queue.
   start = problem.span().start
-  self =
-    recalculated(@original, @booked, settled.standing, settled.week, @choices + [choice], start)
+  self = recalculated(
+    @original,
+    @booked,
+    settled.standing,
+    settled.week,
+    @choices + [choice],
+    each => each.span().end > start,
+  )
+}
+
+// Takes back the standing arrangement at `index`. That's a choice, so it can make others needless.
+pub fn Sitting.take_back(edit self, index: Size) {
+  require index < @standing.size
+
+  taken = @standing[index]
+  others = @standing.filter(made => made != taken)
+  allowed = restoring.allowed_among(others, @original)
+  settled = dropping.settled(@original, allowed, [])
+  choice = Choice {
+    problem: @problems.get(@selected),
+    action: :take_back(taken, others.filter(made => not allowed.has(made))),
+    dropped: settled.dropped,
+    standing_before: @standing,
+    week_before: Frozen.of(@plan.week),
+  }
+
+  self = recalculated(
+    @original,
+    @booked,
+    settled.standing,
+    settled.week,
+    @choices + [choice],
+    each => opened_minutes(@problems, [each]) > 0,
+  )
 }
 
 pub fn Sitting.can_undo(self) -> Bool { not @choices.is_empty() or not @standing.is_empty() }
 
-// Takes back the latest choice, and returns to its problem. With no choice left, anything that
-// stands came from the book, and all of it goes.
+// Undoes the latest choice, and returns to its problem. With no choice left, anything that stands
+// came from the book, and all of it goes.
 pub fn Sitting.undo(edit self) {
   claim if (old @choices).last() is some(last) {
     @plan.week == last.week_before and @standing == last.standing_before
@@ -154,7 +194,7 @@ pub fn Sitting.undo(edit self) {
 
   if not @can_undo() { return }
   choice = @choices.pop() else {
-    self = recalculated(copy @original, @booked, [], @original, [], 0)
+    self = recalculated(copy @original, @booked, [], @original, [], _ => true)
     return
   }
 
@@ -164,9 +204,8 @@ pub fn Sitting.undo(edit self) {
     choice.standing_before,
     choice.week_before,
     @choices,
-    choice.problem.span().start,
+    each => choice.problem == each,
   )
-  @select(@problems.find(choice.problem) else panic("the same week has the same problems"))
 }
 
 // No child is without a caregiver unless the queue says so, and the queue raises no false alarm.

@@ -100,7 +100,7 @@ test "each number makes the fix that's shown beside it, in the order of the rank
       expect screen.contains("[{index + 1}] {wording.fix_sentence(before.plan.week, fix)}")
       var app = App { sitting: before }
       after = wide_screen_after("{index + 1}", edit app)
-      expect app.sitting.choices.last()?.fix == fix
+      expect app.sitting.choices.last()?.action == :fix(fix)
       for parent in app.sitting.plan.week.adults.first_items(2) {
         given = minutes_given(parent, before.plan.week.travel)
         expect after.lines()[0].contains("{parent.name} {length_text(given)}")
