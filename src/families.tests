@@ -92,3 +92,15 @@ pub fn three_pickups_week(more: Str = "") -> Week {
     attends Fri 8:45-15:15 School
     """)
 }
+
+// Nobody can fetch Leo, unless he stays later.
+pub const late_shifts = """
+  travel Home Nursery 15
+  parent Ana
+  meeting Mon 9:00-16:30 Home Shift
+  parent Ben
+  meeting Mon 9:00-17:00 Home Shift
+  child Leo
+  attends Mon 8:30-16:00 Nursery
+  extends Mon 8:30-18:00
+  """

@@ -125,6 +125,26 @@ test "a week with problems left is saved too" with scenarios {
   })
 }
 
+test "what's taken back leaves the book at q, and q and Ctrl-C work in the list" with scenarios {
+  with_files(() => {
+    write_week("week", 0, families.late_shifts)
+    expect exit_after("1xq", opened("week --book book", "1 problem left")) == 0
+    saved = read_file("book")
+    for keys in ["x\x03", "x\r\x03", "x\ruu\x03"] {
+      expect exit_after(keys, opened("week --book book", "Already arranged")) == 130
+      expect read_file("book") == saved
+    }
+
+    expect exit_after("x\rq", opened("week --book book --out plan", "Already arranged")) == 0
+    expect read_file("plan") is some(plan)
+      and plan.starts_with("NOT covered: 1 problem left.")
+      and plan.contains("To cancel\n  Extend Leo's Monday at Nursery to end at 16:45.\n\nMonday")
+
+    expect exit_after("q", opened("week --book book --out plan", "1 problem left")) == 0
+    expect read_file("plan") == report.text(Sitting.new(week_file.parse(families.late_shifts)))
+  })
+}
+
 test "a wrong date or book is refused before the screen opens, and no file changes" with scenarios {
   with_files(() => {
     for week in 0..2 {

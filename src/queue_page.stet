@@ -14,8 +14,8 @@ const scroll_rows = 4
 // How much of the day the picture shows on each side of a problem.
 const context_minutes = 75
 
-// Returns true if a key chose a fix.
-pub fn show(edit sitting: Sitting) -> Bool {
+// Returns true if a key chose a fix. `is_on_top` is false while a dialog is drawn over the page.
+pub fn show(edit sitting: Sitting, is_on_top: Bool) -> Bool {
   problem = sitting.problems[sitting.selected]
   labels = sitting.problems.map(each => wording.problem_label(sitting.plan.week, each))
   var selected = sitting.selected
@@ -31,7 +31,7 @@ pub fn show(edit sitting: Sitting) -> Bool {
     })
   })
 
-  fix_list(sitting, problem)
+  fix_list(sitting, problem, is_on_top)
   sitting.select(selected)
   for index, key in fix_keys.char_list() {
     if index < sitting.fixes.size and ui.is_pressed(:char(key)) {
@@ -43,13 +43,13 @@ pub fn show(edit sitting: Sitting) -> Bool {
   false
 }
 
-fn fix_list(sitting: Sitting, problem: Problem) {
+fn fix_list(sitting: Sitting, problem: Problem, is_on_top: Bool) {
   week = sitting.plan.week
   title = if sitting.fixes.is_empty() { "No fix found" } else { "Press a number to choose a fix" }
 
   // Each problem's list has its own name, so that it starts at the top.
   name = "fixes {sitting.choices.size} {sitting.standing.size} {sitting.selected}"
-  scroll_by_page_keys(name)
+  if is_on_top { scroll_by_page_keys(name) }
   ui.panel(title, height: :fill, padding: (1, 0), () => {
     ui.text(wording.problem_sentence(week, problem), style: Style { bold: true })
     ui.scroll(name, takes_focus: false, () => {

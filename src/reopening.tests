@@ -292,3 +292,38 @@ test "at 80 by 24 the screen has long names' tallies, running totals and twenty 
   for lost in entry.bookings { expect words.contains(lost.sentence) }
   expect press("x", edit app).contains("[1] Ask Gran")
 }
+
+test "each part of a fix has its own entry, and what goes with the one that's taken back is named" {
+  (move, time_off) =
+    ("Ana moves Call from Mon 15:00 to Mon 10:00–11:00.", "Ana takes Mon 15:20–16:00 off work.")
+  var app = shelf_after("1", call_at_pickup).open(call_at_pickup)
+  opened = copy app.sitting
+  (keys, notices) = each(
+    ("x\r", "Taken back: {move}\nNo longer possible: {time_off}\n"),
+    ("x\x1b[B\r", "Taken back: {time_off}\nNo longer needed: {move}\n"),
+  )
+
+  expect press(keys, edit app).contains("Ana 0 min · Ben 0 min\n{notices}")
+  expect printed_lists(app) == ["To cancel", move, time_off]
+  _ = press("u", edit app)
+  expect app.sitting == opened
+}
+
+test "a booking that's taken back is to cancel, until that's undone or it's chosen again" {
+  extension = "Extend Leo's Monday at Nursery to end at 16:45."
+  var app = shelf_after("1", families.late_shifts).open(families.late_shifts)
+  expect press("x\r", edit app).contains("Mon 16:00 Leo: pickup")
+  summary = press("p", edit app)
+  expect summary.contains("To cancel")
+    and summary.contains(extension)
+    and not summary.contains("arrange")
+  expect printed_lists(app) == ["To cancel", extension]
+
+  _ = press("p1", edit app)
+  expect printed_lists(app) == ["Already arranged", extension]
+  _ = press("uu", edit app)
+  expect printed_lists(app) == ["Already arranged", extension]
+
+  afresh = press("u", edit app)
+  expect afresh.contains("1 problem left") and not afresh.contains("undo")
+}

@@ -122,8 +122,23 @@ pub fn arrangements(sitting: Sitting) -> List<Text> {
 
 fn sentences(bookings: [Booking]) -> List<Text> { bookings.map(each => each.sentence) }
 
+// Names every arrangement that went at the latest choice.
+pub fn notices(sitting: Sitting) -> List<Text> {
+  var lines = List<Text>()
+  if sitting.choices.last() is some(choice) and choice.action is :take_back(taken, impossible) {
+    stood = bookings_of(choice.standing_before, sitting.original)
+    for (reason, changes) in [("Taken back", [taken][..]), ("No longer possible", impossible[..])] {
+      named = stood.filter(each => each.is_among(changes, sitting.original))
+      if not named.is_empty() { lines.push("{reason}: {sentences(named).join(" ")}") }
+    }
+  }
+
+  if no_longer_needed(sitting) is some(line) { lines.push(line) }
+  lines
+}
+
 // Names what the latest choice dropped, if anything.
-pub fn no_longer_needed(sitting: Sitting) -> Text? {
+fn no_longer_needed(sitting: Sitting) -> Text? {
   week = sitting.original
 
   // Moving a meeting back to where it was written was never something to arrange.

@@ -1,8 +1,9 @@
-// The frame around both pages, and the keys that work on either.
+// The frame around both pages, the keys that work on either, and the list that `x` opens.
 import time { Date }
 import extra/term_ui as ui
 import extra/tui { Style }
 import ./book { Book }
+import ./booking { bookings_of }
 import ./clock { length_text }
 import ./plan_page
 import ./queue_page
@@ -15,6 +16,8 @@ pub data App {
   sitting: Sitting,
   is_reading_plan: Bool = false,
   plan_tab: Size = 0,
+  // The selected arrangement, while their list is open.
+  to_take_back: Size? = none,
   // The arrangements that have just been lost, which are named until the next key.
   notices: List<Text> = [],
 }
@@ -38,10 +41,8 @@ pub fn show(edit app: App) {
   // The page gets just the rows that are left. In a column, it could cut short the header or a
   // notice.
   ui.with_size((_, _) => if shows_queue {
-    has_chosen = queue_page.show(edit app.sitting)
-    if has_chosen and report.no_longer_needed(app.sitting) is some(notice) {
-      app.notices = [notice]
-    }
+    has_chosen = queue_page.show(edit app.sitting, is_on_top: app.to_take_back is none)
+    if has_chosen { app.notices = report.notices(app.sitting) }
   } else {
     plan_page.show(app.sitting, edit app.plan_tab)
   })
@@ -53,11 +54,39 @@ pub fn show(edit app: App) {
 
   if app.sitting.can_undo() and ui.is_pressed(:char('u'), help: "undo") { app.sitting.undo() }
 
+  if not app.sitting.standing.is_empty() and ui.is_pressed(:char('x'), help: "take back") {
+    app.to_take_back = 0
+  }
+
   if ui.is_pressed(:char('q'), help: "finish") { ui.quit() }
   ui.row(gap: 2, () => {
     key_hint(if shows_queue { "↑↓" } else { "←→" }, if shows_queue { "problem" } else { "day" })
     key_hint("PgUp/PgDn", "scroll")
     ui.key_help()
+  })
+
+  standing_list(edit app)
+}
+
+// It's drawn over the page, so that the page is still scrolled as it was after Esc.
+fn standing_list(edit app: App) {
+  was_selected = app.to_take_back else return
+  entries = bookings_of(app.sitting.standing, app.sitting.original)
+  ui.dialog("standing", "Take back an arrangement", width: :fill, height: :fill, () => {
+    selected = ui.list("entries", entries.size, was_selected, at => ui.text(entries[at].sentence))
+    app.to_take_back = selected
+    if ui.is_pressed(:enter, help: "take back") {
+      app.sitting.take_back(selected)
+      app.notices = report.notices(app.sitting)
+      (app.to_take_back, app.is_reading_plan) = (none, false)
+    }
+
+    if ui.is_pressed(:escape, help: "close") { app.to_take_back = none }
+    if ui.is_pressed(:char('q'), help: "finish") { ui.quit() }
+    ui.row(gap: 2, () => {
+      key_hint("↑↓", "select")
+      ui.key_help()
+    })
   })
 }
 

@@ -10,20 +10,25 @@ import ./week_file
 const up = "\x1b[A"
 const down = "\x1b[B"
 const right = "\x1b[C"
+const escape = "\x1b"
 const page_down = "\x1b[6~"
 
-fn render(edit session: ui.Session, edit app: App) -> Text {
-  session.render((edit provider) => with ui.View = edit provider { show(edit app) }).text()
+fn frame(edit session: ui.Session, edit app: App) -> tui.Frame {
+  session.render((edit provider) => with ui.View = edit provider { show(edit app) })
 }
+
+fn render(edit session: ui.Session, edit app: App) -> Text { frame(edit session, edit app).text() }
 
 fn example() -> Week { week_file.parse(week_file.example) }
 
-// Returns the text on the screen after these keys are typed.
-fn screen_after(keys: Str, week: Week) -> Text {
+fn frame_after(keys: Str, week: Week) -> tui.Frame {
   var app = App { sitting: Sitting.new(week) }, session = ui.Session.new((80, 24))
-  session.send_keys(keys)
-  render(edit session, edit app)
+  session.send_keys(keys, uses_alt: false)
+  frame(edit session, edit app)
 }
+
+// Returns the text on the screen after these keys are typed.
+fn screen_after(keys: Str, week: Week) -> Text { frame_after(keys, week).text() }
 
 test "the first problem is shown with its fixes" {
   screen = screen_after("", example())
@@ -59,9 +64,12 @@ test "the last choice leads to the plan, and can still be undone" {
   expect screen_after("1u", week) == screen_after("", week)
 }
 
+fn eight_aunts() -> Text {
+  List.filled_by(8, number => "helper Aunt{number} Cottage\noffers Mon 9:00-20:00").join("\n")
+}
+
 test "Page Down reaches the fixes that don't fit" {
-  helpers = List.filled_by(8, number => "helper Aunt{number} Cottage\noffers Mon 9:00-20:00")
-  week = family(fixed_day, fixed_day, "{mia}\n{helpers.join("\n")}")
+  week = family(fixed_day, fixed_day, "{mia}\n{eight_aunts()}")
   expect not screen_after("", week).contains("[8]")
   expect screen_after(page_down.repeat(2), week).contains("[8] Ask Aunt7")
 }
@@ -189,7 +197,7 @@ test "an extension that a later choice makes needless is dropped" {
 }
 
 test "what was dropped is named only until the next key" {
-  key = each("x", "1", "u", down, right, page_down)
+  key = each("z", "x", "1", "u", down, right, page_down)
   expect not screen_after("{down}21{key}", two_pickups_week()).contains("No longer needed")
 }
 
@@ -217,4 +225,110 @@ test "if each parent has to take time off, and neither helps alone, one key choo
 
   summary = wide_screen_after("1", edit app)
   expect summary.contains("The week is covered") and summary.contains("Ana 50 min · Ben 30 min")
+}
+
+const grans_tuesday = "Ask Gran for Tue 14:55–17:15, travel included."
+
+// The lines inside the screen's panels, without their borders or bullets.
+fn panel_lines(screen: Str) -> List<Text> {
+  screen.lines()
+    .filter_map(
+      line => line.split_text("│").get(1).map(inside => "{inside.trim().trim_prefix("• ")}")
+    )
+    .filter(line => not line.is_empty())
+}
+
+test "x has a hint, and opens the list from either page, only while an arrangement stands" {
+  page = each("", "p")
+  expect screen_after("{page}x", example()) == screen_after(page, example())
+  expect not screen_after("{each("", "1u", "1x\r")}{page}", example()).contains("x take back")
+  expect screen_after("1{page}", example()).contains("u undo  x take back  q finish")
+  expect ui.highlighted_text(frame_after("1{page}x", example())).trim() == grans_tuesday
+}
+
+test "the list has what stands, oldest first, and the other keys do nothing there" {
+  list = screen_after("1111x", example())
+  expect panel_lines(list) == [
+    grans_tuesday,
+    "Ana moves Design review from Wed 14:30 to Wed 12:15–13:15.",
+    "Ben moves Study group from Thu 19:30 to Wed 19:30–20:30.",
+    "Ask Gran for Fri 7:05–9:05, travel included.",
+    "↑↓ select  enter take back  escape close  q finish",
+  ]
+
+  keys = each("1111", "11{down}", "11p{right}{page_down}")
+  expect screen_after("{keys}x{down}1upx{right}{escape}", example())
+    == screen_after(keys, example())
+  expect ui.highlighted_text(frame_after("{keys}x{down}{escape}x", example())).trim()
+    == grans_tuesday
+}
+
+test "after Esc the page is scrolled as it was, and has its keys back" {
+  text = families.family_text(fixed_day, fixed_day, "{mia}\n{eight_aunts()}")
+  week = week_file.parse(text.replace("Mon", "Mon-Wed"))
+  (before, after) = (each("", page_down), each("", down, page_down))
+  expect screen_after("1{before}x{page_down}{escape}{after}", week)
+    == screen_after("1{before}{after}", week)
+}
+
+test "Enter takes an arrangement back and shows the queue, and u brings it back in its place" {
+  screen = screen_after("1111x\r", example())
+  expect screen.contains("Taken back: {grans_tuesday}") and not screen.contains("No longer")
+  expect screen.contains("2 problems left") and screen.contains("Tue 16:30 Leo: pickup")
+  expect screen.contains("Nobody can collect Mia") and screen.contains("[1] {grans_tuesday}")
+
+  summary = panel_lines(screen_after("1111x\rp", example()))
+  covered = screen_after("1111", example())
+  expect summary[3] == "Gran is asked for 2 h" and summary[5..] == panel_lines(covered)[6..]
+
+  expect screen_after("1111x\ru", example()) == covered
+  expect panel_lines(covered)[3..6] == ["Gran is asked for 4 h 20 min", "To arrange", grans_tuesday]
+}
+
+test "taking back from the plan shows the queue, and is named only until the next key" {
+  expect screen_after("11px{down}\r", example()).contains("[1] Ana moves Design review")
+  key = each("z", "1", "p", "u", down, "x{escape}")
+  expect not screen_after("11x\r{key}", example()).contains("Taken back")
+}
+
+test "another fix can take an arrangement's place, and two u's bring the arrangement back" {
+  screen = screen_after("1111x\r3", example())
+  expect screen.contains("The week is covered") and screen.contains("Ben gave up 1 h 30 min")
+  covered = screen_after("1111", example())
+  expect panel_lines(screen)[5..]
+    == panel_lines(covered)[6..] + ["Ben takes Tue 15:00–16:30 off work."]
+  expect screen_after("1111x\r3uu", example()) == covered
+}
+
+const week_d = """
+  travel Home School 10
+  parent Ana
+  work Mon-Sun 8:00-16:00 Home
+  parent Ben
+  meeting Mon-Sun 8:00-16:00 Home Shift
+  child Mia
+  attends Mon-Sun 8:30-12:00 School
+  attends Mon-Sun 13:00-15:30 School
+  """
+
+test "the selected entry of a long list is always in view, even if the entries wrap" {
+  name = each("Ana", "Ana".repeat(20))
+  var app = App { sitting: Sitting.new(week_file.parse(week_d.replace("Ana", name))) }
+  var session = ui.Session.new((80, 24))
+  session.send_keys("1".repeat(21))
+  covered = render(edit session, edit app).words().list().join(" ")
+  expect covered.contains("The week is covered") and covered.contains("18 h 40 min")
+
+  var selected = ""
+  for index, made in copy app.sitting.standing {
+    session.send_keys(if index == 0 { "x" } else { down })
+    selected = ui.highlighted_text(frame(edit session, edit app)).words().list().join(" ")
+    expect selected == wording.change_sentence(app.sitting.original, made)
+  }
+
+  expect selected == "{name} takes Sun 15:20–16:00 off work."
+  session.send_keys("\r")
+  queue = render(edit session, edit app)
+  expect queue.contains("1 problem left") and queue.contains("Sun 15:30 Mia: pickup")
+  expect report.tally(app.sitting)[0].starts_with("{name} gave up 18 h of work")
 }
