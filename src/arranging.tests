@@ -101,7 +101,7 @@ pub fn minutes_lost(written: Week, week: Week, index: Size) -> Set<Int> {
   lost
 }
 
-fn expect_arrangements_match(sitting: Sitting) {
+pub fn expect_arrangements_match(sitting: Sitting) {
   printed = report.text(sitting)
   var week: Week = copy sitting.original
   for sentence in sentences_in(section(printed, "To arrange")) { arrange(edit week, sentence) }

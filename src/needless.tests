@@ -75,7 +75,7 @@ pub fn has_clash(written: Week, week: Week) -> Bool {
 }
 
 // Each child's uncovered minutes.
-fn uncovered(edit planner: Planner, week: Week) -> Set<(Int, Int)> {
+pub fn uncovered(edit planner: Planner, week: Week) -> Set<(Int, Int)> {
   var minutes = Set<(Int, Int)>()
   for child, list in planner.preview(week) {
     for care in list.filter(each => each.caregiver is :nobody) {

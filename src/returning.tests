@@ -22,13 +22,13 @@ import ./week { Adult, Meeting, Week }
 const seeds = 100
 
 // Finishes the sitting into a new book, and opens this week from that.
-fn reopened(finished: Sitting, week: Week) -> App {
+pub fn reopened(finished: Sitting, week: Week) -> App {
   contents = book.with_week(none, monday(0), book.entry_for(finished))
   App.from_book(book.read(contents), week, monday(0))
 }
 
 // Three families, after each of their choices.
-fn sittings(seed: u64) -> List<Sitting> {
+pub fn sittings(seed: u64) -> List<Sitting> {
   [ordinary_week(seed), untidy_week(seed), awkward_week(seed)].flat_map(
     week => mixed_choices(week, seed).map(((_, after)) => after)
   )
@@ -47,7 +47,7 @@ test "with its file unchanged, a week comes back with the same arrangements, tal
   }
 }
 
-fn listed(sitting: Sitting, wanted: Str) -> List<Text> {
+pub fn listed(sitting: Sitting, wanted: Str) -> List<Text> {
   sentences_in(report.lists(sitting).first_where(((title, _)) => title == wanted)?.1 else [])
 }
 
@@ -117,7 +117,7 @@ fn is_allowed(items: [Item], written: Week) -> Bool {
 }
 
 // Of the subsets that are allowed, the one that keeps the oldest, with time off judged last.
-fn best_subset(items: [Item], written: Week) -> List<Item> {
+pub fn best_subset(items: [Item], written: Week) -> List<Item> {
   var subsets: List<List<Item>> = [[]]
   for item in items { subsets += subsets.map(subset => subset + [item]) }
 
