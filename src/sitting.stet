@@ -52,6 +52,9 @@ pub type Sitting {
     is_made_by(@original, choice.standing_before, choice.week_before)
   }
 
+  // The plan depends on the week alone, and not on how we came to it.
+  claim @plan == plan_for(@plan.week)
+
   // The queue holds just the uncovered minutes, and is empty only when the week is covered.
   claim is_queue_for(@problems, @plan.care)
   claim @problems.is_empty() == @plan.is_covered()
@@ -158,11 +161,31 @@ pub fn Sitting.choose(edit self, index: Size) {
 // Takes back the standing arrangement at `index`. That's a choice, so it can make others needless.
 pub fn Sitting.take_back(edit self, index: Size) {
   require index < @standing.size
+  spec earlier = old @standing
+  spec before = (old @plan).week
+
+  // It no longer stands, and nothing takes its place.
+  claim not @standing.has(earlier[index]) and every made in @standing { earlier.has(made) }
+
+  // No other arrangement goes without being recorded.
+  claim @choices.last() is some(last)
+    and last.action is :take_back(named, impossible)
+    and named == earlier[index]
+    and every made in earlier {
+      made == named or @standing.has(made) or impossible.has(made) or last.dropped.has(made)
+    }
+
+  // It never costs a parent more work, or a helper more time.
+  claim not is_as_written(@original) or every at, adult in before.adults {
+    given_by(@plan.week.adults[at], before.travel) <= given_by(adult, before.travel)
+  }
 
   taken = @standing[index]
   others = @standing.filter(made => made != taken)
   allowed = restoring.allowed_among(others, @original)
   settled = dropping.settled(@original, allowed, [])
+  prove every made in allowed { settled.standing.has(made) or settled.dropped.has(made) }
+  proof tally.price_is_added(@original, @standing, before, [], settled.standing, settled.week)
   choice = Choice {
     problem: @problems.get(@selected),
     action: :take_back(taken, others.filter(made => not allowed.has(made))),
@@ -206,6 +229,18 @@ pub fn Sitting.undo(edit self) {
     @choices,
     each => choice.problem == each,
   )
+}
+
+// One undo after taking back gives the same arrangements, in the same order, and the same plan,
+// whose week has the tally. It isn't a proof fn, because those can't edit a sitting.
+pub fn undo_reverses_take_back(before: Sitting, index: Size) -> Bool {
+  require index < before.standing.size
+  claim result
+
+  var sitting = copy before
+  sitting.take_back(index)
+  sitting.undo()
+  sitting.standing == before.standing and sitting.plan == before.plan
 }
 
 // No child is without a caregiver unless the queue says so, and the queue raises no false alarm.
