@@ -1,5 +1,6 @@
 #!/usr/bin/env python3
-# Times how long the built program, PROGRAM, takes to open a busy week from a book of five years.
+# Times how long the built program, PROGRAM, takes to open a busy week from a book of five years,
+# and then takes its arrangements back.
 # It's in Python because a Stet script can't pass an option, such as --book, to PROGRAM.
 import datetime, fcntl, json, os, pathlib, pty, select, struct, termios, time, zlib
 
@@ -80,8 +81,14 @@ mondays = [datetime.date(2027, 1, 11) - datetime.timedelta(weeks=n) for n in ran
 body = json.dumps({"weeks": {str(monday): entry for monday in mondays}}, indent=2).encode()
 book.write_bytes(b"kids book %08x\n" % zlib.crc32(body) + body)
 
-# It's slowest if Ana is free, as every arrangement is then dropped in turn.
+# Taking every arrangement back leaves them all to cancel. The book is then put back as it was.
+saved = book.read_bytes()
 lines = "".join(f"  {booking['sentence']}\n" for booking in entry["bookings"])
+_, plan = sit(WEEK, b"x\r" * len(entry["bookings"]) + b"q")
+assert f"\nTo cancel\n{lines}\nMonday" in plan, plan
+book.write_bytes(saved)
+
+# It's slowest if Ana is free, as every arrangement is then dropped in turn.
 for week, title in [(WEEK, "Already arranged"), (WEEK.replace(ANAS_DAYS, ""), "To cancel")]:
     seconds, plan = sit(week, b"q")
     assert "In all, with 261 earlier weeks" in plan and f"\n{title}\n{lines}\n" in plan, plan
