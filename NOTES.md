@@ -60,7 +60,6 @@ SPEC.md and the tickets are silent on these. Each has the answer that the progra
 - A move or an extension comes back at its booked time, even if that's no longer on one of the steps of 15 or 5 minutes.
 - An arrangement from the book that's undone, or taken back, and chosen again is as old as the new choice. That's its place in "Already arranged", and in the book.
 - Moves come back from the book oldest first, each with those that it needs to make room for it. So if an old one needs a new one, which now clashes with a third, the oldest of the three decides, even if that keeps the newer of the two that clash. Time off has no such say: it's judged after the moves.
-- Taking back counts as a choice, so whatever it leaves needless is dropped and named, such as a move that only made room for it.
 - After taking back, a minute is newly uncovered if that child had a caregiver in it before the key. Undoing it returns to the problem that was selected.
 - If no arrangement stands once a week is opened, there's nothing to undo.
 - "To arrange" has a line for each choice, and the other two lists a line for each arrangement. The summary says "Nothing to arrange" only if all three are empty.

@@ -12,6 +12,7 @@ A Sunday planning queue for two working parents. It finds each pickup, drop-off 
 | ↑ ↓ | Selects a problem |
 | 1 to 9 | Chooses a fix. The best suggestion is 1 |
 | u | Undoes the last choice |
+| x | Lists the arrangements that stand. There ↑ ↓ select one, Enter takes it back and Esc closes the list |
 | p | Switches between the problems and the plan, where ← → select a day |
 | q | Finishes: prints the plan, and saves it if you gave `--out`. Any gaps that are left are marked. With `--book`, it saves the week there |
 | Ctrl-C | Leaves without a plan, and saves nothing |
@@ -50,6 +51,12 @@ An arrangement is one meeting moved, one stretch of time off, one request to a h
 
 What's dropped leaves the plan, "To arrange" and the tally, and the screen names it until the next key. One `u` undoes the choice and brings it back. A fix is priced and ranked by what it adds, with no credit for what it lets go.
 
+## Taking one back
+
+If Gran can't do Tuesday after all, press `x` on either page, select that arrangement and press Enter. The meeting, or that end of the session, is then as the week's file has it, or the parent is back at work, or the helper isn't asked. The queue opens at the earliest problem with a newly uncovered minute, or else at the first.
+
+Others can go with it. Time off, or another move, that needed a meeting out of its way is "No longer possible" once that meeting is back, and whatever is left needless is "No longer needed". The screen names them until the next key. Taking back counts as a choice, so one `u` brings them all back. Nothing remembers the refusal, so the same fix may be offered again.
+
 ## The tally
 
 A parent's tally is their time off, plus the cost of their moved meetings, with no minute counted twice. A meeting that's written wholly outside their working hours, once moved, costs the working minutes that it takes, with the trips from work and back. **Moving any other meeting is free,** even if only one minute of it was in working hours and all of it now is.
@@ -81,9 +88,10 @@ The proofs and the audit take the calendars as they were read from the file, and
 - The queue holds exactly the minutes in which the plan gives a child no caregiver, and it's empty just when the week is called covered.
 - Each time in the travel table is the one on the `travel` line for that trip, or else for the way back, or else the sum of the way through Home. Splitting the file into words is only tested.
 - Between otherwise equal fixes, the one that takes more work from the parent whose running total is less comes first, or else the one that changes that parent's calendar. A fix's work for each parent, helper's time, extra care and moved meetings are those of its changes. The minutes that it would leave uncovered also decide what's equal, and counting those is only tested.
-- No run of choices and undos can move a fixed meeting, shorten a flexible one or move it outside its hours, extend a session past its limit, or ask a helper for a minute of the week that they didn't offer.
+- No run of choices, taking back and undos can move a fixed meeting, shorten a flexible one or move it outside its hours, extend a session past its limit, or ask a helper for a minute of the week that they didn't offer.
 - A parent's tally is just the minutes that the standing arrangements take, by the rule above, each counted once. Time off is in working hours and in no meeting.
-- A choice adds to each parent's tally just the work that it said, or less if it drops something. The adults' calendars have the arrangements that stand and no others, and each arrangement either stands as it was chosen or is dropped whole.
+- Choosing a fix adds to each parent's tally just the work that it said, or less if it drops something. The adults' calendars have the arrangements that stand and no others, and each arrangement either stands as it was chosen or is dropped whole.
+- An arrangement that's taken back no longer stands, nothing takes its place, and nobody's tally grows. One undo then gives the same arrangements, in the same order, with the same tally and plan.
 - A week that's opened from the book is held to all of the above, by today's file. Each arrangement that comes back has just the names, days and times of one that was booked.
 - Every booked arrangement is already arranged if it stands, and to cancel if it doesn't, and never both. Nothing that's booked is to arrange, and all else that stands is. Finding the week's entry, and printing each list under its title, are only tested.
 - If a saved book can be read, it has the entry that it was given for this week, and every other week as it was. That it can be read, and that the entry is the finished week's, are only tested.
@@ -100,11 +108,12 @@ The audit doesn't look before Monday 0:00 or after Sunday 24:00, so it doesn't c
 - That the search covers any week that can be covered. It's compared with an exhaustive model on 1,000 small families, some with time off, across midnight or with short trips. In those, no detour is quicker than the direct way, as the search doesn't look for one.
 - That the printed plan is the audited one. On 200 generated sittings, the days are read back to the same caregiver and place for every minute, with nobody handing a child to themselves, and the arrangements to the same week and tally.
 - That no arrangement is needless after a choice, that they go in the right order, that dropping one never uncovers a child, and that the sessions have just the extensions that stand. Every choice in 360 generated sittings is compared with a slow model, which shares the planner.
+- That any arrangement can be taken back, that just the impossible and the needless ones go with it, that a session loses its extension, and that the right problem is selected. After every choice in 180 generated sittings, each arrangement is taken back, and compared with a slow model that tries every subset of the others.
 - That a fix does what it says, and that it would do less if a change were left out or shortened at either end. Time off is an unbroken stretch, which may have idle minutes in the middle.
 - That fixes are offered at all, and that every session whose extension would help a problem is among them. In 410 generated weeks with crowded pickups, no problem is left without a fix that freeing two adults by quarter hours would help.
 - That a finished week comes back with the same arrangements, tally and plan, and that after an edit all that's still allowed and needed comes back, with the older winning a clash. After every choice in 300 generated sittings, the week is saved and opened again, both unchanged and edited. The edited one is compared with a slow model that tries every subset.
 - That a damaged book is refused, by cutting one at every byte and changing each of its bits, and that a save leaves the old book or the new one on a failing disk, and loses no week if several sittings finish at once.
-- Reading the calendars, undo, the screen and the keys.
+- Reading the calendars, the rest of undo, the screen and the keys.
 
 **Suggestions aren't exhaustive.** Most involve one adult or one session. If a problem has none of those, each pair of adults is tried, by time off or a helper's offer, within twice the longest trip of the problem. Both are freed for all of that time, and then given back what isn't needed, once with each of them first. So a pair has at most two fixes, and another split could be cheaper. A problem that needs three adults, or two along with a move or an extension, or one along with an extension, can still show no fix.
 
