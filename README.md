@@ -81,25 +81,26 @@ The summary and the printed plan have three lists after the tally. Each is oldes
 
 ## How far to trust it
 
-The proofs and the audit take the calendars as they were read from the file, and stop before anything is put into words.
+The proofs and the audit start from the calendars as they were read from the file. They don't cover the keys, or the words on the screen and in the printed plan.
 
 **Proved**
-- The week is called covered only if every child has a named caregiver for every minute: the one on an `attends` line during its hours, or an adult who is with the child and isn't at work or in a meeting.
+- The week is called covered only if the plan names a caregiver for every child in every minute. That they're really there is checked on every plan, as below.
 - The queue holds exactly the minutes in which the plan gives a child no caregiver, and it's empty just when the week is called covered.
 - Each time in the travel table is the one on the `travel` line for that trip, or else for the way back, or else the sum of the way through Home. Splitting the file into words is only tested.
-- Between otherwise equal fixes, the one that takes more work from the parent whose running total is less comes first, or else the one that changes that parent's calendar. A fix's work for each parent, helper's time, extra care and moved meetings are those of its changes. The minutes that it would leave uncovered also decide what's equal, and counting those is only tested.
-- No run of choices, taking back and undos can move a fixed meeting, shorten a flexible one or move it outside its hours, extend a session past its limit, or ask a helper for a minute of the week that they didn't offer.
-- A parent's tally is just the minutes that the standing arrangements take, by the rule above, each counted once. Time off is in working hours and in no meeting.
-- Choosing a fix adds to each parent's tally just the work that it said, or less if it drops something. The adults' calendars have the arrangements that stand and no others, and each arrangement either stands as it was chosen or is dropped whole.
+- Between otherwise equal fixes, the parent with the smaller running total is asked first: the fix that takes more of their work leads, or else the one that changes their calendar. The costs that decide what's equal are counted correctly: work, a helper's time, extra care and moved meetings. Uncovered minutes decide it too, and counting those is only tested.
+- Nothing that you choose, take back or undo can move a fixed meeting, shorten a flexible one or move it outside its hours, extend a session past its limit, or ask a helper for a minute of the week that they didn't offer.
+- The plan has the moves, time off and requests to helpers that stand, and no others. For extensions that's only tested: that a session gets just the hours that you chose, and loses them when the extension is dropped or taken back.
+- A parent's tally is exactly the minutes that the standing arrangements take, as "The tally" says, each counted once. Time off is in working hours and in no meeting.
+- Choosing a fix adds to each parent's tally exactly the work that it said, or less if it drops something. Each arrangement either stands as it was chosen or is dropped whole.
 - An arrangement that's taken back no longer stands, nothing takes its place, and nobody's tally grows. One undo then gives the same arrangements, in the same order, with the same tally and plan.
-- A week that's opened from the book is held to all of the above, by today's file. Each arrangement that comes back has just the names, days and times of one that was booked.
-- Every booked arrangement is already arranged if it stands, and to cancel if it doesn't, and never both. Nothing that's booked is to arrange, and all else that stands is. Finding the week's entry, and printing each list under its title, are only tested.
-- If a saved book can be read, it has the entry that it was given for this week, and every other week as it was. That it can be read, and that the entry is the finished week's, are only tested.
-- What's carried into a running total is the tally under that name in each week with an earlier date, once.
+- A week that's opened from the book is held to all of the above, by today's file. Each arrangement that comes back has exactly the names, days and times of one that was booked.
+- Every booked arrangement is under "Already arranged" if it stands, and "To cancel" if it doesn't, and never both. "To arrange" has everything else that stands, and nothing that's booked. Finding what's booked for the week, and remembering it from one key to the next, are only tested.
+- Saving the book replaces this week's entry and leaves every other week as it was, provided that the new book can be read. That it can, and that the entry is the week as you finished it, are only tested.
+- Adding up a parent's earlier weeks counts the tally under their name in each one, once, and nothing from this week or a later one. That this sum reaches the ranking and the "In all" line is only tested.
 
 **Checked on every plan,** by an audit that's proved to enforce these. The program would sooner fail than show a plan that breaks one.
 - No adult or child makes a trip faster than the table allows, or is in two places at once.
-- Whoever is named is there and free, and no adult has two children who are in different places. For a parent or helper who is named on an `attends` line, the audit checks that they're there, and that they're free is only tested. Any other name on such a line is taken on trust.
+- Whoever is named is with the child, and isn't at work or in a meeting. No adult has two children who are in different places. For a parent or helper who is named on an `attends` line, the audit checks that they're there, and that they're free is only tested. Any other name on such a line is taken on trust.
 - Nobody misses a meeting or a session. A parent is at work for every working minute that isn't in the tally, except for meetings and the time that the trips to and from them take. A helper is at their own place except for the hours asked for, and any session that names them, with its trips.
 
 The audit doesn't look before Monday 0:00 or after Sunday 24:00, so it doesn't check where people start or finish the week. A helper who is asked right up to either end may have a trip beyond it that they didn't offer, and the fix then says "plus any travel".
@@ -107,8 +108,8 @@ The audit doesn't look before Monday 0:00 or after Sunday 24:00, so it doesn't c
 **Only tested**
 - That the search covers any week that can be covered. It's compared with an exhaustive model on 1,000 small families, some with time off, across midnight or with short trips. In those, no detour is quicker than the direct way, as the search doesn't look for one.
 - That the printed plan is the audited one. On 200 generated sittings, the days are read back to the same caregiver and place for every minute, with nobody handing a child to themselves, and the arrangements to the same week and tally.
-- That no arrangement is needless after a choice, that they go in the right order, that dropping one never uncovers a child, and that the sessions have just the extensions that stand. Every choice in 360 generated sittings is compared with a slow model, which shares the planner.
-- That any arrangement can be taken back, that just the impossible and the needless ones go with it, that a session loses its extension, and that the right problem is selected. After every choice in 180 generated sittings, each arrangement is taken back, and compared with a slow model that tries every subset of the others.
+- That no arrangement is needless after a choice, that they go in the right order, and that dropping one never uncovers a child. Every choice in 360 generated sittings is compared with a slow model, which shares the planner.
+- That any arrangement can be taken back, that just the impossible and the needless ones go with it, and that the right problem is selected. After every choice in 180 generated sittings, each arrangement is taken back, and compared with a slow model that tries every subset of the others.
 - That a fix does what it says, and that it would do less if a change were left out or shortened at either end. Time off is an unbroken stretch, which may have idle minutes in the middle.
 - That fixes are offered at all, and that every session whose extension would help a problem is among them. In 410 generated weeks with crowded pickups, no problem is left without a fix that freeing two adults by quarter hours would help.
 - That a finished week comes back with the same arrangements, tally and plan, and that after an edit all that's still allowed and needed comes back, with the older winning a clash. After every choice in 300 generated sittings, the week is saved and opened again, both unchanged and edited. The edited one is compared with a slow model that tries every subset.
