@@ -104,3 +104,22 @@ pub const late_shifts = """
   attends Mon 8:30-16:00 Nursery
   extends Mon 8:30-18:00
   """
+
+// Leo's session is on line 9, and ends with these words. Only Gran could fetch Mia.
+pub fn cottage_day(ending: Str) -> Text {
+  """
+    travel Home School 10
+    travel Home Cottage 20
+    travel School Cottage 15
+    parent Ana
+      meeting Mon 10:00-16:30 Home Shift
+    parent Ben
+      meeting Mon 10:00-16:30 Home Shift
+    child Leo
+      attends Mon 9:00-17:00 {ending}
+    child Mia
+      attends Mon 9:00-15:00 School
+    helper Gran Cottage
+      offers Mon 13:00-18:00
+    """
+}

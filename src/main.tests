@@ -245,3 +245,19 @@ test "whatever fails while a week is saved, the book is the old one or the new o
     expect weeks_in_book() == [monday(0), monday(1)] or (code != 0 and read_file("book") == before)
   })
 }
+
+test "a doubtful caregiver is refused by line, with what to write instead" with scenarios {
+  with_files(() => {
+    just_gran = "write just `Gran` if you mean the helper, or else a name without that word"
+    for (ending, advice) in [
+      ("Cottage with Gran", just_gran[..]),
+      ("Cottage gran", just_gran[..]),
+      ("Home", "a session at Home needs a caregiver, so write their name after `Home`"),
+      ("Cottage #note", "a caregiver's name can't begin with #, so for a comment write `# note`"),
+    ] {
+      write_file("week", families.cottage_day(ending))
+      expect run_command("week")
+        == CommandResult { exit_code: 1, stderr: "kids: line 9: {advice}\n" }
+    }
+  })
+}

@@ -292,3 +292,12 @@ test "of two equal ways to share time off, the first takes more from who has giv
 
   expect ties > 0
 }
+
+test "a helper is held by a session that names her, and not by one that names a stranger" {
+  with_gran = week_file.parse(families.cottage_day("Cottage Gran"))
+  expect problems_of(with_gran).map(one => wording.problem_label(with_gran, one))
+    == ["Mon 15:00 Mia: pickup"]
+  expect offered(with_gran) == []
+  expect offered(week_file.parse(families.cottage_day("Cottage Grandma")))[0]
+    .starts_with("Ask Gran for Mon 14:45–16:50, travel included.")
+}

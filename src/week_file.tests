@@ -1,3 +1,5 @@
+import ./families
+
 const family = "travel Home School 10\ntravel Home Office 30\nchild Mia\nparent Ana\nparent Ben\n"
 
 // The first extra line is line 6.
@@ -215,4 +217,10 @@ test "anything but one real Monday is refused by line" {
   ] {
     expect mistake_in(extra) == expected
   }
+}
+
+test "any other caregiver is taken on trust" {
+  (ending, caregiver) =
+    each(("Home Tutor", "Tutor"), ("Cottage # note", "Cottage"), ("Cottage Room #4", "Room #4"))
+  expect parse(families.cottage_day(ending)).children[0].sessions[0].caregiver == caregiver
 }
