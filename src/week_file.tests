@@ -224,3 +224,45 @@ test "any other caregiver is taken on trust" {
     each(("Home Tutor", "Tutor"), ("Cottage # note", "Cottage"), ("Cottage Room #4", "Room #4"))
   expect parse(families.cottage_day(ending)).children[0].sessions[0].caregiver == caregiver
 }
+
+// A caregiver's name is made of these. Each is given with whether it speaks of one of the adults.
+table Word    | text: Str  | is_adults: Bool {
+  helper      | "Gran"     | true
+  parent      | "Zoé"      | true
+  hyphenated  | "Jo-Ann"   | true
+  lower_case  | "ben"      | true
+  upper_case  | "ZOÉ"      | true
+  possessive  | "Gran's"   | true
+  bracketed   | "(jo-ann)" | true
+  two_joined  | "Sue/Ben"  | true
+  longer      | "Grandma"  | false
+  accented    | "Benôit"   | false
+  ending      | "Reuben"   | false
+  half_a_name | "Jo"       | false
+  ordinary    | "with"     | false
+  tag         | "#4"       | false
+}
+
+type Words = List<Word> where it.size <= 3
+
+test "a session holds the adult whom it speaks of, or has a stranger, or is refused" (
+  words: Words,
+) {
+  name = words.map(word => word.text).join(" ")
+  place = each("Home", "School")
+  adults = "parent Zoé\nparent Ben\nhelper Gran Home\nhelper Jo-Ann Home"
+  child = "child Leo\nattends Mon 9:00-12:00 {place} {name}"
+  (people, line) = each(("{child}\n{adults}", 3), ("{adults}\n{child}", 7))
+
+  is_exact = words is [:helper | :parent | :hyphenated]
+  is_nobody = words.first() == :tag or (words.is_empty() and place == "Home")
+  is_doubtful = is_nobody or (not is_exact and words.any(word => word.is_adults))
+  week = parse("travel Home School 10\n{people}") catch e {
+    expect is_doubtful and e.line == line
+    return
+  }
+
+  expect not is_doubtful
+  held = week.adults.filter(adult => not adult.meetings.is_empty())
+  expect held.map(adult => adult.name) == (if is_exact { [name] } else { [] })
+}
