@@ -2,8 +2,7 @@
 
 ## Open questions
 SPEC.md and the tickets are silent on these. Each has the answer that the program gives today.
-- **If a move is taken back, what becomes of time off, or another move, that has the meeting's written time?** It can't stand beside the meeting (rules 7 and 8), so it goes too, whole, and is named after "No longer possible:". The time that it covered may be uncovered again, even outside the meeting. Rule 11 is read as being about needless arrangements alone.
-- **If both ends of a session are extended, does taking back one take back the other?** No. Each end is its own arrangement, so just that end is as the file has it.
+- **Does punctuation end a "whole word" in a caregiver's name?** Yes. With a helper Gran and a parent Ana, "Gran's", "(Gran)" and "Ana-Maria" are all refused. A place that stands in for a caregiver isn't checked, since the line names nobody.
 
 ## Rules that must always hold
 1. Our week is called covered only when every child has a named caregiver for every minute.
@@ -60,9 +59,11 @@ SPEC.md and the tickets are silent on these. Each has the answer that the progra
 - A move or an extension comes back at its booked time, even if that's no longer on one of the steps of 15 or 5 minutes.
 - An arrangement from the book that's undone, or taken back, and chosen again is as old as the new choice. That's its place in "Already arranged", and in the book.
 - Moves come back from the book oldest first, each with those that it needs to make room for it. So if an old one needs a new one, which now clashes with a third, the oldest of the three decides, even if that keeps the newer of the two that clash. Time off has no such say: it's judged after the moves.
+- If a move is taken back, time off or another move that has the meeting's written time goes too, whole, as "No longer possible". The time that it covered may be uncovered again, even outside the meeting. Rule 11 is about needless arrangements alone.
+- Each end of a session is its own arrangement, so taking back one extension leaves the other.
 - After taking back, a minute is newly uncovered if that child had a caregiver in it before the key. Undoing it returns to the problem that was selected.
 - If no arrangement stands once a week is opened, there's nothing to undo.
 - "To arrange" has a line for each choice, and the other two lists a line for each arrangement. The summary says "Nothing to arrange" only if all three are empty.
 - "In all" counts every earlier week in the book, even one with problems left, or with other parents' names.
-- A comment is a line that starts with #, or the rest of a line from a # with a space on each side. So "Sprint #4" is a title, and "#term" after a session's place is a caregiver's name.
+- A comment is a line that starts with #, or the rest of a line from a # with a space on each side. So "Sprint #4" is a title and "Room #4" a caregiver, but "#term" straight after a session's place is refused.
 - The exit code is 0 after q, even with problems left, 1 for a file or a terminal that can't be used, 2 for a wrong command line and 130 after Ctrl-C.

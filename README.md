@@ -45,6 +45,8 @@ A Sunday planning queue for two working parents. It finds each pickup, drop-off 
 
 Names of people and places are single words. Write anything that can't be given up, such as a shift or the dentist, as a `meeting`. If an `attends` line names a parent or a helper as its caregiver, they're kept there, and aren't given another child meanwhile.
 
+A session's caregiver is its place, unless a name follows. The file is refused if a session is at Home and names nobody, if the name begins with #, or if it has a parent's or helper's name as a whole word, in any capitals, and isn't exactly that name. So write `Cottage Gran`, and not `Cottage with Gran`. **Any other name is taken on trust.** If you write "Grandma" or "Grna" for your helper Gran, that's someone else, and Gran may be asked to be elsewhere at the time.
+
 ## Arrangements that you no longer need
 
 An arrangement is one meeting moved, one stretch of time off, one request to a helper or one end of a session extended. After each choice, an arrangement is dropped if, without it, the others are still allowed and no child gains an uncovered minute. If several could go, the one that costs most work goes first, then the oldest, and the rest are judged again. An arrangement goes whole or stays whole.

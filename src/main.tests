@@ -248,7 +248,7 @@ test "whatever fails while a week is saved, the book is the old one or the new o
 
 test "a doubtful caregiver is refused by line, with what to write instead" with scenarios {
   with_files(() => {
-    just_gran = "write just `Gran` if you mean the helper, or else a name without that word"
+    just_gran = "write just `Gran` if that's who you mean, or else a name without that word"
     for (ending, advice) in [
       ("Cottage with Gran", just_gran[..]),
       ("Cottage gran", just_gran[..]),

@@ -213,8 +213,8 @@ test "a trip of more than a day reads back" {
 }
 
 test "two sessions in a row read back, whoever leads them and wherever they are" {
-  (first, second) = (each("", "Club", "Ana", "Gran"), each("", "Club", "Ana", "Gran"))
-  place = each("Home", "School", "Cottage")
+  (place, usual) = each(("Home", "Sitter"), ("School", ""), ("Cottage", ""))
+  (first, second) = (each(usual, "Club", "Ana", "Gran"), each(usual, "Club", "Ana", "Gran"))
   (early, late) = each(("Mon 9:00-12:00", "Mon 12:00-15:00"), ("Mon 20:00-24:00", "Tue 0:00-8:00"))
   child = "child Mia\nattends {early} {place} {first}\nattends {late} {place} {second}"
   _ = expect_print_matches(Sitting.new(family("", "", "{child}\nhelper Gran Cottage")))

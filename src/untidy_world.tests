@@ -61,7 +61,9 @@ fn any_text(edit rng: random.Rng, dawn: Int) -> Text {
     for _ in 0..rng.below(3) {
       (usual, limit) = times(edit rng, dawn, 6 * 60, slack: 60 * rng.below(2))
       caregiver = ["", "Club", "Gran"][rng.below(3)]
-      text.add("attends {usual} {place(edit rng)} {caregiver}\nextends {limit}\n")
+      at = place(edit rng)
+      named = if caregiver == "" and at == "Home" { "Sitter" } else { caregiver }
+      text.add("attends {usual} {at} {named}\nextends {limit}\n")
     }
   }
 

@@ -1,9 +1,10 @@
 // Reads the file in which a family describes its week. README.md gives the format.
 import time { Date }
+import unicode
 import ./clock { Span, week_minutes, whole_week }
 import ./file_line { Line, Mistake, lines_of }
 import ./tally { are_unmoved, is_as_written }
-import ./travel { TravelTable, TravelTime, TripMinutes, Visit }
+import ./travel { Place, TravelTable, TravelTime, TripMinutes, Visit, home }
 import ./week { Adult, Child, Meeting, Role, Session, Week }
 
 pub const example: Str = embed "../example.week"
@@ -19,13 +20,18 @@ pub fn parse(text: Str) -> Week {
   lines = lines_of(text)
   var week = Week { travel: read_travel(lines.filter(line => line.keyword == "travel")) }
   week.monday = read_monday(lines.filter(line => line.keyword == "week"))
+
+  // A session may name an adult whose own lines come later.
+  adult_names = lines
+    .filter(line => line.keyword == "parent" or line.keyword == "helper")
+    .flat_map(line => copy line.unread.first_items(1))
   var unread = lines.filter(line => line.keyword != "travel" and line.keyword != "week")
   while not unread.is_empty() {
     var heading = unread.remove(0)
     match heading.keyword {
       "parent" => week.adults.push(read_parent(week, edit heading, edit unread))
       "helper" => week.adults.push(read_helper(week, edit heading, edit unread))
-      "child" => week.children.push(read_child(week, edit heading, edit unread))
+      "child" => week.children.push(read_child(week, adult_names, edit heading, edit unread))
       else => fail heading.mistake("`{heading.keyword}` {misplaced_reason(heading.keyword)}")
     }
   }
@@ -249,13 +255,18 @@ fn read_helper(week: Week, edit heading: Line, edit unread: List<Line>) -> Adult
   }
 }
 
-fn read_child(week: Week, edit heading: Line, edit unread: List<Line>) -> Child {
+fn read_child(
+  week: Week,
+  adult_names: [Text],
+  edit heading: Line,
+  edit unread: List<Line>,
+) -> Child {
   var child = Child { name: new_name(week, edit heading) }
   finish(edit heading)
   loop {
     var line = next_if(edit unread, ["attends"]) else return child
     (visits, _) = read_visits(week, edit line)
-    caregiver = line.rest() else week.travel.names[visits[0].place]
+    caregiver = read_caregiver(week, adult_names, visits[0].place, edit line)
     for session in read_sessions(caregiver, visits, edit unread) {
       for other in child.sessions {
         if not week.travel.allows_both(session.visit, other.visit) {
@@ -267,6 +278,40 @@ fn read_child(week: Week, edit heading: Line, edit unread: List<Line>) -> Child 
     }
   }
 }
+
+// A name that isn't an adult's is taken on trust, so one that looks like a slip is refused.
+fn read_caregiver(week: Week, adult_names: [Text], place: Place, edit line: Line) -> Text {
+  name = line.rest() else {
+    if place != home { return week.travel.names[place] }
+    fail line.mistake("a session at Home needs a caregiver, so write their name after `Home`")
+  }
+
+  if name.starts_with("#") {
+    fail line.mistake(
+      "a caregiver's name can't begin with #, so for a comment write `# {name[1..]}`"
+    )
+  }
+
+  if not adult_names.has(name)
+      and adult_names.first_where(each => has_word(name, each)) is some(adult) {
+    fail line.mistake(
+      "write just `{adult}` if that's who you mean, or else a name without that word"
+    )
+  }
+
+  name
+}
+
+// Capitals are ignored, and punctuation ends a word, as in "Gran's".
+fn has_word(text: Str, word: Str) -> Bool {
+  (chars, wanted) = (" {unicode.name_key(text)} ".char_list(), unicode.name_key(word).char_list())
+  any start in 1..chars.size - wanted.size {
+    end = start + wanted.size
+    chars[start..end] == wanted and ends_word(chars[start - 1]) and ends_word(chars[end])
+  }
+}
+
+fn ends_word(char: Char) -> Bool { char.is_space() or unicode.is_punctuation_or_symbol(char) }
 
 fn read_sessions(caregiver: Str, visits: [Visit], edit unread: List<Line>) -> List<Session> {
   var sessions = visits.map(visit => Session { caregiver, visit, limit: visit.span })
