@@ -91,6 +91,12 @@ fn exit_after(keys: Str, process: HostProcess) -> Int? {
   process.wait_for_exit(60s)
 }
 
+fn expect_refusal(arguments: Str, message: Str) {
+  process = start_command(arguments, has_terminal: true)
+  expect process.wait_for_exit(5s) == 1
+  expect (process.terminal_output() + process.stderr()).starts_with(message)
+}
+
 fn weeks_in_book() -> List<Date> { book.read(read_file("book")?.bytes).weeks.keys().sorted() }
 
 test "q saves the week in the book, and Ctrl-C saves nothing" with scenarios {
@@ -177,9 +183,7 @@ test "a wrong date or book is refused before the screen opens, and no file chang
       ("dated --book new --out link", "kids: --out would overwrite your book"),
       ("dated --book new --out ./new", "kids: --out would overwrite your book"),
     ] {
-      process = start_command(arguments, has_terminal: true)
-      expect process.wait_for_exit(5s) == 1
-      expect (process.terminal_output() + process.stderr()).starts_with(message)
+      expect_refusal(arguments, message)
       expect names.map(name => scenarios.read_file_bytes(name)) == before
     }
   })
@@ -259,5 +263,35 @@ test "a doubtful caregiver is refused by line, with what to write instead" with 
       expect run_command("week")
         == CommandResult { exit_code: 1, stderr: "kids: line 9: {advice}\n" }
     }
+  })
+}
+
+test "--out is refused if it's a book, even half of one, with or without --book" with scenarios {
+  with_files(() => {
+    write_week("week", 0)
+    expect exit_after("1q", opened("week --book our.book", "2 problems left")) == 0
+    whole = read_file("our.book") else panic("it was just saved")
+    write_file("half.book", whole.bytes[..whole.size / 2])
+
+    for name in ["our.book", "half.book"] {
+      before = scenarios.read_file_bytes(name)
+      for arguments in ["week --out {name}", "week --book other.book --out {name}"] {
+        expect_refusal(arguments, "kids: --out would overwrite your book")
+        expect scenarios.read_file_bytes(name) == before and read_file("other.book") is none
+      }
+    }
+  })
+}
+
+test "any other --out file is replaced by the plan, as is that plan by the next" with scenarios {
+  with_files(() => {
+    for contents in ["", "k", "kids bookshelf", "Our kids book list\n"] {
+      write_file("plan", contents)
+      expect after_typing("week --out plan", "q").wait_for_exit(5s) == 0
+      expect read_file("plan") is some(plan) and plan.starts_with("NOT covered")
+    }
+
+    expect after_typing("week --out plan", "111111111q").wait_for_exit(5s) == 0
+    expect read_file("plan") is some(plan) and plan.starts_with("The week is covered")
   })
 }
