@@ -295,3 +295,47 @@ test "any other --out file is replaced by the plan, as is that plan by the next"
     expect read_file("plan") is some(plan) and plan.starts_with("The week is covered")
   })
 }
+
+// The ways in which a sitting can save to the file called book.
+table Saver    | option: Str {
+  plan         | "--out book"
+  plan_by_link | "--out link"
+  week         | "--book book"
+}
+
+type Savers = List<Saver> where it.size <= 4
+
+test "however sittings on one file finish, no plan replaces a week that was saved" (
+  savers: Savers,
+  is_at_once: Bool,
+) with scenarios {
+  with_files(() => {
+    scenarios.main_host().edit_disk(disk => with Fs, Disk, FileInfo, FileControl = edit disk {
+      file_details.make_symlink("book", "link") catch e { panic("{e}") }
+    })
+
+    processes = List.filled_by(savers.size, week => {
+      write_week("week{week}", week)
+      opened("week{week} {savers[week].option}", "2 problems left")
+    })
+
+    var codes = List<Int?>()
+    simulate(only: [], () => {
+      for process in processes {
+        process.type_text("q")
+        if not is_at_once { _ = process.wait_for_exit(60s) }
+      }
+
+      codes = processes.map(process => process.wait_for_exit(60s))
+    })
+
+    for week, saver in savers {
+      expect processes[week].terminal_output().contains("Wednesday")
+
+      // Whichever kind of file came first, it stays that kind.
+      is_plan = read_file("book") is some(text) and text.starts_with("NOT covered")
+      expect codes[week] == (if is_plan == (saver == :week) { 1 } else { 0 })
+      if codes[week] == 0 and saver == :week { expect weeks_in_book().has(monday(week)) }
+    }
+  })
+}
