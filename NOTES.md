@@ -21,6 +21,7 @@ SPEC.md and the tickets are silent on these. Each has the answer that the progra
 14. Every arrangement in the week's entry is listed as already arranged or to cancel, and never both.
 15. We can take back any arrangement that stands, and it stays out of our plan and tally until we undo that or choose it again.
 16. One `u` after taking back gives the same arrangements, in the same order, with the same tally and daily plan as before.
+17. A printed plan never replaces a book.
 
 ## Other rules
 - The week runs from Monday 0:00 to Sunday 24:00, nights and weekend included. Hours past its end are cut off, and someone who couldn't get from Home to their first commitment in time starts the week there.
@@ -53,6 +54,7 @@ SPEC.md and the tickets are silent on these. Each has the answer that the progra
 - The `week` line may be anywhere in the file. A wrong or a second one is refused even without `--book`.
 - A book with no bytes in it is cut short, and one that's been edited by hand is damaged.
 - `q` reads the book again as it saves, so it keeps a week that another sitting has saved meanwhile, and leaves alone a book that's been damaged meanwhile. Of two sittings on one week, the last to finish is kept.
+- `q` looks at the `--out` file again as it saves. If that has become a book meanwhile, the plan is only printed, and the exit code is 1. An `--out` file that can't be read is refused, since it may be a book.
 - If one of the book and the `--out` file can't be saved, the other still is.
 - Time off doesn't come back for someone who is now a helper, nor a request for someone who is now a parent.
 - An extension is no longer needed if the session's usual hours now reach just that time, and no longer possible if they go past it.

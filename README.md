@@ -67,6 +67,8 @@ A parent's tally is their time off, plus the cost of their moved meetings, with 
 
 `--book FILE` keeps each week's arrangements and tally, under the date on its `week` line. A missing book starts empty. `q` replaces this week's entry, even with problems left, and touches no other. If that fails, the plan is still printed and the old book stays whole. A book that's damaged or cut short is refused and left alone, and so is one that's also the week's file or the `--out` file. Don't edit it by hand, as its first line has a checksum.
 
+A plan never replaces a book. If the `--out` file begins as a book does, with `kids book `, it's refused and left alone, even if it's damaged and even without `--book`.
+
 **Opening a week again** brings its arrangements back, though its file may have changed. Each comes back whole if the file, with the others that come back, still allows it. If two now clash, the older stays, unless a still older move needs the newer. Needless ones are then dropped, as after a choice. Until the next key, the screen names those that are "No longer possible" or "No longer needed". At 80 by 24 it has room for twenty or so, and "To cancel" has them all. Bringing them back counts as one choice, so `u` there starts the week afresh.
 
 An arrangement is known by the names, days and times in its sentence, whatever the order of the file's lines. **Renaming isn't followed.** If you rename a person, a meeting or a caregiver, their arrangements are no longer possible. Nor is a meeting's move once you write the meeting at another time, so leave a moved meeting's line as it was.

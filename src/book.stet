@@ -66,6 +66,9 @@ pub Damaged is Shown {
   fn text(self) -> LogLine { "it's damaged or cut short, or isn't a book" }
 }
 
+// Every book begins with this, and one that's damaged further on may still be worth rescuing.
+pub const opening = "kids book "
+
 // `contents` is none if there's no file yet.
 pub fn read(contents: [u8]?) -> Book {
   saved = contents else return Book { weeks: Map() }
@@ -101,4 +104,4 @@ fn with_heading(body: [u8]) -> List<u8> {
 }
 
 // JSON alone wouldn't show that a digit of a tally or a time has changed.
-fn heading(body: [u8]) -> Text { "kids book {crc.crc32(0, body).hex(8)}" }
+fn heading(body: [u8]) -> Text { "{opening}{crc.crc32(0, body).hex(8)}" }

@@ -32,6 +32,10 @@ const time_to_stop = 5s
 
 type Failure { message: LogLine }
 
+Failure is Shown {
+  fn text(self) -> LogLine { @message }
+}
+
 fn load(path: Path) -> Week {
   week_file.parse(io.read_text(path)) catch e {
     message: LogLine = match e {
@@ -49,6 +53,23 @@ fn load(path: Path) -> Week {
 fn protect_week(path: Path, out: Path) {
   is_same = io.is_same_file(path, out) catch e { fail Failure { message: "can't use --out: {e}" } }
   if is_same { fail Failure { message: "--out would overwrite your week" } }
+}
+
+fn refuse_book(contents: [u8]?) {
+  if contents is some(bytes) and bytes.starts_with(book.opening) {
+    fail Failure { message: "--out would overwrite your book" }
+  }
+}
+
+// Only a plain file is read, since reading a pipe or a terminal would wait.
+fn protect_any_book(out: Path) {
+  start = {
+    if io.stat(out)?.kind == :file { io.open(out).read_exact(0, book.opening.size) } else { none }
+  } catch e {
+    fail Failure { message: "can't use --out: {e}" }
+  }
+
+  refuse_book(start)
 }
 
 fn protect_book(path: Path, week_path: Path, out: Path?) {
@@ -91,6 +112,15 @@ fn save_week(sitting: Sitting, path: Path) {
   }
 }
 
+// Another sitting may have made a book there meanwhile, or be making one now.
+fn save_plan(plan: Str, path: Path) {
+  if io.stat(path) is some(stat) and stat.kind != :file { return io.save(path, plan) }
+  io.update(path, contents => {
+    refuse_book(contents)
+    copy plan.bytes
+  })
+}
+
 // Takes over the terminal, runs the view until it ends, and then puts the terminal back.
 fn run_on_screen(edit app: App) -> ui.Ending {
   (ending, received) = terminal.full_screen(time_to_stop, screen => with ScreenIo = screen.io() {
@@ -120,7 +150,7 @@ fn finish(sitting: Sitting, out: Path?, book_path: Path?) -> u8 {
   }
 
   if out is some(target) {
-    io.save(target, plan) catch e { code = io.report(1, "kids: can't save the plan: {e}") }
+    save_plan(plan, target) catch e { code = io.report(1, "kids: can't save the plan: {e}") }
   }
 
   code
@@ -131,8 +161,15 @@ fn run(path: Path, out: Path?, book_path: Path?) -> u8 {
   claim before io.update { run_on_screen returned :quit }
   claim before io.save { run_on_screen returned :quit }
 
+  // Every write goes through one of the two functions that look at what they would replace.
+  claim never uses files except [files.read, save_week, save_plan]
+
   week = load(path)
-  if out is some(target) { protect_week(path, target) }
+  if out is some(target) {
+    protect_week(path, target)
+    protect_any_book(target)
+  }
+
   var app = if book_path is some(source) {
     protect_book(source, path, out)
     App.from_book(load_book(source), week, monday_of(week))
