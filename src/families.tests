@@ -123,3 +123,20 @@ pub fn cottage_day(ending: Str) -> Text {
       offers Mon 13:00-18:00
     """
 }
+
+// Ana can be at work by 9:00 if she drops off Leo and then Mia, but not straight from Nursery.
+pub const school_run = """
+  travel Home Nursery 15
+  travel Home School 10
+  travel Home Office 30
+  travel Nursery School 10
+  travel School Office 20
+  parent Ana
+    work Mon 9:00-14:00 Office
+  parent Ben
+    meeting Mon 6:00-14:00 Home Shift
+  child Leo
+    attends Mon 8:30-16:00 Nursery
+  child Mia
+    attends Mon 8:40-15:00 School
+  """
