@@ -11,6 +11,11 @@ import ./week { Adult, Week }
 // Someone who is `hours_left` from a place. A child also has an escort, when away from home.
 data Spot { place: Size, hours_left: Int = 0, escort: Int? = none }
 
+// Everyone's spot, and for each adult whether their latest trip has had no purpose so far.
+data State { spots: List<Spot>, is_idle: List<Bool> }
+
+type Detours = allowed | only_for_a_child
+
 fn is_on(visit: Visit, hour: Int) -> Bool { visit.span.start <= hour * 60 < visit.span.end }
 
 fn is_busy(adult: Adult, hour: Int) -> Bool {
@@ -70,13 +75,46 @@ fn child_choices(
   choices
 }
 
-fn can_be_covered(week: Week) -> Bool {
+// Returns none if an adult leaves a place where they had no duty, and no child changed hands.
+fn idle_after(week: Week, state: State, during: [Spot], hour: Int) -> List<Bool>? {
+  (adults, before) = (week.adults.size, state.spots[..])
+  var is_idle = copy state.is_idle
+  for index, adult in week.adults {
+    if required_place(week, adult, hour) is not none { is_idle[index] = false }
+    for child in adults..during.size {
+      (had, has) = (before[child].escort == index, during[child].escort == index)
+      if had == has or not is_idle[index] { continue }
+
+      // It's no reason to call at home if the child could have stayed there with someone else.
+      is_needless = has and during[index] == Spot { place: home } and any other in 0..adults {
+        other != index and during[other] == during[index] and not is_busy(week.adults[other], hour)
+      }
+
+      if is_needless { return none }
+      is_idle[index] = false
+    }
+
+    if during[index].place != before[index].place {
+      if is_idle[index] { return none }
+      is_idle[index] = true
+    }
+  }
+
+  is_idle
+}
+
+fn can_be_covered(week: Week, detours: Detours = :allowed) -> Bool {
   people = week.adults.size + week.children.size
-  var states = Set<List<Spot>>()
-  states.add(List.filled(people, Spot { place: home }))
+  var states = Set<State>()
+  states.add(State {
+    spots: List.filled(people, Spot { place: home }),
+    is_idle: List.filled(week.adults.size, false),
+  })
+
   for hour in 0..hours {
-    var next = Set<List<Spot>>()
-    for before in states {
+    var next = Set<State>()
+    for state in states {
+      before = state.spots[..]
       var partial: List<List<Spot>> = [[]]
       for person in 0..people {
         partial = partial.flat_map(during => {
@@ -93,7 +131,13 @@ fn can_be_covered(week: Week) -> Bool {
       }
 
       for during in partial {
-        next.add(during.map(spot => Spot { ..spot, hours_left: max(spot.hours_left - 1, 0) }))
+        is_idle = match detours {
+          :allowed => copy state.is_idle
+          :only_for_a_child => idle_after(week, state, during, hour) else continue
+        }
+
+        spots = during.map(spot => Spot { ..spot, hours_left: max(spot.hours_left - 1, 0) })
+        next.add(State { spots, is_idle })
       }
     }
 
@@ -172,4 +216,22 @@ test "the model agrees after time is given, across midnight and with short trips
   }
 
   expect 60 < covered < 340
+}
+
+test "however slow a direct trip is, a week is covered if runs for the children can cover it" {
+  set_time_limit(120s)
+  var covered = 0
+  for seed in 1000..2500 {
+    var rng = random.new(u64(seed))
+    week = with_time_given(generated_week(u64(seed), 0, [60, 60, 180]), edit rng)
+    if not can_be_covered(week, :only_for_a_child) { continue }
+    for unit in [7, 60] {
+      origin = clock.day_minutes - rng.below(hours) * unit
+      expect (seed, unit, plan_for(replayed(week, origin, unit)).is_covered()) == (seed, unit, true)
+    }
+
+    covered += 1
+  }
+
+  expect covered > 200
 }
