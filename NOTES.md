@@ -3,6 +3,7 @@
 ## Open questions
 SPEC.md and the tickets are silent on these. Each has the answer that the program gives today.
 - **Does punctuation end a "whole word" in a caregiver's name?** Yes. With a helper Gran and a parent Ana, "Gran's", "(Gran)" and "Ana-Maria" are all refused. A place that stands in for a caregiver isn't checked, since the line names nobody.
+- **Should a school run excuse two of one person's own entries that are too close for the direct way?** No. If a child's two sessions, or a parent's two meetings, leave too little time for the direct trip, the file is still refused, and no fix moves or extends one that close. Listing the quicker time for that pair lets it open.
 
 ## Rules that must always hold
 1. Our week is called covered only when every child has a named caregiver for every minute.
@@ -10,7 +11,7 @@ SPEC.md and the tickets are silent on these. Each has the answer that the progra
 3. Nobody is expected to travel faster than the table allows.
 4. Between otherwise equal fixes, the parent whose running total is less is suggested first, or is asked for more if a fix needs both.
 5. No fix moves a fixed meeting, keeps a nursery open past its limit, or asks a helper for hours that they didn't offer.
-6. We aren't shown a problem in a week that we could cover as it stands, and a fix does what it said it would.
+6. We aren't shown a problem in a week that we could cover as it stands, as by a school run within the table, and a fix does what it said it would.
 7. The tally is the working time that each of us has given up under the arrangements that stand, with no minute counted twice.
 8. No plan takes a parent from work that they haven't given up, or a helper from home outside the hours asked for. Nobody skips a meeting, and no child skips a session.
 9. The queue shows every uncovered minute and no other, and the printed plan is the one that was checked.
@@ -34,7 +35,7 @@ SPEC.md and the tickets are silent on these. Each has the answer that the progra
 - A fix that moves a meeting a second time says the working minutes that aren't in the tally yet. Afterward the tally has only those of the new time.
 - Of the slots that help the children equally, a meeting moves to one that costs the least work.
 - An adult can have any number of children, and may bring them all on a trip. A handoff takes no time.
-- A listed travel time is used as it stands. The search doesn't look for quicker detours.
+- A listed travel time is used as it stands. A run that stops for children counts whenever each of its trips fits, however slow the direct way is. A call at Home is such a stop if a child is brought or fetched, or has nobody else there. The search doesn't look for a quicker detour that stops for no child.
 - A file is refused if a parent's meetings, a parent's working hours or a child's sessions already need impossible travel. A parent's entries at the same place may overlap.
 - A parent or helper who is named on an `attends` line is held for the session's longest hours, `extends` included. That time isn't in the tally. The file is refused if their own calendar leaves no time for it, or if the name is a child's.
 - If something has to be left uncovered, the plan misses as few trips as it can, and then as few minutes. Each child's minutes count separately.

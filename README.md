@@ -43,6 +43,8 @@ A Sunday planning queue for two working parents. It finds each pickup, drop-off 
     helper Gran Cottage                             # where she sets out from
       offers  Tue,Thu 13:00-21:00                   # travel included
 
+You only need to list the trips that you make. A run that stops to drop off or collect children counts if each of its trips fits, however slow the direct way is. A detour that stops for no child isn't looked for.
+
 Names of people and places are single words. Write anything that can't be given up, such as a shift or the dentist, as a `meeting`. If an `attends` line names a parent or a helper as its caregiver, they're kept there, and aren't given another child meanwhile.
 
 A session's caregiver is its place, unless a name follows. The file is refused if a session is at Home and names nobody, if the name begins with #, or if it has a parent's or helper's name as a whole word, in any capitals, and isn't exactly that name. So write `Cottage Gran`, and not `Cottage with Gran`. **Any other name is taken on trust.** If you write "Grandma" or "Grna" for your helper Gran, that's someone else, and Gran may be asked to be elsewhere at the time.
@@ -110,7 +112,7 @@ The proofs and the audit start from the calendars as they were read from the fil
 The audit doesn't look before Monday 0:00 or after Sunday 24:00, so it doesn't check where people start or finish the week. A helper who is asked right up to either end may have a trip beyond it that they didn't offer, and the fix then says "plus any travel".
 
 **Only tested**
-- That the search covers any week that can be covered. It's compared with an exhaustive model on 1,000 small families, some with time off, across midnight or with short trips. In those, no detour is quicker than the direct way, as the search doesn't look for one.
+- That the search covers any week that can be covered. It's compared with an exhaustive model on 1,000 small families, some with time off, across midnight or with short trips. In those, no detour is quicker than the direct way. In 1,500 more, some are, and the search covers every week that the model can cover by stopping only for children.
 - That the printed plan is the audited one. On 200 generated sittings, the days are read back to the same caregiver and place for every minute, with nobody handing a child to themselves, and the arrangements to the same week and tally.
 - That no arrangement is needless after a choice, that they go in the right order, and that dropping one never uncovers a child. Every choice in 360 generated sittings is compared with a slow model, which shares the planner.
 - That any arrangement can be taken back, that just the impossible and the needless ones go with it, and that the right problem is selected. After every choice in 180 generated sittings, each arrangement is taken back, and compared with a slow model that tries every subset of the others.

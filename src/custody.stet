@@ -36,7 +36,8 @@ pub fn Cost.minus(self, other: Cost) -> Cost {
 }
 
 // One adult's part in a slice. `from` is none if they were already on the road when it began.
-pub data Move { from: Place?, to: Place, is_free: Bool }
+// `errand` is a child whom they have to hand over, collect or mind in it.
+pub data Move { from: Place?, to: Place, is_free: Bool, errand: Size? }
 
 pub fn Move.can_mind_at_home(self) -> Bool { @is_free and @from == some(home) and @to == home }
 
@@ -49,11 +50,28 @@ fn Custody.place_at(self, now: Int, moves: [Move]) -> Place? {
   }
 }
 
-pub fn first_custody(sessions: [Visit], now: Int, table: TravelTable) -> Custody {
-  first = sessions.first() else return :at_home
-  if first.span.start == now { return :attending(first.place) }
+// A child who can't come straight from home in time may still be brought from there on a run.
+pub fn first_custodies(sessions: [Visit], now: Int, table: TravelTable) -> List<Custody> {
+  first = sessions.first() else return [:at_home]
+  if first.span.start == now { return [:attending(first.place)] }
   is_late = now + table.minutes(home, first.place) > first.span.start
-  if is_late { :stranded(to: first.place, arrival: first.span.start) } else { :at_home }
+  if is_late {
+    [:stranded(to: first.place, arrival: first.span.start), :at_home]
+  } else {
+    [:at_home]
+  }
+}
+
+// Whether each adult whose errand is this child hands them over, collects them, or is the only one
+// who can mind them at home.
+pub fn Custody.does_errands(self, sequel: Custody, child: Size, moves: [Move]) -> Bool {
+  every adult, move in moves {
+    move.errand != child
+      or (self == :out_with(adult)) != (sequel == :out_with(adult))
+      or (sequel is :at_home
+        and move.can_mind_at_home()
+        and moves.count(each => each.can_mind_at_home()) == 1)
+  }
 }
 
 // Lists each custody that could follow this one for the slice, with what it would cost. There are

@@ -11,9 +11,11 @@ fn destinations(from: Place, now: Int, work_start: Minute = 500) -> List<Place> 
     TravelTime { from: "School", to: "Office", minutes: 25 },
   ])
   work = Visit { place: office, span: Span { start: work_start, end: 600 } }
-  pickup = Stop { place: school, start: 100, end: 100 }
+  lesson = Visit { place: school, span: Span { start: 0, end: 100 } }
+  agenda =
+    agenda_for([work], Roster { span: clock.whole_week, adults: [], children: [[lesson]] }, table)
   position = Position { place: from, arrival: now, departure: now }
-  position.moves(now, [work], [pickup], table).map(move => move.place)
+  position.moves(now, agenda, table).map(move => move.place)
 }
 
 test "an adult leaves home just in time" {

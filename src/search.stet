@@ -5,7 +5,7 @@
 // for each child, and doesn't multiply with every combination of them.
 import ./clock { Span }
 import ./custody { Cost, Custody, Move }
-import ./movement { Position, Stop }
+import ./movement { Agenda, Position }
 import ./roster { Roster }
 import ./travel { TravelTable }
 
@@ -27,36 +27,36 @@ data History {
 
 pub fn best_steps(roster: Roster, table: TravelTable) -> List<Step> {
   slices = movement.slices(roster, table)
-  stops = movement.drop_offs_and_pickups(roster)
-  var layers: List<List<History>> = [[first_history(roster, table)]]
+  agendas = roster.adults.map(adult => movement.agenda_for(adult.visits, roster, table))
+  var layers: List<List<History>> = [first_layer(roster, table)]
   for index, slice in slices {
-    layers.push(next_layer(layers[index], slice, stops, roster, table))
+    layers.push(next_layer(layers[index], slice, agendas, roster, table))
   }
 
   trace_back(layers, slices)
 }
 
-fn first_history(roster: Roster, table: TravelTable) -> History {
+fn first_layer(roster: Roster, table: TravelTable) -> List<History> {
   now = roster.span.start
-  History {
-    positions: roster.adults.map(adult => movement.first_position(adult.visits, now, table)),
-    children: roster.children.map(sessions => {
-      List.filled(1, Option { custody: custody.first_custody(sessions, now, table) })
-    }),
-  }
+  choices = roster.adults.map(adult => movement.first_positions(adult.visits, now, table))
+  children = roster.children.map(sessions => {
+    custody.first_custodies(sessions, now, table).map(first => Option { custody: first })
+  })
+
+  combinations(choices).map(positions => History { positions, children })
 }
 
 fn next_layer(
   layer: [History],
   slice: Span,
-  stops: [Stop],
+  agendas: [Agenda],
   roster: Roster,
   table: TravelTable,
 ) -> List<History> {
   var by_positions = Map<List<Position>, List<History>>()
   for previous, history in layer {
     choices = List.filled_by(roster.adults.size, adult => {
-      history.positions[adult].moves(slice.start, roster.adults[adult].visits, stops, table)
+      history.positions[adult].moves(slice.start, agendas[adult], table)
     })
 
     for positions in combinations(choices) {
@@ -96,7 +96,8 @@ fn History.followed_by(
   for adult, position in positions {
     from = @positions[adult].place_at(slice.start)
     is_free = not roster.adults[adult].busy.any(span => span.overlaps(slice))
-    next.moves.push(Move { from, to: position.place, is_free })
+    errand = @positions[adult].errand_due(slice.start, position)
+    next.moves.push(Move { from, to: position.place, is_free, errand })
     if from is not none { next.minutes_out += position.arrival - slice.start }
   }
 
@@ -105,6 +106,7 @@ fn History.followed_by(
     var reached = List<Option>()
     for index, option in options {
       for (sequel, extra) in option.custody.sequels(slice, next.moves, sessions, table) {
+        if not option.custody.does_errands(sequel, child, next.moves) { continue }
         cost = option.cost.plus(extra)
         keep_cheaper(edit reached, Option { custody: sequel, cost, previous: index })
       }
