@@ -140,3 +140,19 @@ pub const school_run = """
   child Mia
     attends Mon 8:40-15:00 School
   """
+
+pub const catch_up = "meeting Mon 14:00-14:30 Home Catch-up\nmoves Tue 10:00-11:00"
+pub const review = "meeting Mon 15:00-16:00 Home Review\nmoves Tue 10:00-11:00"
+
+// Mia's pickup is at 15:00, and is 20 minutes from Home.
+pub fn home_workers(ana: Str, ben: Str = "work Mon 12:00-18:00 Home") -> Week {
+  week_file.parse("""
+    travel Home School 20
+    parent Ana
+    {ana}
+    parent Ben
+    {ben}
+    child Mia
+    attends Mon 9:00-15:00 School
+    """)
+}

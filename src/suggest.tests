@@ -1,5 +1,8 @@
 import ./change
-import ./families { dentist_week, family, fixed_day, hours, mia, office_day, three_pickups_week }
+import ./families {
+  catch_up, dentist_week, family, fixed_day, home_workers, hours, mia, office_day, review,
+  three_pickups_week,
+}
 import ./ordinary_world { crowded_week, mixed_choices }
 import ./planner { plan_for }
 import ./small_world { awkward_week }
@@ -300,4 +303,24 @@ test "a helper is held by a session that names her, and not by one that names a 
   expect offered(with_gran) == []
   expect offered(week_file.parse(families.cottage_day("Cottage Grandma")))[0]
     .starts_with("Ask Gran for Mon 14:45–16:50, travel included.")
+}
+
+const review_moves =
+  "Ana moves Review from Mon 15:00 to Tue 10:00–11:00. Solves this · no work given up"
+
+test "a free move is offered, though another meeting could take its slot" {
+  ana = each("{catch_up}\n{review}", "{review}\n{catch_up}")
+  week = home_workers(ana)
+  expect offered(week)
+    == [review_moves, "Ben takes Mon 14:40–16:00 off work. Solves this · Ben gives up 1 h 20 min"]
+  expect offered(home_workers(ana, "meeting Mon 12:00-18:00 Home Shift")) == [review_moves]
+
+  moved = change.all_applied(week, fixes_for(week, problems_of(week)[0])[0].changes)
+  expect moved is some(after) and plan_for(after).is_covered()
+}
+
+test "a free move is offered, though the table has a distant place" {
+  london = each("", "travel Home London 150")
+  early = catch_up.replace("14:00-14:30", "11:00-11:30")
+  expect offered(home_workers("{early}\n{review}\n{london}"))[0] == review_moves
 }
