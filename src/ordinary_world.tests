@@ -82,6 +82,41 @@ pub fn crowded_week(seed: u64) -> Week {
   week_file.parse(text)
 }
 
+// Up to four meetings around the school runs, most of which could move to the same few hours.
+fn crowded_calendar(edit rng: random.Rng) -> Text {
+  var text = ""
+  if rng.below(4) > 0 {
+    text.add("work {hours(time(edit rng, 8, 9), time(edit rng, 15, 17))} {places[rng.below(2)]}\n")
+  }
+
+  shared = time(edit rng, 8, 15)
+  for number in 0..rng.between(1, 4) {
+    start = if rng.below(3) == 0 { time(edit rng, 7, 9) } else { time(edit rng, 13, 17) }
+    booked = hours(start, start + 15 * rng.between(2, 4))
+    day = if rng.below(8) == 0 { "Tue" } else { "Mon" }
+    text.add("meeting {booked.replace("Mon", day)} {places[rng.below(4)]} Call{number}\n")
+    window = if rng.below(3) > 0 { shared } else { time(edit rng, 8, 16) }
+    if rng.below(6) > 0 { text.add("moves {hours(window, window + time(edit rng, 1, 3))}\n") }
+  }
+
+  text
+}
+
+// `more` is added to its file.
+pub fn week_of_meetings(seed: u64, more: Str = "") -> Week {
+  var rng = random.new(seed)
+  loop {
+    var text = "{travel_text(edit rng)}parent Ana\n{crowded_calendar(edit rng)}parent Ben\n"
+    text.add(if rng.below(2) == 0 { crowded_calendar(edit rng) } else { "meeting Mon 8:00-17:00 Home Shift\n" })
+    for name in ["Mia", "Leo"].first_items(rng.between(1, 2)) {
+      usual = hours(time(edit rng, 8, 9), time(edit rng, 15, 16))
+      text.add("child {name}\nattends {usual} {places[rng.between(2, 3)]}\n")
+    }
+
+    return week_file.parse(text + more) catch _ { continue }
+  }
+}
+
 // Makes mixed choices until it meets a problem with no fix, or none is left. Returns the sitting
 // just before and just after each.
 pub fn mixed_choices(week: Week, seed: u64) -> List<(Sitting, Sitting)> {

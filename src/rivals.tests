@@ -1,15 +1,18 @@
 // Sets the suggestions against other changes that could have been made, on generated weeks. It
 // scores each by the plan's own gaps, and shares no code with the trials that chose them.
+import random
 import ./change { Change, Edge }
 import ./clock { Span }
 import ./fix { Fix }
-import ./ordinary_world { mixed_choices, crowded_week }
+import ./ordinary_world { mixed_choices, crowded_week, week_of_meetings }
 import ./planner { Planner }
 import ./problem { Problem }
 import ./sitting { Sitting }
 import ./suggest { fixes_for }
+import ./tally
 import ./untidy_world { any_sitting }
 import ./week { Week }
+import ./wording
 
 // `before` is each child's gaps in the week as it stands.
 data Judge { week: Week, problem: Problem, planner: Planner, before: List<List<Span>> }
@@ -263,4 +266,61 @@ test "if extending a session would help a problem, an extension of it that's as 
   }
 
   expect helpful > 1000
+}
+
+test "if a move would solve a problem by itself, one of that meeting that's as cheap is offered" {
+  set_time_limit(120s)
+  var solving = 0
+  for seed in 0..450 {
+    sitting = match seed % 3 {
+      0 => any_sitting(u64(seed))
+      1 => Sitting.new(week_of_meetings(u64(seed)))
+      else => Sitting.new(week_of_meetings(u64(seed), "travel Home London 150"))
+    }
+
+    week = sitting.plan.week
+    for one in sitting.problems {
+      var judge = Judge.new(week, one)
+      fixes = fixes_for(week, one)
+      for rival in single_changes(week) {
+        :move(adult, _, _) = rival else continue
+        if judge.score([rival])?.unsolved() != 0 { continue }
+
+        is_matched = fixes.any(fix => {
+          fix.changes is [made]
+            and made.moves_same_meeting(rival)
+            and fix.merit.unsolved_minutes == 0
+            and fix.merit.work_minutes <= tally.minutes_added([rival], week, adult)
+        })
+
+        expect (seed, rival, is_matched) == (seed, rival, true)
+        solving += 1
+      }
+    }
+  }
+
+  expect solving > 500
+}
+
+fn suggestions(week: Week, one: Problem) -> List<Text> {
+  fixes_for(week, one)
+    .map(fix => "{wording.fix_sentence(week, fix)} {wording.fix_effects(week, one, fix)}")
+}
+
+test "the order in which meetings are written changes no suggestion" {
+  set_time_limit(120s)
+  var with_moves = 0
+  for seed in 0..200 {
+    var rng = random.new(u64(seed))
+    week = week_of_meetings(u64(seed))
+    var shuffled = copy week
+    for edit adult in shuffled.adults { rng.shuffle(edit adult.meetings) }
+    for one in Sitting.new(week).problems {
+      offered = suggestions(week, one)
+      expect (seed, suggestions(shuffled, one)) == (seed, offered)
+      if offered.any(each => each.count(" moves ") > 1) { with_moves += 1 }
+    }
+  }
+
+  expect with_moves > 15
 }
