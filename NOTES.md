@@ -23,6 +23,7 @@ SPEC.md and the tickets are silent on these. Each has the answer that the progra
 15. We can take back any arrangement that stands, and it stays out of our plan and tally until we undo that or choose it again.
 16. One `u` after taking back gives the same arrangements, in the same order, with the same tally and daily plan as before.
 17. A printed plan never replaces a book.
+18. The order in which we write our meetings doesn't change whether fix 1 solves a problem, or the work that it costs to.
 
 ## Other rules
 - The week runs from Monday 0:00 to Sunday 24:00, nights and weekend included. Hours past its end are cut off, and someone who couldn't get from Home to their first commitment in time starts the week there.
@@ -41,11 +42,12 @@ SPEC.md and the tickets are silent on these. Each has the answer that the progra
 - If something has to be left uncovered, the plan misses as few trips as it can, and then as few minutes. Each child's minutes count separately.
 - Fixes are ranked by the minutes that they leave unsolved, then work given up, the week's uncovered minutes, a helper's time, extra school or nursery time, meetings moved, and last the running total, which without a book is the tally. The best nine are shown.
 - Two fixes are "otherwise equal" when they leave as many minutes uncovered and cost exactly as much in total. So a parent who would lose 30 minutes comes before one who would lose 35, whatever the running totals say.
-- A fix costs more work so as to help another child too, if their gaps overlap. The cheaper fix for the selected problem alone isn't listed.
+- A fix costs more work so as to help another child too, if their gaps overlap. The cheaper fix for the selected problem alone isn't listed, unless it's one move.
+- Each meeting whose move solves a problem by itself is offered, at its cheapest such slot, even if that parent has a cheaper fix. The meeting may be on any day.
 - A fix is offered only if it leaves less of the week uncovered. One that solves only part of a problem, or uncovers another time, says so.
 - When arrangements are dropped, the work that one costs is what the tally would fall by without it.
 - Moving a meeting again drops its earlier move before any other arrangement is judged. "To arrange" gives each move from the time in the week's file, and has nothing for a meeting that's back there.
-- Every extension on a problem's day is tried. Moves, time off and helpers are looked for within twice the longest trip of it. If there's no fix, each stretch of work or of a helper's offer on that day is tried too, and then each pair of adults. If one of a pair turns out not to be needed, the fix is offered with the other alone.
+- Every extension on a problem's day is tried. Other moves, time off and helpers are looked for within twice the longest trip of it. If there's no fix, each stretch of work or of a helper's offer on that day is tried too, and then each pair of adults. If one of a pair turns out not to be needed, the fix is offered with the other alone.
 - The two rare missed fixes that the tests pin aren't worth a slower key, and the time that six schools take can stay. With three children and a helper, a key takes under a second.
 - Nobody hands a child to themselves, or collects one from themselves. If the caregiver stays the same as a session starts or ends, the plan says who has the child, or takes them on.
 - A trip across midnight is listed when it sets out, and as "on the way" at the top of the next day.

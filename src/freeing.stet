@@ -4,24 +4,33 @@
 // It frees all that it can around the problem, and then gives back whatever the plan turns out not
 // to need. So travel is allowed for by the planner, and isn't worked out a second time here.
 import ./change { Change }
-import ./clock { Span, day_minutes, span_in_week }
+import ./clock { Span, span_in_week }
 import ./fix { Fix }
-import ./tally { minutes_added }
+import ./moving
 import ./trial { Outcome, Trial, uncovered_minutes }
-import ./week { Meeting, Week }
-
-// A meeting moves to the start of one of its windows, or a multiple of this many minutes later.
-const slot_step = 15
+import ./week { Week }
 
 pub fn best_fix(edit trial: Trial, adult: Size, near: Span) -> Fix? {
   claim trial.week == old trial.week and if result is some(fix) { fix.is_priced(trial.week) }
 
-  // Moving a meeting can do more harm elsewhere than it does good here, so try without as well.
-  var ways: List<List<Change>> = [[]], found = List<Fix>()
-  ways.push_unique(moves_clearing(edit trial, adult, near))
+  // Moving a meeting can do more harm elsewhere than it does good here, or take the slot that
+  // another needs. So try with none, with all of them from either end, and with each one alone.
+  meetings = moving.flexible_meetings(trial.week.adults[adult], near)
+  var orders: List<List<Size>> = [[], meetings, meetings.reversed()], ways = List<List<Change>>()
+  for index in meetings { orders.push_unique([index]) }
+  for order in orders {
+    ways.push_unique(moves_clearing(edit trial, adult, near, order))
+  }
+
+  var found = List<Fix>()
   for moves in ways {
     generous =
       with_release(edit trial, adult, near, moves) else panic("these moves were allowed before")
+
+    // With just one move, there's no harmful one to give back, so it won't catch up.
+    unsolved = generous.fix.merit.unsolved_minutes
+    if moves.size == 1 and found.any(fix => fix.merit.unsolved_minutes < unsolved) { continue }
+
     fix = pared_down(edit trial, generous).fix
     if trial.is_progress(fix) { found.push(fix) }
   }
@@ -95,23 +104,24 @@ fn with_release(edit trial: Trial, adult: Size, near: Span, moves: [Change]) -> 
   trial.outcome(moves + releases(moved, adult, near))
 }
 
-// Moves each flexible meeting that's near the problem to the slot where it does the least harm to
-// the children, and then costs the least work.
-fn moves_clearing(edit trial: Trial, adult: Size, near: Span) -> List<Change> {
+// Moves each of the meetings in turn to the slot where it does the least harm to the children.
+fn moves_clearing(edit trial: Trial, adult: Size, near: Span, meetings: [Size]) -> List<Change> {
   claim trial.week == old trial.week
 
   var moves = List<Change>()
-  for index, meeting in copy trial.week.adults[adult].meetings {
-    if not meeting.visit.span.overlaps(near) { continue }
+  for index in meetings {
+    moved = change.all_applied(trial.week, moves) else panic("these moves were allowed before")
+    without =
+      shortfall_if_released(edit trial, moving.without_meeting(moved, adult, index), adult, near)
+    is_in_way = without != shortfall_if_released(edit trial, moved, adult, near)
 
-    var tried = List<(Change, (Int, Int))>()
-    cheapest_first = slots(meeting, near)
-      .sorted_by(slot => minutes_added([:move(adult, index, slot)], trial.week, adult))
-    for slot in cheapest_first {
-      move = Change.move(adult, index, slot)
-      outcome = with_release(edit trial, adult, near, (copy moves) + [move]) else continue
-      tried.push((move, outcome.shortfall()))
+    var tried = List<(Change, (Int, Int))>(), has_harmless = false
+    for slot in moving.slots(trial.week, adult, index, near) {
+      if has_harmless and not (is_in_way and slot.visit.span.overlaps(near)) { continue }
+      outcome = with_release(edit trial, adult, near, (copy moves) + [slot.move]) else continue
+      tried.push((slot.move, outcome.shortfall()))
       if outcome.unsolved_for_all == 0 { break }
+      if outcome.shortfall() <= without { has_harmless = true }
     }
 
     if tried.min_by(((_, shortfall)) => shortfall) is some((move, _)) { moves.push(move) }
@@ -120,21 +130,12 @@ fn moves_clearing(edit trial: Trial, adult: Size, near: Span) -> List<Change> {
   moves
 }
 
-// Slots that are clear of the problem come first, and then the closest day and time of day.
-fn slots(meeting: Meeting, near: Span) -> List<Span> {
-  booked = meeting.visit.span
-  var found = List<Span>()
-  for window in meeting.windows {
-    for start in window.start..=window.end - meeting.minutes by slot_step {
-      if start != booked.start { found.push(Span { start, end: start + meeting.minutes }) }
-    }
-  }
+fn shortfall_if_released(edit trial: Trial, week: Week, adult: Size, near: Span) -> (Int, Int) {
+  claim trial.week == old trial.week
 
-  found.sorted_by(slot => {
-    days_away = Int(slot.day()) - Int(booked.day())
-    minutes_away = slot.start - booked.start - days_away * day_minutes
-    (slot.overlaps(near), days_away.abs(), minutes_away.abs())
-  })
+  released =
+    change.all_applied(week, releases(week, adult, near)) else panic("this time is on offer")
+  trial.shortfall_in(released)
 }
 
 // Giving back one thing can leave another with no purpose, so it goes on until nothing can go.

@@ -96,7 +96,9 @@ fn crowded_calendar(edit rng: random.Rng) -> Text {
     day = if rng.below(8) == 0 { "Tue" } else { "Mon" }
     text.add("meeting {booked.replace("Mon", day)} {places[rng.below(4)]} Call{number}\n")
     window = if rng.below(3) > 0 { shared } else { time(edit rng, 8, 16) }
-    if rng.below(6) > 0 { text.add("moves {hours(window, window + time(edit rng, 1, 3))}\n") }
+    if rng.below(6) > 0 {
+      text.add("moves {hours(window, window + time(edit rng, 1, 3))}\n")
+    }
   }
 
   text
@@ -107,7 +109,13 @@ pub fn week_of_meetings(seed: u64, more: Str = "") -> Week {
   var rng = random.new(seed)
   loop {
     var text = "{travel_text(edit rng)}parent Ana\n{crowded_calendar(edit rng)}parent Ben\n"
-    text.add(if rng.below(2) == 0 { crowded_calendar(edit rng) } else { "meeting Mon 8:00-17:00 Home Shift\n" })
+    text.add(
+      if rng.below(2) == 0 {
+        crowded_calendar(edit rng)
+      } else {
+        "meeting Mon 8:00-17:00 Home Shift\n"
+      }
+    )
     for name in ["Mia", "Leo"].first_items(rng.between(1, 2)) {
       usual = hours(time(edit rng, 8, 9), time(edit rng, 15, 16))
       text.add("child {name}\nattends {usual} {places[rng.between(2, 3)]}\n")

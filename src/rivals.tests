@@ -310,7 +310,7 @@ fn suggestions(week: Week, one: Problem) -> List<Text> {
 test "the order in which meetings are written changes no suggestion" {
   set_time_limit(120s)
   var with_moves = 0
-  for seed in 0..200 {
+  for seed in 0..400 {
     var rng = random.new(u64(seed))
     week = week_of_meetings(u64(seed))
     var shuffled = copy week

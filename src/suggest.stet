@@ -3,6 +3,7 @@ import ./clock { Span }
 import ./extending
 import ./fix { Fix, is_fair_order, ranked }
 import ./freeing
+import ./moving
 import ./problem { Problem }
 import ./roster
 import ./trial { Trial, uncovered_minutes }
@@ -34,12 +35,22 @@ pub fn fixes_for(week: Week, problem: Problem) -> List<Fix> {
     }
   }
 
+  for adult in 0..week.adults.size {
+    for fix in moving.single_moves(edit trial, adult, near, days) {
+      if not found.any(other => is_as_good_a_move(other, fix)) { found.push(fix) }
+    }
+  }
+
   if found.is_empty() { found = freeing.joint_fixes(edit trial, near) }
 
   // When two children need the same adult, the plan may send a freed one to the other child. Such a
   // fix is still a step forward, so it's offered if there's nothing better.
   direct = found.filter(fix => fix.minutes_left() < minutes)
   ranked(if direct.is_empty() { found } else { direct }, week)
+}
+
+fn is_as_good_a_move(fix: Fix, single: Fix) -> Bool {
+  fix.changes is [made] and made.moves_same_meeting(single.changes[0]) and fix.merit <= single.merit
 }
 
 // All the time that's planned together with some of this span.

@@ -44,8 +44,20 @@ pub fn Trial.outcome(edit self, changes: [Change]) -> Outcome? {
   fix.other_problems_solved =
     @before.count(other => other != @problem and minutes_also_in(after, other) == 0)
 
-  during = after.sum(each => each.children.size * each.span().shared_minutes(@problem.span()))
-  Outcome { fix, unsolved_for_all: during + opened }
+  Outcome { fix, unsolved_for_all: @minutes_during(after) + opened }
+}
+
+// The shortfall of a week that no fix could make, such as one that lacks a meeting.
+pub fn Trial.shortfall_in(edit self, week: Week) -> (Int, Int) {
+  claim @week == old @week
+
+  after = problems_in(@planner.preview(week))
+  opened = opened_minutes(@before, after)
+  (minutes_also_in(after, @problem) + opened, @minutes_during(after) + opened)
+}
+
+fn Trial.minutes_during(self, problems: [Problem]) -> Int {
+  problems.sum(each => each.children.size * each.span().shared_minutes(@problem.span()))
 }
 
 // Only fixes that leave less of the week uncovered are offered, so choosing can't go round in

@@ -1,0 +1,109 @@
+// The meetings that could move, the slots that they could move to, and the moves that solve a
+// problem by themselves.
+import ./change { Change }
+import ./clock { Span, day_minutes, whole_week }
+import ./fix { Fix }
+import ./tally { minutes_added }
+import ./travel { Visit }
+import ./trial { Trial }
+import ./week { Adult, Week }
+
+// A meeting moves to the start of one of its windows, or a multiple of this many minutes later.
+const slot_step = 15
+
+// The positions of the adult's flexible meetings that overlap the span, earliest first. Two tie
+// only if they're alike in every way, so the order of the file's lines has no say.
+pub fn flexible_meetings(adult: Adult, span: Span) -> List<Size> {
+  var found = List<Size>()
+  for index, meeting in adult.meetings {
+    if not meeting.windows.is_empty() and meeting.visit.span.overlaps(span) { found.push(index) }
+  }
+
+  found.sorted_by(index => {
+    meeting = adult.meetings[index]
+    times = [meeting.visit.span, meeting.written] + meeting.windows
+    (times.map(each => (each.start, each.end)), meeting.minutes, meeting.title[..])
+  })
+}
+
+// A time for a meeting, and the work that the move would cost by itself.
+pub data Slot { move: Change, visit: Visit, work_minutes: Int }
+
+fn slot_at(week: Week, adult: Size, index: Size, span: Span) -> Slot {
+  move = Change.move(adult, index, span)
+  Slot {
+    move,
+    visit: Visit { ..week.adults[adult].meetings[index].visit, span },
+    work_minutes: minutes_added([move], week, adult),
+  }
+}
+
+// The cheapest slots come first, then those that are clear of the problem, and then the closest day
+// and time of day.
+pub fn slots(week: Week, adult: Size, index: Size, near: Span) -> List<Slot> {
+  meeting = week.adults[adult].meetings[index]
+  booked = meeting.visit.span
+  var found = List<Slot>()
+  for window in meeting.windows {
+    for start in window.start..=window.end - meeting.minutes by slot_step {
+      if start == booked.start { continue }
+      found.push(slot_at(week, adult, index, Span { start, end: start + meeting.minutes }))
+    }
+  }
+
+  found.sorted_by(slot => {
+    span = slot.visit.span
+    days_away = Int(span.day()) - Int(booked.day())
+    minutes_away = span.start - booked.start - days_away * day_minutes
+    (slot.work_minutes, span.overlaps(near), days_away.abs(), minutes_away.abs())
+  })
+}
+
+// A slot far from a problem can do no more for it than this, which saves trying them all.
+pub fn without_meeting(week: Week, adult: Size, index: Size) -> Week {
+  var without = copy week
+  _ = without.adults[adult].meetings.remove(index)
+  without
+}
+
+// For each meeting whose move would solve the problem by itself, the cheapest such move.
+pub fn single_moves(edit trial: Trial, adult: Size, near: Span, days: Span) -> List<Fix> {
+  claim trial.week == old trial.week and every fix in result { fix.is_priced(trial.week) }
+
+  week = copy trial.week
+  as_it_is = trial.shortfall_in(week)
+  var found = List<Fix>()
+  for index in flexible_meetings(week.adults[adult], whole_week) {
+    without = if week.adults[adult].meetings[index].visit.span.overlaps(days) {
+      trial.shortfall_in(without_meeting(week, adult, index))
+    } else {
+      as_it_is
+    }
+
+    for slot in slots(week, adult, index, near) {
+      // A slot near the problem can do more, by steering the plan or by giving a head start.
+      may_do_more =
+        slot.visit.span.overlaps(near) and (without != as_it_is or is_head_start(week, adult, slot))
+      if without.0 > 0 and not may_do_more { continue }
+
+      outcome = trial.outcome([slot.move]) else continue
+      if outcome.fix.merit.unsolved_minutes == 0 {
+        found.push(outcome.fix)
+        break
+      }
+    }
+  }
+
+  found
+}
+
+// Whether the meeting would have a parent somewhere else as a stretch of their work begins or ends.
+fn is_head_start(week: Week, adult: Size, slot: Slot) -> Bool {
+  parent = week.adults[adult]
+  parent.routine.any(work => {
+    away = week.travel.time_away(work.place, slot.visit)
+    work.place != slot.visit.place
+      and work.span.without(parent.released)
+        .any(kept => away.has(kept.start) or away.has(kept.end - 1))
+  })
+}
