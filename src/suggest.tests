@@ -5,6 +5,7 @@ import ./families {
 }
 import ./ordinary_world { crowded_week, mixed_choices }
 import ./planner { plan_for }
+import ./sitting { Sitting }
 import ./small_world { awkward_week }
 import ./tally
 import ./travel { Visit, home }
@@ -323,4 +324,26 @@ test "a free move is offered, though the table has a distant place" {
   london = each("", "travel Home London 150")
   early = catch_up.replace("14:00-14:30", "11:00-11:30")
   expect offered(home_workers("{early}\n{review}\n{london}"))[0] == review_moves
+}
+
+test "a meeting moves to the slot where the whole fix costs least, time off included" {
+  var sitting = Sitting.new(week_file.parse("""
+    travel Home School 30
+    travel Home Dentist 30
+    travel School Dentist 5
+    parent Ana
+      work Mon 8:00-17:00 Home
+      meeting Mon 8:30-9:30 Dentist Check-up
+        moves Mon 9:00-13:00
+    parent Ben
+      meeting Mon 8:00-12:00 Home Shift
+    child Mia
+      attends Mon 8:55-15:00 School
+    """))
+  expect wording.fix_sentence(sitting.plan.week, sitting.fixes[0])
+    == "Ana moves Check-up from Mon 8:30 to Mon 9:00–10:00. Ana takes Mon 8:00–8:55 off work."
+
+  sitting.choose(0)
+  week = sitting.plan.week
+  expect sitting.plan.is_covered() and tally.minutes_given(week.adults[0], week.travel) == 55
 }
