@@ -324,3 +324,40 @@ test "the order in which meetings are written changes no suggestion" {
 
   expect with_moves > 15
 }
+
+// The same week, in which each meeting can go only to its last slot among these, if it has one.
+fn pinned(week: Week, moves: [Change]) -> Week {
+  var narrow = copy week
+  for edit adult in narrow.adults {
+    for edit meeting in adult.meetings { meeting.windows.clear() }
+  }
+
+  for made in moves {
+    if made is :move(adult, at, span) { narrow.adults[adult].meetings[at].windows = [span] }
+  }
+
+  narrow
+}
+
+test "allowing a meeting just one of its slots never gives a cheaper fix that helps as much" {
+  set_time_limit(120s)
+  var compared = 0
+  for seed in 0..400 {
+    week = week_of_meetings(u64(seed))
+    moves = single_changes(week).filter(made => made is :move(_, _, _))
+    for one in Sitting.new(week).problems {
+      best = fixes_for(week, one).first() else continue
+      if best.merit.work_minutes == 0 or best.merit.moved_meetings == 0 { continue }
+
+      for slot in moves.filter(each => best.changes.any(made => made.moves_same_meeting(each))) {
+        rival = fixes_for(pinned(week, best.changes + [slot]), one).first() else continue
+        if said_by(rival) != said_by(best) { continue }
+        expect (seed, slot, rival.merit.work_minutes >= best.merit.work_minutes)
+          == (seed, slot, true)
+        compared += 1
+      }
+    }
+  }
+
+  expect compared > 300
+}
