@@ -34,7 +34,7 @@ SPEC.md and the tickets are silent on these. Each has the answer that the progra
 - The trips to and from a meeting that isn't moved, or is free to move, aren't work given up, even if the parent goes on to a pickup and not back to work.
 - A moved meeting that lands beside another meeting costs the same as anywhere else: its working minutes, with the trips from work and back, even if the parent really comes from the other meeting.
 - A fix that moves a meeting a second time says the working minutes that aren't in the tally yet. Afterward the tally has only those of the new time.
-- Of the slots that help the children equally, a meeting moves to one that costs the least work.
+- Of the slots that help the children equally, a meeting moves to one at which the whole fix costs least work, time off included. If a fix moves several, that holds for each with the others where they are.
 - An adult can have any number of children, and may bring them all on a trip. A handoff takes no time.
 - A listed travel time is used as it stands. A run that stops for children counts whenever each of its trips fits, however slow the direct way is. A call at Home is such a stop if a child is brought or fetched, or has nobody else there. The search doesn't look for a quicker detour that stops for no child.
 - A file is refused if a parent's meetings, a parent's working hours or a child's sessions already need impossible travel. A parent's entries at the same place may overlap.

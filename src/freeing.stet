@@ -6,7 +6,7 @@
 import ./change { Change }
 import ./clock { Span, span_in_week }
 import ./fix { Fix }
-import ./moving
+import ./moving { Slot }
 import ./trial { Outcome, Trial, uncovered_minutes }
 import ./week { Week }
 
@@ -31,8 +31,9 @@ pub fn best_fix(edit trial: Trial, adult: Size, near: Span) -> Fix? {
     unsolved = generous.fix.merit.unsolved_minutes
     if moves.size == 1 and found.any(fix => fix.merit.unsolved_minutes < unsolved) { continue }
 
-    fix = pared_down(edit trial, generous).fix
-    if trial.is_progress(fix) { found.push(fix) }
+    var best = pared_down(edit trial, generous)
+    while adopt_cheaper_slots(edit trial, edit best, moves, near) {}
+    if trial.is_progress(best.fix) { found.push(best.fix) }
   }
 
   found.min_by(fix => fix.merit)
@@ -136,6 +137,51 @@ fn shortfall_if_released(edit trial: Trial, week: Week, adult: Size, near: Span)
   released =
     change.all_applied(week, releases(week, adult, near)) else panic("this time is on offer")
   trial.shortfall_in(released)
+}
+
+// Tries each of these meetings at its other slots, and returns whether `best` was replaced.
+fn adopt_cheaper_slots(edit trial: Trial, edit best: Outcome, moves: [Change], near: Span) -> Bool {
+  proved require best.fix.is_priced(trial.week)
+  claim trial.week == old trial.week and best.fix.is_priced(trial.week)
+
+  before = best.rank()
+  for move in moves {
+    :move(adult, index, _) = move else panic("these are moves")
+    adopt_cheapest_slot(edit trial, edit best, adult, index, near)
+  }
+
+  best.rank() < before
+}
+
+// A meeting that's beside time off can shorten it, as the trip there needn't be time off too. Slots
+// that are clear of it all need the same time off, so only the cheapest of those is tried.
+fn adopt_cheapest_slot(
+  edit trial: Trial,
+  edit best: Outcome,
+  adult: Size,
+  index: Size,
+  near: Span,
+) {
+  proved require best.fix.is_priced(trial.week)
+  claim trial.week == old trial.week and best.fix.is_priced(trial.week)
+
+  (week, first) = (copy trial.week, copy best.fix.changes)
+  current = moving.slot_after(first, week, adult, index)
+  others = first.filter(made => made is :move(_, _, _) and made != current.move)
+  var clear: Slot? = if current.meets_time_off(first, week) { none } else { current }
+  for slot in moving.slots(week, adult, index, near) {
+    is_no_cheaper = clear is some(tried) and tried.work_minutes <= slot.work_minutes
+    if slot == current or (is_no_cheaper and not slot.meets_time_off(best.fix.changes, week)) {
+      continue
+    }
+
+    generous = with_release(edit trial, adult, near, (copy others) + [slot.move]) else continue
+    if generous.shortfall() > best.shortfall() { continue }
+
+    outcome = pared_down(edit trial, generous)
+    if not slot.meets_time_off(outcome.fix.changes, week) { clear = slot }
+    if outcome.rank() < best.rank() { best = outcome }
+  }
 }
 
 // Giving back one thing can leave another with no purpose, so it goes on until nothing can go.

@@ -38,6 +38,27 @@ fn slot_at(week: Week, adult: Size, index: Size, span: Span) -> Slot {
   }
 }
 
+// Where the meeting is once the changes are made, whether or not they move it.
+pub fn slot_after(changes: [Change], week: Week, adult: Size, index: Size) -> Slot {
+  for made in changes {
+    if made is :move(whose, at, span) and (whose, at) == (adult, index) {
+      return slot_at(week, adult, index, span)
+    }
+  }
+
+  slot_at(week, adult, index, week.adults[adult].meetings[index].visit.span)
+}
+
+// Whether the meeting, with its trips from work and back, touches any time off among the changes.
+pub fn Slot.meets_time_off(self, changes: [Change], week: Week) -> Bool {
+  changes.any(
+    made => made is :release(adult, span) and week.adults[adult].routine.any(work => {
+      work.span.overlaps(span)
+        and week.travel.time_away(work.place, @visit).widened(1, 1).overlaps(span)
+    })
+  )
+}
+
 // The cheapest slots come first, then those that are clear of the problem, and then the closest day
 // and time of day.
 pub fn slots(week: Week, adult: Size, index: Size, near: Span) -> List<Slot> {
