@@ -73,14 +73,17 @@ fn next_layer(
   survivors
 }
 
-// Every way to take one choice from each list.
+// Every way to take one choice from each list. Each is numbered, with a digit for each list.
 fn combinations(choices: [List<Position>]) -> List<List<Position>> {
-  var result: List<List<Position>> = [[]]
-  for list in choices {
-    result = result.flat_map(chosen => list.map(choice => chosen + [choice]))
-  }
-
-  result
+  var count = 1
+  for list in choices { count *= list.size }
+  List.filled_by(count, number => {
+    var digit_value = count
+    choices.map(list => {
+      digit_value /= list.size
+      list[number / digit_value % list.size]
+    })
+  })
 }
 
 // Returns none if these moves leave some child with no option.

@@ -38,7 +38,7 @@ pub fn Trial.outcome(edit self, changes: [Change]) -> Outcome? {
     outcome.fix.changes == changes and outcome.fix.is_priced(@week)
   }
 
-  after = problems_in(@planner.preview(try change.all_applied(@week, changes)))
+  after = @planner.gaps_in(try change.all_applied(@week, changes))
   opened = opened_minutes(@before, after)
   var fix = priced(changes, @week)
   fix.merit.unsolved_minutes = minutes_also_in(after, @problem) + opened
@@ -54,7 +54,7 @@ pub fn Trial.outcome(edit self, changes: [Change]) -> Outcome? {
 pub fn Trial.shortfall_in(edit self, week: Week) -> (Int, Int) {
   claim @week == old @week
 
-  after = problems_in(@planner.preview(week))
+  after = @planner.gaps_in(week)
   opened = opened_minutes(@before, after)
   (minutes_also_in(after, @problem) + opened, @minutes_during(after) + opened)
 }
