@@ -16,27 +16,43 @@ pub fn best_fix(edit trial: Trial, adult: Size, near: Span) -> Fix? {
   // Moving a meeting can do more harm elsewhere than it does good here, or take the slot that
   // another needs. So try with none, with all of them from either end, and with each one alone.
   meetings = moving.flexible_meetings(trial.week.adults[adult], near)
-  var orders: List<List<Size>> = [[], meetings, meetings.reversed()], ways = List<List<Change>>()
+  var orders: List<List<Size>> = [[]], found = List<Fix>()
+  for order in [meetings, meetings.reversed()] { orders.push_unique(order) }
   for index in meetings { orders.push_unique([index]) }
   for order in orders {
-    ways.push_unique(moves_clearing(edit trial, adult, near, order))
-  }
+    // One meeting's move won't do better than having no such meeting.
+    if order is [index] and meetings.size > 1 {
+      without = moving.without_meeting(trial.week, adult, index)
+      (unsolved, _) = shortfall_if_released(edit trial, without, adult, near)
+      if found.any(fix => fix.merit.unsolved_minutes < unsolved) { continue }
+    }
 
-  var found = List<Fix>()
-  for moves in ways {
-    generous =
-      with_release(edit trial, adult, near, moves) else panic("these moves were allowed before")
+    fix = fix_by_moving(edit trial, adult, near, order)
+    if trial.is_progress(fix) { found.push(fix) }
 
-    // With just one move, there's no harmful one to give back, so it won't catch up.
-    unsolved = generous.fix.merit.unsolved_minutes
-    if moves.size == 1 and found.any(fix => fix.merit.unsolved_minutes < unsolved) { continue }
-
-    var best = pared_down(edit trial, generous)
-    while adopt_cheaper_slots(edit trial, edit best, moves, near) {}
-    if trial.is_progress(best.fix) { found.push(best.fix) }
+    // No other order can beat moves that solve it for nothing.
+    if fix.merit.unsolved_minutes == 0 and fix.merit.work_minutes == 0 { break }
   }
 
   found.min_by(fix => fix.merit)
+}
+
+// Moves these meetings, in this order, and releases time. Then keeps only what's needed.
+fn fix_by_moving(edit trial: Trial, adult: Size, near: Span, meetings: [Size]) -> Fix {
+  claim trial.week == old trial.week and result.is_priced(trial.week)
+
+  moves = moves_clearing(edit trial, adult, near, meetings)
+  generous =
+    with_release(edit trial, adult, near, moves) else panic("these moves were allowed before")
+  var best = pared_down(edit trial, generous)
+  loop {
+    before = best.rank()
+    for index in meetings {
+      adopt_cheapest_slot(edit trial, edit best, adult, index, near)
+    }
+
+    if best.rank() == before { return best.fix }
+  }
 }
 
 // The cause of a problem can be hours away, as when one parent's late shift leaves the other with
@@ -118,6 +134,7 @@ fn moves_clearing(edit trial: Trial, adult: Size, near: Span, meetings: [Size]) 
 
     var tried = List<(Change, (Int, Int))>(), has_harmless = false
     for slot in moving.slots(trial.week, adult, index, near) {
+      // Only a slot near the problem can beat a harmless one, by changing who does what.
       if has_harmless and not (is_in_way and slot.visit.span.overlaps(near)) { continue }
       outcome = with_release(edit trial, adult, near, (copy moves) + [slot.move]) else continue
       tried.push((slot.move, outcome.shortfall()))
@@ -137,20 +154,6 @@ fn shortfall_if_released(edit trial: Trial, week: Week, adult: Size, near: Span)
   released =
     change.all_applied(week, releases(week, adult, near)) else panic("this time is on offer")
   trial.shortfall_in(released)
-}
-
-// Tries each of these meetings at its other slots, and returns whether `best` was replaced.
-fn adopt_cheaper_slots(edit trial: Trial, edit best: Outcome, moves: [Change], near: Span) -> Bool {
-  proved require best.fix.is_priced(trial.week)
-  claim trial.week == old trial.week and best.fix.is_priced(trial.week)
-
-  before = best.rank()
-  for move in moves {
-    :move(adult, index, _) = move else panic("these are moves")
-    adopt_cheapest_slot(edit trial, edit best, adult, index, near)
-  }
-
-  best.rank() < before
 }
 
 // A meeting that's beside time off can shorten it, as the trip there needn't be time off too. Slots

@@ -102,7 +102,7 @@ pub fn single_moves(edit trial: Trial, adult: Size, near: Span, days: Span) -> L
     }
 
     for slot in slots(week, adult, index, near) {
-      // A slot near the problem can do more, by steering the plan or by giving a head start.
+      // A slot near the problem can do more, by changing who does what or giving a head start.
       may_do_more =
         slot.visit.span.overlaps(near) and (without != as_it_is or is_head_start(week, adult, slot))
       if without.0 > 0 and not may_do_more { continue }
