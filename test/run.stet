@@ -37,8 +37,29 @@ fn large_family() -> Text {
   text
 }
 
-// Takes the first suggestion until the week is covered, and then finishes.
-fn plan_week(week: Str) {
+// Three children and a helper, with forty meetings that could move to any weekday.
+fn flexible_family() -> Text {
+  var text = "travel Home Office 25\ntravel Home Client 20\ntravel Office Client 10\n"
+  for name in ["Ana", "Ben"] {
+    text.add("parent {name}\nwork Mon-Fri 8:00-21:00 Office\n")
+    for day in ["Mon", "Tue", "Wed", "Thu", "Fri"] {
+      for (hour, place) in [(8, "Office"), (14, "Client"), (15, "Office"), (17, "Office")] {
+        text.add("meeting {day} {hour}:15-{hour}:45 {place} Call\nmoves Mon-Fri 8:00-21:00\n")
+      }
+    }
+  }
+
+  for n in 1..=3 {
+    text.add("travel Home School{n} 1{n}\ntravel Office School{n} 1{n}\nchild Child{n}\n")
+    text.add("attends Mon-Fri 8:{n}0-15:{n}0 School{n}\nextends Mon-Fri 7:00-18:00\n")
+  }
+
+  text + "helper Gran Home\noffers Mon-Fri 7:00-22:00\n"
+}
+
+// Takes the first suggestion until the week is covered, and then finishes. Returns the longest that
+// any of the first `timed_keys` took.
+fn plan_week(week: Str, timed_keys: Size = 0) -> Duration {
   program = settings.program("PROGRAM") else panic("PROGRAM isn't set")
   options = exec.Start {
     input: :terminal,
@@ -53,6 +74,17 @@ fn plan_week(week: Str) {
   terminal = Exec.stream(child, :input) else panic("it has no terminal")
   var screen = tui.Pane.new(80, 24, 0)
   wait_for(terminal, edit screen, "problems left")
+  var slowest = 0s
+  for _ in 0..timed_keys {
+    // The other page only shows once the choice has been dealt with.
+    started = Clock.monotonic()
+    terminal.add("1p".bytes)
+    wait_for(terminal, edit screen, "Summary")
+    slowest = max(slowest, Clock.monotonic() - started)
+    terminal.add("p".bytes)
+    wait_for(terminal, edit screen, "Press a number")
+  }
+
   terminal.add("1".repeat(60).bytes)
   wait_for(terminal, edit screen, "The week is covered")
   terminal.add("q".bytes)
@@ -61,9 +93,13 @@ fn plan_week(week: Str) {
   // Read to the end, since it can't end while the terminal's buffer is full.
   while tasks.limit_waits(60s, () => terminal.next()) is not none {}
   if not exec.wait_for_end(child) is :exited(0) { panic("it didn't end cleanly") }
+  slowest
 }
 
 fn main() {
-  plan_week(example)
-  plan_week(large_family())
+  _ = plan_week(example)
+  _ = plan_week(large_family())
+  slowest = plan_week(flexible_family(), timed_keys: 8)
+  if slowest >= 1s { panic("a key took {slowest}") }
+  Console.print("the slowest key took {slowest}")
 }
