@@ -16,43 +16,31 @@ pub fn best_fix(edit trial: Trial, adult: Size, near: Span) -> Fix? {
   // Moving a meeting can do more harm elsewhere than it does good here, or take the slot that
   // another needs. So try with none, with all of them from either end, and with each one alone.
   meetings = moving.flexible_meetings(trial.week.adults[adult], near)
-  var orders: List<List<Size>> = [[]], found = List<Fix>()
+  var orders: List<List<Size>> = [[]], found = List<Outcome>()
   for order in [meetings, meetings.reversed()] { orders.push_unique(order) }
   for index in meetings { orders.push_unique([index]) }
   for order in orders {
+    invariant trial.week == old trial.week
+      and every each in found { each.fix.is_priced(trial.week) }
+
     // One meeting's move won't do better than having no such meeting.
     if order is [index] and meetings.size > 1 {
       without = moving.without_meeting(trial.week, adult, index)
       (unsolved, _) = shortfall_if_released(edit trial, without, adult, near)
-      if found.any(fix => fix.merit.unsolved_minutes < unsolved) { continue }
+      if found.any(each => each.fix.merit.unsolved_minutes < unsolved) { continue }
     }
 
-    fix = fix_by_moving(edit trial, adult, near, order)
-    if trial.is_progress(fix) { found.push(fix) }
+    moves = moves_clearing(edit trial, adult, near, order)
+    generous =
+      with_release(edit trial, adult, near, moves) else panic("these moves were allowed before")
+    outcome = pared_down(edit trial, generous)
+    if trial.is_progress(outcome.fix) { found.push(outcome) }
 
     // No other order can beat moves that solve it for nothing.
-    if fix.merit.unsolved_minutes == 0 and fix.merit.work_minutes == 0 { break }
+    if outcome.left_and_cost() == (0, 0) { break }
   }
 
-  found.min_by(fix => fix.merit)
-}
-
-// Moves these meetings, in this order, and releases time. Then keeps only what's needed.
-fn fix_by_moving(edit trial: Trial, adult: Size, near: Span, meetings: [Size]) -> Fix {
-  claim trial.week == old trial.week and result.is_priced(trial.week)
-
-  moves = moves_clearing(edit trial, adult, near, meetings)
-  generous =
-    with_release(edit trial, adult, near, moves) else panic("these moves were allowed before")
-  var best = pared_down(edit trial, generous)
-  loop {
-    before = best.rank()
-    for index in meetings {
-      adopt_cheapest_slot(edit trial, edit best, adult, index, near)
-    }
-
-    if best.rank() == before { return best.fix }
-  }
+  at_cheapest_slots(edit trial, try found.min_by(each => each.fix.merit), adult, meetings, near).fix
 }
 
 // The cause of a problem can be hours away, as when one parent's late shift leaves the other with
@@ -130,12 +118,11 @@ fn moves_clearing(edit trial: Trial, adult: Size, near: Span, meetings: [Size]) 
     moved = change.all_applied(trial.week, moves) else panic("these moves were allowed before")
     without =
       shortfall_if_released(edit trial, moving.without_meeting(moved, adult, index), adult, near)
-    is_in_way = without != shortfall_if_released(edit trial, moved, adult, near)
 
     var tried = List<(Change, (Int, Int))>(), has_harmless = false
     for slot in moving.slots(trial.week, adult, index, near) {
       // Only a slot near the problem can beat a harmless one, by changing who does what.
-      if has_harmless and not (is_in_way and slot.visit.span.overlaps(near)) { continue }
+      if has_harmless and not slot.visit.span.overlaps(near) { continue }
       outcome = with_release(edit trial, adult, near, (copy moves) + [slot.move]) else continue
       tried.push((slot.move, outcome.shortfall()))
       if outcome.unsolved_for_all == 0 { break }
@@ -154,6 +141,28 @@ fn shortfall_if_released(edit trial: Trial, week: Week, adult: Size, near: Span)
   released =
     change.all_applied(week, releases(week, adult, near)) else panic("this time is on offer")
   trial.shortfall_in(released)
+}
+
+// One meeting's new slot can open a better one for another, so it goes on until none gains.
+fn at_cheapest_slots(
+  edit trial: Trial,
+  take first: Outcome,
+  adult: Size,
+  meetings: [Size],
+  near: Span,
+) -> Outcome {
+  proved require first.fix.is_priced(trial.week)
+  claim trial.week == old trial.week and result.fix.is_priced(trial.week)
+
+  var best = first
+  loop {
+    before = best.left_and_cost()
+    for index in meetings {
+      adopt_cheapest_slot(edit trial, edit best, adult, index, near)
+    }
+
+    if best.left_and_cost() == before { return best }
+  }
 }
 
 // A meeting that's beside time off can shorten it, as the trip there needn't be time off too. Slots
@@ -183,7 +192,9 @@ fn adopt_cheapest_slot(
 
     outcome = pared_down(edit trial, generous)
     if not slot.meets_time_off(outcome.fix.changes, week) { clear = slot }
-    if outcome.rank() < best.rank() { best = outcome }
+    if outcome.left_and_cost() < best.left_and_cost() and trial.is_progress(outcome.fix) {
+      best = outcome
+    }
   }
 }
 

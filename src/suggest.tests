@@ -347,3 +347,24 @@ test "a meeting moves to the slot where the whole fix costs least, time off incl
   week = sitting.plan.week
   expect sitting.plan.is_covered() and tally.minutes_given(week.adults[0], week.travel) == 55
 }
+
+test "a slot that shortens the time off is taken, though another would help a sister too" {
+  week = week_file.parse("""
+    travel Home School 30
+    travel Home Nursery 20
+    travel School Nursery 10
+    parent Ana
+    work Mon 8:15-16:15 Home
+    meeting Mon 14:00-15:00 School Visit
+    moves Mon 13:15-15:45
+    parent Ben
+    meeting Mon 9:15-16:45 Home Shift
+    child Mia
+    attends Mon 8:20-14:45 Nursery
+    child Leo
+    attends Mon 8:35-15:45 Nursery
+    """)
+  for_leo = problems_of(week).last() else panic("nobody can fetch Leo")
+  expect wording.fix_sentence(week, fixes_for(week, for_leo)[0])
+    == "Ana moves Visit from Mon 14:00 to Mon 14:15–15:15. Ana takes Mon 15:45–16:15 off work."
+}

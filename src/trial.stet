@@ -22,8 +22,10 @@ pub data Outcome {
 
 pub fn Outcome.shortfall(self) -> (Int, Int) { (@fix.merit.unsolved_minutes, @unsolved_for_all) }
 
-// Less is better. Work decides between outcomes that help equally.
-pub fn Outcome.rank(self) -> ((Int, Int), Int) { (@shortfall(), @fix.merit.work_minutes) }
+// The two things that matter most about a fix: the minutes left unsolved, and then the work.
+pub fn Outcome.left_and_cost(self) -> (Int, Int) {
+  (@fix.merit.unsolved_minutes, @fix.merit.work_minutes)
+}
 
 pub fn Trial.new(week: Week, problem: Problem) -> Trial {
   var planner = Planner.new(week.travel)
