@@ -43,11 +43,13 @@ A Sunday planning queue for two working parents. It finds each pickup, drop-off 
     helper Gran Cottage                             # where she sets out from
       offers  Tue,Thu 13:00-21:00                   # travel included
 
-You only need to list the trips that you make. A run that stops to drop off or collect children counts if each of its trips fits, however slow the direct way is. A detour that stops for no child isn't looked for.
+A run that stops to drop off or collect children counts if each of its trips fits, however slow the direct way is. A detour that stops for no child isn't looked for. One person's own meetings, working hours or sessions still have to leave time for the direct trips between them.
 
 Names of people and places are single words. Write anything that can't be given up, such as a shift or the dentist, as a `meeting`. If an `attends` line names a parent or a helper as its caregiver, they're kept there, and aren't given another child meanwhile.
 
 A session's caregiver is its place, unless a name follows. The file is refused if a session is at Home and names nobody, if the name begins with #, or if it has a parent's or helper's name as a whole word, in any capitals, and isn't exactly that name. So write `Cottage Gran`, and not `Cottage with Gran`. **Any other name is taken on trust.** If you write "Grandma" or "Grna" for your helper Gran, that's someone else, and Gran may be asked to be elsewhere at the time.
+
+The week ends at Sunday 24:00, and nothing is carried over. **Write Sunday's hours past midnight again in next week's file,** as in `meeting Mon 0:00-6:00 Office Night shift`, or that parent is taken to be free.
 
 ## Arrangements that you no longer need
 
@@ -71,6 +73,8 @@ A parent's tally is their time off, plus the cost of their moved meetings, with 
 
 A plan never replaces a book. If the `--out` file begins as a book does, with `kids book `, it's refused and left alone, even if it's damaged and even without `--book`.
 
+**Change the `week` line every week.** If you forget, `q` replaces that earlier week in the book, with its arrangements and its tally.
+
 **Opening a week again** brings its arrangements back, though its file may have changed. Each comes back whole if the file, with the others that come back, still allows it. If two now clash, the older stays, unless a still older move needs the newer. Needless ones are then dropped, as after a choice. Until the next key, the screen names those that are "No longer possible" or "No longer needed". At 80 by 24 it has room for twenty or so, and "To cancel" has them all. Bringing them back counts as one choice, so `u` there starts the week afresh.
 
 An arrangement is known by the names, days and times in its sentence, whatever the order of the file's lines. **Renaming isn't followed.** If you rename a person, a meeting or a caregiver, their arrangements are no longer possible. Nor is a meeting's move once you write the meeting at another time, so leave a moved meeting's line as it was.
@@ -83,7 +87,7 @@ The summary and the printed plan have three lists after the tally. Each is oldes
 | To arrange | What stands now, and wasn't in the book |
 | Already arranged | What's in both, even if you undid it and chose it again |
 
-**A parent's running total** is this week's tally plus the tallies under their name in the book's earlier weeks. If there are such weeks, the screen and the printed tally have a line such as "In all, with 2 earlier weeks: Ana 3 h 20 min, Ben 45 min". Between otherwise equal fixes, "given up less" means that total.
+**A parent's running total** is this week's tally plus the tallies under their name in the book's earlier weeks. If there are such weeks, the screen and the printed tally have a line such as "In all, with 2 earlier weeks: Ana 3 h 20 min, Ben 45 min". Between otherwise equal fixes, "given up less" means that total. **If you rename a parent, their running total starts again.**
 
 ## How far to trust it
 
@@ -116,14 +120,19 @@ The audit doesn't look before Monday 0:00 or after Sunday 24:00, so it doesn't c
 - That the printed plan is the audited one. On 200 generated sittings, the days are read back to the same caregiver and place for every minute, with nobody handing a child to themselves, and the arrangements to the same week and tally.
 - That no arrangement is needless after a choice, that they go in the right order, and that dropping one never uncovers a child. Every choice in 360 generated sittings is compared with a slow model, which shares the planner.
 - That any arrangement can be taken back, that just the impossible and the needless ones go with it, and that the right problem is selected. After every choice in 180 generated sittings, each arrangement is taken back, and compared with a slow model that tries every subset of the others.
+- That a meeting whose move solves a problem by itself is offered, at its cheapest such slot, with or without a distant place in the table. Every slot of every meeting is tried in 450 generated sittings.
+- That the order of your meetings changes no suggestion, and that none of fix 1's meetings has a slot where the whole fix would help as much and cost less. Each is tried on 400 generated weeks.
 - That a fix does what it says, and that it would do less if a change were left out or shortened at either end. Time off is an unbroken stretch, which may have idle minutes in the middle.
 - That fixes are offered at all, and that every session whose extension would help a problem is among them. In 410 generated weeks with crowded pickups, no problem is left without a fix that freeing two adults by quarter hours would help.
 - That a finished week comes back with the same arrangements, tally and plan, and that after an edit all that's still allowed and needed comes back, with the older winning a clash. After every choice in 300 generated sittings, the week is saved and opened again, both unchanged and edited. The edited one is compared with a slow model that tries every subset.
 - That a damaged book is refused, by cutting one at every byte and changing each of its bits, and that a save leaves the old book or the new one on a failing disk, and loses no week if several sittings finish at once.
-- Reading the calendars, the rest of undo, the screen and the keys.
+- That a plan never replaces a book, even one that another sitting saves at the same moment.
+- Reading the calendars, refusing a doubtful caregiver, the rest of undo, the screen and the keys.
 
 **Suggestions aren't exhaustive.** Most involve one adult or one session. If a problem has none of those, each pair of adults is tried, by time off or a helper's offer, within twice the longest trip of the problem. Both are freed for all of that time, and then given back what isn't needed, once with each of them first. So a pair has at most two fixes, and another split could be cheaper. A problem that needs three adults, or two along with a move or an extension, or one along with an extension, can still show no fix.
 
+A fix that moves several meetings places them one at a time. If they compete for the same hours, it can miss a way to fit them all, or a cheaper way that needs two slots changed at once.
+
 Now and then a single change is missed too, because freeing an adult for longer can help less, or because only a meeting's odd slot would help. That leaves a problem with no fix in 2 of the tests' 600 deliberately awkward sittings. More rarely still, a fix could have been shorter.
 
-A key usually takes a few hundredths of a second, and took at most about a tenth in 300 generated weeks with three children and a helper. With six children at six schools and four helpers, it often takes a second, and can take twenty or more. With five years in the book, a week of three children, a helper and twenty arrangements opens in about 0.02 s.
+A key usually takes a few hundredths of a second, and took at most about a tenth in 300 generated weeks with three children and a helper. With forty flexible meetings it took at most about half a second in 200 weeks. With all forty on one day, work until midnight and a place five hours away, it can take a second and a half. With six children at six schools and four helpers, it often takes a second, and can take twenty or more. With five years in the book, a week of three children, a helper and twenty arrangements opens in about 0.02 s.

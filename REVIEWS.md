@@ -1,5 +1,7 @@
 # Reviews
 
+Bugs 1 to 3 below are fixed, as are questions 2 and 3. The owner has settled the other questions, up to 13, as the program answers them.
+
 ## 2027-01-08, of 0f03da3
 
 One bug, in a fix's cost. I saw no panic, and no fault in taking back.
