@@ -1,10 +1,5 @@
 # Notes
 
-## Open questions
-SPEC.md and the tickets are silent on these. Each has the answer that the program gives today.
-- **Does punctuation end a "whole word" in a caregiver's name?** Yes. With a helper Gran and a parent Ana, "Gran's", "(Gran)" and "Ana-Maria" are all refused. A place that stands in for a caregiver isn't checked, since the line names nobody.
-- **Should a school run excuse two of one person's own entries that are too close for the direct way?** No. If a child's two sessions, or a parent's two meetings, leave too little time for the direct trip, the file is still refused, and no fix moves or extends one that close. Listing the quicker time for that pair lets it open.
-
 ## Rules that must always hold
 1. Our week is called covered only when every child has a named caregiver for every minute.
 2. Whoever is named is really there: with the child, not at work or in a meeting, and not somewhere else with another child.
@@ -37,7 +32,7 @@ SPEC.md and the tickets are silent on these. Each has the answer that the progra
 - Of the slots that help the children equally, a meeting moves to one at which the whole fix costs least work, time off included. If a fix moves several, that holds for each with the others where they are.
 - An adult can have any number of children, and may bring them all on a trip. A handoff takes no time.
 - A listed travel time is used as it stands. A run that stops for children counts whenever each of its trips fits, however slow the direct way is. A call at Home is such a stop if a child is brought or fetched, or has nobody else there. The search doesn't look for a quicker detour that stops for no child.
-- A file is refused if a parent's meetings, a parent's working hours or a child's sessions already need impossible travel. A parent's entries at the same place may overlap.
+- A file is refused if a parent's meetings, a parent's working hours or a child's sessions leave too little time for the direct trip, even if a school run would join them, and no fix moves or extends one that close. A parent's entries at the same place may overlap.
 - A parent or helper who is named on an `attends` line is held for the session's longest hours, `extends` included. That time isn't in the tally. The file is refused if their own calendar leaves no time for it, or if the name is a child's.
 - If something has to be left uncovered, the plan misses as few trips as it can, and then as few minutes. Each child's minutes count separately.
 - Fixes are ranked by the minutes that they leave unsolved, then work given up, the week's uncovered minutes, a helper's time, extra school or nursery time, meetings moved, and last the running total, which without a book is the tally. The best nine are shown.
@@ -48,7 +43,7 @@ SPEC.md and the tickets are silent on these. Each has the answer that the progra
 - When arrangements are dropped, the work that one costs is what the tally would fall by without it.
 - Moving a meeting again drops its earlier move before any other arrangement is judged. "To arrange" gives each move from the time in the week's file, and has nothing for a meeting that's back there.
 - Every extension on a problem's day is tried. Other moves, time off and helpers are looked for within twice the longest trip of it. If there's no fix, each stretch of work or of a helper's offer on that day is tried too, and then each pair of adults. If one of a pair turns out not to be needed, the fix is offered with the other alone.
-- The two rare missed fixes that the tests pin aren't worth a slower key, and the time that six schools take can stay. With three children and a helper, a key takes under a second.
+- The two rare missed fixes that the tests pin aren't worth a slower key, and the time that six schools take can stay. With three children and a helper, a key takes under a second, except with forty flexible meetings on one day.
 - Nobody hands a child to themselves, or collects one from themselves. If the caregiver stays the same as a session starts or ends, the plan says who has the child, or takes them on.
 - A trip across midnight is listed when it sets out, and as "on the way" at the top of the next day.
 - A meeting moves in steps of 15 minutes from the start of its `moves` hours, never onto another meeting or time off, and only to where all of it is inside the week. One that's listed for several days stays on its own day.
@@ -70,5 +65,6 @@ SPEC.md and the tickets are silent on these. Each has the answer that the progra
 - If no arrangement stands once a week is opened, there's nothing to undo.
 - "To arrange" has a line for each choice, and the other two lists a line for each arrangement. The summary says "Nothing to arrange" only if all three are empty.
 - "In all" counts every earlier week in the book, even one with problems left, or with other parents' names.
+- Punctuation ends a whole word in a caregiver's name. With a helper Gran and a parent Ana, "Gran's", "(Gran)" and "Ana-Maria" are all refused. A place that stands in for a caregiver isn't checked.
 - A comment is a line that starts with #, or the rest of a line from a # with a space on each side. So "Sprint #4" is a title and "Room #4" a caregiver, but "#term" straight after a session's place is refused.
 - The exit code is 0 after q, even with problems left, 1 for a file or a terminal that can't be used, 2 for a wrong command line and 130 after Ctrl-C.
