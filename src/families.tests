@@ -156,3 +156,16 @@ pub fn home_workers(ana: Str, ben: Str = "work Mon 12:00-18:00 Home") -> Week {
     attends Mon 9:00-15:00 School
     """)
 }
+
+// Nobody can fetch Mia and Leo, whose session is on line 9.
+pub const shared_pickup = """
+  travel Home School 10
+  parent Ana
+    meeting Mon 9:00-17:00 Home Shift
+  parent Ben
+    meeting Mon 9:00-17:00 Home Shift
+  child Mia
+    attends Mon 8:30-15:00 School
+  child Leo
+    attends Mon 8:30-15:00 School
+  """

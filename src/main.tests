@@ -122,6 +122,20 @@ test "q saves the week in the book, and Ctrl-C saves nothing" with scenarios {
   })
 }
 
+test "SIGTERM ends a sitting by that signal, with no plan and no file" with scenarios {
+  with_files(() => {
+    write_week("week", 0, families.late_shifts)
+    process = opened("week --book book --out plan", "1 problem left")
+    process.type_text("1")
+    expect shows(process, "The week is covered")
+
+    process.signal(:term)
+    expect process.wait_for_exit(5s) == 128 + 15
+    expect not process.terminal_output().contains("Wednesday")
+    expect read_file("book") is none and read_file("plan") is none
+  })
+}
+
 test "a week with problems left is saved too" with scenarios {
   with_files(() => {
     write_week("week", 0, week_file.example)
@@ -262,6 +276,33 @@ test "a doubtful caregiver is refused by line, with what to write instead" with 
       write_file("week", families.cottage_day(ending))
       expect run_command("week")
         == CommandResult { exit_code: 1, stderr: "kids: line 9: {advice}\n" }
+    }
+  })
+}
+
+test "a caregiver is refused if a hyphen joins a parent's name to another" with scenarios {
+  with_files(() => {
+    write_file(
+      "week",
+      "{families.shared_pickup} Ana-Maria\nhelper Gran Home\noffers Mon 14:00-16:00",
+    )
+    advice = "write just `Ana` if that's who you mean, or else a name without that word"
+    expect run_command("week") == CommandResult { exit_code: 1, stderr: "kids: line 9: {advice}\n" }
+  })
+}
+
+test "of two things that are wrong with the files, the same one is always named" with scenarios {
+  with_files(() => {
+    write_file("half", book.opening)
+    for (arguments, message) in [
+      ("typo --out typo", "kids: line 2:"),
+      ("week --out week --book week", "kids: --out would overwrite your week"),
+      ("week --out half --book week", "kids: --out would overwrite your book"),
+      ("week --out typo --book typo", "kids: --out would overwrite your book"),
+      ("week --book week", "kids: --book would overwrite your week"),
+      ("week --book half", "kids: can't read the book"),
+    ] {
+      expect_refusal(arguments, message)
     }
   })
 }

@@ -327,3 +327,18 @@ test "a booking that's taken back is to cancel, until that's undone or it's chos
   afresh = press("u", edit app)
   expect afresh.contains("1 problem left") and not afresh.contains("undo")
 }
+
+test "an extension comes back off its step, until the usual hours reach it or go past it" {
+  extension = "Extend Leo's Monday at Nursery to end at 16:45."
+  cases: List<(Str, List<Text>, Str)> = [
+    ("16:02", [], "Already arranged"),
+    ("16:45", ["No longer needed: {extension}"], "To cancel"),
+    ("16:46", ["No longer possible: {extension}"], "To cancel"),
+  ]
+
+  for (end, notices, list) in cases {
+    app = shelf_after("1", families.late_shifts).open(families.late_shifts.replace("16:00", end))
+    expect app.notices == notices and printed_lists(app) == [list, extension]
+    expect app.sitting.plan.is_covered()
+  }
+}

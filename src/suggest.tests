@@ -368,3 +368,32 @@ test "a slot that shortens the time off is taken, though another would help a si
   expect wording.fix_sentence(week, fixes_for(week, for_leo)[0])
     == "Ana moves Visit from Mon 14:00 to Mon 14:15–15:15. Ana takes Mon 15:45–16:15 off work."
 }
+
+test "a fix that leaves two children uncovered counts the minutes of both" {
+  week = week_file.parse("{families.shared_pickup}\nhelper Gran Home\noffers Mon 14:00-16:00")
+  expect problems_of(week).size == 1
+  expect offered(week) == [
+    "Ask Gran for Mon 14:50–16:00, travel included. "
+      + "Leaves 2 h uncovered between them · no work given up",
+  ]
+}
+
+test "a move that gives a head start is offered, after time off that costs less" {
+  week = week_file.parse("""
+    travel Home Office 30
+    travel Home School 10
+    travel Office School 35
+    parent Ana
+      work Mon 9:00-15:00 Office
+      meeting Tue 10:00-10:30 Home Call
+        moves Mon 14:15-14:45
+    parent Ben
+      meeting Mon 9:00-17:00 Home Shift
+    child Mia
+      attends Mon 8:00-15:15 School
+    """)
+  expect offered(week) == [
+    "Ana takes Mon 14:40–15:00 off work. Solves this · Ana gives up 20 min",
+    "Ana moves Call from Tue 10:00 to Mon 14:15–14:45. Solves this · Ana gives up 1 h 15 min",
+  ]
+}

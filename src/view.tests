@@ -332,3 +332,34 @@ test "the selected entry of a long list is always in view, even if the entries w
   expect queue.contains("1 problem left") and queue.contains("Sun 15:30 Mia: pickup")
   expect report.tally(app.sitting)[0].starts_with("{name} gave up 18 h of work")
 }
+
+test "of ten fixes the first nine are listed, and key 9 chooses the last of those" {
+  aunts = List.filled_by(10, number => "helper Aunt{number} Home\noffers Mon 14:00-18:00")
+  week = week_file.parse("{families.shared_pickup}\n{aunts.join("\n")}")
+  var app = App { sitting: Sitting.new(week) }
+  queue = wide_screen_after("", edit app)
+  for number in 0..9 { expect queue.contains("[{number + 1}] Ask Aunt{number} ") }
+  expect not queue.contains("Aunt9")
+
+  expect wide_screen_after("9", edit app).contains("The week is covered")
+  expect report.lists(app.sitting)
+    == [("To arrange", ["Ask Aunt8 for Mon 14:50–17:00, travel included."])]
+}
+
+test "a helper can be asked for the whole week" {
+  week = week_file.parse("""
+    travel Home Cottage 20
+    parent Ana
+      meeting Mon-Sun 0:00-24:00 Home Shift
+    parent Ben
+      meeting Mon-Sun 0:00-24:00 Home Shift
+    child Leo
+    helper Gran Cottage
+      offers Mon-Sun 0:00-24:00
+    """)
+  expect Sitting.new(week).fixes.map(fix => wording.fix_sentence(week, fix))
+    == ["Ask Gran for Mon 0:00–Sun 24:00, plus any travel before or after that."]
+
+  summary = screen_after("1", week)
+  expect summary.contains("The week is covered") and summary.contains("Gran is asked for 168 h")
+}

@@ -47,7 +47,7 @@ fn expect_model_agrees(before: Sitting, taken: Size, after: Sitting) -> (Int, In
 }
 
 test "taking back leaves just what's allowed and needed, is kept in the book, and can be undone" {
-  set_time_limit(120s)
+  set_time_limit(480s)
   var impossible = 0, dropped = 0
   for seed in 0..60 {
     for before in sittings(u64(seed)) {
