@@ -15,6 +15,13 @@ pub data Merit is Ordered {
   moved_meetings: Int = 0,
 }
 
+pub fn Merit.solves_for_no_work(self) -> Bool { @unsolved_minutes == 0 and @work_minutes == 0 }
+
+// Whether it leaves less unsolved, or as little for less work. The lesser costs have no say.
+pub fn Merit.is_clearly_better(self, other: Merit) -> Bool {
+  (@unsolved_minutes, @work_minutes) < (other.unsolved_minutes, other.work_minutes)
+}
+
 pub data Fix {
   changes: List<Change>,
   merit: Merit,

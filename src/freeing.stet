@@ -7,7 +7,7 @@ import ./change { Change }
 import ./clock { Span, span_in_week }
 import ./fix { Fix }
 import ./moving { Slot }
-import ./trial { Outcome, Trial, uncovered_minutes }
+import ./trial { Outcome, Shortfall, Trial, uncovered_minutes }
 import ./week { Week }
 
 pub fn best_fix(edit trial: Trial, adult: Size, near: Span) -> Fix? {
@@ -25,9 +25,9 @@ pub fn best_fix(edit trial: Trial, adult: Size, near: Span) -> Fix? {
 
     // One meeting's move won't do better than having no such meeting.
     if order is [index] and meetings.size > 1 {
-      without = moving.without_meeting(trial.week, adult, index)
-      (unsolved, _) = shortfall_if_released(edit trial, without, adult, near)
-      if found.any(each => each.fix.merit.unsolved_minutes < unsolved) { continue }
+      lighter = moving.without_meeting(trial.week, adult, index)
+      if_gone = shortfall_if_released(edit trial, lighter, adult, near)
+      if found.any(each => each.fix.merit.unsolved_minutes < if_gone.for_problem) { continue }
     }
 
     moves = moves_clearing(edit trial, adult, near, order)
@@ -37,7 +37,7 @@ pub fn best_fix(edit trial: Trial, adult: Size, near: Span) -> Fix? {
     if trial.is_progress(outcome.fix) { found.push(outcome) }
 
     // No other order can beat moves that solve it for nothing.
-    if outcome.left_and_cost() == (0, 0) { break }
+    if outcome.fix.merit.solves_for_no_work() { break }
   }
 
   at_cheapest_slots(edit trial, try found.min_by(each => each.fix.merit), adult, meetings, near).fix
@@ -116,17 +116,17 @@ fn moves_clearing(edit trial: Trial, adult: Size, near: Span, meetings: [Size]) 
   var moves = List<Change>()
   for index in meetings {
     moved = change.all_applied(trial.week, moves) else panic("these moves were allowed before")
-    without =
+    if_gone =
       shortfall_if_released(edit trial, moving.without_meeting(moved, adult, index), adult, near)
 
-    var tried = List<(Change, (Int, Int))>(), has_harmless = false
+    var tried = List<(Change, Shortfall)>(), has_harmless = false
     for slot in moving.slots(trial.week, adult, index, near) {
       // Only a slot near the problem can beat a harmless one, by changing who does what.
       if has_harmless and not slot.visit.span.overlaps(near) { continue }
       outcome = with_release(edit trial, adult, near, (copy moves) + [slot.move]) else continue
-      tried.push((slot.move, outcome.shortfall()))
-      if outcome.unsolved_for_all == 0 { break }
-      if outcome.shortfall() <= without { has_harmless = true }
+      tried.push((slot.move, outcome.shortfall))
+      if outcome.shortfall.for_all == 0 { break }
+      if outcome.shortfall <= if_gone { has_harmless = true }
     }
 
     if tried.min_by(((_, shortfall)) => shortfall) is some((move, _)) { moves.push(move) }
@@ -135,7 +135,7 @@ fn moves_clearing(edit trial: Trial, adult: Size, near: Span, meetings: [Size]) 
   moves
 }
 
-fn shortfall_if_released(edit trial: Trial, week: Week, adult: Size, near: Span) -> (Int, Int) {
+fn shortfall_if_released(edit trial: Trial, week: Week, adult: Size, near: Span) -> Shortfall {
   claim trial.week == old trial.week
 
   released =
@@ -156,12 +156,12 @@ fn at_cheapest_slots(
 
   var best = first
   loop {
-    before = best.left_and_cost()
+    before = best.fix.merit
     for index in meetings {
       adopt_cheapest_slot(edit trial, edit best, adult, index, near)
     }
 
-    if best.left_and_cost() == before { return best }
+    if not best.fix.merit.is_clearly_better(before) { return best }
   }
 }
 
@@ -188,11 +188,11 @@ fn adopt_cheapest_slot(
     }
 
     generous = with_release(edit trial, adult, near, (copy others) + [slot.move]) else continue
-    if generous.shortfall() > best.shortfall() { continue }
+    if generous.shortfall > best.shortfall { continue }
 
     outcome = pared_down(edit trial, generous)
     if not slot.meets_time_off(outcome.fix.changes, week) { clear = slot }
-    if outcome.left_and_cost() < best.left_and_cost() and trial.is_progress(outcome.fix) {
+    if outcome.fix.merit.is_clearly_better(best.fix.merit) and trial.is_progress(outcome.fix) {
       best = outcome
     }
   }
@@ -281,7 +281,7 @@ fn adopt(edit trial: Trial, edit best: Outcome, changes: [Change]) -> Bool {
   claim best == old best or (best.fix.changes == changes and best.fix.is_priced(trial.week))
 
   outcome = trial.outcome(changes) else return false
-  if outcome.shortfall() > best.shortfall() { return false }
+  if outcome.shortfall > best.shortfall { return false }
   best = outcome
   true
 }

@@ -82,9 +82,9 @@ pub fn slots(week: Week, adult: Size, index: Size, near: Span) -> List<Slot> {
 
 // A slot far from a problem can do no more for it than this, which saves trying them all.
 pub fn without_meeting(week: Week, adult: Size, index: Size) -> Week {
-  var without = copy week
-  _ = without.adults[adult].meetings.remove(index)
-  without
+  var lighter = copy week
+  _ = lighter.adults[adult].meetings.remove(index)
+  lighter
 }
 
 // For each meeting whose move would solve the problem by itself, the cheapest such move.
@@ -95,7 +95,7 @@ pub fn single_moves(edit trial: Trial, adult: Size, near: Span, days: Span) -> L
   as_it_is = trial.shortfall_in(week)
   var found = List<Fix>()
   for index in flexible_meetings(week.adults[adult], whole_week) {
-    without = if week.adults[adult].meetings[index].visit.span.overlaps(days) {
+    if_gone = if week.adults[adult].meetings[index].visit.span.overlaps(days) {
       trial.shortfall_in(without_meeting(week, adult, index))
     } else {
       as_it_is
@@ -104,8 +104,8 @@ pub fn single_moves(edit trial: Trial, adult: Size, near: Span, days: Span) -> L
     for slot in slots(week, adult, index, near) {
       // A slot near the problem can do more, by changing who does what or giving a head start.
       may_do_more =
-        slot.visit.span.overlaps(near) and (without != as_it_is or is_head_start(week, adult, slot))
-      if without.0 > 0 and not may_do_more { continue }
+        slot.visit.span.overlaps(near) and (if_gone != as_it_is or is_head_start(week, adult, slot))
+      if if_gone.for_problem > 0 and not may_do_more { continue }
 
       outcome = trial.outcome([slot.move]) else continue
       if outcome.fix.merit.unsolved_minutes == 0 {

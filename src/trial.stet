@@ -13,19 +13,17 @@ pub type Trial {
   planner: Planner,
 }
 
-pub data Outcome {
-  fix: Fix,
-  // Like the fix's unsolved minutes, but counting every child during the problem. An adult who is
-  // freed for one pickup can often make a brother's or a sister's too.
-  unsolved_for_all: Int,
+// The minutes that are still uncovered after some changes, with any that they uncover elsewhere.
+// Less is better, and the first matters more.
+pub data Shortfall is Ordered {
+  // For the problem's own children. These are a fix's unsolved minutes.
+  for_problem: Int,
+  // For every child, during the problem. An adult who is freed for one pickup can often make a
+  // brother's or a sister's too.
+  for_all: Int,
 }
 
-pub fn Outcome.shortfall(self) -> (Int, Int) { (@fix.merit.unsolved_minutes, @unsolved_for_all) }
-
-// The two things that matter most about a fix: the minutes left unsolved, and then the work.
-pub fn Outcome.left_and_cost(self) -> (Int, Int) {
-  (@fix.merit.unsolved_minutes, @fix.merit.work_minutes)
-}
+pub data Outcome { fix: Fix, shortfall: Shortfall }
 
 pub fn Trial.new(week: Week, problem: Problem) -> Trial {
   var planner = Planner.new(week.travel)
@@ -42,27 +40,28 @@ pub fn Trial.outcome(edit self, changes: [Change]) -> Outcome? {
 
   after = @planner.gaps_in(try change.all_applied(@week, changes))
   opened = opened_minutes(@before, after)
+  shortfall = @shortfall(after, opened)
   var fix = priced(changes, @week)
-  fix.merit.unsolved_minutes = minutes_also_in(after, @problem) + opened
+  fix.merit.unsolved_minutes = shortfall.for_problem
   fix.merit.uncovered_minutes = uncovered_minutes(after)
   fix.opened_minutes = opened
   fix.other_problems_solved =
     @before.count(other => other != @problem and minutes_also_in(after, other) == 0)
 
-  Outcome { fix, unsolved_for_all: @minutes_during(after) + opened }
+  Outcome { fix, shortfall }
 }
 
 // The shortfall of a week that no fix could make, such as one that lacks a meeting.
-pub fn Trial.shortfall_in(edit self, week: Week) -> (Int, Int) {
+pub fn Trial.shortfall_in(edit self, week: Week) -> Shortfall {
   claim @week == old @week
 
   after = @planner.gaps_in(week)
-  opened = opened_minutes(@before, after)
-  (minutes_also_in(after, @problem) + opened, @minutes_during(after) + opened)
+  @shortfall(after, opened_minutes(@before, after))
 }
 
-fn Trial.minutes_during(self, problems: [Problem]) -> Int {
-  problems.sum(each => each.children.size * each.span().shared_minutes(@problem.span()))
+fn Trial.shortfall(self, after: [Problem], opened: Int) -> Shortfall {
+  during = after.sum(each => each.children.size * each.span().shared_minutes(@problem.span()))
+  Shortfall { for_problem: minutes_also_in(after, @problem) + opened, for_all: during + opened }
 }
 
 // Only fixes that leave less of the week uncovered are offered, so choosing can't go round in
