@@ -6,17 +6,18 @@
 import ./change { Change }
 import ./clock { Span }
 import ./fix { Fix }
-import ./moving { Slot }
+import ./moving
 import ./paring { pared_down }
 import ./releasing { releases, shortfall_if_released, with_release }
-import ./trial { Outcome, Shortfall, Trial, uncovered_minutes }
+import ./slots { flexible_meetings }
+import ./trial { Outcome, Trial, uncovered_minutes }
 
 pub fn best_fix(edit trial: Trial, adult: Size, near: Span) -> Fix? {
   claim trial.week == old trial.week and if result is some(fix) { fix.is_priced(trial.week) }
 
   // Moving a meeting can do more harm elsewhere than it does good here, or take the slot that
   // another needs. So try with none, with all of them from either end, and with each one alone.
-  meetings = moving.flexible_meetings(trial.week.adults[adult], near)
+  meetings = flexible_meetings(trial.week.adults[adult], near)
   var orders: List<List<Size>> = [[]], found = List<Outcome>()
   for order in [meetings, meetings.reversed()] { orders.push_unique(order) }
   for index in meetings { orders.push_unique([index]) }
@@ -31,7 +32,7 @@ pub fn best_fix(edit trial: Trial, adult: Size, near: Span) -> Fix? {
       if found.any(each => each.fix.merit.unsolved_minutes < if_gone.for_problem) { continue }
     }
 
-    moves = moves_clearing(edit trial, adult, near, order)
+    moves = moving.moves_clearing(edit trial, adult, near, order)
     generous =
       with_release(edit trial, adult, near, moves) else panic("these moves were allowed before")
     outcome = pared_down(edit trial, generous)
@@ -41,7 +42,8 @@ pub fn best_fix(edit trial: Trial, adult: Size, near: Span) -> Fix? {
     if outcome.fix.merit.solves_for_no_work() { break }
   }
 
-  at_cheapest_slots(edit trial, try found.min_by(each => each.fix.merit), adult, meetings, near).fix
+  best = try found.min_by(each => each.fix.merit)
+  moving.at_cheapest_slots(edit trial, best, adult, meetings, near).fix
 }
 
 // The cause of a problem can be hours away, as when one parent's late shift leaves the other with
@@ -91,85 +93,4 @@ pub fn joint_fixes(edit trial: Trial, near: Span) -> List<Fix> {
 fn start_and_adult(made: Change) -> (Int, Int) {
   :release(adult, span) = made else panic("a joint fix only releases time")
   (span.start, adult)
-}
-
-// Moves each of the meetings in turn to the slot where it does the least harm to the children.
-fn moves_clearing(edit trial: Trial, adult: Size, near: Span, meetings: [Size]) -> List<Change> {
-  claim trial.week == old trial.week
-
-  var moves = List<Change>()
-  for index in meetings {
-    moved = change.all_applied(trial.week, moves) else panic("these moves were allowed before")
-    if_gone =
-      shortfall_if_released(edit trial, moving.without_meeting(moved, adult, index), adult, near)
-
-    var tried = List<(Change, Shortfall)>(), has_harmless = false
-    for slot in moving.slots(trial.week, adult, index, near) {
-      // Only a slot near the problem can beat a harmless one, by changing who does what.
-      if has_harmless and not slot.visit.span.overlaps(near) { continue }
-      outcome = with_release(edit trial, adult, near, (copy moves) + [slot.move]) else continue
-      tried.push((slot.move, outcome.shortfall))
-      if outcome.shortfall.for_all == 0 { break }
-      if outcome.shortfall <= if_gone { has_harmless = true }
-    }
-
-    if tried.min_by(((_, shortfall)) => shortfall) is some((move, _)) { moves.push(move) }
-  }
-
-  moves
-}
-
-// One meeting's new slot can open a better one for another, so it goes on until none gains.
-fn at_cheapest_slots(
-  edit trial: Trial,
-  take first: Outcome,
-  adult: Size,
-  meetings: [Size],
-  near: Span,
-) -> Outcome {
-  proved require first.fix.is_priced(trial.week)
-  claim trial.week == old trial.week and result.fix.is_priced(trial.week)
-
-  var best = first
-  loop {
-    before = best.fix.merit
-    for index in meetings {
-      adopt_cheapest_slot(edit trial, edit best, adult, index, near)
-    }
-
-    if not best.fix.merit.is_clearly_better(before) { return best }
-  }
-}
-
-// A meeting that's beside time off can shorten it, as the trip there needn't be time off too. Slots
-// that are clear of it all need the same time off, so only the cheapest of those is tried.
-fn adopt_cheapest_slot(
-  edit trial: Trial,
-  edit best: Outcome,
-  adult: Size,
-  index: Size,
-  near: Span,
-) {
-  proved require best.fix.is_priced(trial.week)
-  claim trial.week == old trial.week and best.fix.is_priced(trial.week)
-
-  (week, first) = (copy trial.week, copy best.fix.changes)
-  current = moving.slot_after(first, week, adult, index)
-  others = first.filter(made => made is :move(_, _, _) and made != current.move)
-  var clear: Slot? = if current.meets_time_off(first, week) { none } else { current }
-  for slot in moving.slots(week, adult, index, near) {
-    is_no_cheaper = clear is some(tried) and tried.work_minutes <= slot.work_minutes
-    if slot == current or (is_no_cheaper and not slot.meets_time_off(best.fix.changes, week)) {
-      continue
-    }
-
-    generous = with_release(edit trial, adult, near, (copy others) + [slot.move]) else continue
-    if generous.shortfall > best.shortfall { continue }
-
-    outcome = pared_down(edit trial, generous)
-    if not slot.meets_time_off(outcome.fix.changes, week) { clear = slot }
-    if outcome.fix.merit.is_clearly_better(best.fix.merit) and trial.is_progress(outcome.fix) {
-      best = outcome
-    }
-  }
 }

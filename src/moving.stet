@@ -1,91 +1,15 @@
-// The meetings that could move, the slots that they could move to, and the moves that solve a
-// problem by themselves.
+// Chooses where meetings move to. There's a search for each of three jobs:
+// - `single_moves` solves a problem by one move, with no time off.
+// - `moves_clearing` gets meetings out of the way of time off, and looks only to the children.
+// - `at_cheapest_slots` then moves them again, to where the whole fix costs least work.
 import ./change { Change }
-import ./clock { Span, day_minutes, whole_week }
+import ./clock { Span, whole_week }
 import ./fix { Fix }
-import ./tally { minutes_added }
-import ./travel { Visit }
-import ./trial { Trial }
-import ./week { Adult, Week }
-
-// A meeting moves to the start of one of its windows, or a multiple of this many minutes later.
-const slot_step = 15
-
-// The positions of the adult's flexible meetings that overlap the span, earliest first. Two tie
-// only if they're alike in every way, so the order of the file's lines has no say.
-pub fn flexible_meetings(adult: Adult, span: Span) -> List<Size> {
-  var found = List<Size>()
-  for index, meeting in adult.meetings {
-    if not meeting.windows.is_empty() and meeting.visit.span.overlaps(span) { found.push(index) }
-  }
-
-  found.sorted_by(index => {
-    meeting = adult.meetings[index]
-    times = [meeting.visit.span, meeting.written] + meeting.windows
-    (times.map(each => (each.start, each.end)), meeting.minutes, meeting.title[..])
-  })
-}
-
-// A time for a meeting, and the work that the move would cost by itself.
-pub data Slot { move: Change, visit: Visit, work_minutes: Int }
-
-fn slot_at(week: Week, adult: Size, index: Size, span: Span) -> Slot {
-  move = Change.move(adult, index, span)
-  Slot {
-    move,
-    visit: Visit { ..week.adults[adult].meetings[index].visit, span },
-    work_minutes: minutes_added([move], week, adult),
-  }
-}
-
-// Where the meeting is once the changes are made, whether or not they move it.
-pub fn slot_after(changes: [Change], week: Week, adult: Size, index: Size) -> Slot {
-  for made in changes {
-    if made is :move(whose, at, span) and (whose, at) == (adult, index) {
-      return slot_at(week, adult, index, span)
-    }
-  }
-
-  slot_at(week, adult, index, week.adults[adult].meetings[index].visit.span)
-}
-
-// Whether the meeting, with its trips from work and back, touches any time off among the changes.
-pub fn Slot.meets_time_off(self, changes: [Change], week: Week) -> Bool {
-  changes.any(
-    made => made is :release(adult, span) and week.adults[adult].routine.any(work => {
-      work.span.overlaps(span)
-        and week.travel.time_away(work.place, @visit).widened(1, 1).overlaps(span)
-    })
-  )
-}
-
-// The cheapest slots come first, then those that are clear of the problem, and then the closest day
-// and time of day.
-pub fn slots(week: Week, adult: Size, index: Size, near: Span) -> List<Slot> {
-  meeting = week.adults[adult].meetings[index]
-  booked = meeting.visit.span
-  var found = List<Slot>()
-  for window in meeting.windows {
-    for start in window.start..=window.end - meeting.minutes by slot_step {
-      if start == booked.start { continue }
-      found.push(slot_at(week, adult, index, Span { start, end: start + meeting.minutes }))
-    }
-  }
-
-  found.sorted_by(slot => {
-    span = slot.visit.span
-    days_away = Int(span.day()) - Int(booked.day())
-    minutes_away = span.start - booked.start - days_away * day_minutes
-    (slot.work_minutes, span.overlaps(near), days_away.abs(), minutes_away.abs())
-  })
-}
-
-// A slot far from a problem can do no more for it than this, which saves trying them all.
-pub fn without_meeting(week: Week, adult: Size, index: Size) -> Week {
-  var lighter = copy week
-  _ = lighter.adults[adult].meetings.remove(index)
-  lighter
-}
+import ./paring { pared_down }
+import ./releasing { shortfall_if_released, with_release }
+import ./slots { Slot, flexible_meetings, slot_after, slots_for }
+import ./trial { Outcome, Shortfall, Trial }
+import ./week { Week }
 
 // For each meeting whose move would solve the problem by itself, the cheapest such move.
 pub fn single_moves(edit trial: Trial, adult: Size, near: Span, days: Span) -> List<Fix> {
@@ -101,10 +25,10 @@ pub fn single_moves(edit trial: Trial, adult: Size, near: Span, days: Span) -> L
       as_it_is
     }
 
-    for slot in slots(week, adult, index, near) {
+    for slot in slots_for(week, adult, index, near) {
       // A slot near the problem can do more, by changing who does what or giving a head start.
       may_do_more =
-        slot.visit.span.overlaps(near) and (if_gone != as_it_is or is_head_start(week, adult, slot))
+        slot.visit.span.overlaps(near) and (if_gone != as_it_is or slot.is_head_start(week, adult))
       if if_gone.for_problem > 0 and not may_do_more { continue }
 
       outcome = trial.outcome([slot.move]) else continue
@@ -118,13 +42,94 @@ pub fn single_moves(edit trial: Trial, adult: Size, near: Span, days: Span) -> L
   found
 }
 
-// Whether the meeting would have a parent somewhere else as a stretch of their work begins or ends.
-fn is_head_start(week: Week, adult: Size, slot: Slot) -> Bool {
-  parent = week.adults[adult]
-  parent.routine.any(work => {
-    away = week.travel.time_away(work.place, slot.visit)
-    work.place != slot.visit.place
-      and work.span.without(parent.released)
-        .any(kept => away.has(kept.start) or away.has(kept.end - 1))
-  })
+// Moves each of the meetings in turn to the slot where it does the least harm to the children.
+pub fn moves_clearing(
+  edit trial: Trial,
+  adult: Size,
+  near: Span,
+  meetings: [Size],
+) -> List<Change> {
+  claim trial.week == old trial.week
+
+  var moves = List<Change>()
+  for index in meetings {
+    moved = change.all_applied(trial.week, moves) else panic("these moves were allowed before")
+    if_gone = shortfall_if_released(edit trial, without_meeting(moved, adult, index), adult, near)
+
+    var tried = List<(Change, Shortfall)>(), has_harmless = false
+    for slot in slots_for(trial.week, adult, index, near) {
+      // Only a slot near the problem can beat a harmless one, by changing who does what.
+      if has_harmless and not slot.visit.span.overlaps(near) { continue }
+      outcome = with_release(edit trial, adult, near, (copy moves) + [slot.move]) else continue
+      tried.push((slot.move, outcome.shortfall))
+      if outcome.shortfall.for_all == 0 { break }
+      if outcome.shortfall <= if_gone { has_harmless = true }
+    }
+
+    if tried.min_by(((_, shortfall)) => shortfall) is some((move, _)) { moves.push(move) }
+  }
+
+  moves
+}
+
+// One meeting's new slot can open a better one for another, so it goes on until none gains.
+pub fn at_cheapest_slots(
+  edit trial: Trial,
+  take first: Outcome,
+  adult: Size,
+  meetings: [Size],
+  near: Span,
+) -> Outcome {
+  proved require first.fix.is_priced(trial.week)
+  claim trial.week == old trial.week and result.fix.is_priced(trial.week)
+
+  var best = first
+  loop {
+    before = best.fix.merit
+    for index in meetings {
+      adopt_cheapest_slot(edit trial, edit best, adult, index, near)
+    }
+
+    if not best.fix.merit.is_clearly_better(before) { return best }
+  }
+}
+
+// A meeting that's beside time off can shorten it, as the trip there needn't be time off too. Slots
+// that are clear of it all need the same time off, so only the cheapest of those is tried.
+fn adopt_cheapest_slot(
+  edit trial: Trial,
+  edit best: Outcome,
+  adult: Size,
+  index: Size,
+  near: Span,
+) {
+  proved require best.fix.is_priced(trial.week)
+  claim trial.week == old trial.week and best.fix.is_priced(trial.week)
+
+  (week, first) = (copy trial.week, copy best.fix.changes)
+  current = slot_after(first, week, adult, index)
+  others = first.filter(made => made is :move(_, _, _) and made != current.move)
+  var clear: Slot? = if current.meets_time_off(first, week) { none } else { current }
+  for slot in slots_for(week, adult, index, near) {
+    is_no_cheaper = clear is some(tried) and tried.work_minutes <= slot.work_minutes
+    if slot == current or (is_no_cheaper and not slot.meets_time_off(best.fix.changes, week)) {
+      continue
+    }
+
+    generous = with_release(edit trial, adult, near, (copy others) + [slot.move]) else continue
+    if generous.shortfall > best.shortfall { continue }
+
+    outcome = pared_down(edit trial, generous)
+    if not slot.meets_time_off(outcome.fix.changes, week) { clear = slot }
+    if outcome.fix.merit.is_clearly_better(best.fix.merit) and trial.is_progress(outcome.fix) {
+      best = outcome
+    }
+  }
+}
+
+// A slot far from a problem can do no more for it than this, which saves trying them all.
+pub fn without_meeting(week: Week, adult: Size, index: Size) -> Week {
+  var lighter = copy week
+  _ = lighter.adults[adult].meetings.remove(index)
+  lighter
 }
