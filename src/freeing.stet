@@ -12,30 +12,23 @@ import ./releasing { releases, shortfall_if_released, with_release }
 import ./slots { flexible_meetings }
 import ./trial { Outcome, Trial, uncovered_minutes }
 
+// The best way to free the adult within `near`.
 pub fn best_fix(edit trial: Trial, adult: Size, near: Span) -> Fix? {
   claim trial.week == old trial.week and if result is some(fix) { fix.is_priced(trial.week) }
 
-  // Moving a meeting can do more harm elsewhere than it does good here, or take the slot that
-  // another needs. So try with none, with all of them from either end, and with each one alone.
   meetings = flexible_meetings(trial.week.adults[adult], near)
-  var orders: List<List<Size>> = [[]], found = List<Outcome>()
-  for order in [meetings, meetings.reversed()] { orders.push_unique(order) }
-  for index in meetings { orders.push_unique([index]) }
-  for order in orders {
+  var found = List<Outcome>()
+  for order in orders_to_try(meetings) {
     invariant trial.week == old trial.week
       and every each in found { each.fix.is_priced(trial.week) }
 
-    // One meeting's move won't do better than having no such meeting.
-    if order is [index] and meetings.size > 1 {
-      lighter = moving.without_meeting(trial.week, adult, index)
-      if_gone = shortfall_if_released(edit trial, lighter, adult, near)
-      if found.any(each => each.fix.merit.unsolved_minutes < if_gone.for_problem) { continue }
+    if order is [index]
+        and meetings.size > 1
+        and is_outdone(edit trial, adult, index, near, found) {
+      continue
     }
 
-    moves = moving.moves_clearing(edit trial, adult, near, order)
-    generous =
-      with_release(edit trial, adult, near, moves) else panic("these moves were allowed before")
-    outcome = pared_down(edit trial, generous)
+    outcome = freed_by_moving(edit trial, adult, order, near)
     if trial.is_progress(outcome.fix) { found.push(outcome) }
 
     // No other order can beat moves that solve it for nothing.
@@ -44,6 +37,35 @@ pub fn best_fix(edit trial: Trial, adult: Size, near: Span) -> Fix? {
 
   best = try found.min_by(each => each.fix.merit)
   moving.at_cheapest_slots(edit trial, best, adult, meetings, near).fix
+}
+
+// Moving a meeting can do more harm elsewhere than it does good here, or take the slot that another
+// needs. So try with none, with all of them from either end, and with each one alone.
+fn orders_to_try(meetings: List<Size>) -> List<List<Size>> {
+  var orders: List<List<Size>> = [[]]
+  for order in [meetings, meetings.reversed()] { orders.push_unique(order) }
+  for index in meetings { orders.push_unique([index]) }
+  orders
+}
+
+// Whether moving just this meeting would leave more unsolved than a fix that's been found. Its move
+// won't do better than having no such meeting, which takes only one trial to judge.
+fn is_outdone(edit trial: Trial, adult: Size, index: Size, near: Span, found: [Outcome]) -> Bool {
+  claim trial.week == old trial.week
+
+  lighter = moving.without_meeting(trial.week, adult, index)
+  if_gone = shortfall_if_released(edit trial, lighter, adult, near)
+  found.any(each => each.shortfall.for_problem < if_gone.for_problem)
+}
+
+// Moves the meetings in this order, releases all of `near`, and keeps only what's needed.
+fn freed_by_moving(edit trial: Trial, adult: Size, meetings: [Size], near: Span) -> Outcome {
+  claim trial.week == old trial.week and result.fix.is_priced(trial.week)
+
+  moves = moving.moves_clearing(edit trial, adult, near, meetings)
+  generous =
+    with_release(edit trial, adult, near, moves) else panic("these moves were allowed before")
+  pared_down(edit trial, generous)
 }
 
 // The cause of a problem can be hours away, as when one parent's late shift leaves the other with
