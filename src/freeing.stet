@@ -12,8 +12,19 @@ import ./releasing { releases, shortfall_if_released, with_release }
 import ./slots { flexible_meetings }
 import ./trial { Outcome, Trial, uncovered_minutes }
 
-// The best way to free the adult within `near`.
-pub fn best_fix(edit trial: Trial, adult: Size, near: Span) -> Fix? {
+// For each adult who can help, the best way to free them within `near`.
+pub fn nearby_fixes(edit trial: Trial, near: Span) -> List<Fix> {
+  claim trial.week == old trial.week and every fix in result { fix.is_priced(trial.week) }
+
+  var found = List<Fix>()
+  for adult in 0..trial.week.adults.size {
+    if best_fix(edit trial, adult, near) is some(fix) { found.push(fix) }
+  }
+
+  found
+}
+
+fn best_fix(edit trial: Trial, adult: Size, near: Span) -> Fix? {
   claim trial.week == old trial.week and if result is some(fix) { fix.is_priced(trial.week) }
 
   meetings = flexible_meetings(trial.week.adults[adult], near)
@@ -70,7 +81,18 @@ fn freed_by_moving(edit trial: Trial, adult: Size, meetings: [Size], near: Span)
 
 // The cause of a problem can be hours away, as when one parent's late shift leaves the other with
 // an errand. So this releases each stretch that's on offer in those days, one at a time.
-pub fn distant_fix(edit trial: Trial, adult: Size, days: Span) -> Fix? {
+pub fn distant_fixes(edit trial: Trial, days: Span) -> List<Fix> {
+  claim trial.week == old trial.week and every fix in result { fix.is_priced(trial.week) }
+
+  var found = List<Fix>()
+  for adult in 0..trial.week.adults.size {
+    if distant_fix(edit trial, adult, days) is some(fix) { found.push(fix) }
+  }
+
+  found
+}
+
+fn distant_fix(edit trial: Trial, adult: Size, days: Span) -> Fix? {
   claim trial.week == old trial.week and if result is some(fix) { fix.is_priced(trial.week) }
 
   person = copy trial.week.adults[adult]

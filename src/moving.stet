@@ -12,7 +12,15 @@ import ./trial { Outcome, Shortfall, Trial }
 import ./week { Week }
 
 // For each meeting whose move would solve the problem by itself, the cheapest such move.
-pub fn single_moves(edit trial: Trial, adult: Size, near: Span, days: Span) -> List<Fix> {
+pub fn single_moves(edit trial: Trial, near: Span, days: Span) -> List<Fix> {
+  claim trial.week == old trial.week and every fix in result { fix.is_priced(trial.week) }
+
+  var found = List<Fix>()
+  for adult in 0..trial.week.adults.size { found += single_moves_by(edit trial, adult, near, days) }
+  found
+}
+
+fn single_moves_by(edit trial: Trial, adult: Size, near: Span, days: Span) -> List<Fix> {
   claim trial.week == old trial.week and every fix in result { fix.is_priced(trial.week) }
 
   week = copy trial.week

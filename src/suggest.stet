@@ -9,7 +9,7 @@ import ./roster
 import ./trial { Trial, uncovered_minutes }
 import ./week { Week }
 
-// Returns the best first.
+// Returns the best first. Fixes that rank the same stay in the order in which they were found.
 pub fn fixes_for(week: Week, problem: Problem) -> List<Fix> {
   claim is_fair_order(result, week)
   claim every fix in result { fix.is_priced(week) }
@@ -20,27 +20,22 @@ pub fn fixes_for(week: Week, problem: Problem) -> List<Fix> {
   days = days_around(problem.span(), week)
   minutes = uncovered_minutes([problem])
 
+  // The usual fixes come first, and are always looked for: a longer session, or one adult freed
+  // near the problem.
   var trial = Trial.new(week, problem)
   var found = extending.fixes(edit trial, days)
   found.retain(fix => trial.is_progress(fix) and fix.minutes_left() < minutes)
-  for adult in 0..week.adults.size {
-    if freeing.best_fix(edit trial, adult, near) is some(fix) { found.push(fix) }
-  }
+  found += freeing.nearby_fixes(edit trial, near)
 
-  if found.is_empty() {
-    for adult in 0..week.adults.size {
-      invariant trial.week == week and every fix in found { fix.is_priced(week) }
+  // Freeing someone hours away is only worth its search if there's no usual fix.
+  if found.is_empty() { found = freeing.distant_fixes(edit trial, days) }
 
-      if freeing.distant_fix(edit trial, adult, days) is some(fix) { found.push(fix) }
-    }
-  }
+  // Every move that solves it alone is offered. These wait until now because a nearby fix may be
+  // that very move, and so that finding one doesn't call off the distant search.
+  moves = moving.single_moves(edit trial, near, days)
+  found += moves.filter(move => not found.any(other => is_as_good_a_move(other, move)))
 
-  for adult in 0..week.adults.size {
-    for fix in moving.single_moves(edit trial, adult, near, days) {
-      if not found.any(other => is_as_good_a_move(other, fix)) { found.push(fix) }
-    }
-  }
-
+  // Freeing two adults is the last resort, as it troubles two people and tries every pair.
   if found.is_empty() { found = freeing.joint_fixes(edit trial, near) }
 
   // When two children need the same adult, the plan may send a freed one to the other child. Such a
