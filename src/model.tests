@@ -4,7 +4,7 @@ import random
 import ./change
 import ./clock { Span }
 import ./planner { plan_for }
-import ./small_world { generated_week, hours }
+import ./small_world { generated_week, hours_in_play }
 import ./travel { TravelTable, TravelTime, Visit, home }
 import ./week { Adult, Week }
 
@@ -111,7 +111,7 @@ fn can_be_covered(week: Week, detours: Detours = :allowed) -> Bool {
     is_idle: List.filled(week.adults.size, false),
   })
 
-  for hour in 0..hours {
+  for hour in 0..hours_in_play {
     var next = Set<State>()
     for state in states {
       before = state.spots[..]
@@ -165,7 +165,7 @@ test "a week is called covered exactly when the model can cover it" {
 // Releases a few whole hours, as fixes might. Those that aren't on offer are left out.
 fn with_time_given(take week: Week, edit rng: random.Rng) -> Week {
   for _ in 0..6 {
-    start = rng.between(1, hours - 4)
+    start = rng.between(1, hours_in_play - 4)
     span = Span { start: start * 60, end: (start + rng.between(1, 3)) * 60 }
     if change.all_applied(week, [:release(rng.below(3), span)]) is some(after) { week = after }
   }
@@ -207,7 +207,7 @@ test "the model agrees after time is given, across midnight and with short trips
     week = with_time_given(generated_week(u64(seed), 0, [60, 120]), edit rng)
     is_possible = can_be_covered(week)
     for unit in [1, 7, 19, 60] {
-      origin = clock.day_minutes - rng.below(hours) * unit - rng.below(2)
+      origin = clock.day_minutes - rng.below(hours_in_play) * unit - rng.below(2)
       is_covered = plan_for(replayed(week, origin, unit)).is_covered()
       expect (seed, unit, is_covered) == (seed, unit, is_possible)
     }
@@ -226,7 +226,7 @@ test "however slow a direct trip is, a week is covered if runs for the children 
     week = with_time_given(generated_week(u64(seed), 0, [60, 60, 180]), edit rng)
     if not can_be_covered(week, :only_for_a_child) { continue }
     for unit in [7, 60] {
-      origin = clock.day_minutes - rng.below(hours) * unit
+      origin = clock.day_minutes - rng.below(hours_in_play) * unit
       expect (seed, unit, plan_for(replayed(week, origin, unit)).is_covered()) == (seed, unit, true)
     }
 

@@ -12,17 +12,18 @@ fn time(edit rng: random.Rng, first: Int, last: Int) -> Int {
   15 * rng.between(first * 4, last * 4)
 }
 
-fn hours(start: Int, end: Int) -> Text { "Mon {time_text(start)}-{time_text(end)}" }
+// A day and its hours, as the file has them.
+fn on_monday(start: Int, end: Int) -> Text { "Mon {time_text(start)}-{time_text(end)}" }
 
 fn parent_text(edit rng: random.Rng) -> Text {
-  work = hours(time(edit rng, 8, 10), time(edit rng, 15, 18))
+  work = on_monday(time(edit rng, 8, 10), time(edit rng, 15, 18))
   var text = "work {work} {places[rng.below(2)]}\n"
   for (title, first, last) in [("Review", 14, 16), ("Dentist", 18, 19)] {
     if rng.below(3) == 0 { continue }
     (start, window) = (time(edit rng, first, last), time(edit rng, 8, 16))
-    text.add("meeting {hours(start, start + 60)} {places[rng.below(3)]} {title}\n")
+    text.add("meeting {on_monday(start, start + 60)} {places[rng.below(3)]} {title}\n")
     if rng.below(3) > 0 {
-      text.add("moves {hours(window, window + time(edit rng, 1, 4))}\n")
+      text.add("moves {on_monday(window, window + time(edit rng, 1, 4))}\n")
     }
   }
 
@@ -42,13 +43,15 @@ fn any_text(edit rng: random.Rng) -> Text {
   var text = travel_text(edit rng)
   for name in ["Ana", "Ben"] { text.add("parent {name}\n{parent_text(edit rng)}") }
   for name in ["Mia", "Leo", "Sam"].first_items(rng.between(1, 3)) {
-    usual = hours(time(edit rng, 8, 9), time(edit rng, 15, 16))
+    usual = on_monday(time(edit rng, 8, 9), time(edit rng, 15, 16))
     text.add("child {name}\nattends {usual} {places[rng.between(2, 3)]}\n")
     if rng.below(3) == 0 { text.add("extends Mon 7:30-18:00\n") }
   }
 
   if rng.below(2) == 0 {
-    text.add("helper Gran Home\noffers {hours(time(edit rng, 7, 15), time(edit rng, 16, 20))}\n")
+    text.add(
+      "helper Gran Home\noffers {on_monday(time(edit rng, 7, 15), time(edit rng, 16, 20))}\n"
+    )
   }
 
   text
@@ -66,12 +69,12 @@ pub fn crowded_week(seed: u64) -> Week {
   var rng = random.new(seed)
   var text = travel_text(edit rng)
   for name in ["Ana", "Ben"] {
-    work = hours(10 * 60, 15 * (60 + rng.between(1, 5)))
+    work = on_monday(10 * 60, 15 * (60 + rng.between(1, 5)))
     text.add("parent {name}\nwork {work} {places[rng.below(2)]}\n")
   }
 
   for name in ["Mia", "Leo", "Sam"] {
-    usual = hours(9 * 60, 15 * (60 + rng.below(3)))
+    usual = on_monday(9 * 60, 15 * (60 + rng.below(3)))
     text.add("child {name}\nattends {usual} {places[rng.between(2, 3)]}\n")
   }
 
@@ -86,18 +89,20 @@ pub fn crowded_week(seed: u64) -> Week {
 fn crowded_calendar(edit rng: random.Rng) -> Text {
   var text = ""
   if rng.below(4) > 0 {
-    text.add("work {hours(time(edit rng, 8, 9), time(edit rng, 15, 17))} {places[rng.below(2)]}\n")
+    text.add(
+      "work {on_monday(time(edit rng, 8, 9), time(edit rng, 15, 17))} {places[rng.below(2)]}\n"
+    )
   }
 
   shared = time(edit rng, 8, 15)
   for number in 0..rng.between(1, 4) {
     start = if rng.below(3) == 0 { time(edit rng, 7, 9) } else { time(edit rng, 13, 17) }
-    booked = hours(start, start + 15 * rng.between(2, 4))
+    booked = on_monday(start, start + 15 * rng.between(2, 4))
     day = if rng.below(8) == 0 { "Tue" } else { "Mon" }
     text.add("meeting {booked.replace("Mon", day)} {places[rng.below(4)]} Call{number}\n")
     window = if rng.below(3) > 0 { shared } else { time(edit rng, 8, 16) }
     if rng.below(6) > 0 {
-      text.add("moves {hours(window, window + time(edit rng, 1, 3))}\n")
+      text.add("moves {on_monday(window, window + time(edit rng, 1, 3))}\n")
     }
   }
 
@@ -117,7 +122,7 @@ pub fn week_of_meetings(seed: u64, more: Str = "") -> Week {
       }
     )
     for name in ["Mia", "Leo"].first_items(rng.between(1, 2)) {
-      usual = hours(time(edit rng, 8, 9), time(edit rng, 15, 16))
+      usual = on_monday(time(edit rng, 8, 9), time(edit rng, 15, 16))
       text.add("child {name}\nattends {usual} {places[rng.between(2, 3)]}\n")
     }
 

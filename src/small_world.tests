@@ -4,7 +4,7 @@ import ./week { Week }
 import ./week_file
 
 // Everything happens within this many hours.
-pub const hours = 14
+pub const hours_in_play = 14
 
 const places = ["Home", "School", "Office"]
 
@@ -13,7 +13,7 @@ fn place(edit rng: random.Rng) -> Str { places[rng.below(3)] }
 // Days and hours as the file has them. `first_hour` is counted from the start of the week.
 fn times(edit rng: random.Rng, first_hour: Int, slack: Int = 0) -> (Text, Text) {
   start = first_hour + 3 + rng.below(6)
-  end = min(start + 1 + rng.below(5), first_hour + hours - 3)
+  end = min(start + 1 + rng.below(5), first_hour + hours_in_play - 3)
   (written(start, end), written(start - slack, end + slack))
 }
 
