@@ -1,11 +1,11 @@
 // Makes the printed arrangements, as a parent would, and compares the result with the planned week
 // and the printed tally. It shares no code with the printing, or with making a change.
 import ./clock { Span, day_minutes, week_minutes }
-import ./ordinary_world { mixed_choices, ordinary_week }
 import ./reading { between, minute_of }
 import ./report
 import ./sitting { Sitting }
-import ./untidy_world { any_sitting }
+import ./support/ordinary_world { mixed_choices, ordinary_week }
+import ./support/untidy_world { any_sitting }
 import ./week { Week }
 import ./wording
 

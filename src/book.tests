@@ -1,4 +1,4 @@
-import ./families { hours, monday }
+import ./support/families { hours, monday }
 
 fn entry(minutes: Given) -> Entry {
   time_off = Booking {

@@ -1,4 +1,4 @@
-import ./families { family, hours, mia, office_day }
+import ./support/families { family, hours, mia, office_day }
 
 test "each kind of arrangement is known by the names, days and times in its sentence" {
   ana = "{office_day}\nmeeting Mon 15:00-16:00 Office Team call\nmoves Mon 9:00-12:00"

@@ -1,4 +1,4 @@
-import ./families { family, hours, mia, office_day }
+import ./support/families { family, hours, mia, office_day }
 import ./tally
 
 fn busy_monday() -> Week {

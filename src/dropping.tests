@@ -1,4 +1,4 @@
-import ./families { family, fixed_day, hours, mia, office_day }
+import ./support/families { family, fixed_day, hours, mia, office_day }
 
 const home_day = "work Mon 9:00-17:00 Home"
 const call = "meeting Mon 15:00-16:00 Home Call\nmoves Mon 9:00-16:00"

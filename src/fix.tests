@@ -1,4 +1,4 @@
-import ./families { family, hours, office_day }
+import ./support/families { family, hours, office_day }
 
 fn time_off(parent: Size, work_minutes: Int, unsolved_minutes: Int = 0) -> Fix {
   var work: List<Int> = [0, 0]

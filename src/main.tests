@@ -4,7 +4,7 @@ import server/scenarios {
   CommandResult, HostProcess, becomes_true, read_file, run_command, start_command, write_file,
   set_disk_fault,
 }
-import ./families { monday, two_pickups }
+import ./support/families { monday, two_pickups }
 
 fn with_files(scene: fn()) {
   files = [("week", week_file.example.bytes), ("typo", "\nparnet Ana".bytes)]

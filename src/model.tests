@@ -4,7 +4,7 @@ import random
 import ./change
 import ./clock { Span }
 import ./planner { plan_for }
-import ./small_world { generated_week, hours_in_play }
+import ./support/small_world { generated_week, hours_in_play }
 import ./travel { TravelTable, TravelTime, Visit, home }
 import ./week { Adult, Week }
 

@@ -2,12 +2,12 @@
 // and shares no code with making a change, with the tally or with dropping.
 import ./arranging { arrange, minutes_lost, sentences_in }
 import ./clock { Minute, Span }
-import ./ordinary_world { mixed_choices, ordinary_week }
 import ./planner { Planner }
 import ./report
 import ./sitting { Sitting }
-import ./small_world { awkward_week }
-import ./untidy_world { untidy_week }
+import ./support/ordinary_world { mixed_choices, ordinary_week }
+import ./support/small_world { awkward_week }
+import ./support/untidy_world { untidy_week }
 import ./week { Week }
 import ./wording
 

@@ -1,6 +1,6 @@
-import ./families { family, fixed_day, mia }
 import ./planner { plan_for }
-import ./small_world { awkward_week }
+import ./support/families { family, fixed_day, mia }
+import ./support/small_world { awkward_week }
 import ./week { Week }
 import ./week_file
 import ./wording

@@ -1,10 +1,10 @@
 // Reads the printed days as a parent would, knowing only the children's names, and compares them
 // with the audited plan. It shares no code with the printing.
-import ./families { family }
 import ./plan { Plan }
 import ./report
 import ./sitting { Sitting }
-import ./untidy_world { any_sitting }
+import ./support/families { family }
+import ./support/untidy_world { any_sitting }
 import ./week_file
 
 const day_titles = ["Monday", "Tuesday", "Wednesday", "Thursday", "Friday", "Saturday", "Sunday"]

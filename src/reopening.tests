@@ -2,8 +2,8 @@
 import extra/term_ui as ui
 import ./book
 import ./booking
-import ./families { monday, two_pickups }
 import ./report
+import ./support/families { monday, two_pickups }
 import ./view { App }
 import ./week_file
 import ./wording

@@ -1,5 +1,5 @@
-import ./families { dentist_week, family, fixed_day, mia, office_day }
-import ./small_world { awkward_week }
+import ./support/families { dentist_week, family, fixed_day, mia, office_day }
+import ./support/small_world { awkward_week }
 
 fn monday(sitting: Sitting) -> List<Text> {
   handoffs.entries_for(sitting.plan, :monday).map(entry_line)

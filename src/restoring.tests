@@ -1,5 +1,5 @@
 import ./booking { bookings_of }
-import ./families { family, family_text, hours, mia, office_day }
+import ./support/families { family, family_text, hours, mia, office_day }
 import ./week_file
 
 // What comes back in the week `now`, of these changes to the week `then`.

@@ -6,16 +6,16 @@ import ./arranging { sentences_in }
 import ./book
 import ./booking
 import ./clock { Span, span_in_week }
-import ./families { monday }
 import ./needless { Item, has_clash, items_in, next_to_go, week_with }
-import ./ordinary_world { mixed_choices, ordinary_week }
 import ./planner { Planner }
 import ./report
 import ./restoring
 import ./sitting { Sitting }
-import ./small_world { awkward_week }
+import ./support/families { monday }
+import ./support/ordinary_world { mixed_choices, ordinary_week }
+import ./support/small_world { awkward_week }
+import ./support/untidy_world { untidy_week }
 import ./travel { Visit }
-import ./untidy_world { untidy_week }
 import ./view { App }
 import ./week { Adult, Meeting, Week }
 

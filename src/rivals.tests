@@ -4,13 +4,13 @@ import random
 import ./change { Change, Edge }
 import ./clock { Span }
 import ./fix { Fix }
-import ./ordinary_world { mixed_choices, crowded_week, week_of_meetings }
 import ./planner { Planner }
 import ./problem { Problem }
 import ./sitting { Sitting }
 import ./suggest { fixes_for }
+import ./support/ordinary_world { mixed_choices, crowded_week, week_of_meetings }
+import ./support/untidy_world { any_sitting }
 import ./tally
-import ./untidy_world { any_sitting }
 import ./week { Week }
 import ./wording
 

@@ -1,9 +1,9 @@
 // Runs whose every trip fits the table, though the direct way would be too slow.
 import ./clock { time_text }
-import ./families { school_run }
 import ./handoffs
 import ./planner { plan_for }
 import ./sitting { Sitting }
+import ./support/families { school_run }
 import ./week_file
 import ./wording
 

@@ -1,4 +1,4 @@
-import ./families { family, mia }
+import ./support/families { family, mia }
 import ./week { Week }
 
 const away = "meeting Mon 5:00-22:00 Office Away"

@@ -1,5 +1,5 @@
-import ./families { family, fixed_day, hours, mia, office_day, three_pickups_week }
-import ./small_world { awkward_week }
+import ./support/families { family, fixed_day, hours, mia, office_day, three_pickups_week }
+import ./support/small_world { awkward_week }
 import ./trial
 import ./week_file
 

@@ -1,12 +1,12 @@
 import ./change
-import ./families {
+import ./planner { plan_for }
+import ./sitting { Sitting }
+import ./support/families {
   catch_up, dentist_week, family, fixed_day, home_workers, hours, mia, office_day, review,
   three_pickups_week,
 }
-import ./ordinary_world { crowded_week, mixed_choices }
-import ./planner { plan_for }
-import ./sitting { Sitting }
-import ./small_world { awkward_week }
+import ./support/ordinary_world { crowded_week, mixed_choices }
+import ./support/small_world { awkward_week }
 import ./tally
 import ./travel { Visit, home }
 import ./week_file

@@ -1,4 +1,4 @@
-import ./families { family, hours, office_day }
+import ./support/families { family, hours, office_day }
 
 // Ana's class is half an hour from her work.
 fn evening_class(work: Str = office_day) -> Week {

@@ -1,5 +1,5 @@
-import ./families { family, fixed_day, hours, office_day }
 import ./planner { plan_for }
+import ./support/families { family, fixed_day, hours, office_day }
 import ./week { Week }
 
 fn picture(week: Week, window: Span) -> List<Text> {

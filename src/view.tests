@@ -1,11 +1,13 @@
 // A Session runs the view with no terminal.
-import ./families { family, fixed_day, mia, office_day, three_pickups_week, two_pickups_week }
 import ./clock { Day, time_text }
 import ./handoffs
+import ./support/families {
+  family, fixed_day, mia, office_day, three_pickups_week, two_pickups_week,
+}
+import ./support/untidy_world { any_sitting }
 import ./travel
-import ./untidy_world { any_sitting }
-import ./wording
 import ./week_file
+import ./wording
 
 const up = "\x1b[A"
 const down = "\x1b[B"

@@ -1,4 +1,4 @@
-import ./families
+import ./support/families
 
 const family = "travel Home School 10\ntravel Home Office 30\nchild Mia\nparent Ana\nparent Ben\n"
 

@@ -3,12 +3,12 @@
 import random
 import ./arranging { expect_arrangements_match }
 import ./needless { items_in, next_to_go, uncovered, week_with }
-import ./ordinary_world { ordinary_week }
 import ./planner { Planner }
 import ./report
 import ./returning { best_subset, listed, reopened, sittings }
 import ./sitting { Sitting }
-import ./small_world { awkward_week }
+import ./support/ordinary_world { ordinary_week }
+import ./support/small_world { awkward_week }
 
 // Returns how many other arrangements became impossible, and how many needless.
 fn expect_model_agrees(before: Sitting, taken: Size, after: Sitting) -> (Int, Int) {

@@ -1,8 +1,8 @@
 // Families for other modules' tests.
 import time { Date }
-import ./clock { Span }
-import ./week { Week }
-import ./week_file
+import ../clock { Span }
+import ../week { Week }
+import ../week_file
 
 pub const town = """
   travel Home School 10

@@ -1,9 +1,9 @@
 // Generated families with everyday hours: two jobs, up to three children and perhaps a helper.
 import random
-import ./clock { time_text }
-import ./sitting { Sitting }
-import ./week { Week }
-import ./week_file
+import ../clock { time_text }
+import ../sitting { Sitting }
+import ../week { Week }
+import ../week_file
 
 const places = ["Home", "Office", "School", "Nursery"]
 

@@ -1,7 +1,7 @@
 // Generated families whose times all fall on the hour, so that an exhaustive model can follow them.
 import random
-import ./week { Week }
-import ./week_file
+import ../week { Week }
+import ../week_file
 
 // Everything happens within this many hours.
 pub const hours_in_play = 14

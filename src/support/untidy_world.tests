@@ -1,10 +1,10 @@
 // Generated families whose times fall on any minute, before or part way through their sitting.
 import random
-import ./clock { Day, day_minutes, time_text, week_minutes }
-import ./sitting { Sitting }
+import ../clock { Day, day_minutes, time_text, week_minutes }
+import ../sitting { Sitting }
+import ../week { Week }
+import ../week_file
 import ./small_world { awkward_week }
-import ./week { Week }
-import ./week_file
 
 const places = ["Home", "School", "Nursery", "Office"]
 
