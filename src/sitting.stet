@@ -8,8 +8,8 @@ import ./fix { Fix, is_fair_order, work_is_each_parents }
 import ./plan { Plan, has_caregiver }
 import ./planner { plan_for }
 import ./problem { Problem, is_queue_for, is_queued, problems_in }
-import ./restoring
 import ./route
+import ./still_allowed
 import ./suggest { fixes_for }
 import ./tally { given_by, is_as_written, is_taken }
 import ./trial { opened_minutes }
@@ -79,7 +79,7 @@ pub fn Sitting.reopened(week: Week, booked: [Booking]) -> (Sitting, List<Change>
   // Nothing is made up, or cut to fit.
   claim every made in result.0.standing { is_booked(made, week, booked) }
 
-  settled = dropping.settled(week, [], restoring.still_allowed(booked, week))
+  settled = dropping.settled(week, [], still_allowed.from_book(booked, week))
   sitting = recalculated(Frozen.of(week), booked, settled.standing, settled.week, [], _ => true)
   (sitting, settled.dropped)
 }
@@ -182,7 +182,7 @@ pub fn Sitting.take_back(edit self, index: Size) {
 
   taken = @standing[index]
   others = @standing.filter(made => made != taken)
-  allowed = restoring.allowed_among(others, @original)
+  allowed = still_allowed.among(others, @original)
   settled = dropping.settled(@original, allowed, [])
   prove every made in allowed { settled.standing.has(made) or settled.dropped.has(made) }
   proof tally.price_is_added(@original, @standing, before, [], settled.standing, settled.week)

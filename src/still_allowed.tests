@@ -4,7 +4,7 @@ import ./week_file
 
 // What comes back in the week `now`, of these changes to the week `then`.
 fn restored(changes: [Change], then: Week, now: Week) -> List<Change> {
-  still_allowed(bookings_of(changes, then), now)
+  from_book(bookings_of(changes, then), now)
 }
 
 // An hour's meeting on Monday.

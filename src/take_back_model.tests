@@ -1,11 +1,12 @@
 // A slow model of taking an arrangement back. It reads the arrangements from their printed words
-// and tries every subset of the others, and shares no code with restoring or with dropping.
+// and tries every subset of the others, and shares no code with still_allowed.stet or with
+// dropping.
 import random
 import ./arranging { expect_arrangements_match }
-import ./needless { items_in, next_to_go, uncovered, week_with }
+import ./dropping_model { items_in, next_to_go, uncovered, week_with }
 import ./planner { Planner }
+import ./reopening_model { best_subset, listed, reopened, sittings }
 import ./report
-import ./returning { best_subset, listed, reopened, sittings }
 import ./sitting { Sitting }
 import ./support/ordinary_world { ordinary_week }
 import ./support/small_world { awkward_week }

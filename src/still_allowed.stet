@@ -5,14 +5,14 @@ import ./travel { Visit }
 import ./week { Week }
 
 // Returns the changes that come back, oldest first.
-pub fn still_allowed(bookings: [Booking], week: Week) -> List<Change> {
+pub fn from_book(bookings: [Booking], week: Week) -> List<Change> {
   claim every made in result { is_booked(made, week, bookings) }
 
-  allowed_among(one_of_each(bookings.map(booking => changes_meant(booking.terms, week))), week)
+  among(one_of_each(bookings.map(booking => changes_meant(booking.terms, week))), week)
 }
 
 // Returns the changes that can stand together, oldest first.
-pub fn allowed_among(wanted: [Change], week: Week) -> List<Change> {
+pub fn among(wanted: [Change], week: Week) -> List<Change> {
   claim every made in result { wanted.has(made) }
 
   var kept = List<Change>()

@@ -1,16 +1,16 @@
 // A slow model of which arrangements come back from the book. It reads them from their printed
-// words and tries every subset, and shares no code with a booking, with restoring or with making a
-// change.
+// words and tries every subset, and shares no code with a booking, with still_allowed.stet or with
+// making a change.
 import random
 import ./arranging { sentences_in }
 import ./book
 import ./booking
 import ./clock { Span, span_in_week }
-import ./needless { Item, has_clash, items_in, next_to_go, week_with }
+import ./dropping_model { Item, has_clash, items_in, next_to_go, week_with }
 import ./planner { Planner }
 import ./report
-import ./restoring
 import ./sitting { Sitting }
+import ./still_allowed
 import ./support/families { monday }
 import ./support/ordinary_world { mixed_choices, ordinary_week }
 import ./support/small_world { awkward_week }
@@ -163,7 +163,7 @@ fn reversed(take week: Week) -> Week {
 }
 
 fn allowed_in(week: Week, finished: Sitting) -> List<booking.Booking> {
-  booking.bookings_of(restoring.still_allowed(book.entry_for(finished).bookings, week), week)
+  booking.bookings_of(still_allowed.from_book(book.entry_for(finished).bookings, week), week)
 }
 
 test "after an edit, just what's allowed and needed comes back, and the rest is to cancel" {
