@@ -1,11 +1,11 @@
 // Makes the printed arrangements, as a parent would, and compares the result with the planned week
 // and the printed tally. It shares no code with the printing, or with making a change.
 import ./clock { Span, day_minutes, week_minutes }
-import ./reading { between, minute_of }
 import ./report
 import ./sitting { Sitting }
-import ./support/ordinary_world { mixed_choices, ordinary_week }
-import ./support/untidy_world { any_sitting }
+import ./support/ordinary_world { ordinary_week }
+import ./support/printed { between, minute_of, sentences_in }
+import ./support/sittings { any_sitting, mixed_choices }
 import ./week { Week }
 import ./wording
 
@@ -47,10 +47,6 @@ fn extend(edit week: Week, sentence: Str) {
 
   (_, index, span) = options.min_by(option => option.0) else panic("`{sentence}` has no session")
   child.sessions[index].visit.span = span
-}
-
-pub fn sentences_in(lines: [Text]) -> List<Text> {
-  lines.flat_map(line => line.trim_suffix(".").split_text(". ").map(sentence => "{sentence}"))
 }
 
 pub fn arrange(edit week: Week, sentence: Str) {

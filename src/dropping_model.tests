@@ -1,11 +1,13 @@
 // A slow model of which arrangements stand after a choice. It reads them from their printed words,
 // and shares no code with making a change, with the tally or with dropping.
-import ./arranging { arrange, minutes_lost, sentences_in }
+import ./arranging { arrange, minutes_lost }
 import ./clock { Minute, Span }
 import ./planner { Planner }
 import ./report
 import ./sitting { Sitting }
-import ./support/ordinary_world { mixed_choices, ordinary_week }
+import ./support/ordinary_world { ordinary_week }
+import ./support/printed { sentences_in }
+import ./support/sittings { mixed_choices }
 import ./support/small_world { awkward_week }
 import ./support/untidy_world { untidy_week }
 import ./week { Week }

@@ -1,7 +1,7 @@
 import ./clock
 import ./support/families { family, fixed_day, mia }
+import ./support/sittings { any_sitting }
 import ./support/small_world { awkward_week }
-import ./support/untidy_world { any_sitting }
 
 fn monday_care(week: Week) -> List<Text> {
   plan_for(week).care[0].map(care => "{clock.time_text(care.leg.span.start)} {care.caregiver}")

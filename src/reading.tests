@@ -4,11 +4,9 @@ import ./plan { Plan }
 import ./report
 import ./sitting { Sitting }
 import ./support/families { family }
-import ./support/untidy_world { any_sitting }
+import ./support/printed { between, day_length, day_titles, minute_of }
+import ./support/sittings { any_sitting }
 import ./week_file
-
-const day_titles = ["Monday", "Tuesday", "Wednesday", "Thursday", "Friday", "Saturday", "Sunday"]
-const day_length = 24 * 60
 
 // Who has a child and where, from `start` until the next one.
 data Stretch { start: Int, caregiver: Text, from: Text, to: Text }
@@ -20,24 +18,6 @@ fn add_stretch(edit stretches: List<Stretch>, new: Stretch) {
   if stretches.last()?.start == some(new.start) { _ = stretches.pop() }
   if stretches.last() is some(last) and new == Stretch { ..last, start: new.start } { return }
   stretches.push(new)
-}
-
-pub fn between(text: Str, before: Str, after: Str) -> Text {
-  rest = text.cut_text(before).1 else panic("`{text}` has no `{before}`")
-  rest.cut_text(after).0
-}
-
-// The minute of the week that a time means: on its own day if it has one, or else the first from
-// `earliest` on.
-pub fn minute_of(text: Str, earliest: Int) -> Int {
-  if text.cut(' ') is (day, some(time)) {
-    index = day_titles.find_where(title => title.starts_with(day)) else panic("{day} isn't a day")
-    return index * day_length + minute_of(time, 0) + if time == "24:00" { day_length } else { 0 }
-  }
-
-  [hour, minute] =
-    text.split(':').filter_map(part => part.to_int()) else panic("{text} isn't a time")
-  earliest + (hour * 60 + minute - earliest).floor_mod(day_length)
 }
 
 // If a trip has ended by now, whoever made it has the child where it went. A gap that has ended

@@ -2,7 +2,6 @@
 // words and tries every subset, and shares no code with a booking, with still_allowed.stet or with
 // making a change.
 import random
-import ./arranging { sentences_in }
 import ./book
 import ./booking
 import ./clock { Span, span_in_week }
@@ -12,9 +11,8 @@ import ./report
 import ./sitting { Sitting }
 import ./still_allowed
 import ./support/families { monday }
-import ./support/ordinary_world { mixed_choices, ordinary_week }
-import ./support/small_world { awkward_week }
-import ./support/untidy_world { untidy_week }
+import ./support/printed { listed_under }
+import ./support/sittings { after_each_choice }
 import ./travel { Visit }
 import ./view { App }
 import ./week { Adult, Meeting, Week }
@@ -27,28 +25,17 @@ pub fn reopened(finished: Sitting, week: Week) -> App {
   App.from_book(book.read(contents), week, monday(0))
 }
 
-// Three families, after each of their choices.
-pub fn sittings(seed: u64) -> List<Sitting> {
-  [ordinary_week(seed), untidy_week(seed), awkward_week(seed)].flat_map(
-    week => mixed_choices(week, seed).map(((_, after)) => after)
-  )
-}
-
 test "with its file unchanged, a week comes back with the same arrangements, tally and plan" {
   set_time_limit(120s)
   for seed in 0..seeds {
-    for finished in sittings(u64(seed)) {
+    for finished in after_each_choice(u64(seed)) {
       app = reopened(finished, finished.original)
       expect app.notices.is_empty() and app.sitting.plan == finished.plan
       expect report.tally(app.sitting) == report.tally(finished)
       expect book.entry_for(app.sitting) == book.entry_for(finished)
-      expect listed(app.sitting, "Already arranged") == listed(finished, "To arrange")
+      expect listed_under(app.sitting, "Already arranged") == listed_under(finished, "To arrange")
     }
   }
-}
-
-pub fn listed(sitting: Sitting, wanted: Str) -> List<Text> {
-  sentences_in(report.lists(sitting).first_where(((title, _)) => title == wanted)?.1 else [])
 }
 
 // Now and then, takes some time off one end.
@@ -130,7 +117,7 @@ pub fn best_subset(items: [Item], written: Week) -> List<Item> {
 
 // Returns how many arrangements were impossible, and how many needless.
 fn expect_model_agrees(finished: Sitting, week: Week) -> (Int, Int) {
-  sentences = listed(finished, "To arrange")
+  sentences = listed_under(finished, "To arrange")
   items = items_in(report.arrangements(finished), finished.original)
   allowed = best_subset(items, week)
   var standing = copy allowed, planner = Planner.new(week.travel)
@@ -148,9 +135,9 @@ fn expect_model_agrees(finished: Sitting, week: Week) -> (Int, Int) {
       == (allowed.has(item) and not standing.has(item))
   }
 
-  expect listed(app.sitting, "Already arranged") == kept
-    and listed(app.sitting, "To cancel") == lost
-  expect listed(app.sitting, "To arrange").is_empty()
+  expect listed_under(app.sitting, "Already arranged") == kept
+    and listed_under(app.sitting, "To cancel") == lost
+  expect listed_under(app.sitting, "To arrange").is_empty()
   (items.size - allowed.size, allowed.size - standing.size)
 }
 
@@ -170,7 +157,7 @@ test "after an edit, just what's allowed and needed comes back, and the rest is 
   set_time_limit(120s)
   var impossible = 0, dropped = 0, rng = random.new(1)
   for seed in 0..seeds {
-    for finished in sittings(u64(seed)) {
+    for finished in after_each_choice(u64(seed)) {
       week = edited(finished.original, edit rng)
       counts = expect_model_agrees(finished, week)
       impossible += counts.0

@@ -8,11 +8,11 @@ import ./planner { Planner }
 import ./problem { Problem }
 import ./sitting { Sitting }
 import ./suggest { fixes_for }
-import ./support/ordinary_world { mixed_choices, crowded_week, week_of_meetings }
-import ./support/untidy_world { any_sitting }
+import ./support/ordinary_world { crowded_week, week_of_meetings }
+import ./support/printed { suggestions }
+import ./support/sittings { any_sitting, mixed_choices }
 import ./tally
 import ./week { Week }
-import ./wording
 
 // `before` is each child's gaps in the week as it stands.
 data Judge { week: Week, problem: Problem, planner: Planner, before: List<List<Span>> }
@@ -300,11 +300,6 @@ test "if a move would solve a problem by itself, one of that meeting that's as c
   }
 
   expect solving > 500
-}
-
-fn suggestions(week: Week, one: Problem) -> List<Text> {
-  fixes_for(week, one)
-    .map(fix => "{wording.fix_sentence(week, fix)} {wording.fix_effects(week, one, fix)}")
 }
 
 test "the order in which meetings are written changes no suggestion" {

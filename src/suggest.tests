@@ -5,7 +5,9 @@ import ./support/families {
   catch_up, dentist_week, family, fixed_day, home_workers, hours, mia, office_day, review,
   three_pickups_week,
 }
-import ./support/ordinary_world { crowded_week, mixed_choices }
+import ./support/ordinary_world { crowded_week }
+import ./support/printed { suggestions }
+import ./support/sittings { mixed_choices }
 import ./support/small_world { awkward_week }
 import ./tally
 import ./travel { Visit, home }
@@ -15,11 +17,7 @@ import ./wording
 fn problems_of(week: Week) -> List<Problem> { problem.problems_in(plan_for(week).care) }
 
 // The fixes for the week's first problem, in words.
-fn offered(week: Week) -> List<Text> {
-  first = problems_of(week)[0]
-  fixes_for(week, first)
-    .map(fix => "{wording.fix_sentence(week, fix)} {wording.fix_effects(week, first, fix)}")
-}
+fn offered(week: Week) -> List<Text> { suggestions(week, problems_of(week)[0]) }
 
 test "a session is extended just until a parent can get there" {
   expect offered(family(fixed_day, fixed_day, "{mia}\nextends Mon 7:00-18:00"))

@@ -5,10 +5,12 @@ import random
 import ./arranging { expect_arrangements_match }
 import ./dropping_model { items_in, next_to_go, uncovered, week_with }
 import ./planner { Planner }
-import ./reopening_model { best_subset, listed, reopened, sittings }
+import ./reopening_model { best_subset, reopened }
 import ./report
 import ./sitting { Sitting }
 import ./support/ordinary_world { ordinary_week }
+import ./support/printed { listed_under }
+import ./support/sittings { after_each_choice }
 import ./support/small_world { awkward_week }
 
 // Returns how many other arrangements became impossible, and how many needless.
@@ -23,7 +25,7 @@ fn expect_model_agrees(before: Sitting, taken: Size, after: Sitting) -> (Int, In
   expect after.plan.week == week_with(standing, written)
 
   notices = report.notices(after)
-  for index, sentence in listed(before, "To arrange") {
+  for index, sentence in listed_under(before, "To arrange") {
     reason: Str? = if index == taken {
       "Taken back"
     } else if not allowed.has(items[index]) {
@@ -51,7 +53,7 @@ test "taking back leaves just what's allowed and needed, is kept in the book, an
   set_time_limit(480s)
   var impossible = 0, dropped = 0
   for seed in 0..60 {
-    for before in sittings(u64(seed)) {
+    for before in after_each_choice(u64(seed)) {
       for index in 0..before.standing.size {
         var sitting = copy before
         sitting.take_back(index)

@@ -4,7 +4,7 @@ import ./handoffs
 import ./support/families {
   family, fixed_day, mia, office_day, three_pickups_week, two_pickups_week,
 }
-import ./support/untidy_world { any_sitting }
+import ./support/sittings { any_sitting }
 import ./travel
 import ./week_file
 import ./wording

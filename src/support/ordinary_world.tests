@@ -1,7 +1,6 @@
 // Generated families with everyday hours: two jobs, up to three children and perhaps a helper.
 import random
 import ../clock { time_text }
-import ../sitting { Sitting }
 import ../week { Week }
 import ../week_file
 
@@ -128,19 +127,4 @@ pub fn week_of_meetings(seed: u64, more: Str = "") -> Week {
 
     return week_file.parse(text + more) catch _ { continue }
   }
-}
-
-// Makes mixed choices until it meets a problem with no fix, or none is left. Returns the sitting
-// just before and just after each.
-pub fn mixed_choices(week: Week, seed: u64) -> List<(Sitting, Sitting)> {
-  var rng = random.new(seed), sitting = Sitting.new(week), turns = List<(Sitting, Sitting)>()
-  while not sitting.problems.is_empty() {
-    sitting.select(rng.below(sitting.problems.size))
-    if sitting.fixes.is_empty() { break }
-    before = copy sitting
-    sitting.choose(rng.below(sitting.fixes.size))
-    turns.push((before, sitting))
-  }
-
-  turns
 }

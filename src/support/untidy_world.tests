@@ -1,10 +1,8 @@
-// Generated families whose times fall on any minute, before or part way through their sitting.
+// Generated families whose times fall on any minute.
 import random
 import ../clock { Day, day_minutes, time_text, week_minutes }
-import ../sitting { Sitting }
 import ../week { Week }
 import ../week_file
-import ./small_world { awkward_week }
 
 const places = ["Home", "School", "Nursery", "Office"]
 
@@ -81,17 +79,4 @@ pub fn untidy_week(seed: u64) -> Week {
   loop {
     return week_file.parse(any_text(edit rng, dawn)) catch _ { continue }
   }
-}
-
-// An untidy or an awkward family, who have chosen up to three fixes.
-pub fn any_sitting(seed: u64) -> Sitting {
-  var rng = random.new(seed)
-  var sitting = Sitting.new(if rng.below(3) > 0 { untidy_week(seed) } else { awkward_week(seed) })
-  for _ in 0..rng.below(4) {
-    if sitting.problems.is_empty() { break }
-    sitting.select(rng.below(sitting.problems.size))
-    if not sitting.fixes.is_empty() { sitting.choose(rng.below(sitting.fixes.size)) }
-  }
-
-  sitting
 }
