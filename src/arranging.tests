@@ -1,8 +1,9 @@
 // Makes the printed arrangements, as a parent would, and compares the result with the planned week
 // and the printed tally. It shares no code with the printing, or with making a change.
-import ./clock { Span, day_minutes, week_minutes }
+import ./clock { week_minutes }
 import ./report
 import ./sitting { Sitting }
+import ./support/by_hand { arrange, minutes_lost }
 import ./support/ordinary_world { ordinary_week }
 import ./support/printed { between, minute_of, sentences_in }
 import ./support/sittings { any_sitting, mixed_choices }
@@ -14,87 +15,11 @@ fn section(printed: Str, title: Str) -> List<Text> {
   body.cut_text("\n\n").0.lines().map(line => "{line.trim()}")
 }
 
-// As in "Tue 15:15–17:30".
-fn span_of(text: Str) -> Span {
-  start = minute_of(text.cut_text("–").0, 0)
-  Span { start, end: minute_of(between(text, "–", "\n"), start + 1) }
-}
-
-fn adult_named(week: Week, name: Str) -> Size {
-  week.adults.find_where(adult => adult.name == name) else panic("who is {name}?")
-}
-
-// As in "Extend Mia's Monday at School to end at 17:25", which means the nearest such session.
-fn extend(edit week: Week, sentence: Str) {
-  edit child = week.children.first_where(each => each.name == between(sentence, "Extend ", "'s"))
-    else panic("`{sentence}` has no child")
-  midnight = minute_of("{between(sentence, "'s ", " ")} 0:00", 0)
-  caregiver = between(sentence, " at ", " to ")
-  var options = List<(Int, Size, Span)>()
-  for index, session in child.sessions {
-    was = session.visit.span
-    if session.caregiver != caregiver { continue }
-    if sentence.cut_text(" to start at ").1 is some(time) {
-      start = minute_of(time, midnight)
-      if start < was.start {
-        options.push((was.start - start, index, Span { ..was, start }))
-      }
-    } else if midnight <= was.start < midnight + day_minutes {
-      end = minute_of(between(sentence, " to end at ", "\n"), was.end + 1)
-      if end <= week_minutes { options.push((end - was.end, index, Span { ..was, end })) }
-    }
-  }
-
-  (_, index, span) = options.min_by(option => option.0) else panic("`{sentence}` has no session")
-  child.sessions[index].visit.span = span
-}
-
-pub fn arrange(edit week: Week, sentence: Str) {
-  subject = sentence.cut(' ').0
-  if subject == "Extend" {
-    extend(edit week, sentence)
-  } else if subject == "Ask" {
-    helper = adult_named(week, between(sentence, "Ask ", " "))
-    week.adults[helper].released.push(span_of(between(sentence, " for ", ",")))
-  } else if sentence.ends_with(" off work") {
-    parent = adult_named(week, subject)
-    week.adults[parent].released.push(span_of(between(sentence, " takes ", " off work")))
-  } else {
-    (parent, title) = (adult_named(week, subject), between(sentence, " moves ", " from "))
-    was = minute_of(between(sentence, " from ", " to "), 0)
-    edit meeting = week.adults[parent].meetings.first_where(
-      each => each.title == title and each.visit.span.start == was
-    ) else panic("`{sentence}` has no meeting")
-    meeting.visit.span = span_of(between(sentence, " to ", "\n"))
-  }
-}
-
 // As in "2 h 25 min".
 fn minutes_in(text: Str) -> Int {
   text.words().list().chunks(2).list().sum(pair => {
     (pair[0].to_int() else panic("{text} isn't a length")) * if pair[1] == "h" { 60 } else { 1 }
   })
-}
-
-// The minutes of their usual hours that an adult loses, if the week that was written becomes this.
-pub fn minutes_lost(written: Week, week: Week, index: Size) -> Set<Int> {
-  (adult, trips) = (week.adults[index], week.travel.rows)
-  var lost = Set<Int>()
-  for span in adult.released {
-    for minute in span.start..span.end { lost.add(minute) }
-  }
-
-  for at, meeting in written.adults[index].meetings {
-    (was, now) = (meeting.visit, adult.meetings[at].visit)
-    if now == was or adult.routine.any(work => work.span.overlaps(was.span)) { continue }
-    for work in adult.routine {
-      leaves = now.span.start - trips[work.place][now.place]
-      is_back = now.span.end + trips[now.place][work.place]
-      for minute in max(leaves, work.span.start)..min(is_back, work.span.end) { lost.add(minute) }
-    }
-  }
-
-  lost
 }
 
 pub fn expect_arrangements_match(sitting: Sitting) {

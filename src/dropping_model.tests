@@ -1,80 +1,15 @@
 // A slow model of which arrangements stand after a choice. It reads them from their printed words,
 // and shares no code with making a change, with the tally or with dropping.
-import ./arranging { arrange, minutes_lost }
-import ./clock { Minute, Span }
 import ./planner { Planner }
 import ./report
 import ./sitting { Sitting }
+import ./support/by_hand { Item, has_clash, items_in, minutes_lost, week_with }
 import ./support/ordinary_world { ordinary_week }
-import ./support/printed { sentences_in }
 import ./support/sittings { mixed_choices }
 import ./support/small_world { awkward_week }
 import ./support/untidy_world { untidy_week }
 import ./week { Week }
 import ./wording
-
-pub type Item =
-  | time(adult: Size, span: Span)
-  | meeting(adult: Size, index: Size, span: Span)
-  | start(child: Size, index: Size, minute: Minute)
-  | end(child: Size, index: Size, minute: Minute)
-
-fn difference(before: Week, after: Week) -> Item {
-  for at, adult in after.adults {
-    was = before.adults[at]
-    if adult.released.get(was.released.size) is some(span) { return :time(at, span) }
-    for index, meeting in adult.meetings {
-      if meeting != was.meetings[index] { return :meeting(at, index, meeting.visit.span) }
-    }
-  }
-
-  for at, child in after.children {
-    for index, session in child.sessions {
-      (was, now) = (before.children[at].sessions[index].visit.span, session.visit.span)
-      if now.start != was.start { return :start(at, index, now.start) }
-      if now.end != was.end { return :end(at, index, now.end) }
-    }
-  }
-
-  panic("every sentence changes something")
-}
-
-pub fn items_in(lines: [Text], take week: Week) -> List<Item> {
-  var items = List<Item>()
-  for sentence in sentences_in(lines) {
-    before = copy week
-    arrange(edit week, sentence)
-    items.push(difference(before, week))
-  }
-
-  items
-}
-
-pub fn week_with(items: [Item], take week: Week) -> Week {
-  for item in items {
-    match item {
-      :time(adult, span) => week.adults[adult].released.push(span)
-      :meeting(adult, index, span) => week.adults[adult].meetings[index].visit.span = span
-      :start(child, index, minute) => week.children[child].sessions[index].visit.span.start = minute
-      :end(child, index, minute) => week.children[child].sessions[index].visit.span.end = minute
-    }
-  }
-
-  week
-}
-
-// Only a meeting that has gone back can be in the way of what's left.
-pub fn has_clash(written: Week, week: Week) -> Bool {
-  any at, adult in week.adults {
-    any index, meeting in adult.meetings {
-      adult.released.any(span => span.overlaps(meeting.visit.span))
-        or (meeting != written.adults[at].meetings[index]
-          and any position, other in adult.meetings {
-            position != index and not week.travel.allows_both(meeting.visit, other.visit)
-          })
-    }
-  }
-}
 
 // Each child's uncovered minutes.
 pub fn uncovered(edit planner: Planner, week: Week) -> Set<(Int, Int)> {

@@ -5,11 +5,12 @@ import random
 import ./book
 import ./booking
 import ./clock { Span, span_in_week }
-import ./dropping_model { Item, has_clash, items_in, next_to_go, week_with }
+import ./dropping_model { next_to_go }
 import ./planner { Planner }
 import ./report
 import ./sitting { Sitting }
 import ./still_allowed
+import ./support/by_hand { Item, has_clash, items_in, week_with }
 import ./support/families { monday }
 import ./support/printed { listed_under }
 import ./support/sittings { after_each_choice }

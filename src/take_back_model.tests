@@ -3,11 +3,12 @@
 // dropping.
 import random
 import ./arranging { expect_arrangements_match }
-import ./dropping_model { items_in, next_to_go, uncovered, week_with }
+import ./dropping_model { next_to_go, uncovered }
 import ./planner { Planner }
 import ./reopening_model { best_subset, reopened }
 import ./report
 import ./sitting { Sitting }
+import ./support/by_hand { items_in, week_with }
 import ./support/ordinary_world { ordinary_week }
 import ./support/printed { listed_under }
 import ./support/sittings { after_each_choice }
