@@ -11,20 +11,13 @@ import ./report
 import ./sitting { Sitting }
 import ./still_allowed
 import ./support/by_hand { Item, has_clash, items_in, week_with }
-import ./support/families { monday }
 import ./support/printed { listed_under }
+import ./support/shelf { reopened }
 import ./support/sittings { after_each_choice }
 import ./travel { Visit }
-import ./view { App }
 import ./week { Adult, Meeting, Week }
 
 const seeds = 100
-
-// Finishes the sitting into a new book, and opens this week from that.
-pub fn reopened(finished: Sitting, week: Week) -> App {
-  contents = book.with_week(none, monday(0), book.entry_for(finished))
-  App.from_book(book.read(contents), week, monday(0))
-}
 
 test "with its file unchanged, a week comes back with the same arrangements, tally and plan" {
   set_time_limit(120s)

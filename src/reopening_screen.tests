@@ -1,38 +1,21 @@
 // Finishes weeks into a book, edits their files, and opens them again on a screen of 80 by 24.
-import extra/term_ui as ui
 import ./book
 import ./booking
 import ./report
 import ./support/families { monday, two_pickups }
+import ./support/screens { down, press }
+import ./support/shelf { Shelf }
 import ./view { App }
 import ./week_file
 import ./wording
-
-// The book's file.
-type Shelf { contents: List<u8>? = none }
-
-fn Shelf.open(self, text: Str, week: Int = 0) -> App {
-  App.from_book(book.read(@contents), week_file.parse(text), monday(week))
-}
-
-fn Shelf.finish(edit self, app: App, week: Int = 0) {
-  @contents = book.with_week(@contents, monday(week), book.entry_for(app.sitting))
-}
 
 // A book with this week alone, finished after these keys.
 fn shelf_after(keys: Str, text: Str) -> Shelf {
   var shelf = Shelf {}
   var app = shelf.open(text)
   _ = press(keys, edit app)
-  shelf.finish(app)
+  shelf.finish(app.sitting)
   shelf
-}
-
-// Returns the text on the screen afterward.
-fn press(keys: Str, edit app: App) -> Text {
-  var session = ui.Session.new((80, 24))
-  session.send_keys(keys)
-  session.render((edit provider) => with ui.View = edit provider { view.show(edit app) }).text()
 }
 
 fn choose(sentence: Str, edit app: App) {
@@ -136,7 +119,7 @@ test "time off is lost with the move that made room for it" {
 }
 
 test "a later choice can make an arrangement from the book needless" {
-  var app = shelf_after("\x1b[B2", two_pickups).open(two_pickups)
+  var app = shelf_after("{down}2", two_pickups).open(two_pickups)
   expect press("", edit app).contains("Ana 0 min · Ben 15 min")
   screen = press("1", edit app)
   expect screen.contains("No longer needed: Ben takes Mon 15:45–16:00 off work.")
@@ -156,12 +139,12 @@ test "what's to arrange on Sunday is already arranged when the week is opened ag
   choose(anas_afternoon, edit app)
   expect printed_lists(app) == ["To arrange", anas_afternoon]
 
-  shelf.finish(app)
+  shelf.finish(app.sitting)
   again = shelf.open(two_pickups)
   expect report.text(again.sitting)
     == report.text(app.sitting).replace("To arrange", "Already arranged")
 
-  shelf.finish(again)
+  shelf.finish(again.sitting)
   expect printed_lists(shelf.open(with_ben_first())) == ["Already arranged", anas_afternoon]
 }
 
@@ -173,7 +156,7 @@ test "what's lost is to cancel, until the week is finished without it" {
   expect summary.contains("To cancel") and summary.contains("• {anas_afternoon}")
   expect not summary.contains("arrange") and printed_lists(app) == ["To cancel", anas_afternoon]
 
-  shelf.finish(app)
+  shelf.finish(app.sitting)
   app = shelf.open(text)
   expect printed_lists(app).is_empty() and press("p", edit app).contains("Nothing to arrange")
 }
@@ -230,7 +213,7 @@ test "the parent who gave up less last week is suggested first, and a later week
   var app = shelf.open(equal_parents)
   expect press("", edit app).contains("[1] Ana takes Mon 15:20–15:30 off work.")
   _ = press("1", edit app)
-  for _ in 0..each(1, 3) { shelf.finish(app) }
+  for _ in 0..each(1, 3) { shelf.finish(app.sitting) }
 
   app = shelf.open(equal_parents, week: 1)
   queue = press("", edit app)
@@ -239,7 +222,7 @@ test "the parent who gave up less last week is suggested first, and a later week
   expect queue.contains("In all, with 1 earlier week: Ana 10 min, Ben 0 min")
   expect press("1u", edit app) == queue
   _ = press("1", edit app)
-  shelf.finish(app, week: 1)
+  shelf.finish(app.sitting, week: 1)
   expect report.text(app.sitting).lines()[2..7] == [
     "Tally",
     "  Ana gave up 0 min of work, and moved 0 meetings",
@@ -300,7 +283,7 @@ test "each part of a fix has its own entry, and what goes with the one that's ta
   opened = copy app.sitting
   (keys, notices) = each(
     ("x\r", "Taken back: {move}\nNo longer possible: {time_off}\n"),
-    ("x\x1b[B\r", "Taken back: {time_off}\nNo longer needed: {move}\n"),
+    ("x{down}\r", "Taken back: {time_off}\nNo longer needed: {move}\n"),
   )
 
   expect press(keys, edit app).contains("Ana 0 min · Ben 0 min\n{notices}")

@@ -5,12 +5,13 @@ import random
 import ./arranging { expect_arrangements_match }
 import ./dropping_model { next_to_go, uncovered }
 import ./planner { Planner }
-import ./reopening_model { best_subset, reopened }
+import ./reopening_model { best_subset }
 import ./report
 import ./sitting { Sitting }
 import ./support/by_hand { items_in, week_with }
 import ./support/ordinary_world { ordinary_week }
 import ./support/printed { listed_under }
+import ./support/shelf { reopened }
 import ./support/sittings { after_each_choice }
 import ./support/small_world { awkward_week }
 

@@ -1,36 +1,26 @@
-// A Session runs the view with no terminal.
 import ./clock { Day, time_text }
 import ./handoffs
 import ./support/families {
   family, fixed_day, mia, office_day, three_pickups_week, two_pickups_week,
 }
+import ./support/screens { down, escape, frame, frame_after, page_down, press, right, up, wide }
 import ./support/sittings { any_sitting }
 import ./travel
 import ./week_file
 import ./wording
 
-const up = "\x1b[A"
-const down = "\x1b[B"
-const right = "\x1b[C"
-const escape = "\x1b"
-const page_down = "\x1b[6~"
-
-fn frame(edit session: ui.Session, edit app: App) -> tui.Frame {
-  session.render((edit provider) => with ui.View = edit provider { show(edit app) })
-}
-
-fn render(edit session: ui.Session, edit app: App) -> Text { frame(edit session, edit app).text() }
-
 fn example() -> Week { week_file.parse(week_file.example) }
 
-fn frame_after(keys: Str, week: Week) -> tui.Frame {
-  var app = App { sitting: Sitting.new(week) }, session = ui.Session.new((80, 24))
-  session.send_keys(keys, uses_alt: false)
-  frame(edit session, edit app)
+// Returns the text on the screen after these keys are typed into a new sitting.
+fn screen_after(keys: Str, week: Week) -> Text {
+  var app = App { sitting: Sitting.new(week) }
+  press(keys, edit app)
 }
 
-// Returns the text on the screen after these keys are typed.
-fn screen_after(keys: Str, week: Week) -> Text { frame_after(keys, week).text() }
+fn selected_after(keys: Str, week: Week) -> Text {
+  var app = App { sitting: Sitting.new(week) }
+  ui.highlighted_text(frame_after(keys, edit app)).trim()
+}
 
 test "the first problem is shown with its fixes" {
   screen = screen_after("", example())
@@ -83,20 +73,13 @@ test "any keys, on a screen of any size, leave the verdict true" (
 ) {
   var app = App { sitting: Sitting.new(example()) }
   var session = ui.Session.new((Int(columns), Int(rows)))
-  _ = render(edit session, edit app)
+  _ = frame(edit session, edit app)
   for choice in choices {
     events = session.active_events()
     session.send_event(events[choice % events.size])
-    screen = render(edit session, edit app)
+    screen = frame(edit session, edit app).text()
     expect app.sitting.problems.is_empty() or not screen.contains("is covered")
   }
-}
-
-// The screen is large enough that nothing wraps or scrolls.
-fn wide_screen_after(keys: Str, edit app: App) -> Text {
-  var session = ui.Session.new((250, 70))
-  session.send_keys(keys)
-  render(edit session, edit app)
 }
 
 test "each number makes the fix that's shown beside it, in the order of the ranking" {
@@ -105,11 +88,11 @@ test "each number makes the fix that's shown beside it, in the order of the rank
   for seed in 0..40 {
     before = any_sitting(u64(seed))
     var shown = App { sitting: before }
-    screen = wide_screen_after("", edit shown)
+    screen = press("", edit shown, wide)
     for index, fix in before.fixes.first_items(9) {
       expect screen.contains("[{index + 1}] {wording.fix_sentence(before.plan.week, fix)}")
       var app = App { sitting: before }
-      after = wide_screen_after("{index + 1}", edit app)
+      after = press("{index + 1}", edit app, wide)
       expect app.sitting.choices.last()?.action == :fix(fix)
       for parent in app.sitting.plan.week.adults.first_items(2) {
         given = minutes_given(parent, before.plan.week.travel)
@@ -127,10 +110,10 @@ test "the screen's plan has every line of the printed one" {
   var sitting = Sitting.new(example())
   while not sitting.fixes.is_empty() { sitting.choose(0) }
   var app = App { sitting }
-  summary = wide_screen_after("", edit app)
+  summary = press("", edit app, wide)
   for line in report.tally(sitting) + report.arrangements(sitting) { expect summary.contains(line) }
   for day in Day.all {
-    screen = wide_screen_after(right, edit app)
+    screen = press(right, edit app, wide)
     expect screen.count(day.title) == 1
     for entry in handoffs.entries_for(sitting.plan, day) {
       expect screen.contains("{time_text(entry.minute)} {entry.sentence}")
@@ -170,8 +153,8 @@ test "the header has the verdict and both tallies in full" (
     tallies.push("{parent.name} {hours} h {minutes} min")
   }
 
-  var app = App { sitting: Sitting.new(week) }, session = ui.Session.new((columns, 24))
-  screen = render(edit session, edit app)
+  var app = App { sitting: Sitting.new(week) }
+  screen = press("", edit app, (columns, 24))
   expect screen.contains(report.verdict(app.sitting)) and screen.contains(tallies.join(" · "))
 }
 
@@ -195,7 +178,7 @@ test "an extension that a later choice makes needless is dropped" {
   expect not summary.contains("• Extend")
 
   var app = App { sitting: Sitting.new(two_pickups_week()) }
-  expect wide_screen_after("{down}11{right}", edit app).contains("16:00 Ana collects Leo")
+  expect press("{down}11{right}", edit app, wide).contains("16:00 Ana collects Leo")
 }
 
 test "what was dropped is named only until the next key" {
@@ -218,14 +201,14 @@ test "what was dropped is named above the queue too, and isn't named again after
 
 test "if each parent has to take time off, and neither helps alone, one key chooses both" {
   var app = App { sitting: Sitting.new(three_pickups_week()) }
-  queue = wide_screen_after("1", edit app)
+  queue = press("1", edit app, wide)
   expect queue.contains("Nobody can collect Sam") and not queue.contains("[2]")
   expect queue.contains(
     "[1] Ben takes Fri 15:00–15:30 off work. Ana takes Fri 15:45–16:00 off work."
   )
   expect queue.contains("Ana gives up 15 min · Ben gives up 30 min")
 
-  summary = wide_screen_after("1", edit app)
+  summary = press("1", edit app, wide)
   expect summary.contains("The week is covered") and summary.contains("Ana 50 min · Ben 30 min")
 }
 
@@ -245,7 +228,7 @@ test "x has a hint, and opens the list from either page, only while an arrangeme
   expect screen_after("{page}x", example()) == screen_after(page, example())
   expect not screen_after("{each("", "1u", "1x\r")}{page}", example()).contains("x take back")
   expect screen_after("1{page}", example()).contains("u undo  x take back  q finish")
-  expect ui.highlighted_text(frame_after("1{page}x", example())).trim() == grans_tuesday
+  expect selected_after("1{page}x", example()) == grans_tuesday
 }
 
 test "the list has what stands, oldest first, and the other keys do nothing there" {
@@ -261,8 +244,7 @@ test "the list has what stands, oldest first, and the other keys do nothing ther
   keys = each("1111", "11{down}", "11p{right}{page_down}")
   expect screen_after("{keys}x{down}1upx{right}{escape}", example())
     == screen_after(keys, example())
-  expect ui.highlighted_text(frame_after("{keys}x{down}{escape}x", example())).trim()
-    == grans_tuesday
+  expect selected_after("{keys}x{down}{escape}x", example()) == grans_tuesday
 }
 
 test "after Esc the page is scrolled as it was, and has its keys back" {
@@ -318,7 +300,7 @@ test "the selected entry of a long list is always in view, even if the entries w
   var app = App { sitting: Sitting.new(week_file.parse(week_d.replace("Ana", name))) }
   var session = ui.Session.new((80, 24))
   session.send_keys("1".repeat(21))
-  covered = render(edit session, edit app).words().list().join(" ")
+  covered = frame(edit session, edit app).text().words().list().join(" ")
   expect covered.contains("The week is covered") and covered.contains("18 h 40 min")
 
   var selected = ""
@@ -330,7 +312,7 @@ test "the selected entry of a long list is always in view, even if the entries w
 
   expect selected == "{name} takes Sun 15:20–16:00 off work."
   session.send_keys("\r")
-  queue = render(edit session, edit app)
+  queue = frame(edit session, edit app).text()
   expect queue.contains("1 problem left") and queue.contains("Sun 15:30 Mia: pickup")
   expect report.tally(app.sitting)[0].starts_with("{name} gave up 18 h of work")
 }
@@ -339,11 +321,11 @@ test "of ten fixes the first nine are listed, and key 9 chooses the last of thos
   aunts = List.filled_by(10, number => "helper Aunt{number} Home\noffers Mon 14:00-18:00")
   week = week_file.parse("{families.shared_pickup}\n{aunts.join("\n")}")
   var app = App { sitting: Sitting.new(week) }
-  queue = wide_screen_after("", edit app)
+  queue = press("", edit app, wide)
   for number in 0..9 { expect queue.contains("[{number + 1}] Ask Aunt{number} ") }
   expect not queue.contains("Aunt9")
 
-  expect wide_screen_after("9", edit app).contains("The week is covered")
+  expect press("9", edit app, wide).contains("The week is covered")
   expect report.lists(app.sitting)
     == [("To arrange", ["Ask Aunt8 for Mon 14:50–17:00, travel included."])]
 }
