@@ -19,17 +19,23 @@ fn shows(process: HostProcess, text: Str) -> Bool {
   })
 }
 
-fn after_typing(arguments: Str, keys: Str) -> HostProcess {
+// Starts a sitting, and waits for the screen to show this text.
+fn opened(arguments: Str, text: Str) -> HostProcess {
   process = start_command(arguments, has_terminal: true)
-  expect shows(process, "6 problems left")
-  process.type_text(keys)
+  expect shows(process, text)
   process
+}
+
+fn exit_after(keys: Str, process: HostProcess, limit: Duration = 5s) -> Int? {
+  process.type_text(keys)
+  process.wait_for_exit(limit)
 }
 
 test "q prints the plan and saves it, and the week's file is untouched" with scenarios {
   with_files(() => {
-    process = after_typing("week --out plan", "111111111q")
-    expect process.wait_for_exit(5s) == 0 and process.terminal_output().contains("Wednesday")
+    process = opened("week --out plan", "6 problems left")
+    expect exit_after("111111111q", process) == 0
+      and process.terminal_output().contains("Wednesday")
     expect read_file("plan") is some(plan) and plan.starts_with("The week is covered.\n")
 
     var sitting = Sitting.new(week_file.parse(week_file.example))
@@ -42,15 +48,15 @@ test "q prints the plan and saves it, and the week's file is untouched" with sce
 
 test "Ctrl-C leaves without a plan" with scenarios {
   with_files(() => {
-    expect after_typing("week --out plan", "1\x03").wait_for_exit(5s) == 130
+    expect exit_after("1\x03", opened("week --out plan", "6 problems left")) == 130
     expect read_file("plan") is none
   })
 }
 
 test "a plan that can't be saved is still printed" with scenarios {
   with_files(() => {
-    process = after_typing("week --out nowhere/plan", "q")
-    expect process.wait_for_exit(5s) == 1 and process.terminal_output().contains("Wednesday")
+    process = opened("week --out nowhere/plan", "6 problems left")
+    expect exit_after("q", process) == 1 and process.terminal_output().contains("Wednesday")
   })
 }
 
@@ -77,18 +83,6 @@ test "each failure is explained" with scenarios {
 
 fn write_week(path: Str, week: Int, text: Str = two_pickups) {
   write_file(path, "week {monday(week)}\n{text}")
-}
-
-// Starts a sitting, and waits for the screen to show this text.
-fn opened(arguments: Str, text: Str) -> HostProcess {
-  process = start_command(arguments, has_terminal: true)
-  expect shows(process, text)
-  process
-}
-
-fn exit_after(keys: Str, process: HostProcess) -> Int? {
-  process.type_text(keys)
-  process.wait_for_exit(60s)
 }
 
 fn expect_refusal(arguments: Str, message: Str) {
@@ -259,7 +253,7 @@ test "whatever fails while a week is saved, the book is the old one or the new o
     write_week("week", 1)
     process = opened("week --book book", "2 problems left")
     var code: Int? = none
-    simulate(() => { code = exit_after("q", process) })
+    simulate(() => { code = exit_after("q", process, limit: 60s) })
     expect weeks_in_book() == [monday(0), monday(1)] or (code != 0 and read_file("book") == before)
   })
 }
@@ -328,11 +322,11 @@ test "any other --out file is replaced by the plan, as is that plan by the next"
   with_files(() => {
     for contents in ["", "k", "kids bookshelf", "Our kids book list\n"] {
       write_file("plan", contents)
-      expect after_typing("week --out plan", "q").wait_for_exit(5s) == 0
+      expect exit_after("q", opened("week --out plan", "6 problems left")) == 0
       expect read_file("plan") is some(plan) and plan.starts_with("NOT covered")
     }
 
-    expect after_typing("week --out plan", "111111111q").wait_for_exit(5s) == 0
+    expect exit_after("111111111q", opened("week --out plan", "6 problems left")) == 0
     expect read_file("plan") is some(plan) and plan.starts_with("The week is covered")
   })
 }
