@@ -1,9 +1,9 @@
 // A slow model of which arrangements stand after a choice. It reads them from their printed words,
 // and shares no code with making a change, with the tally or with dropping.
-import ./planner { Planner }
 import ./report
 import ./sitting { Sitting }
 import ./support/by_hand { Item, has_clash, items_in, minutes_lost, week_with }
+import ./support/coverage { Previewer, uncovered }
 import ./support/ordinary_world { ordinary_week }
 import ./support/sittings { mixed_choices }
 import ./support/small_world { awkward_week }
@@ -11,29 +11,17 @@ import ./support/untidy_world { untidy_week }
 import ./week { Week }
 import ./wording
 
-// Each child's uncovered minutes.
-pub fn uncovered(edit planner: Planner, week: Week) -> Set<(Int, Int)> {
-  var minutes = Set<(Int, Int)>()
-  for child, list in planner.preview(week) {
-    for care in list.filter(each => each.caregiver is :nobody) {
-      for minute in care.leg.span.start..care.leg.span.end { minutes.add((child, minute)) }
-    }
-  }
-
-  minutes
-}
-
 fn work_lost(written: Week, week: Week) -> Int {
   minutes_lost(written, week, 0).size + minutes_lost(written, week, 1).size
 }
 
-pub fn next_to_go(edit planner: Planner, items: [Item], written: Week) -> Size? {
+pub fn next_to_go(edit previewer: Previewer, items: [Item], written: Week) -> Size? {
   week = week_with(items, written)
-  gaps = uncovered(edit planner, week)
+  gaps = uncovered(previewer.care(week))
   var needless = List<(Int, Size)>()
   for index in 0..items.size {
     without = week_with(items[..index] + items[index + 1..], written)
-    if has_clash(written, without) or not gaps.has_all(uncovered(edit planner, without)) {
+    if has_clash(written, without) or not gaps.has_all(uncovered(previewer.care(without))) {
       continue
     }
 
@@ -49,16 +37,16 @@ fn expect_model_agrees(before: Sitting, after: Sitting) -> Int {
   :fix(fix) = after.choices[before.choices.size].action else panic("a fix was chosen")
   var items = items_in(report.arrangements(before), written)
     + items_in([wording.fix_sentence(before.plan.week, fix)], before.plan.week)
-  var planner = Planner.new(written.travel), dropped = 0
-  promised = uncovered(edit planner, week_with(items, written))
-  while next_to_go(edit planner, items, written) is some(index) {
+  var previewer = Previewer.new(written.travel), dropped = 0
+  promised = uncovered(previewer.care(week_with(items, written)))
+  while next_to_go(edit previewer, items, written) is some(index) {
     _ = items.remove(index)
     dropped += 1
   }
 
   expect items_in(report.arrangements(after), written) == items
   expect after.plan.week == week_with(items, written)
-  expect promised.has_all(uncovered(edit planner, after.plan.week))
+  expect promised.has_all(uncovered(previewer.care(after.plan.week)))
   dropped
 }
 

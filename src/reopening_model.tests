@@ -6,11 +6,11 @@ import ./book
 import ./booking
 import ./clock { Span, span_in_week }
 import ./dropping_model { next_to_go }
-import ./planner { Planner }
 import ./report
 import ./sitting { Sitting }
 import ./still_allowed
 import ./support/by_hand { Item, has_clash, items_in, week_with }
+import ./support/coverage { Previewer }
 import ./support/printed { listed_under }
 import ./support/shelf { reopened }
 import ./support/sittings { after_each_choice }
@@ -114,8 +114,8 @@ fn expect_model_agrees(finished: Sitting, week: Week) -> (Int, Int) {
   sentences = listed_under(finished, "To arrange")
   items = items_in(report.arrangements(finished), finished.original)
   allowed = best_subset(items, week)
-  var standing = copy allowed, planner = Planner.new(week.travel)
-  while next_to_go(edit planner, standing, week) is some(index) { _ = standing.remove(index) }
+  var standing = copy allowed, previewer = Previewer.new(week.travel)
+  while next_to_go(edit previewer, standing, week) is some(index) { _ = standing.remove(index) }
 
   app = reopened(finished, week)
   expect app.sitting.plan.week == week_with(standing, week)

@@ -4,10 +4,10 @@ import random
 import ./change { Change, Edge }
 import ./clock { Span }
 import ./fix { Fix }
-import ./planner { Planner }
 import ./problem { Problem }
 import ./sitting { Sitting }
 import ./suggest { fixes_for }
+import ./support/coverage { Previewer }
 import ./support/ordinary_world { crowded_week, week_of_meetings }
 import ./support/printed { suggestions }
 import ./support/sittings { any_sitting, mixed_choices }
@@ -15,7 +15,7 @@ import ./tally
 import ./week { Week }
 
 // `before` is each child's gaps in the week as it stands.
-data Judge { week: Week, problem: Problem, planner: Planner, before: List<List<Span>> }
+data Judge { week: Week, problem: Problem, previewer: Previewer, before: List<List<Span>> }
 
 // Uncovered minutes: those of the problem, those that are new, and all of the week's.
 data Score { left: Int = 0, opened: Int = 0, total: Int = 0 }
@@ -26,22 +26,22 @@ fn said_by(fix: Fix) -> Score {
   Score { left: fix.minutes_left(), opened: fix.opened_minutes, total: fix.merit.uncovered_minutes }
 }
 
-fn gaps(edit planner: Planner, week: Week) -> List<List<Span>> {
-  planner.preview(week).map(list => {
+fn gaps(edit previewer: Previewer, week: Week) -> List<List<Span>> {
+  previewer.care(week).map(list => {
     list.filter(care => care.caregiver is :nobody).map(care => care.leg.span)
   })
 }
 
 fn Judge.new(week: Week, problem: Problem) -> Judge {
-  var planner = Planner.new(week.travel)
-  before = gaps(edit planner, week)
-  Judge { week, problem, planner, before }
+  var previewer = Previewer.new(week.travel)
+  before = gaps(edit previewer, week)
+  Judge { week, problem, previewer, before }
 }
 
 // Returns none if the changes aren't allowed.
 fn Judge.score(edit self, changes: [Change]) -> Score? {
   var score = Score {}
-  for child, spans in gaps(edit @planner, try change.all_applied(@week, changes)) {
+  for child, spans in gaps(edit @previewer, try change.all_applied(@week, changes)) {
     for span in spans {
       score.total += span.length()
       score.opened += span.without(@before[child]).sum(piece => piece.length())

@@ -1,6 +1,7 @@
 import ./change
 import ./planner { plan_for }
 import ./sitting { Sitting }
+import ./support/coverage { count_within, uncovered }
 import ./support/families {
   catch_up, dentist_week, family, fixed_day, home_workers, hours, mia, office_day, review,
   three_pickups_week,
@@ -175,30 +176,18 @@ test "nothing is offered when nothing can give" {
   expect offered(family(fixed_day, fixed_day)).is_empty()
 }
 
-fn bare_minutes(problems: [Problem]) -> Set<(Int, Int)> {
-  var minutes = Set<(Int, Int)>()
-  for one in problems {
-    for child in one.children {
-      for minute in one.span().start..one.span().end { minutes.add((child, minute)) }
-    }
-  }
-
-  minutes
-}
-
 test "every fix does what it says, to the minute" {
   set_time_limit(120s)
   var tried = 0
   for seed in 0..100 {
     week = awkward_week(u64(seed))
-    problems = problems_of(week)
-    before = bare_minutes(problems)
-    for one in problems {
+    before = uncovered(plan_for(week).care)
+    for one in problems_of(week) {
       for fix in fixes_for(week, one) {
         changed = change.all_applied(week, fix.changes) else panic("an offered fix is allowed")
-        after = bare_minutes(problems_of(changed))
+        after = uncovered(plan_for(changed).care)
         expect after.size < before.size and after.size == fix.merit.uncovered_minutes
-        expect after.intersection(bare_minutes([one])).size == fix.minutes_left()
+        expect count_within(after, one) == fix.minutes_left()
         expect after.difference(before).size == fix.opened_minutes
         for parent in 0..2 {
           expect tally.minutes_given(changed.adults[parent], week.travel) == fix.work[parent]

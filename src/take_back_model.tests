@@ -3,12 +3,12 @@
 // dropping.
 import random
 import ./arranging { expect_arrangements_match }
-import ./dropping_model { next_to_go, uncovered }
-import ./planner { Planner }
+import ./dropping_model { next_to_go }
 import ./reopening_model { best_subset }
 import ./report
 import ./sitting { Sitting }
 import ./support/by_hand { items_in, week_with }
+import ./support/coverage { Previewer, count_within, uncovered }
 import ./support/ordinary_world { ordinary_week }
 import ./support/printed { listed_under }
 import ./support/shelf { reopened }
@@ -20,8 +20,8 @@ fn expect_model_agrees(before: Sitting, taken: Size, after: Sitting) -> (Int, In
   written = before.original
   items = items_in(report.arrangements(before), written)
   allowed = best_subset(items[..taken] + items[taken + 1..], written)
-  var standing = copy allowed, planner = Planner.new(written.travel)
-  while next_to_go(edit planner, standing, written) is some(index) { _ = standing.remove(index) }
+  var standing = copy allowed, previewer = Previewer.new(written.travel)
+  while next_to_go(edit previewer, standing, written) is some(index) { _ = standing.remove(index) }
 
   expect items_in(report.arrangements(after), written) == standing
   expect after.plan.week == week_with(standing, written)
@@ -41,11 +41,9 @@ fn expect_model_agrees(before: Sitting, taken: Size, after: Sitting) -> (Int, In
     expect notices.first_where(notice => notice.contains(sentence))?.cut(':').0 == reason
   }
 
-  opened =
-    uncovered(edit planner, after.plan.week).difference(uncovered(edit planner, before.plan.week))
-  earliest = after.problems.find_where(problem => {
-    opened.any(((child, minute)) => problem.children.has(child) and problem.span().has(minute))
-  })
+  opened = uncovered(previewer.care(after.plan.week))
+    .difference(uncovered(previewer.care(before.plan.week)))
+  earliest = after.problems.find_where(problem => count_within(opened, problem) > 0)
 
   expect after.selected == (earliest else 0)
   (items.size - 1 - allowed.size, allowed.size - standing.size)
