@@ -1,7 +1,6 @@
 // Adds a choice to the arrangements, and drops those that it makes needless.
 import ./change { Change, all_applied, is_made_by }
 import ./planner { Planner }
-import ./problem { problems_in }
 import ./tally { minutes_given }
 import ./trial { opened_minutes }
 import ./week { Week }
@@ -45,11 +44,11 @@ fn next_to_go(
       and is_made_by(original, standing[..index] + standing[index + 1..], without)
   }
 
-  problems = problems_in(planner.preview(week))
+  before = planner.problem_pieces(week)
   var needless = List<(Size, Week)>()
   for index in 0..standing.size {
     without = all_applied(original, standing[..index] + standing[index + 1..]) else continue
-    if opened_minutes(problems, problems_in(planner.preview(without))) == 0 {
+    if opened_minutes(before, planner.problem_pieces(without)) == 0 {
       needless.push((index, without))
     }
   }

@@ -1,4 +1,5 @@
 import ./clock
+import ./support/coverage { uncovered }
 import ./support/families { family, fixed_day, mia }
 import ./support/sittings { any_sitting }
 import ./support/small_world { awkward_week }
@@ -103,4 +104,31 @@ test "everyone starts the week at Home, unless they couldn't get from there in t
   )
   expect (made.routes[0][0].from == travel.home) == (start == "0:10")
   expect (made.care[0][0].leg.from == travel.home) == (start == "0:10")
+}
+
+fn expect_same_minutes(week: Week) {
+  var planner = Planner.new(week.travel)
+  (care, pieces) = (plan_for(week).care, planner.problem_pieces(week))
+  expect whole_problems(week) == problems_in(care)
+
+  var in_pieces = List<(Int, Int)>()
+  for piece in pieces {
+    for child in piece.children {
+      for minute in piece.span().start..piece.span().end { in_pieces.push((child, minute)) }
+    }
+  }
+
+  expect in_pieces.sorted() == uncovered(care).keys().sorted()
+}
+
+test "a problem across midnight has two pieces" {
+  night = "meeting Mon 22:00-6:00+1 Office Shift"
+  week = family(night, night)
+  var planner = Planner.new(week.travel)
+  expect whole_problems(week).size == 1 and planner.problem_pieces(week).size == 2
+  expect_same_minutes(week)
+}
+
+test "the pieces hold each of the plan's uncovered minutes once" (seed: u64) {
+  expect_same_minutes(any_sitting(seed).plan.week)
 }

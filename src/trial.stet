@@ -1,11 +1,15 @@
 // Judges changes by making them to a copy of the week, and planning that.
 import ./change { Change }
 import ./fix { Fix, priced }
-import ./planner { Planner }
-import ./problem { Problem, problems_in }
+import ./planner { Planner, whole_problems }
+import ./problem { Problem }
 import ./week { Week }
 
-// Tries changes against one problem. `before` is all of the week's problems, as it stands.
+// Tries changes against one problem.
+//
+// `before` has the week's problems whole, so that a fix can say how many of them it solves. Those
+// after a change come in pieces, which is quicker. The two can be compared because pieces are only
+// ever asked how many minutes they have, or share with a problem, and cutting changes neither.
 pub type Trial {
   pub readonly week: Week,
   pub readonly problem: Problem,
@@ -26,9 +30,7 @@ pub data Shortfall is Ordered {
 pub data Outcome { fix: Fix, shortfall: Shortfall }
 
 pub fn Trial.new(week: Week, problem: Problem) -> Trial {
-  var planner = Planner.new(week.travel)
-  before = problems_in(planner.preview(week))
-  Trial { week, problem, before, planner }
+  Trial { week, problem, before: whole_problems(week), planner: Planner.new(week.travel) }
 }
 
 // Returns none if the changes aren't allowed.
@@ -38,7 +40,7 @@ pub fn Trial.outcome(edit self, changes: [Change]) -> Outcome? {
     outcome.fix.changes == changes and outcome.fix.is_priced(@week)
   }
 
-  after = @planner.gaps_in(try change.all_applied(@week, changes))
+  after = @planner.problem_pieces(try change.all_applied(@week, changes))
   opened = opened_minutes(@before, after)
   shortfall = @shortfall(after, opened)
   var fix = priced(changes, @week)
@@ -55,7 +57,7 @@ pub fn Trial.outcome(edit self, changes: [Change]) -> Outcome? {
 pub fn Trial.shortfall_in(edit self, week: Week) -> Shortfall {
   claim @week == old @week
 
-  after = @planner.gaps_in(week)
+  after = @planner.problem_pieces(week)
   @shortfall(after, opened_minutes(@before, after))
 }
 
