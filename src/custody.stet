@@ -1,4 +1,4 @@
-// What can happen to one child in one slice of time, once the adults have chosen their moves.
+// What can happen to one child in one slice of time, once the adults have chosen where to go.
 import ./clock { Span, week_minutes }
 import ./travel { Place, TravelTable, Visit, home }
 
@@ -37,15 +37,15 @@ pub fn Cost.minus(self, other: Cost) -> Cost {
 
 // One adult's part in a slice. `from` is none if they were already on the road when it began.
 // `errand` is a child whom they have to hand over, collect or mind in it.
-pub data Move { from: Place?, to: Place, is_free: Bool, errand: Size? }
+pub data Stint { from: Place?, to: Place, is_free: Bool, errand: Size? }
 
-pub fn Move.can_mind_at_home(self) -> Bool { @is_free and @from == some(home) and @to == home }
+pub fn Stint.can_mind_at_home(self) -> Bool { @is_free and @from == some(home) and @to == home }
 
-fn Custody.place_at(self, now: Int, moves: [Move]) -> Place? {
+fn Custody.place_at(self, now: Int, stints: [Stint]) -> Place? {
   match self {
     :at_home => home
     :attending(place) => place
-    :out_with(adult) => moves[adult].from
+    :out_with(adult) => stints[adult].from
     :stranded(to, arrival) => if arrival <= now { to } else { none }
   }
 }
@@ -64,34 +64,34 @@ pub fn first_custodies(sessions: [Visit], now: Int, table: TravelTable) -> List<
 
 // Whether each adult whose errand is this child hands them over, collects them, or is the only one
 // who can mind them at home.
-pub fn Custody.does_errands(self, sequel: Custody, child: Size, moves: [Move]) -> Bool {
-  every adult, move in moves {
-    move.errand != child
+pub fn Custody.does_errands(self, sequel: Custody, child: Size, stints: [Stint]) -> Bool {
+  every adult, stint in stints {
+    stint.errand != child
       or (self == :out_with(adult)) != (sequel == :out_with(adult))
       or (sequel is :at_home
-        and move.can_mind_at_home()
-        and moves.count(each => each.can_mind_at_home()) == 1)
+        and stint.can_mind_at_home()
+        and stints.count(each => each.can_mind_at_home()) == 1)
   }
 }
 
 // Lists each custody that could follow this one for the slice, with what it would cost. There are
-// none if the adults' moves have led this one to a dead end.
+// none if the adults' stints have led this one to a dead end.
 pub fn Custody.sequels(
   self,
   slice: Span,
-  moves: [Move],
+  stints: [Stint],
   sessions: [Visit],
   table: TravelTable,
 ) -> List<(Custody, Cost)> {
   (now, minutes) = (slice.start, slice.length())
-  place = @place_at(now, moves)
+  place = @place_at(now, stints)
   next = sessions.first_where(session => session.span.end > now)
   if next is some(session) and session.span.start <= now {
     return if place == some(session.place) { [(:attending(session.place), Cost {})] } else { [] }
   }
 
   if self is :out_with(adult) and place != some(home) {
-    return if moves[adult].is_free { [(self, Cost { minutes_out: minutes })] } else { [] }
+    return if stints[adult].is_free { [(self, Cost { minutes_out: minutes })] } else { [] }
   }
 
   here = place else return [(self, Cost { uncovered_minutes: minutes })]
@@ -99,12 +99,12 @@ pub fn Custody.sequels(
   // The child is at home, or has just come out of a session, so they can change hands.
   var sequels = List<(Custody, Cost)>()
   if here == home {
-    is_minded = moves.any(move => move.can_mind_at_home())
+    is_minded = stints.any(stint => stint.can_mind_at_home())
     sequels.push((:at_home, Cost { uncovered_minutes: if is_minded { 0 } else { minutes } }))
   }
 
-  for adult, move in moves {
-    if move.is_free and move.from == place and not move.can_mind_at_home() {
+  for adult, stint in stints {
+    if stint.is_free and stint.from == place and not stint.can_mind_at_home() {
       sequels.push((:out_with(adult), Cost { minutes_out: minutes }))
     }
   }

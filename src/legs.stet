@@ -19,7 +19,7 @@ fn legs_in(step: Step, from: Place, to: Place, arrival: Int) -> List<Leg> {
 fn legs_by_step(steps: [Step], adult: Size) -> List<List<Leg>> {
   var legs = List<List<Leg>>(), from = home
   for step in steps {
-    from = step.moves[adult].from else from
+    from = step.stints[adult].from else from
     legs.push(legs_in(step, from, step.positions[adult].place, step.positions[adult].arrival))
   }
 
@@ -97,7 +97,7 @@ fn add(edit care: List<Care>, legs: [Leg], caregiver: Caregiver) {
 fn minders_in(steps: [Step]) -> List<Caregiver> {
   var minders = List<Caregiver>(), with_children = List<Size>()
   for at, step in steps {
-    minder = with_children.first_where(adult => step.moves[adult].can_mind_at_home())
+    minder = with_children.first_where(adult => step.stints[adult].can_mind_at_home())
       else longest_at_home(steps[at..])
     minders.push(if minder is some(adult) { :adult(adult) } else { :nobody })
 
@@ -113,8 +113,8 @@ fn minders_in(steps: [Step]) -> List<Caregiver> {
 
 fn longest_at_home(steps: [Step]) -> Size? {
   var best: Size? = none, longest = 0
-  for adult in 0..steps[0].moves.size {
-    stay = steps.find_where(step => not step.moves[adult].can_mind_at_home()) else steps.size
+  for adult in 0..steps[0].stints.size {
+    stay = steps.find_where(step => not step.stints[adult].can_mind_at_home()) else steps.size
     if stay > longest { (best, longest) = (adult, stay) }
   }
 

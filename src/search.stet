@@ -1,16 +1,21 @@
 // Finds the cheapest way through one roster, by stepping through its slices and keeping every
-// history of the adults' moves that could still turn out best.
+// history of the adults' stints that could still turn out best.
 //
-// Once the adults' moves are chosen, no child affects another. So a history keeps separate options
+// Once the adults' stints are chosen, no child affects another. So a history keeps separate options
 // for each child, and doesn't multiply with every combination of them.
 import ./clock { Span }
-import ./custody { Cost, Custody, Move }
-import ./movement { Agenda, Position }
+import ./custody { Cost, Custody, Stint }
 import ./roster { Roster }
 import ./travel { TravelTable }
+import ./whereabouts { Agenda, Position }
 
 // What everybody does for one slice.
-pub data Step { slice: Span, positions: List<Position>, moves: List<Move>, children: List<Custody> }
+pub data Step {
+  slice: Span,
+  positions: List<Position>,
+  stints: List<Stint>,
+  children: List<Custody>,
+}
 
 // The cheapest way for a child to reach a custody. `previous` is among that child's options in the
 // previous history.
@@ -19,15 +24,15 @@ data Option { custody: Custody, cost: Cost = Cost {}, previous: Size = 0 }
 // `previous` is among the histories of the slice before.
 data History {
   positions: List<Position>,
-  moves: List<Move> = [],
+  stints: List<Stint> = [],
   minutes_out: Int = 0,
   children: List<List<Option>>,
   previous: Size = 0,
 }
 
 pub fn best_steps(roster: Roster, table: TravelTable) -> List<Step> {
-  slices = movement.slices(roster, table)
-  agendas = roster.adults.map(adult => movement.agenda_for(adult.visits, roster, table))
+  slices = whereabouts.slices(roster, table)
+  agendas = roster.adults.map(adult => whereabouts.agenda_for(adult.visits, roster, table))
   var layers: List<List<History>> = [first_layer(roster, table)]
   for index, slice in slices {
     layers.push(next_layer(layers[index], slice, agendas, roster, table))
@@ -38,7 +43,7 @@ pub fn best_steps(roster: Roster, table: TravelTable) -> List<Step> {
 
 fn first_layer(roster: Roster, table: TravelTable) -> List<History> {
   now = roster.span.start
-  choices = roster.adults.map(adult => movement.first_positions(adult.visits, now, table))
+  choices = roster.adults.map(adult => whereabouts.first_positions(adult.visits, now, table))
   children = roster.children.map(sessions => {
     custody.first_custodies(sessions, now, table).map(first => Option { custody: first })
   })
@@ -56,7 +61,7 @@ fn next_layer(
   var by_positions = Map<List<Position>, List<History>>()
   for previous, history in layer {
     choices = List.filled_by(roster.adults.size, adult => {
-      history.positions[adult].moves(slice.start, agendas[adult], table)
+      history.positions[adult].next_positions(slice.start, agendas[adult], table)
     })
 
     for positions in combinations(choices) {
@@ -86,7 +91,7 @@ fn combinations(choices: [List<Position>]) -> List<List<Position>> {
   })
 }
 
-// Returns none if these moves leave some child with no option.
+// Returns none if these stints leave some child with no option.
 fn History.followed_by(
   self,
   positions: [Position],
@@ -100,7 +105,7 @@ fn History.followed_by(
     from = @positions[adult].place_at(slice.start)
     is_free = not roster.adults[adult].busy.any(span => span.overlaps(slice))
     errand = @positions[adult].errand_due(slice.start, position)
-    next.moves.push(Move { from, to: position.place, is_free, errand })
+    next.stints.push(Stint { from, to: position.place, is_free, errand })
     if from is not none { next.minutes_out += position.arrival - slice.start }
   }
 
@@ -108,8 +113,8 @@ fn History.followed_by(
     sessions = roster.children[child]
     var reached = List<Option>()
     for index, option in options {
-      for (sequel, extra) in option.custody.sequels(slice, next.moves, sessions, table) {
-        if not option.custody.does_errands(sequel, child, next.moves) { continue }
+      for (sequel, extra) in option.custody.sequels(slice, next.stints, sessions, table) {
+        if not option.custody.does_errands(sequel, child, next.stints) { continue }
         cost = option.cost.plus(extra)
         keep_cheaper(edit reached, Option { custody: sequel, cost, previous: index })
       }
@@ -168,7 +173,7 @@ fn trace_back(layers: [List<History>], slices: [Span]) -> List<Step> {
     steps.push(Step {
       slice,
       positions: history.positions,
-      moves: history.moves,
+      stints: history.stints,
       children: options.map(option => option.custody),
     })
 

@@ -15,7 +15,7 @@ fn destinations(from: Place, now: Int, work_start: Minute = 500) -> List<Place> 
   agenda =
     agenda_for([work], Roster { span: clock.whole_week, adults: [], children: [[lesson]] }, table)
   position = Position { place: from, arrival: now, departure: now }
-  position.moves(now, agenda, table).map(move => move.place)
+  position.next_positions(now, agenda, table).map(next => next.place)
 }
 
 test "an adult leaves home just in time" {

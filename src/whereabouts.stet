@@ -1,4 +1,4 @@
-// The moves that are worth an adult's while, and the moments at which to choose one.
+// Where it's worth an adult's while to go next, and the moments at which to choose.
 //
 // Children change hands only at home and at the door of a session. So an adult never gains by
 // leaving home early or by lingering on the way back, and only a few moments in a day matter.
@@ -14,7 +14,7 @@ import ./travel { Place, TravelTable, Visit, home }
 const shortest_call_home = 20
 
 // An adult is on the way to `place` until `arrival`, and then has to stay until `departure`. Times
-// that have passed are moved up to the present, so that equal prospects compare as equal.
+// that have passed are brought up to the present, so that equal prospects compare as equal.
 pub data Position {
   place: Place,
   arrival: Int,
@@ -125,27 +125,34 @@ pub fn slices(roster: Roster, table: TravelTable) -> List<Span> {
 }
 
 // Lists what the adult could do now and still be on time for the next of their own visits.
-pub fn Position.moves(self, now: Int, agenda: Agenda, table: TravelTable) -> List<Position> {
+pub fn Position.next_positions(
+  self,
+  now: Int,
+  agenda: Agenda,
+  table: TravelTable,
+) -> List<Position> {
   if @departure > now { return [Position { ..self, arrival: max(@arrival, now) }] }
 
   next = agenda.next_visit(now)
   is_on_run = next is some(visit) and is_too_late(@place, now, visit, table)
-  var moves = @homeward(now, is_on_run, agenda.children, table)
+  var choices = @homeward(now, is_on_run, agenda.children, table)
   for stop in agenda.stops {
-    move = @set_out_for(stop, now, is_on_run, table) else continue
+    choice = @set_out_for(stop, now, is_on_run, table) else continue
     is_errand =
       is_on_run or (next is some(visit) and is_too_late(stop.place, stop.end, visit, table))
-    moves.push_unique(if is_errand { Position { ..move, errand: stop.child } } else { move })
+    choices.push_unique(if is_errand { Position { ..choice, errand: stop.child } } else { choice })
   }
 
-  visit = next else return moves
+  visit = next else return choices
 
   // Waiting takes at least a minute, so it's no longer an option once it's time to leave.
-  moves.retain(move => agenda.may_reach(visit, move.place, max(move.departure, now + 1), table))
+  choices.retain(
+    choice => agenda.may_reach(visit, choice.place, max(choice.departure, now + 1), table)
+  )
 
   own = Stop { place: visit.place, start: visit.span.start, end: visit.span.end }
-  if @set_out_for(own, now, is_on_run, table) is some(move) { moves.push(move) }
-  moves
+  if @set_out_for(own, now, is_on_run, table) is some(choice) { choices.push(choice) }
+  choices
 }
 
 // The ways to go home, or to stay there.
