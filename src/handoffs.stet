@@ -6,7 +6,8 @@ import ./travel { Place, home }
 import ./week { Child, Week }
 import ./wording { children_names }
 
-pub data Entry { minute: Int, sentence: Text, is_gap: Bool }
+// One line of a day's plan.
+pub data Handoff { minute: Int, sentence: Text, is_gap: Bool }
 
 // People are given by name, so that children at the same school share an event.
 type Event =
@@ -17,7 +18,7 @@ type Event =
   | takes(adult: Text, leg: Leg)
   | is_uncovered(leg: Leg)
 
-pub fn entries_for(plan: Plan, day: Day) -> List<Entry> {
+pub fn for_day(plan: Plan, day: Day) -> List<Handoff> {
   var children_by_event = Map<(Int, Event), List<Size>>()
   for child, list in plan.care {
     for index, care in list {
@@ -40,7 +41,7 @@ pub fn entries_for(plan: Plan, day: Day) -> List<Entry> {
     children_by_event.keys().sorted_by(((minute, event)) => (minute, event is :takes(_, _)))
   in_order.map(((minute, event)) => {
     names = children_names(plan.week, children_by_event[(minute, event)])
-    Entry {
+    Handoff {
       minute,
       sentence: sentence(plan, minute, event, names),
       is_gap: event is :is_uncovered(_),

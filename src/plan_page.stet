@@ -37,21 +37,21 @@ fn section(title: Str, lines: [Text]) {
 }
 
 fn day_plan(plan: Plan, day: Day) {
-  entries = handoffs.entries_for(plan, day)
+  lines = handoffs.for_day(plan, day)
 
   // The picture leaves out the night, unless something happens in it.
   daytime = Span { start: day.span().start + 6 * 60, end: day.span().start + 22 * 60 }
-  is_night_quiet = entries.all(entry => {
-    daytime.has(entry.minute) or (entry.minute == day.span().start and not entry.is_gap)
+  is_night_quiet = lines.all(line => {
+    daytime.has(line.minute) or (line.minute == day.span().start and not line.is_gap)
   })
 
   ui.canvas(height: :fixed(timeline.rows_needed(plan) + 1), (edit frame) => {
     timeline.draw(edit frame, plan, if is_night_quiet { daytime } else { day.span() })
   })
 
-  for entry in entries {
-    style = if entry.is_gap { Style { color: :red, bold: true } } else { Style {} }
-    item(time_text(entry.minute).pad_start(5), entry.sentence, style)
+  for line in lines {
+    style = if line.is_gap { Style { color: :red, bold: true } } else { Style {} }
+    item(time_text(line.minute).pad_start(5), line.sentence, style)
   }
 }
 

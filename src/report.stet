@@ -2,7 +2,7 @@
 import ./booking { Booking, bookings_of, has_terms, is_booked }
 import ./change { Change }
 import ./clock { Day, length_text, time_text }
-import ./handoffs { Entry }
+import ./handoffs { Handoff }
 import ./sitting { Sitting }
 import ./tally { minutes_given, running_total }
 import ./week { Week }
@@ -64,10 +64,10 @@ fn moved_meetings(sitting: Sitting, parent: Size) -> Int {
   moved
 }
 
-// What to do now. Each list is oldest first.
-data Agenda { to_cancel: List<Booking>, to_arrange: List<Booking>, already_arranged: List<Booking> }
+// Each list is oldest first.
+data ToDo { to_cancel: List<Booking>, to_arrange: List<Booking>, already_arranged: List<Booking> }
 
-fn agenda(sitting: Sitting) -> Agenda {
+fn to_do(sitting: Sitting) -> ToDo {
   // Each booking is already arranged if it stands, and to cancel if it doesn't, but never both.
   claim every booking in sitting.booked {
     stands = any made in sitting.standing { has_terms(made, sitting.original, booking.terms) }
@@ -89,7 +89,7 @@ fn agenda(sitting: Sitting) -> Agenda {
   }
 
   standing = bookings_of(sitting.standing, sitting.original)
-  Agenda {
+  ToDo {
     to_cancel: sitting.booked.filter(each => not each.is_in(standing)),
     to_arrange: standing.filter(each => not each.is_in(sitting.booked)),
     already_arranged: standing.filter(each => each.is_in(sitting.booked)),
@@ -98,7 +98,7 @@ fn agenda(sitting: Sitting) -> Agenda {
 
 // The title and the lines of each list that isn't empty.
 pub fn lists(sitting: Sitting) -> List<(Text, List<Text>)> {
-  now = agenda(sitting)
+  now = to_do(sitting)
   all: List<(Text, List<Text>)> = [
     ("To cancel", sentences(now.to_cancel)),
     ("To arrange", arrangements(sitting)),
@@ -110,7 +110,7 @@ pub fn lists(sitting: Sitting) -> List<(Text, List<Text>)> {
 
 // A line for each choice, with what's left of it to arrange.
 pub fn arrangements(sitting: Sitting) -> List<Text> {
-  new = agenda(sitting).to_arrange
+  new = to_do(sitting).to_arrange
   by_choice = new.chunks_by(each => {
     sitting.choices.find_last_where(choice => {
       choice.action is :fix(fix) and each.is_among(fix.changes, sitting.original)
@@ -152,7 +152,7 @@ fn no_longer_needed(sitting: Sitting) -> Text? {
 
 // Names the bookings that didn't come back, in a sitting that's just been opened.
 pub fn losses(sitting: Sitting, needless: [Change]) -> List<Text> {
-  lost = agenda(sitting).to_cancel
+  lost = to_do(sitting).to_cancel
   var notices = List<Text>()
   for (reason, is_needless) in [("No longer possible", false), ("No longer needed", true)] {
     named = lost.filter(each => each.is_among(needless, sitting.original) == is_needless)
@@ -162,15 +162,15 @@ pub fn losses(sitting: Sitting, needless: [Change]) -> List<Text> {
   notices
 }
 
-pub fn entry_line(entry: Entry) -> Text {
-  "{time_text(entry.minute).pad_start(5)}  {entry.sentence}"
+pub fn handoff_line(handoff: Handoff) -> Text {
+  "{time_text(handoff.minute).pad_start(5)}  {handoff.sentence}"
 }
 
 pub fn text(sitting: Sitting) -> Text {
   var report = "{verdict(sitting)}.\n" + section("Tally", tally(sitting))
   for (title, lines) in lists(sitting) { report += section(title, lines) }
   for day in Day.all {
-    report += section(day.title, handoffs.entries_for(sitting.plan, day).map(entry_line))
+    report += section(day.title, handoffs.for_day(sitting.plan, day).map(handoff_line))
   }
 
   report

@@ -2,7 +2,7 @@ import ./support/families { dentist_week, family, fixed_day, mia, office_day }
 import ./support/small_world { awkward_week }
 
 fn monday(sitting: Sitting) -> List<Text> {
-  handoffs.entries_for(sitting.plan, :monday).map(entry_line)
+  handoffs.for_day(sitting.plan, :monday).map(handoff_line)
 }
 
 test "the plan lists each handoff and trip, and when to leave" {
@@ -39,7 +39,7 @@ test "a trip across midnight doesn't set out a second time" {
   night_shift = "meeting Mon 18:00-6:00+1 Office Shift"
   sitting = Sitting.new(family("", night_shift, "child Mia\nattends Mon 20:00-23:45 Cottage"))
   expect monday(sitting).last()?.ends_with("takes Mia from Cottage to Home, arriving 0:05") == true
-  expect handoffs.entries_for(sitting.plan, :tuesday).map(entry_line)
+  expect handoffs.for_day(sitting.plan, :tuesday).map(handoff_line)
     == [" 0:00  Ana is on the way from Cottage to Home with Mia, arriving 0:05"]
 }
 

@@ -19,8 +19,7 @@ test "a school run counts, however slow the direct way to work is" {
   sitting = sitting_for("{school_run}\n{direct}")
   expect sitting.plan.is_covered() and sitting.standing.is_empty()
 
-  trips =
-    handoffs.entries_for(sitting.plan, :monday).filter(each => each.sentence.contains("takes"))
+  trips = handoffs.for_day(sitting.plan, :monday).filter(each => each.sentence.contains("takes"))
   expect trips[..2].map(each => (each.minute, each.sentence[..])) == [
     (8 * 60 + 15, "Ana takes Leo and Mia from Home to Nursery, arriving 8:30"),
     (8 * 60 + 30, "Ana takes Mia from Nursery to School, arriving 8:40"),

@@ -71,9 +71,9 @@ pub fn show(edit app: App) {
 // It's drawn over the page, so that the page is still scrolled as it was after Esc.
 fn standing_list(edit app: App) {
   was_selected = app.to_take_back else return
-  entries = bookings_of(app.sitting.standing, app.sitting.original)
+  standing = bookings_of(app.sitting.standing, app.sitting.original)
   ui.dialog("standing", "Take back an arrangement", width: :fill, height: :fill, () => {
-    selected = ui.list("entries", entries.size, was_selected, at => ui.text(entries[at].sentence))
+    selected = ui.list("entries", standing.size, was_selected, at => ui.text(standing[at].sentence))
     app.to_take_back = selected
     if ui.is_pressed(:enter, help: "take back") {
       app.sitting.take_back(selected)

@@ -115,8 +115,8 @@ test "the screen's plan has every line of the printed one" {
   for day in Day.all {
     screen = press(right, edit app, wide)
     expect screen.count(day.title) == 1
-    for entry in handoffs.entries_for(sitting.plan, day) {
-      expect screen.contains("{time_text(entry.minute)} {entry.sentence}")
+    for handoff in handoffs.for_day(sitting.plan, day) {
+      expect screen.contains("{time_text(handoff.minute)} {handoff.sentence}")
     }
   }
 }
