@@ -3,7 +3,7 @@
 import ./booking { Booking, is_booked }
 import ./change { Change, is_made_by, is_within_limits }
 import ./clock { week_minutes }
-import ./dropping
+import ./dropping { Settled }
 import ./fix { Fix, is_fair_order, work_is_each_parents }
 import ./plan { Plan, has_caregiver }
 import ./planner { plan_for }
@@ -132,30 +132,16 @@ pub fn Sitting.choose(edit self, index: Size) {
       or (added < said and @choices.last() is some(last) and not last.dropped.is_empty())
   }
 
-  (problem, fix) = (@problems[@selected], @fixes[index])
+  fix = @fixes[index]
   settled = dropping.settled(@original, @standing, fix.changes)
   proof tally.price_is_added(
     @original, @standing, before, fix.changes, settled.standing, settled.week,
   )
   proof work_is_each_parents(fix, before)
-  choice = Choice {
-    problem,
-    action: :fix(fix),
-    dropped: settled.dropped,
-    standing_before: @standing,
-    week_before: Frozen.of(@plan.week),
-  }
 
   // A problem that was skipped stays skipped until the end of the queue.
-  start = problem.span().start
-  self = recalculated(
-    @original,
-    @booked,
-    settled.standing,
-    settled.week,
-    @choices + [choice],
-    each => each.span().end > start,
-  )
+  start = @problems[@selected].span().start
+  @record(:fix(fix), settled, each => each.span().end > start)
 }
 
 // Takes back the standing arrangement at `index`. That's a choice, so it can make others needless.
@@ -186,22 +172,26 @@ pub fn Sitting.take_back(edit self, index: Size) {
   settled = dropping.settled(@original, allowed, [])
   prove every made in allowed { settled.standing.has(made) or settled.dropped.has(made) }
   proof tally.price_is_added(@original, @standing, before, [], settled.standing, settled.week)
+
+  queue = copy @problems
+  action = Action.take_back(taken, others.filter(made => not allowed.has(made)))
+  @record(action, settled, each => opened_minutes(queue, [each]) > 0)
+}
+
+// Remembers the choice, so that it can be undone, and goes on with what it leaves standing.
+fn Sitting.record(edit self, action: Action, settled: Settled, is_next: fn(Problem) -> Bool) {
+  proved require is_made_by(@original, settled.standing, settled.week)
+
   choice = Choice {
     problem: @problems.get(@selected),
-    action: :take_back(taken, others.filter(made => not allowed.has(made))),
+    action,
     dropped: settled.dropped,
     standing_before: @standing,
     week_before: Frozen.of(@plan.week),
   }
 
-  self = recalculated(
-    @original,
-    @booked,
-    settled.standing,
-    settled.week,
-    @choices + [choice],
-    each => opened_minutes(@problems, [each]) > 0,
-  )
+  self =
+    recalculated(@original, @booked, settled.standing, settled.week, @choices + [choice], is_next)
 }
 
 pub fn Sitting.can_undo(self) -> Bool { not @choices.is_empty() or not @standing.is_empty() }
