@@ -1,12 +1,11 @@
 // What the parents take away: the verdict, the tally, what to arrange and each day's handoffs.
 import ./booking { Booking, bookings_of, has_terms, is_booked }
-import ./change { Change }
 import ./clock { Day, length_text, time_text }
 import ./handoffs { Handoff }
+import ./loss { Reason }
 import ./sitting { Sitting }
 import ./tally { minutes_given, running_total }
 import ./week { Week }
-import ./wording
 
 pub const covered = "The week is covered"
 
@@ -122,44 +121,15 @@ pub fn arrangements(sitting: Sitting) -> List<Text> {
 
 fn sentences(bookings: [Booking]) -> List<Text> { bookings.map(each => each.sentence) }
 
-// Names every arrangement that went at the latest choice.
+// Names the arrangements that have just gone, with a line for each reason.
 pub fn notices(sitting: Sitting) -> List<Text> {
   var lines = List<Text>()
-  if sitting.choices.last() is some(choice) and choice.action is :take_back(taken, impossible) {
-    stood = bookings_of(choice.standing_before, sitting.original)
-    for (reason, changes) in [("Taken back", [taken][..]), ("No longer possible", impossible[..])] {
-      named = stood.filter(each => each.is_among(changes, sitting.original))
-      if not named.is_empty() { lines.push("{reason}: {sentences(named).join(" ")}") }
-    }
+  for reason in Reason.all {
+    lost = sitting.losses.filter(each => each.reason == reason).map(each => each.sentence)
+    if not lost.is_empty() { lines.push("{reason.title}: {lost.join(" ")}") }
   }
 
-  if no_longer_needed(sitting) is some(line) { lines.push(line) }
   lines
-}
-
-// Names what the latest choice dropped, if anything.
-fn no_longer_needed(sitting: Sitting) -> Text? {
-  week = sitting.original
-
-  // Moving a meeting back to where it was written was never something to arrange.
-  dropped = (try sitting.choices.last()).dropped.filter(made => {
-    made is not :move(adult, index, span) or span != week.adults[adult].meetings[index].written
-  })
-
-  if dropped.is_empty() { return none }
-  "No longer needed: {wording.change_sentences(week, dropped)}"
-}
-
-// Names the bookings that didn't come back, in a sitting that's just been opened.
-pub fn losses(sitting: Sitting, needless: [Change]) -> List<Text> {
-  lost = to_do(sitting).to_cancel
-  var notices = List<Text>()
-  for (reason, is_needless) in [("No longer possible", false), ("No longer needed", true)] {
-    named = lost.filter(each => each.is_among(needless, sitting.original) == is_needless)
-    if not named.is_empty() { notices.push("{reason}: {sentences(named).join(" ")}") }
-  }
-
-  notices
 }
 
 pub fn handoff_line(handoff: Handoff) -> Text {

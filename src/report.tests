@@ -1,5 +1,6 @@
 import ./support/families { dentist_week, family, fixed_day, mia, office_day }
 import ./support/small_world { awkward_week }
+import ./wording
 
 fn monday(sitting: Sitting) -> List<Text> {
   handoffs.for_day(sitting.plan, :monday).map(handoff_line)
@@ -89,8 +90,7 @@ test "a meeting that's moved back to where it was isn't counted as moved" {
   sitting.choose(0)
   expect tally(sitting)[1].ends_with("moved 0 meetings")
   expect not arrangements(sitting).any(line => line.contains("moves"))
-  expect no_longer_needed(sitting)
-    == "No longer needed: Ben moves Call from Mon 12:40 to Mon 13:40–14:00."
+  expect notices(sitting) == ["No longer needed: Ben moves Call from Mon 12:40 to Mon 13:40–14:00."]
 }
 
 test "a helper who brings a child to her own session doesn't hand him to herself" {

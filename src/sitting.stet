@@ -5,6 +5,7 @@ import ./change { Change, is_made_by, is_within_limits }
 import ./clock { week_minutes }
 import ./dropping { Settled }
 import ./fix { Fix, is_fair_order, work_is_each_parents }
+import ./loss { Loss }
 import ./plan { Plan, has_caregiver }
 import ./planner { plan_for }
 import ./problem { Problem, is_queue_for, is_queued, problems_in }
@@ -28,6 +29,7 @@ pub data Choice {
   dropped: List<Change>,
   standing_before: List<Change>,
   week_before: Frozen<Week>,
+  losses_before: List<Loss>,
 }
 
 pub type Sitting {
@@ -42,6 +44,8 @@ pub type Sitting {
   pub readonly selected: Size,
   pub readonly fixes: List<Fix>,
   pub readonly choices: List<Choice>,
+  // What went at the latest choice, or on opening if there has been none.
+  pub readonly losses: List<Loss> = [],
 }
   // Whatever is chosen or undone, the week stays within the limits that the family wrote.
   claim is_within_limits(@original, @plan.week)
@@ -70,18 +74,18 @@ pub fn Sitting.new(week: Week) -> Sitting {
   recalculated(Frozen.of(week), [], [], week, [], _ => true)
 }
 
-// Starts with the bookings that are still allowed and needed. Also returns those that were allowed,
-// but were then dropped as needless.
-pub fn Sitting.reopened(week: Week, booked: [Booking]) -> (Sitting, List<Change>) {
+// Starts with the bookings that are still allowed and needed.
+pub fn Sitting.reopened(week: Week, booked: [Booking]) -> Sitting {
   // So the claims on a Sitting hold its plan to the limits in today's file.
-  claim result.0.original == week and result.0.booked == booked
+  claim result.original == week and result.booked == booked
 
   // Nothing is made up, or cut to fit.
-  claim every made in result.0.standing { is_booked(made, week, booked) }
+  claim every made in result.standing { is_booked(made, week, booked) }
 
   settled = dropping.settled(week, [], still_allowed.from_book(booked, week))
-  sitting = recalculated(Frozen.of(week), booked, settled.standing, settled.week, [], _ => true)
-  (sitting, settled.dropped)
+  var sitting = recalculated(Frozen.of(week), booked, settled.standing, settled.week, [], _ => true)
+  sitting.losses = loss.on_opening(booked, settled, week)
+  sitting
 }
 
 // Selects the earliest problem that `is_next` accepts, or else the first.
@@ -188,10 +192,17 @@ fn Sitting.record(edit self, action: Action, settled: Settled, is_next: fn(Probl
     dropped: settled.dropped,
     standing_before: @standing,
     week_before: Frozen.of(@plan.week),
+    losses_before: @losses,
+  }
+
+  var losses = loss.on_dropping(settled.dropped, @original)
+  if action is :take_back(taken, impossible) {
+    losses += loss.on_taking_back(taken, impossible, @standing, @original)
   }
 
   self =
     recalculated(@original, @booked, settled.standing, settled.week, @choices + [choice], is_next)
+  @losses = losses
 }
 
 pub fn Sitting.can_undo(self) -> Bool { not @choices.is_empty() or not @standing.is_empty() }
@@ -219,6 +230,7 @@ pub fn Sitting.undo(edit self) {
     @choices,
     each => choice.problem == each,
   )
+  @losses = choice.losses_before
 }
 
 // One undo after taking back gives the same arrangements, in the same order, and the same plan,

@@ -67,7 +67,7 @@ test "any run of choices comes to an end, with a plan that passes the audit" (se
 }
 
 fn with_standing(changes: [Change], week: Week) -> Sitting {
-  (sitting, _) = Sitting.reopened(week, booking.bookings_of(changes, week))
+  sitting = Sitting.reopened(week, booking.bookings_of(changes, week))
   expect sitting.standing == changes
   sitting
 }

@@ -23,8 +23,8 @@ pub data App {
 }
 
 pub fn App.from_book(book: Book, week: Week, monday: Date) -> App {
-  (sitting, needless) = Sitting.reopened(book.carried_into(week, monday), book.bookings_for(monday))
-  App { notices: report.losses(sitting, needless), sitting }
+  sitting = Sitting.reopened(book.carried_into(week, monday), book.bookings_for(monday))
+  App { notices: report.notices(sitting), sitting }
 }
 
 pub fn show(edit app: App) {
