@@ -2,7 +2,6 @@
 //
 // Reads a family's week, lets the parents work through its problems, and then prints their plan.
 import cli
-import file_details
 import io
 import screen_io { ScreenIo }
 import system
@@ -11,6 +10,7 @@ import time { Date }
 import extra/term_ui as ui
 import ./book { Book }
 import ./file_line { Mistake }
+import ./overwriting
 import ./report
 import ./sitting { Sitting }
 import ./view { App }
@@ -50,45 +50,6 @@ fn load(path: Path) -> Week {
   }
 }
 
-fn protect_week(path: Path, out: Path) {
-  is_same = io.is_same_file(path, out) catch e { fail Failure { message: "can't use --out: {e}" } }
-  if is_same { fail Failure { message: "--out would overwrite your week" } }
-}
-
-fn refuse_book(contents: [u8]?) {
-  if contents is some(bytes) and bytes.starts_with(book.opening) {
-    fail Failure { message: "--out would overwrite your book" }
-  }
-}
-
-// Only a plain file is read, since reading a pipe or a terminal would wait.
-fn protect_any_book(out: Path) {
-  start = {
-    if io.stat(out)?.kind == :file { io.open(out).read_exact(0, book.opening.size) } else { none }
-  } catch e {
-    fail Failure { message: "can't use --out: {e}" }
-  }
-
-  refuse_book(start)
-}
-
-fn protect_book(path: Path, week_path: Path, out: Path?) {
-  (is_week, is_out) = {
-    (io.is_same_file(path, week_path), out is some(target) and would_save_one_file(path, target))
-  } catch e {
-    fail Failure { message: "can't use --book: {e}" }
-  }
-
-  if is_week { fail Failure { message: "--book would overwrite your week" } }
-  if is_out { fail Failure { message: "--out would overwrite your book" } }
-}
-
-// `is_same_file` alone would miss a file that doesn't exist yet, or a link to one.
-fn would_save_one_file(first: Path, second: Path) -> Bool {
-  (one, other) = (file_details.resolve_link(first), file_details.resolve_link(second))
-  io.is_same_file(first, second) or (io.is_within(one, other) and io.is_within(other, one))
-}
-
 fn monday_of(week: Week) -> Date {
   week.monday else fail Failure {
     message: "with --book, your week needs a line that gives its Monday, such as `week 2027-01-11`",
@@ -112,11 +73,11 @@ fn save_week(sitting: Sitting, path: Path) {
   }
 }
 
-// Another sitting may have made a book there meanwhile, or be making one now.
+// It checks and saves in one update, since another sitting may be making a book there now.
 fn save_plan(plan: Str, path: Path) {
   if io.stat(path) is some(stat) and stat.kind != :file { return io.save(path, plan) }
   io.update(path, contents => {
-    refuse_book(contents)
+    overwriting.check_before_saving_plan(contents)
     copy plan.bytes
   })
 }
@@ -165,13 +126,9 @@ fn run(path: Path, out: Path?, book_path: Path?) -> u8 {
   claim never uses files except [files.read, save_week, save_plan]
 
   week = load(path)
-  if out is some(target) {
-    protect_week(path, target)
-    protect_any_book(target)
-  }
+  overwriting.check_before_sitting(path, out, book_path)
 
   var app = if book_path is some(source) {
-    protect_book(source, path, out)
     App.from_book(load_book(source), week, monday_of(week))
   } else {
     App { sitting: Sitting.new(week) }
@@ -191,6 +148,6 @@ fn main() -> u8 {
   }
 
   run(file.path(), options.out?.path(), options.book?.path()) catch failure {
-    io.report(1, "kids: {failure.message}")
+    io.report(1, "kids: {failure}")
   }
 }
