@@ -24,9 +24,11 @@ Book is Json { is_saved = true }
 
 pub fn entry_for(sitting: Sitting) -> Entry {
   week = sitting.plan.week
-  parents = week.adults.filter(adult => adult.role is :parent)
   Entry {
-    tally: Map.of(parents, parent => (parent.name, Given(minutes_given(parent, week.travel)))),
+    tally: Map.of(
+      week.parents(),
+      parent => (parent.name, Given(minutes_given(parent, week.travel))),
+    ),
     bookings: bookings_of(sitting.standing, sitting.original),
   }
 }

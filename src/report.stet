@@ -38,8 +38,7 @@ pub fn tally(sitting: Sitting) -> List<Text> {
 
 pub fn running_totals(week: Week) -> Text? {
   if week.earlier_weeks == 0 { return none }
-  parents = week.adults.filter(adult => adult.role is :parent)
-  totals = parents.map(each => "{each.name} {length_text(running_total(each, week.travel))}")
+  totals = week.parents().map(each => "{each.name} {length_text(running_total(each, week.travel))}")
   weeks = week.earlier_weeks.with_noun("earlier week", "earlier weeks")
   "In all, with {weeks}: {totals.join(", ")}"
 }

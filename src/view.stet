@@ -100,8 +100,8 @@ fn key_hint(keys: Str, help: Str) {
 
 fn header(sitting: Sitting) {
   week = sitting.plan.week
-  parents = week.adults.filter(adult => adult.role is :parent)
-  given = parents.map(parent => "{parent.name} {length_text(minutes_given(parent, week.travel))}")
+  given =
+    week.parents().map(parent => "{parent.name} {length_text(minutes_given(parent, week.travel))}")
   (verdict, tally) = (" {report.verdict(sitting)} ", "Work given up: {given.join(" · ")}")
   color: tui.Color = if sitting.plan.is_covered() { :green } else { :red }
   ui.with_size(height: :fit, (columns, _) => {

@@ -50,6 +50,8 @@ pub data Week {
   earlier_weeks: Size = 0,
 }
 
+pub fn Week.parents(self) -> List<Adult> { @adults.filter(adult => adult.role is :parent) }
+
 // Whether one calendar can hold both visits. Entries at the same place may overlap, as they do in
 // real calendars.
 pub fn Week.can_book_both(self, one: Visit, other: Visit) -> Bool {
