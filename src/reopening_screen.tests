@@ -3,7 +3,7 @@ import ./book
 import ./booking
 import ./report
 import ./support/families { monday, two_pickups }
-import ./support/screens { down, press }
+import ./support/screens { down, press, unused_key }
 import ./support/shelf { Shelf }
 import ./view { App }
 import ./week_file
@@ -68,7 +68,7 @@ test "time off that now has a meeting in it is no longer possible" {
   expect screen.contains("No longer possible: {anas_afternoon}") and not screen.contains("needed")
   expect screen.contains("2 problems left") and screen.contains("Ana 0 min · Ben 0 min")
   expect not screen.contains("undo")
-    and not press(each("x", "p", "u"), edit app).contains("No longer")
+    and not press(each(unused_key, "p", "u"), edit app).contains("No longer")
 }
 
 test "time off is no longer needed once the other parent is free" {
@@ -76,7 +76,7 @@ test "time off is no longer needed once the other parent is free" {
   screen = press("", edit app)
   expect screen.contains("No longer needed: {anas_afternoon}") and not screen.contains("possible")
   expect screen.contains("The week is covered") and screen.contains("Ana 0 min · Ben 0 min")
-  expect not press("x", edit app).contains("No longer")
+  expect not press(unused_key, edit app).contains("No longer")
 }
 
 test "u starts a reopened week afresh" {
@@ -273,7 +273,7 @@ test "at 80 by 24 the screen has long names' tallies, running totals and twenty 
   expect words.contains("{first} 0 min · {second} 0 min")
   expect words.contains("12 earlier weeks: {first} 2015 h 48 min, {second} 1999 h 48 min")
   for lost in entry.bookings { expect words.contains(lost.sentence) }
-  expect press("x", edit app).contains("[1] Ask Gran")
+  expect press(unused_key, edit app).contains("[1] Ask Gran")
 }
 
 test "each part of a fix has its own entry, and what goes with the one that's taken back is named" {

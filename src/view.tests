@@ -3,7 +3,9 @@ import ./handoffs
 import ./support/families {
   family, fixed_day, mia, office_day, three_pickups_week, two_pickups_week,
 }
-import ./support/screens { down, escape, frame, frame_after, page_down, press, right, up, wide }
+import ./support/screens {
+  down, escape, frame, frame_after, page_down, press, right, unused_key, up, wide,
+}
 import ./support/sittings { any_sitting }
 import ./travel
 import ./week_file
@@ -33,7 +35,7 @@ test "the arrows choose a problem" {
   expect screen_after(down.repeat(2), example()).contains("Ana moves Design review")
 }
 
-test "one key chooses a fix, and u takes it back" {
+test "one key chooses a fix, and u undoes it" {
   screen = screen_after("3", example())
   expect screen.contains("4 problems left") and screen.contains("Ana 0 min · Ben 1 h 30 min")
   expect screen_after("3u", example()) == screen_after("", example())
@@ -182,7 +184,7 @@ test "an extension that a later choice makes needless is dropped" {
 }
 
 test "what was dropped is named only until the next key" {
-  key = each("z", "x", "1", "u", down, right, page_down)
+  key = each(unused_key, "x", "1", "u", down, right, page_down)
   expect not screen_after("{down}21{key}", two_pickups_week()).contains("No longer needed")
 }
 
@@ -271,7 +273,7 @@ test "Enter takes an arrangement back and shows the queue, and u brings it back 
 
 test "taking back from the plan shows the queue, and is named only until the next key" {
   expect screen_after("11px{down}\r", example()).contains("[1] Ana moves Design review")
-  key = each("z", "1", "p", "u", down, "x{escape}")
+  key = each(unused_key, "1", "p", "u", down, "x{escape}")
   expect not screen_after("11x\r{key}", example()).contains("Taken back")
 }
 
@@ -284,7 +286,8 @@ test "another fix can take an arrangement's place, and two u's bring the arrange
   expect screen_after("1111x\r3uu", example()) == covered
 }
 
-const week_d = """
+// It takes 21 stretches of Ana's time off to cover.
+const three_runs_a_day = """
   travel Home School 10
   parent Ana
   work Mon-Sun 8:00-16:00 Home
@@ -297,7 +300,7 @@ const week_d = """
 
 test "the selected entry of a long list is always in view, even if the entries wrap" {
   name = each("Ana", "Ana".repeat(20))
-  var app = App { sitting: Sitting.new(week_file.parse(week_d.replace("Ana", name))) }
+  var app = App { sitting: Sitting.new(week_file.parse(three_runs_a_day.replace("Ana", name))) }
   var session = ui.Session.new((80, 24))
   session.send_keys("1".repeat(21))
   covered = frame(edit session, edit app).text().words().list().join(" ")

@@ -9,6 +9,9 @@ pub const right = "\x1b[C"
 pub const escape = "\x1b"
 pub const page_down = "\x1b[6~"
 
+// No page or list does anything with this one.
+pub const unused_key = "z"
+
 // Screens, in columns and rows. On the wide one, nothing wraps or scrolls.
 pub const usual = (80, 24)
 pub const wide = (250, 70)
