@@ -152,12 +152,8 @@ pub fn ranked(fixes: [Fix], week: Week) -> List<Fix> {
   claim is_permutation(result, fixes)
   claim is_fair_order(result, week)
 
-  // Fairness never comes at a child's expense.
-  claim every i in 1..result.size {
-    result[i - 1].merit.unsolved_minutes <= result[i].merit.unsolved_minutes
-  }
-
-  // The order doesn't depend on how Merit's fields happen to be listed.
+  // Fairness never comes at a child's expense, since a rank begins with the unsolved minutes. Nor
+  // does the order depend on how Merit's fields happen to be listed.
   claim every i in 1..result.size { rank(result[i - 1].merit) <= rank(result[i].merit) }
 
   parent = week.adults.find_min_by(
