@@ -350,3 +350,13 @@ test "a helper can be asked for the whole week" {
   summary = screen_after("1", week)
   expect summary.contains("The week is covered") and summary.contains("Gran is asked for 168 h")
 }
+
+const readme: Str = embed "../README.md"
+
+test "README.md shows its first sitting's screen and plan as they are" {
+  var app = App { sitting: Sitting.new(example()) }
+  for line in press("", edit app).lines() { expect readme.contains("\n    {line}\n") }
+
+  _ = press("3u1111", edit app)
+  for line in report.text(app.sitting).lines()[..17] { expect readme.contains("{line}\n") }
+}
